@@ -1,0 +1,42 @@
+import server/scenarios
+import ./fake_shell
+
+fn with_shell(scene: fn()) {
+  scenarios.run(() => 0, autostart: false, other_programs: _ => fake_shell.main(), scene)
+}
+
+fn finished(output: [u8]) -> StageRun {
+  StageRun {
+    output: Recording { bytes: output, is_complete: true },
+    errors: [],
+    ending: :exited(0),
+  }
+}
+
+test "any bytes pass through every tap unchanged" (input: List<u8>) with scenarios {
+  with_shell(() => {
+    runs = run(["cat", "dribble 2", "cat"], input, forever)
+    expect runs == List.filled(3, finished(input))
+  })
+}
+
+test "a stage's errors and exit code are kept" with scenarios {
+  with_shell(() => {
+    stage = run_alone("missing", "a", forever)
+    expect stage
+      == StageRun { ..finished(""), errors: copy "not found\n".bytes, ending: :exited(127) }
+  })
+}
+
+test "after a timeout, no pipe from the stalled stage on counts as complete" with scenarios {
+  with_shell(() => {
+    runs = run(["cat", "stall-after 2", "cat"], "ᐊ", 5s)
+    stalled = StageRun {
+      output: Recording { bytes: [0xe1, 0x90], is_complete: false },
+      errors: [],
+      ending: :timed_out,
+    }
+
+    expect runs == [finished("ᐊ"), stalled, stalled]
+  })
+}

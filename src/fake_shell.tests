@@ -1,0 +1,28 @@
+// Stands in for /bin/sh on a simulated machine. It knows a few commands, each with one fault.
+import io
+import tasks
+
+pub fn main() -> u8 {
+  [_, _, line] = Env.args() else panic("expected -c -- LINE")
+  run(line) catch e { io.report(99, "{e}") }
+}
+
+fn run(line: Str) -> u8 {
+  match line.words().list() {
+    ["cat"] => while io.read_stdin_chunk() is some(chunk) { io.write_stdout(chunk) }
+    // Writes a few bytes at a time, so that characters are divided between reads.
+    ["dribble", size] => for piece in io.read_stdin().chunks(number(size)) {
+      io.write_stdout(piece)
+      _ = tasks.sleep(1ms)
+    }
+    ["stall-after", size] => {
+      io.write_stdout(io.read_stdin().first_items(number(size)))
+      _ = tasks.sleep(forever)
+    }
+    else => return io.report(127, "not found")
+  }
+
+  0
+}
+
+fn number(digits: Str) -> Int { digits.to_int() else panic("expected a number") }

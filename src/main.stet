@@ -1,21 +1,42 @@
 // syllatap [OPTIONS] STAGE...
 import cli
 import io
-import ./chain
+import ./chain { StageRun }
+import ./records { Header, Layout, Template }
+import ./samples
 
 // Finds which command of a pipeline garbles Inuktitut syllabics.
 data Options {
-  stages: Stages,     // the pipeline's commands in order, each as one shell line
-  timeout: Timeout?,  // kill any run of the commands that takes longer than this
+  stages: Stages,                        // the pipeline's commands in order, each as one shell line
+  record: Template = `{id},{name},7,B`,  // one record, as the first stage reads it
+  header: Header?,                       // a line that goes before the records
+  save: cli.File?,                       // keep the bytes of each pipe in this folder
+  timeout: Timeout?,                     // kill any run of the commands that takes longer than this
 }
 
-Options is cli.Cli { stages as "STAGE", timeout as "--timeout DURATION" }
+Options is cli.Cli {
+  stages as "STAGE"
+  record as "--record TEMPLATE"
+  header as "--header LINE"
+  save as "--save FOLDER"
+  timeout as "--timeout DURATION"
+}
 
 type Stages = List<Text> where it.size > 0
 type Timeout = Duration where it > 0s, "has to be more than 0s"
 
+// Pipe 0 is the first stage's input, and pipe n is the output of stage n.
+fn save_pipes(folder: Path, input: [u8], runs: [StageRun]) {
+  io.make_folders(folder)
+  io.save("{folder}/pipe-0", input)
+  for index, stage in runs { io.save("{folder}/pipe-{index + 1}", stage.output.bytes) }
+}
+
 fn run(options: Options) {
-  runs = chain.run(options.stages, io.read_stdin(), options.timeout else forever)
+  layout = Layout { header: options.header, record: options.record }
+  input = layout.render(samples.names())
+  runs = chain.run(options.stages, input, options.timeout else forever)
+  if options.save is some(folder) { save_pipes(folder.path(), input, runs) }
   for index, stage in runs {
     Console.print("Stage {index + 1} wrote {stage.output.bytes.size} bytes: {stage.ending}")
   }

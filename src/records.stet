@@ -1,0 +1,31 @@
+// Builds the first stage's input from samples.
+import system
+import ./samples { Sample }
+import ./tags
+
+// Text that the user chose. A tag in it would be taken for one of ours.
+pub type Header = Text where tags.find_tag(it) is none, "can't contain ZQ and four digits"
+pub type Template = Header where it.contains(`{name}`), `has to contain {name}`
+
+pub data Layout { header: Header?, record: Template }
+
+// Each sample goes in two records. In the first an end mark follows it. In the second it ends its
+// field as a real name does, since some stages harm only a field's last character.
+pub fn Layout.render(self, all: [Sample]) -> List<u8> {
+  var text = if @header is some(header) { "{header}\n" } else { "" }, id = 0
+  for sample in all {
+    for ending in [tags.end_mark, ""] {
+      id += 1
+      field = "{tags.tag(sample.number)}{sample.text}{ending}"
+      text.add("{@record.replace(`{id}`, "{id}").replace(`{name}`, field)}\n")
+    }
+  }
+
+  system.raw_name_bytes(text)
+}
+
+test "each sample fills two records, below the header" {
+  layout = Layout { header: "id;name", record: `{id};{name};{name}` }
+  expect layout.render([Sample { number: 7, text: "ᐊᒥ" }])
+    == "id;name\n1;ZQ0007ᐊᒥQZ;ZQ0007ᐊᒥQZ\n2;ZQ0007ᐊᒥ;ZQ0007ᐊᒥ\n".bytes
+}

@@ -1,0 +1,39 @@
+// The text that's sent through the stages.
+import ./tags { TagNumber }
+
+pub data Sample { number: TagNumber, text: Text }
+
+// These belong to no real student. The long ones have different numbers of one-byte hyphens, so
+// that a field of any likely width cuts one of them inside a character. They have no spaces, since
+// a stage may rightly split or reorder a name at those.
+const made_up_names: List<Text> = [
+  "ᐊᒥ",
+  "ᒥᐊᓕ",
+  "ᐸᐅᓗᓯ",
+  "ᓯᕿᓂᖅ",
+  "ᐅᓪᓗᕆᐊᖅ",  // ᐅ and ᖅ end in byte 85, which Latin-1 counts as white space.
+  "ᐊᐳᑎᑲᓪᓚᒃ",
+  "ᐊᓂ-ᑕᖅᑭᖅ",
+  "ᕼᐊᓇ-ᐊᖕᒐᖅ",
+  "ᐃᒃᖠᖅ-ᐊᒃᖤᖅ",
+  "ᙱᓐᓇᖅ-ᐱᖓᓱᑦ",
+  "ᓂᕕ-ᖃᓂᖅ-ᐅᑭᐅᖅ",
+  "\u{11ab2}ᓇ\u{11ab8}ᖅ",  // Nattilingmiutut has syllabics of four bytes.
+  "ᐃᓕᓴᐱᖃᐅᒪᔪᖅᑐᓗᒐᕐᔪᐊᖅᐊᕐᓇᑦᓯᐊᖅᑎᕆᒐᓂᐊᖅ",
+  "ᔫ-ᓴᐃᒪᓂᖅᐊᕐᕕᒐᕐᔪᐊᖅᑯᐸᓄᐊᖅᓇᑦᑎᕋᓛᖅᐅᒃᐱᒃ",
+  "ᓖ-ᐋ-ᕿᒧᒃᓯᖅᑎᐊᒪᕈᐊᓕᒃᖃᕝᕕᒐᕐᔪᒃᓯᒃᓯᒃᐅᑲᓕᖅ",
+]
+
+pub fn names() -> List<Sample> { numbered(made_up_names, 1) }
+
+fn numbered(texts: [Text], first: Int) -> List<Sample> {
+  List.filled_by(texts.size, index => Sample { number: first + index, text: texts[index] })
+}
+
+test "a field of any width up to 90 bytes cuts some name inside a character" {
+  for width in tags.tag_size + 1..=90 {
+    expect names().any(name => {
+      "{tags.tag(name.number)}{name.text}".bytes.first_items(width).utf8() is none
+    })
+  }
+}

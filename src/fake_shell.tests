@@ -19,6 +19,10 @@ fn run(line: Str) -> u8 {
       io.write_stdout(io.read_stdin().first_items(number(size)))
       _ = tasks.sleep(forever)
     }
+    ["ascii"] => io.write_stdout(io.read_stdin().map(byte => if byte < 0x80 { byte } else { '?' }))
+    ["replace", from, to] => io.write_stdout(io.read_stdin().replace(from, to))
+    // Hides the tags, until it's run again.
+    ["reverse"] => io.write_stdout(io.read_stdin().reversed())
     else => return io.report(127, "not found")
   }
 

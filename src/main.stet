@@ -3,15 +3,18 @@ import cli
 import io
 import ./chain { StageRun }
 import ./records { Header, Layout, Template }
+import ./report { Report }
 import ./samples
+import ./trace
 
 // Finds which command of a pipeline garbles Inuktitut syllabics.
 data Options {
-  stages: Stages,                        // the pipeline's commands in order, each as one shell line
+  stages: Stages,  // the pipeline's commands in order, each as one shell line
   record: Template = `{id},{name},7,B`,  // one record, as the first stage reads it
-  header: Header?,                       // a line that goes before the records
-  save: cli.File?,                       // keep the bytes of each pipe in this folder
-  timeout: Timeout?,                     // kill any run of the commands that takes longer than this
+  header: Header?,  // a line that goes before the records
+  all: Bool,  // show the bytes of every finding, and not one of each kind
+  save: cli.File?,  // keep the bytes of each pipe in this folder
+  timeout: Timeout?,  // kill any run of the commands that takes longer than this
 }
 
 Options is cli.Cli {
@@ -34,12 +37,13 @@ fn save_pipes(folder: Path, input: [u8], runs: [StageRun]) {
 
 fn run(options: Options) {
   layout = Layout { header: options.header, record: options.record }
-  input = layout.render(samples.names())
+  names = samples.names()
+  input = layout.render(names)
   runs = chain.run(options.stages, input, options.timeout else forever)
   if options.save is some(folder) { save_pipes(folder.path(), input, runs) }
-  for index, stage in runs {
-    Console.print("Stage {index + 1} wrote {stage.output.bytes.size} bytes: {stage.ending}")
-  }
+
+  wording = Report { commands: options.stages, shows_all: options.all }
+  io.write_stdout(wording.describe_trace(trace.follow(names, input, runs), runs))
 }
 
 fn main() -> u8 {

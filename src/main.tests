@@ -1,0 +1,67 @@
+// These tests run the real main on a simulated machine, with the commands of fake_shell.tests.
+import server/scenarios { CommandResult, run_command }
+import ./fake_shell
+
+fn with_tool(scene: fn()) {
+  scenarios.run(main, autostart: false, other_programs: _ => fake_shell.main(), scene)
+}
+
+// Returns what the report says about one stage, in the run of the whole pipeline.
+fn traced(result: CommandResult, stage: Int) -> Text {
+  part = result.stdout.split_text("\n\n").get(stage) else panic("no such stage")
+  part.cut('\n').1 else panic("a stage has a heading")
+}
+
+test "the stage that changes the text is blamed, and not those around it" with scenarios {
+  with_tool(() => {
+    result = run_command("cat ascii cat")
+    expect traced(result, 1) == "  15 names entered intact, and 0 left changed."
+    expect traced(result, 2) == """
+        15 names entered intact, and 15 left changed.
+          before  "ᐊᒥ" (pipe 1, offset 8)
+                  e1 90 8a e1 92 a5
+          after   "??????" (pipe 2, offset 8)
+                  3f 3f 3f 3f 3f 3f
+      """
+    expect traced(result, 3) == "  No name entered intact."
+    expect result.stdout.contains("At the end: 0 intact, 15 changed, 0 not seen.")
+  })
+}
+
+test "a change that's undone, or made out of sight, is reported as such" with scenarios {
+  with_tool(() => {
+    undone = run_command("'replace ᒥ @' 'replace @ ᒥ'")
+    expect traced(undone, 2).ends_with("\n  It restored 2 names.")
+
+    hidden = run_command("reverse ascii reverse")
+    expect traced(hidden, 1)
+      == "  15 names entered intact, and 0 left changed.\n  15 names went out of sight here."
+    expect traced(hidden, 3)
+      .ends_with("came back into sight changed, so no one stage can be blamed.")
+    expect not hidden.stdout.contains("before")
+  })
+}
+
+test "a stage that's stopped halfway through a character isn't blamed" with scenarios {
+  with_tool(() => {
+    expect traced(run_command("--timeout 5s 'stall-after 10' cat"), 1) == """
+        15 names entered intact, and 0 left changed.
+        It was still running when the time ran out.
+      """
+  })
+}
+
+test "a stage that fails is reported with its message" with scenarios {
+  with_tool(() => {
+    expect traced(run_command("missing"), 1)
+      .ends_with("It exited with code 127.\n  Its last message: not found")
+  })
+}
+
+test "a wrong command line exits with 2" with scenarios {
+  with_tool(() => {
+    for arguments in ["", "--record x cat", "--header zq0001 cat", "--timeout 0s cat"] {
+      expect run_command(arguments) is CommandResult { exit_code: 2, stdout: "", .. }
+    }
+  })
+}

@@ -1,7 +1,10 @@
 // Decides whether one stage damaged a sample. Every finding in a report comes from here.
+import ./damage { Damage }
 import ./pipes { Pipe, follows_tag }
 import ./samples { Sample }
 import ./tags
+
+const context_bytes = 12
 
 // Some bytes of a pipe, and the offset where they start.
 pub data Excerpt { at: Size, bytes: List<u8> }
@@ -10,6 +13,9 @@ pub type Finding {
   pub readonly sample: Sample,
   pub readonly before: Excerpt,
   pub readonly after: Excerpt,
+  // The bytes that follow `after`, which show where a cut was made.
+  pub readonly context: List<u8>,
+  pub readonly damage: Damage,
 }
 
 spec fn holds(bytes: [u8], at: Int, text: [u8]) -> Bool {
@@ -56,14 +62,22 @@ pub fn find(input: Pipe, output: Pipe, sample: Sample) -> Finding? {
       and follows_tag(input.bytes, found.before.at, sample.number)
       and holds(input.bytes, found.before.at, found.before.bytes)
       and holds(output.bytes, found.after.at, found.after.bytes)
+      and holds(output.bytes, found.after.at + found.after.bytes.size, found.context)
   }
 
   if input.condition(sample) is not :intact { return none }
-  before = Excerpt { at: input.copies(sample.number)[0], bytes: sample.text.bytes }
   at = try changed_copy(output, sample)
+  entered = input.copies(sample.number)
+  had_end_mark = entered.any(start => tags.find_end_mark(input.until_next_tag(start)) is not none)
   field = output.until_next_tag(at)
-  size = tags.find_end_mark(field) else field.find_or_end('\n')
-  Finding { sample, before, after: Excerpt { at, bytes: field[..size] } }
+  (diagnosis, size) = damage.diagnose(sample.text, field, had_end_mark)
+  Finding {
+    sample,
+    before: Excerpt { at: entered[0], bytes: sample.text.bytes },
+    after: Excerpt { at, bytes: field[..size] },
+    context: field[size..].first_items(context_bytes),
+    damage: diagnosis,
+  }
 }
 
 // Prefers a copy that kept its end mark, since that shows exactly what became of the text.
@@ -81,4 +95,13 @@ pub proof fn stopping_is_not_damage(input: Pipe, output: Pipe, written: [u8], sa
   require is_intact_in(written, sample) and not sample.text.has('\n')
   require written.starts_with(output.bytes) and not output.is_complete
   claim find(input, output, sample) is none
+
+  // What was read after the tag would be the start of the text, so it couldn't hold a line's end.
+  if find(input, output, sample) is some(found) {
+    at = found.after.at
+    prove output.bytes[at - tags.tag_size..at] == written[at - tags.tag_size..at]
+    prove follows_tag(written, at, sample.number)
+    prove holds(written, at, sample.text)
+    prove sample.text.bytes.starts_with(output.bytes[at..])
+  }
 }

@@ -21,6 +21,9 @@ fn run(line: Str) -> u8 {
     }
     ["ascii"] => io.write_stdout(io.read_stdin().map(byte => if byte < 0x80 { byte } else { '?' }))
     ["replace", from, to] => io.write_stdout(io.read_stdin().replace(from, to))
+    ["cut", width] => io.each_stdin_line(record => {
+      io.write_stdout(concat([record.first_items(number(width)), "\n"]))
+    })
     // Hides the tags, until it's run again.
     ["reverse"] => io.write_stdout(io.read_stdin().reversed())
     else => return io.report(127, "not found")

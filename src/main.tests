@@ -18,6 +18,7 @@ test "the stage that changes the text is blamed, and not those around it" with s
     expect traced(result, 1) == "  15 names entered intact, and 0 left changed."
     expect traced(result, 2) == """
         15 names entered intact, and 15 left changed.
+        15 names: replaced by ? or \u{fffd}
           before  "ᐊᒥ" (pipe 1, offset 8)
                   e1 90 8a e1 92 a5
           after   "??????" (pipe 2, offset 8)
@@ -25,6 +26,26 @@ test "the stage that changes the text is blamed, and not those around it" with s
       """
     expect traced(result, 3) == "  No name entered intact."
     expect result.stdout.contains("At the end: 0 intact, 15 changed, 0 not seen.")
+  })
+}
+
+test "each kind of damage has an example, or with --all, every finding has" with scenarios {
+  with_tool(() => {
+    arguments = `--record '{name}' 'cut 84'`
+    expect traced(run_command(arguments), 1).lines().filter(line => not line.starts_with("    "))
+      == [
+        "  15 names entered intact, and 3 left changed.",
+        "  1 name: cut short",
+        "  2 names: cut in the middle of a character",
+      ]
+    expect traced(run_command(arguments), 1).count("before") == 2
+    expect traced(run_command("--all {arguments}"), 1).count("before") == 3
+    expect traced(run_command(`--record '{name}' 'cut 10'`), 1).contains("""
+          before  "ᐊᒥ" (pipe 0, offset 6)
+                  e1 90 8a e1 92 a5
+          after   "ᐊ\\xe1" then "\\x0a" (pipe 1, offset 6)
+                  e1 90 8a e1
+      """)
   })
 }
 

@@ -1,6 +1,6 @@
 // Words the results for a person.
 import system
-import ./blame { Excerpt, Finding }
+import ./blame { Finding }
 import ./chain { Ending, StageRun }
 import ./show
 import ./trace { Passage, Trace }
@@ -8,7 +8,7 @@ import ./trace { Passage, Trace }
 // Ten syllabics.
 const bytes_per_row = 30
 
-// With `shows_all`, every finding's bytes are shown, and not just one example's.
+// With `shows_all`, every finding's bytes are shown, and not just one of each kind.
 pub data Report { commands: List<Text>, shows_all: Bool }
 
 pub fn Report.describe_trace(self, found: Trace, runs: [StageRun]) -> Text {
@@ -36,9 +36,9 @@ fn Report.describe_passage(self, passage: Passage, index: Size) -> Text {
     "  {names(passage.entered_intact)} entered intact, and {passage.findings.size} left changed.\n"
   }
 
-  for finding in passage.findings.first_items(if @shows_all { passage.findings.size } else { 1 }) {
-    text.add(describe_bytes("before", finding.before, index))
-    text.add(describe_bytes("after", finding.after, index + 1))
+  for kinds, group in passage.findings.group_by(finding => finding.damage.kinds) {
+    text.add("  {names(group.size)}: {kinds.map(kind => kind.description).join(", and ")}\n")
+    for finding in @examples(group) { text.add(describe_finding(finding, index)) }
   }
 
   if passage.vanished > 0 {
@@ -54,11 +54,23 @@ fn Report.describe_passage(self, passage: Passage, index: Size) -> Text {
   text
 }
 
-fn describe_bytes(label: Str, excerpt: Excerpt, pipe: Int) -> Text {
-  var text = "    {label.pad_end(6)}  \"{show.escaped(excerpt.bytes)}\""
-  text.add(" (pipe {pipe}, offset {excerpt.at})\n")
-  for row in excerpt.bytes.chunks(bytes_per_row) { text.add("            {show.hex(row)}\n") }
-  text
+fn Report.examples(self, group: [Finding]) -> [Finding] {
+  if @shows_all { group } else { group.first_items(1) }
+}
+
+fn describe_finding(finding: Finding, index: Size) -> Text {
+  Finding { before, after, context, damage, .. } = finding
+  is_cut = damage.kinds.any(kind => kind is :cut_inside | :cut_short)
+  next = if is_cut { " then {quoted(context)}" } else { "" }
+  "    before  {quoted(before.bytes)} (pipe {index}, offset {before.at})\n{hex_rows(before.bytes)}"
+    + "    after   {quoted(after.bytes)}{next} (pipe {index + 1}, offset {after.at})\n"
+    + hex_rows(after.bytes)
+}
+
+fn quoted(bytes: [u8]) -> Text { "\"{show.escaped(bytes)}\"" }
+
+fn hex_rows(bytes: [u8]) -> Text {
+  bytes.chunks(bytes_per_row).map(row => "            {show.hex(row)}\n").join("")
 }
 
 // Says nothing of a stage that succeeded.

@@ -1,0 +1,55 @@
+import ./samples
+
+// ᐊ is e1 90 8a, and ᒥ is e1 92 a5.
+fn of_ami(field: [u8]) -> Text {
+  (found, size) = diagnose("ᐊᒥ", field, true)
+  "{found.kinds.map(kind => kind.name).join("+")} {size}"
+}
+
+test of_ami {
+  "QZ,7"                             => "dropped 0"
+  "ᒥQZ,7"                            => "dropped 3"
+  "ᐊQZ,7"                            => "dropped 3"
+  "??QZ"                             => "replaced 2"
+  "??????qz"                         => "replaced 6"
+  "ᐊ\u{fffd}QZ"                      => "replaced 6"
+  "??,7"                             => "replaced 2"
+  "?,7"                              => "replaced+cut_short 1"
+  "ᐊ,7"                              => "cut_short 3"
+  "ᐊᓯᕿ"                              => "cut_short 3"
+  ""                                 => "cut_short 0"
+  "ᐊ\r\nᒥQZ"                         => "cut_short 3"
+  [0xe1, 0x90, 0x8a, 0xe1, ',', '7'] => "cut_inside 4"
+  [0xe1, 0x90]                       => "cut_inside 2"
+  [0xe1, '\n', 0x90, 0x8a, 0xe1, 0x92, 0xa5, 'Q', 'Z'] => "cut_inside 1"
+  [0xe1, 0xe1, 0xa5, 'Q', 'Z']       => "bytes_lost 3"
+  "amiQZ"                            => "unrecognized 3"
+  "ᒥᐊQZ"                             => "unrecognized 6"
+  `\u140a\u14a5QZ`                   => "unrecognized 12"
+}
+
+test "a character of four bytes may become two question marks" {
+  expect diagnose("\u{11ab2}ᓇ", "???QZ", true) == (Damage { kinds: [:replaced] }, 3)
+}
+
+test "a missing end isn't called a cut unless the end mark was lost with it" {
+  expect diagnose("ᐊᒥ", ",7", false) == (Damage { kinds: [:dropped] }, 0)
+}
+
+test "a cut at any byte of any name is told apart from a cut between characters" {
+  for name in samples.names() {
+    for size in 0..name.text.size {
+      kept = name.text.bytes[..size]
+      kind: Kind = if kept.utf8() is none { :cut_inside } else { :cut_short }
+      expect diagnose(name.text, concat([kept, ",7,B\n"]), true) == (Damage { kinds: [kind] }, size)
+    }
+  }
+}
+
+test "whatever comes out, it's given a kind" (kept: u8, rest: List<u8>, had_end_mark: Bool) {
+  text = "ᐊ-\u{11ab2}ᒥ"
+  field = concat([text.bytes[..Int(kept) % text.size], rest])
+  if field.starts_with(text) { return }
+  (found, size) = diagnose(text, field, had_end_mark)
+  expect not found.kinds.is_empty() and size <= field.size
+}

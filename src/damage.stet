@@ -1,29 +1,39 @@
 // Tells what kind of damage turned a text into the bytes that came out. It applies each known fault
 // to the text, and sees which one gives those bytes.
+import ./encodings { Encoding }
 import ./tags
 
 pub table Kind | description: Str {
   dropped      | "characters dropped"
   replaced     | "replaced by ? or \u{fffd}"
+  misread      | "bytes read in the wrong encoding"
   bytes_lost   | "bytes dropped from inside a character"
   cut_inside   | "cut in the middle of a character"
   cut_short    | "cut short"
   unrecognized | "changed in a way that isn't recognized"
 }
 
-pub data Damage { kinds: List<Kind> }
+// If the bytes were misread, `read_as` has each encoding that would give the same result.
+pub data Damage { kinds: List<Kind>, read_as: Set<Encoding> = Set() }
 
 // What a fault turns a character into, if it touches it.
-type Fault = nothing | drop | replace(mark: Char, per: Unit)
+type Fault = nothing | drop | replace(mark: Char, per: Unit) | misread(Encoding, Undefined)
 
 // What a stage counts as one character. Java and JavaScript count UTF-16 units.
 type Unit = character | byte | utf16_unit
+
+// What a stage does with a byte that its encoding doesn't define.
+type Undefined = control_code | question_mark | replacement_mark | skip
 
 // If two faults explain the bytes equally well, the earlier is taken.
 fn known_faults() -> List<Fault> {
   var faults: List<Fault> = [:nothing, :drop]
   for mark in "?\u{fffd}".chars {
     for per in Unit.all { faults.push(:replace(mark, per)) }
+  }
+
+  for encoding in Encoding.all {
+    for undefined in Undefined.all { faults.push(:misread(encoding, undefined)) }
   }
 
   faults
@@ -34,6 +44,18 @@ fn Fault.apply(self, character: Char) -> Text {
     :nothing => "{character}"
     :drop => ""
     :replace(mark, per) => "{mark}".repeat(per.count_in(character))
+    :misread(encoding, undefined) =>
+      "{character}".bytes.map(byte => misread(byte, encoding, undefined)).join("")
+  }
+}
+
+fn misread(byte: u8, encoding: Encoding, undefined: Undefined) -> Text {
+  if encoding.decode(byte) is some(character) { return "{character}" }
+  match undefined {
+    :control_code => "{Char(byte)}"
+    :question_mark => "?"
+    :replacement_mark => "\u{fffd}"
+    :skip => ""
   }
 }
 
@@ -42,14 +64,6 @@ fn Unit.count_in(self, character: Char) -> Int {
     :character => 1
     :byte => character.utf8_size()
     :utf16_unit => if Int(character) > 0xffff { 2 } else { 1 }
-  }
-}
-
-fn Fault.kinds(self) -> List<Kind> {
-  match self {
-    :nothing => []
-    :drop => [:dropped]
-    :replace(_, _) => [:replaced]
   }
 }
 
@@ -73,6 +87,25 @@ fn fit(fault: Fault, text: Str, field: [u8]) -> Fit {
   Fit { fault, size, unmatched: text[matched..] }
 }
 
+fn all_fits(text: Str, field: [u8]) -> List<Fit> {
+  known_faults().map(fault => fit(fault, text, field))
+}
+
+// Names the damage, given the fits that are equally good.
+fn damage_of(best: [Fit]) -> Damage {
+  match best[0].fault {
+    :nothing => Damage { kinds: [] }
+    :drop => Damage { kinds: [:dropped] }
+    :replace(_, _) => Damage { kinds: [:replaced] }
+    :misread(_, _) => Damage {
+      kinds: [:misread],
+      read_as: Set.of(best.filter_map(found => {
+        if found.fault is :misread(encoding, _) { encoding } else { none }
+      })),
+    }
+  }
+}
+
 // `field` is what follows the tag, up to the next one. `had_end_mark` says whether the text entered
 // the stage with its end mark. Returns the damage, and how much of `field` the text became.
 pub fn diagnose(text: Str, field: [u8], had_end_mark: Bool) -> (Damage, Size) {
@@ -92,13 +125,9 @@ fn is_wrapped(text: Str, field: [u8]) -> Bool {
 
 // All of `field` came from the text, and it's all that did.
 fn diagnose_whole(text: Str, field: [u8]) -> Damage {
-  for fault in known_faults() {
-    found = fit(fault, text, field)
-    if found.unmatched.is_empty() and found.size == field.size {
-      return Damage { kinds: fault.kinds() }
-    }
-  }
-
+  exact =
+    all_fits(text, field).filter(found => found.unmatched.is_empty() and found.size == field.size)
+  if not exact.is_empty() { return damage_of(exact) }
   Damage { kinds: [if is_subsequence(field, text) { :bytes_lost } else { :unrecognized }] }
 }
 
@@ -113,22 +142,21 @@ fn is_subsequence(part: [u8], whole: [u8]) -> Bool {
 
 // What's left of the text is at the start of `field`, and nothing shows where it ends.
 fn diagnose_start(text: Str, field: [u8], had_end_mark: Bool) -> (Damage, Size) {
-  var best = fit(:nothing, text, field)
-  for fault in known_faults() {
-    found = fit(fault, text, field)
-    if found.size > best.size { best = found }
-  }
+  fits = all_fits(text, field)
+  size = fits.map(found => found.size).max() else panic("some faults are known")
+  best = fits.filter(found => found.size == size)
+  unmatched = best[0].unmatched
+  stump = stump_size(unmatched, field[size..])
 
-  var kinds = best.fault.kinds()
-  stump = stump_size(best.unmatched, field[best.size..])
+  var damage = damage_of(best)
   if stump > 0 {
-    kinds.push(:cut_inside)
-  } else if not best.unmatched.is_empty() {
+    damage.kinds.push(:cut_inside)
+  } else if not unmatched.is_empty() {
     // Only the loss of the end mark tells a cut from dropping the last characters.
-    kinds.push_unique(if had_end_mark { :cut_short } else { :dropped })
+    damage.kinds.push_unique(if had_end_mark { :cut_short } else { :dropped })
   }
 
-  (Damage { kinds }, best.size + stump)
+  (damage, size + stump)
 }
 
 // Returns how many bytes of the first character of `text` start `rest`, if they aren't a whole one.
@@ -137,4 +165,21 @@ fn stump_size(text: Str, rest: [u8]) -> Size {
   var size = 0
   while size < min(text.size, rest.size) and text[size] == rest[size] { size += 1 }
   size
+}
+
+// Describes damage of the same kinds to several texts, which together may narrow down an encoding.
+pub fn describe(group: [Damage]) -> Text {
+  require not group.is_empty()
+
+  common = Encoding.all.filter(encoding => group.all(damage => damage.read_as.has(encoding)))
+  titles = common.map(encoding => encoding.title).join(" or ")
+  phrases = group[0].kinds.map(kind => {
+    if kind is :misread and not common.is_empty() {
+      "{kind.description} ({titles})"
+    } else {
+      "{kind.description}"
+    }
+  })
+
+  phrases.join(", and ")
 }

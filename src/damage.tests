@@ -53,3 +53,28 @@ test "whatever comes out, it's given a kind" (kept: u8, rest: List<u8>, had_end_
   (found, size) = diagnose(text, field, had_end_mark)
   expect not found.kinds.is_empty() and size <= field.size
 }
+
+fn described(text: Str, field: [u8]) -> Text { describe([diagnose(text, field, true).0]) }
+
+const wrong = "bytes read in the wrong encoding"
+
+test described {
+  "ᐊᒥ", "á\u{90}\u{8a}á\u{92}¥QZ" => "{wrong} (Latin-1)"
+  "ᐊᒥ", "á\u{90}Šá’¥QZ"           => "{wrong} (Windows-1252)"
+  "ᐊᒥ", "á?Šá’¥QZ"                => "{wrong} (Windows-1252)"
+  "ᐊᒥ", "á\u{fffd}Šá’¥QZ"         => "{wrong} (Windows-1252)"
+  "ᐊᒥ", "áŠá’¥QZ"                 => "{wrong} (Windows-1252)"
+  "ᐊᒥ", "·êä·í•QZ"                => "{wrong} (Mac Roman)"
+  "ᐊᒥ", "ßÉèßÆÑQZ"                => "{wrong} (DOS code page 437 or DOS code page 850)"
+  "ᐊᒥ", "a\u{10}\na\u{12}%QZ"     => "{wrong} (7-bit ASCII)"
+  "ᐊᒥ", "·êä,7"                   => "{wrong} (Mac Roman), and cut short"
+  "ᐱ", "á\u{90}±QZ"               => "{wrong} (Latin-1 or Windows-1252)"
+}
+
+test "a second text can settle which encoding it was" {
+  either = diagnose("ᐱ", "á\u{90}±QZ", true).0
+  latin = diagnose("ᒥ", "á\u{92}¥QZ", true).0
+  mac = diagnose("ᒥ", "·í•QZ", true).0
+  expect describe([either, latin]) == "{wrong} (Latin-1)"
+  expect describe([latin, mac]) == wrong
+}

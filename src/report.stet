@@ -2,6 +2,7 @@
 import system
 import ./blame { Finding }
 import ./chain { Ending, StageRun }
+import ./damage
 import ./show
 import ./trace { Passage, Trace }
 
@@ -36,8 +37,8 @@ fn Report.describe_passage(self, passage: Passage, index: Size) -> Text {
     "  {names(passage.entered_intact)} entered intact, and {passage.findings.size} left changed.\n"
   }
 
-  for kinds, group in passage.findings.group_by(finding => finding.damage.kinds) {
-    text.add("  {names(group.size)}: {kinds.map(kind => kind.description).join(", and ")}\n")
+  for _, group in passage.findings.group_by(finding => finding.damage.kinds) {
+    text.add("  {names(group.size)}: {damage.describe(group.map(finding => finding.damage))}\n")
     for finding in @examples(group) { text.add(describe_finding(finding, index)) }
   }
 
@@ -59,8 +60,8 @@ fn Report.examples(self, group: [Finding]) -> [Finding] {
 }
 
 fn describe_finding(finding: Finding, index: Size) -> Text {
-  Finding { before, after, context, damage, .. } = finding
-  is_cut = damage.kinds.any(kind => kind is :cut_inside | :cut_short)
+  Finding { before, after, context, .. } = finding
+  is_cut = finding.damage.kinds.any(kind => kind is :cut_inside | :cut_short)
   next = if is_cut { " then {quoted(context)}" } else { "" }
   "    before  {quoted(before.bytes)} (pipe {index}, offset {before.at})\n{hex_rows(before.bytes)}"
     + "    after   {quoted(after.bytes)}{next} (pipe {index + 1}, offset {after.at})\n"

@@ -2,6 +2,7 @@
 import cli
 import io
 import ./chain { StageRun }
+import ./probe
 import ./records { Header, Layout, Template }
 import ./report { Report }
 import ./samples
@@ -35,15 +36,38 @@ fn save_pipes(folder: Path, input: [u8], runs: [StageRun]) {
   for index, stage in runs { io.save("{folder}/pipe-{index + 1}", stage.output.bytes) }
 }
 
-fn run(options: Options) {
-  layout = Layout { header: options.header, record: options.record }
+fn Options.layout(self) -> Layout { Layout { header: @header, record: @record } }
+
+fn Options.report(self) -> Report { Report { commands: @stages, shows_all: @all } }
+
+fn trace_pipeline(options: Options) {
   names = samples.names()
-  input = layout.render(names)
+  input = options.layout().render(names)
   runs = chain.run(options.stages, input, options.timeout else forever)
   if options.save is some(folder) { save_pipes(folder.path(), input, runs) }
+  io.write_stdout(options.report().describe_trace(trace.follow(names, input, runs), runs))
+}
 
-  wording = Report { commands: options.stages, shows_all: options.all }
-  io.write_stdout(wording.describe_trace(trace.follow(names, input, runs), runs))
+// The names are tried again too, since a cut only shows in long text, and an earlier stage may have
+// kept them from arriving intact.
+fn probe_stages(options: Options) {
+  all = samples.characters() + samples.names()
+  io.write_stdout(report.introduce_probes(all))
+
+  var shaped = options.layout().render(all.map(sample => probe.stand_in(sample)))
+  for index, command in options.stages {
+    found = probe.probe_stage(all, shaped, input => {
+      chain.run_alone(command, input, options.timeout else forever)
+    })
+
+    io.write_stdout(options.report().describe_probe(found, index))
+    shaped = found.rehearsal.output.bytes
+  }
+}
+
+fn run(options: Options) {
+  trace_pipeline(options)
+  probe_stages(options)
 }
 
 fn main() -> u8 {

@@ -12,6 +12,33 @@ fn traced(result: CommandResult, stage: Int) -> Text {
   part.cut('\n').1 else panic("a stage has a heading")
 }
 
+// Returns what the report says about the probe of one stage.
+fn probed(result: CommandResult, stage: Int) -> Text {
+  probes = result.stdout.cut_text("Probing").1 else panic("no stage was probed")
+  traced(CommandResult { stdout: probes }, stage).trim_end()
+}
+
+test "a probe finds harm that an earlier stage hid" with scenarios {
+  with_tool(() => {
+    result = run_command("ascii 'replace ᖅ q' cat")
+    expect traced(result, 2) == "  No name entered intact."
+    expect probed(result, 1).starts_with("""
+        726 characters and 15 names: replaced by ? or \u{fffd}
+          ᐀ U+1400 to ᙿ U+167F, ᢰ U+18B0 to ᣵ U+18F5, \u{11ab0} U+11AB0 to \u{11abf} U+11ABF
+      """)
+    expect probed(result, 2) == """
+        1 character and 11 names: changed in a way that isn't recognized
+          ᖅ U+1585
+          before  "ᖅ"
+                  e1 96 85
+          after   "q"
+                  71
+        725 characters and 4 names: unharmed
+      """
+    expect probed(result, 3) == "  726 characters and 15 names: unharmed"
+  })
+}
+
 test "the stage that changes the text is blamed, and not those around it" with scenarios {
   with_tool(() => {
     result = run_command("cat ascii cat")

@@ -3,11 +3,15 @@ import system
 import ./blame { Finding }
 import ./chain { Ending, StageRun }
 import ./damage
+import ./probe { Probe }
+import ./samples { Sample }
 import ./show
 import ./trace { Passage, Trace }
 
 // Ten syllabics.
 const bytes_per_row = 30
+
+const ranges_per_row = 4
 
 // With `shows_all`, every finding's bytes are shown, and not just one of each kind.
 pub data Report { commands: List<Text>, shows_all: Bool }
@@ -37,11 +41,7 @@ fn Report.describe_passage(self, passage: Passage, index: Size) -> Text {
     "  {names(passage.entered_intact)} entered intact, and {passage.findings.size} left changed.\n"
   }
 
-  for _, group in passage.findings.group_by(finding => finding.damage.kinds) {
-    text.add("  {names(group.size)}: {damage.describe(group.map(finding => finding.damage))}\n")
-    for finding in @examples(group) { text.add(describe_finding(finding, index)) }
-  }
-
+  text.add(@describe_findings(passage.findings, index))
   if passage.vanished > 0 {
     text.add("  {names(passage.vanished)} went out of sight here.\n")
   }
@@ -55,17 +55,58 @@ fn Report.describe_passage(self, passage: Passage, index: Size) -> Text {
   text
 }
 
-fn Report.examples(self, group: [Finding]) -> [Finding] {
-  if @shows_all { group } else { group.first_items(1) }
+pub fn introduce_probes(all: [Sample]) -> Text {
+  "\nProbing each stage alone with {count_samples(all)}\n"
 }
 
-fn describe_finding(finding: Finding, index: Size) -> Text {
+pub fn Report.describe_probe(self, found: Probe, index: Size) -> Text {
+  untested = found.trials.filter(trial => trial.outcome is :untested).map(trial => trial.sample)
+  findings = found.trials.filter_map(trial => {
+    if trial.outcome is :damaged(finding) { finding } else { none }
+  })
+
+  var text = @heading(index) + @describe_findings(findings, none)
+  unharmed = found.trials.filter(trial => trial.outcome is :unharmed).map(trial => trial.sample)
+  if not unharmed.is_empty() { text.add("  {count_samples(unharmed)}: unharmed\n") }
+  if not untested.is_empty() {
+    text.add("  {count_samples(untested)}: couldn't be followed through it, so not tested\n")
+  }
+
+  text + describe_trouble(found.rehearsal)
+}
+
+// `pipe` is the number of the stage's input, if the findings are from the whole pipeline's run.
+fn Report.describe_findings(self, findings: [Finding], pipe: Size?) -> Text {
+  var text = ""
+  for _, group in findings.group_by(finding => finding.damage.kinds) {
+    description = damage.describe(group.map(finding => finding.damage))
+    text.add(describe_group(group.map(finding => finding.sample), description))
+    for finding in group.first_items(if @shows_all { group.size } else { 1 }) {
+      text.add(describe_finding(finding, pipe))
+    }
+  }
+
+  text
+}
+
+fn describe_group(group: [Sample], description: Str) -> Text {
+  ranges = show.ranges(group.filter_map(sample => sample.character()))
+  "  {count_samples(group)}: {description}\n"
+    + ranges.chunks(ranges_per_row).map(row => "    {row.join(", ")}\n").join("")
+}
+
+fn describe_finding(finding: Finding, pipe: Size?) -> Text {
   Finding { before, after, context, .. } = finding
   is_cut = finding.damage.kinds.any(kind => kind is :cut_inside | :cut_short)
   next = if is_cut { " then {quoted(context)}" } else { "" }
-  "    before  {quoted(before.bytes)} (pipe {index}, offset {before.at})\n{hex_rows(before.bytes)}"
-    + "    after   {quoted(after.bytes)}{next} (pipe {index + 1}, offset {after.at})\n"
+  "    before  {quoted(before.bytes)}{place(pipe, before.at)}\n"
+    + hex_rows(before.bytes)
+    + "    after   {quoted(after.bytes)}{next}{place(pipe.map(number => number + 1), after.at)}\n"
     + hex_rows(after.bytes)
+}
+
+fn place(pipe: Int?, at: Size) -> Text {
+  if pipe is some(number) { " (pipe {number}, offset {at})" } else { "" }
 }
 
 fn quoted(bytes: [u8]) -> Text { "\"{show.escaped(bytes)}\"" }
@@ -94,3 +135,10 @@ fn describe_ending(ending: Ending) -> Text {
 }
 
 fn names(count: Int) -> Text { count.with_noun("name", "names") }
+
+fn count_samples(all: [Sample]) -> Text {
+  singles = all.count(sample => sample.character() is not none)
+  characters = singles.with_noun("character", "characters")
+  if singles == 0 { return names(all.size) }
+  if singles == all.size { characters } else { "{characters} and {names(all.size - singles)}" }
+}

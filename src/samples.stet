@@ -1,4 +1,5 @@
 // The text that's sent through the stages.
+import unicode
 import ./tags { TagNumber }
 
 pub data Sample { number: TagNumber, text: Text }
@@ -26,6 +27,26 @@ const made_up_names: List<Text> = [
 
 pub fn names() -> List<Sample> { numbered(made_up_names, 1) }
 
+// The first and last code point of each of Unicode's blocks of Canadian syllabics.
+const blocks = [(0x1400, 0x167f), (0x18b0, 0x18f5), (0x11ab0, 0x11abf)]
+
+// Every syllabic by itself. Their numbers follow those of the names.
+pub fn characters() -> List<Sample> {
+  var texts = List<Text>()
+  for (first, last) in blocks {
+    for code in first..=last {
+      texts.push("{Char.of(u32(code)) else panic("the blocks have no surrogates")}")
+    }
+  }
+
+  numbered(texts, made_up_names.size + 1)
+}
+
+// Returns none for a name.
+pub fn Sample.character(self) -> Char? {
+  if @text.char_list() is [only] { only } else { none }
+}
+
 fn numbered(texts: [Text], first: Int) -> List<Sample> {
   List.filled_by(texts.size, index => Sample { number: first + index, text: texts[index] })
 }
@@ -36,4 +57,10 @@ test "a field of any width up to 90 bytes cuts some name inside a character" {
       "{tags.tag(name.number)}{name.text}".bytes.first_items(width).utf8() is none
     })
   }
+}
+
+test "the characters are all of Unicode's Canadian syllabics" {
+  ranges = unicode.property_ranges("Canadian_Aboriginal") else panic("it's a script")
+  expect ranges == blocks.flat_map(block => [block.0, block.1])
+  expect characters().size == 726
 }

@@ -24,6 +24,29 @@ fn is_visible(character: Char) -> Bool {
 // Unlike `escaped`, this is never ambiguous.
 pub fn hex(bytes: [u8]) -> Text { bytes.map(byte => Int(byte).hex(2)).join(" ") }
 
+// Lists characters with their code points, joining each run of consecutive ones into a range.
+pub fn ranges(characters: [Char]) -> List<Text> {
+  var runs = List<(Char, Char)>()
+  for character in characters {
+    if edit runs.last() is some(run) and Int(run.1) + 1 == Int(character) {
+      run.1 = character
+    } else {
+      runs.push((character, character))
+    }
+  }
+
+  runs.map(((first, last)) => {
+    if first == last { named(first) } else { "{named(first)} to {named(last)}" }
+  })
+}
+
+fn named(character: Char) -> Text { "{character} U+{Int(character).hex(4).upper_ascii()}" }
+
+test "consecutive characters are shown as a range" {
+  expect ranges("ᐁᐂᐃᐅ\u{11ab2}".char_list())
+    == ["ᐁ U+1401 to ᐃ U+1403", "ᐅ U+1405", "\u{11ab2} U+11AB2"]
+}
+
 test escaped {
   "ᐊ ?"             => "ᐊ ?"
   [0xe1, 0x90, ','] => `\xe1\x90,`

@@ -31,6 +31,8 @@ pub fn Pipe.new(take recording: Recording) -> Pipe {
 // A pipe that carried all of `bytes`.
 pub fn Pipe.of(take bytes: List<u8>) -> Pipe { Pipe.new(Recording { bytes, is_complete: true }) }
 
+pub fn Pipe.tag_count(self) -> Size { @tag_offsets.size }
+
 // Whether the sample's text should start at `at`, because its tag ends there.
 pub spec fn follows_tag(bytes: [u8], at: Int, number: TagNumber) -> Bool {
   tag_size <= at <= bytes.size and tag_at(bytes, at - tag_size) == number

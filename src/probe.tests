@@ -26,7 +26,9 @@ fn word_for(outcome: Outcome) -> Text {
   match outcome {
     :unharmed => "unharmed"
     :damaged(finding) => "{finding.damage.kinds[0]}"
-    :untested => "untested"
+    :stops(_, _) => "stops"
+    :loses_records => "loses_records"
+    :untested(obstacle) => "{obstacle}"
   }
 }
 
@@ -54,10 +56,77 @@ test "the stage gets clean text, in the shape that earlier stages gave the recor
 test "a sample whose stand-in was cut earlier, or is filtered out here, isn't tested" {
   records = rehearsed().replace("XXXXXXXXXXXXQZ", "XXXX")
   expect outcomes(records, input => wrote(input.replace("ZQ0002", "")))
-    == "unharmed untested unharmed unharmed untested"
+    == "unharmed not_passed_on unharmed unharmed not_delivered"
 }
 
 test "nothing is tested if the stage doesn't finish even with stand-ins" {
   expect outcomes(rehearsed(), input => StageRun { ..wrote(input), ending: :timed_out })
-    == "untested untested untested untested untested"
+    == "timed_out timed_out timed_out timed_out timed_out"
+}
+
+test "a stage that dies with its output half written harms only what it died of" {
+  // Its output ends inside the character of the record before.
+  crash = outcomes(rehearsed(), input => {
+    at = input.find_bytes("ZQ0002ᐅ") else return wrote(input)
+    wrote(input[..at - 5], code: 1)
+  })
+
+  expect crash == "unharmed stops unharmed unharmed unharmed"
+}
+
+test "a stage that quietly skips some records harms their samples" {
+  expect outcomes(rehearsed(), input => {
+    wrote(input.split('\n').filter(line => not line.contains("ᒥ")).join("\n"))
+  }) == "unharmed unharmed loses_records unharmed loses_records"
+}
+
+test "a stage that carries on is judged by its output, whatever its exit code" {
+  expect outcomes(rehearsed(), input => {
+    wrote(input.replace("ᐅ", ""), code: if input.contains("ᐅ") { 1 } else { 0 })
+  }) == "unharmed dropped unharmed unharmed unharmed"
+}
+
+test "a run that times out isn't repeated, and what wasn't read isn't judged" {
+  var runs = 0
+  stalled = outcomes(rehearsed(), input => {
+    runs += 1
+    at = input.find_bytes("ᐅ") else return wrote(input)
+    output = Recording { bytes: input[..at + 1], is_complete: false }
+    StageRun { output, errors: [], ending: :timed_out }
+  })
+
+  expect stalled == "unharmed timed_out timed_out timed_out timed_out" and runs == 2
+}
+
+table Reaction  | outcome: Str {
+  keep          | "unharmed"
+  drop          | "dropped"
+  question_mark | "replaced"
+  skip_record   | "loses_records"
+  crash         | "stops"
+}
+
+test "whatever a stage does to each character, the probe says just that" (plan: [Reaction; 20]) {
+  characters = samples.characters()[..plan.size]
+  records = Layout { header: none, record: `{id},{name}` }.render(characters.map(c => stand_in(c)))
+  found = probe_stage(characters, records, input => {
+    var output = List<u8>()
+    for line in input.trim_end().split('\n') {
+      index = characters.find_where(character => line.contains(character.text))
+      text = if index is some(at) { characters[at].text } else { "-" }
+      match if index is some(at) { plan[at] } else { Reaction.keep } {
+        :keep => output.extend(line)
+        :drop => output.extend(line.replace(text, ""))
+        :question_mark => output.extend(line.replace(text, "?"))
+        :skip_record => continue
+        :crash => return wrote(output, code: 1)
+      }
+
+      output.push('\n')
+    }
+
+    wrote(output)
+  })
+
+  for index, trial in found.trials { expect word_for(trial.outcome) == plan[index].outcome }
 }

@@ -3,7 +3,7 @@ import system
 import ./blame { Finding }
 import ./chain { Ending, StageRun }
 import ./damage
-import ./probe { Probe }
+import ./probe { Outcome, Probe }
 import ./samples { Sample }
 import ./show
 import ./trace { Passage, Trace }
@@ -60,19 +60,32 @@ pub fn introduce_probes(all: [Sample]) -> Text {
 }
 
 pub fn Report.describe_probe(self, found: Probe, index: Size) -> Text {
-  untested = found.trials.filter(trial => trial.outcome is :untested).map(trial => trial.sample)
   findings = found.trials.filter_map(trial => {
     if trial.outcome is :damaged(finding) { finding } else { none }
   })
 
   var text = @heading(index) + @describe_findings(findings, none)
-  unharmed = found.trials.filter(trial => trial.outcome is :unharmed).map(trial => trial.sample)
-  if not unharmed.is_empty() { text.add("  {count_samples(unharmed)}: unharmed\n") }
-  if not untested.is_empty() {
-    text.add("  {count_samples(untested)}: couldn't be followed through it, so not tested\n")
+  others = found.trials.filter(trial => trial.outcome is not :damaged(_))
+  for description, group in others.group_by(trial => describe_outcome(trial.outcome)) {
+    members = group.map(trial => trial.sample)
+    text.add(match group[0].outcome {
+      :unharmed | :untested(_) => "  {count_samples(members)}: {description}\n"
+      :stops(_, errors) => describe_group(members, description) + last_message(errors, "    ")
+      :loses_records | :damaged(_) => describe_group(members, description)
+    })
   }
 
   text + describe_trouble(found.rehearsal)
+}
+
+fn describe_outcome(outcome: Outcome) -> Text {
+  match outcome {
+    :unharmed => "unharmed"
+    :damaged(finding) => damage.describe([finding.damage])
+    :stops(ending, _) => "the stage stopped early and {describe_ending(ending)}"
+    :loses_records => "records went missing"
+    :untested(obstacle) => "not tested, because {obstacle.description}"
+  }
 }
 
 // `pipe` is the number of the stage's input, if the findings are from the whole pipeline's run.
@@ -118,12 +131,13 @@ fn hex_rows(bytes: [u8]) -> Text {
 // Says nothing of a stage that succeeded.
 fn describe_trouble(stage: StageRun) -> Text {
   if stage.ending is :exited(0) { return "" }
-  var text = "  It {describe_ending(stage.ending)}.\n"
-  if stage.errors.trim().split('\n').last() is some(line) and not line.is_empty() {
-    text.add("  Its last message: {show.escaped(line)}\n")
-  }
+  "  It {describe_ending(stage.ending)}.\n" + last_message(stage.errors, "  ")
+}
 
-  text
+fn last_message(errors: [u8], indent: Str) -> Text {
+  (earlier, last_line) = errors.trim().cut_last('\n')
+  line = last_line else earlier
+  if line.is_empty() { "" } else { "{indent}Its last message: {show.escaped(line)}\n" }
 }
 
 fn describe_ending(ending: Ending) -> Text {

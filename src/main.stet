@@ -2,11 +2,12 @@
 import cli
 import io
 import ./chain { StageRun }
-import ./probe
+import ./probe { Probe }
 import ./records { Header, Layout, Template }
 import ./report { Report }
 import ./samples
-import ./trace
+import ./trace { Trace }
+import ./verdict { Verdict }
 
 // Finds which command of a pipeline garbles Inuktitut syllabics.
 data Options {
@@ -40,21 +41,25 @@ fn Options.layout(self) -> Layout { Layout { header: @header, record: @record } 
 
 fn Options.report(self) -> Report { Report { commands: @stages, shows_all: @all } }
 
-fn trace_pipeline(options: Options) {
+fn trace_pipeline(options: Options) -> (Trace, List<StageRun>) {
   names = samples.names()
   input = options.layout().render(names)
   runs = chain.run(options.stages, input, options.timeout else forever)
   if options.save is some(folder) { save_pipes(folder.path(), input, runs) }
-  io.write_stdout(options.report().describe_trace(trace.follow(names, input, runs), runs))
+
+  found = trace.follow(names, input, runs)
+  io.write_stdout(options.report().describe_trace(found, runs))
+  (found, runs)
 }
 
 // The names are tried again too, since a cut only shows in long text, and an earlier stage may have
 // kept them from arriving intact.
-fn probe_stages(options: Options) {
+fn probe_stages(options: Options) -> List<Probe> {
   all = samples.characters() + samples.names()
   io.write_stdout(report.introduce_probes(all))
 
   var shaped = options.layout().render(all.map(sample => probe.stand_in(sample)))
+  var probes = List<Probe>()
   for index, command in options.stages {
     found = probe.probe_stage(all, shaped, input => {
       chain.run_alone(command, input, options.timeout else forever)
@@ -62,16 +67,22 @@ fn probe_stages(options: Options) {
 
     io.write_stdout(options.report().describe_probe(found, index))
     shaped = found.rehearsal.output.bytes
+    probes.push(found)
   }
+
+  probes
 }
 
-fn run(options: Options) {
-  trace_pipeline(options)
-  probe_stages(options)
+fn run(options: Options) -> Verdict {
+  (found, runs) = trace_pipeline(options)
+  probes = probe_stages(options)
+  result = verdict.judge(found, runs, probes)
+  io.write_stdout(options.report().conclude(result, found, probes))
+  result
 }
 
 fn main() -> u8 {
   options = cli.read<Options>("syllatap") catch e { return cli.report(e) }
-  run(options) catch e { return io.report(2, "syllatap: {e}") }
-  0
+  result = run(options) catch e { return io.report(2, "syllatap: {e}") }
+  result.exit_code
 }

@@ -106,6 +106,43 @@ test "a stage that fails is reported with its message" with scenarios {
   })
 }
 
+// Returns the exit code and the report's last paragraph.
+fn conclusion(arguments: Str) -> Text {
+  result = run_command(arguments)
+  "{result.exit_code} {result.stdout.split_text("\n\n").last() else panic("a split has a part")}"
+}
+
+test "the report ends by naming the stages at fault" with scenarios {
+  with_tool(() => {
+    expect conclusion("cat ascii 'cut 30'") == """
+      1 Stage 2 changed 15 names: ascii
+      Stage 3 harms clean text when run alone: cut 30
+
+      """
+    expect conclusion("'replace ᙿ ?'") == """
+      1 Stage 1 harms clean text when run alone: replace ᙿ ?
+      Even so, the names that were followed all arrived intact.
+
+      """
+    expect conclusion("reverse ascii reverse")
+      == "1 Names arrived changed, but no one stage can be blamed.\n"
+  })
+}
+
+test "a pipeline that divides characters between reads is clean" with scenarios {
+  with_tool(() => {
+    expect conclusion("'dribble {each(100, 257)}' cat")
+      == "0 No damage: every name arrived intact, and no stage harms any syllabic.\n"
+  })
+}
+
+test "a pipeline that couldn't be checked in full isn't called clean" with scenarios {
+  with_tool(() => {
+    arguments = each("cat missing", "reverse reverse", "--timeout 5s 'stall-after 10'")
+    expect conclusion(arguments) == "3 No damage was found, but not everything could be checked.\n"
+  })
+}
+
 test "a wrong command line exits with 2" with scenarios {
   with_tool(() => {
     for arguments in ["", "--record x cat", "--header zq0001 cat", "--timeout 0s cat"] {

@@ -30,6 +30,10 @@ pub data Trial { sample: Sample, outcome: Outcome }
 // `rehearsal` is the stage's run with nothing but stand-ins. Its output is the next stage's input.
 pub data Probe { trials: List<Trial>, rehearsal: StageRun }
 
+pub fn Probe.found_harm(self) -> Bool {
+  @trials.any(trial => trial.outcome is :damaged(_) | :stops(_, _) | :loses_records)
+}
+
 // It has as many bytes as the text, so that records with columns of fixed width stay valid.
 pub fn stand_in(sample: Sample) -> Sample {
   Sample { ..sample, text: "X".repeat(sample.text.size) }

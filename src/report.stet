@@ -7,6 +7,7 @@ import ./probe { Outcome, Probe }
 import ./samples { Sample }
 import ./show
 import ./trace { Passage, Trace }
+import ./verdict { Verdict }
 
 // Ten syllabics.
 const bytes_per_row = 30
@@ -30,8 +31,10 @@ pub fn Report.describe_trace(self, found: Trace, runs: [StageRun]) -> Text {
   text + "\nAt the end: {intact} intact, {changed} changed, {missing} not seen.\n"
 }
 
-fn Report.heading(self, index: Size) -> Text {
-  "\nStage {index + 1}: {show.escaped(system.raw_name_bytes(@commands[index]))}\n"
+fn Report.heading(self, index: Size) -> Text { "\nStage {index + 1}: {@command(index)}\n" }
+
+fn Report.command(self, index: Size) -> Text {
+  show.escaped(system.raw_name_bytes(@commands[index]))
 }
 
 fn Report.describe_passage(self, passage: Passage, index: Size) -> Text {
@@ -88,6 +91,35 @@ fn describe_outcome(outcome: Outcome) -> Text {
   }
 }
 
+pub fn Report.conclude(self, result: Verdict, found: Trace, probes: [Probe]) -> Text {
+  match result {
+    :clean => "\nNo damage: every name arrived intact, and no stage harms any syllabic.\n"
+    :incomplete => "\nNo damage was found, but not everything could be checked.\n"
+    :damaged => "\n" + @name_culprits(found, probes)
+  }
+}
+
+fn Report.name_culprits(self, found: Trace, probes: [Probe]) -> Text {
+  var text = ""
+  for index, passage in found.passages {
+    if not passage.findings.is_empty() {
+      text.add("Stage {index + 1} changed {names(passage.findings.size)}: {@command(index)}\n")
+    } else if probes[index].found_harm() {
+      text.add("Stage {index + 1} harms clean text when run alone: {@command(index)}\n")
+    }
+  }
+
+  if text.is_empty() {
+    return "Names arrived changed, but no one stage can be blamed.\n"
+  }
+
+  if found.arrivals.all(condition => condition is :intact) {
+    text.add("Even so, the names that were followed all arrived intact.\n")
+  }
+
+  text
+}
+
 // `pipe` is the number of the stage's input, if the findings are from the whole pipeline's run.
 fn Report.describe_findings(self, findings: [Finding], pipe: Size?) -> Text {
   var text = ""
@@ -111,7 +143,8 @@ fn describe_group(group: [Sample], description: Str) -> Text {
 fn describe_finding(finding: Finding, pipe: Size?) -> Text {
   Finding { before, after, context, .. } = finding
   is_cut = finding.damage.kinds.any(kind => kind is :cut_inside | :cut_short)
-  next = if is_cut { " then {quoted(context)}" } else { "" }
+  rest_of_line = context.first_items(context.find_or_end('\n') + 1)
+  next = if is_cut { " then {quoted(rest_of_line)}" } else { "" }
   "    before  {quoted(before.bytes)}{place(pipe, before.at)}\n"
     + hex_rows(before.bytes)
     + "    after   {quoted(after.bytes)}{next}{place(pipe.map(number => number + 1), after.at)}\n"

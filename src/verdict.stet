@@ -1,0 +1,36 @@
+// Sums up the run of the whole pipeline and the probes.
+import ./chain { StageRun }
+import ./probe { Probe }
+import ./trace { Trace }
+
+pub table Verdict | exit_code: u8 {
+  clean           | 0
+  damaged         | 1
+  incomplete      | 3
+}
+
+pub fn judge(found: Trace, runs: [StageRun], probes: [Probe]) -> Verdict {
+  // Damage is never passed over.
+  claim if found.passages.any(passage => not passage.findings.is_empty()) { result is :damaged }
+
+  // A pipeline is clean exactly if every stage succeeded, every name arrived intact without being
+  // changed on the way, and every sample came unharmed through every stage alone.
+  claim (result is :clean)
+    == (runs.all(stage => stage.ending is :exited(0))
+      and found.arrivals.all(condition => condition is :intact)
+      and found.passages.all(passage => passage.findings.is_empty())
+      and every stage in probes {
+        every trial in stage.trials { trial.outcome is :unharmed }
+      })
+
+  if found.passages.any(passage => not passage.findings.is_empty())
+      or found.arrivals.any(condition => condition is :changed)
+      or probes.any(stage => stage.found_harm()) {
+    return :damaged
+  }
+
+  has_gaps = runs.any(stage => stage.ending is not :exited(0))
+    or found.arrivals.any(condition => condition is :absent | :unread)
+    or probes.any(stage => stage.trials.any(trial => trial.outcome is :untested(_)))
+  if has_gaps { :incomplete } else { :clean }
+}

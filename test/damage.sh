@@ -1,0 +1,74 @@
+#!/bin/sh
+# Runs pipelines of real commands, each with a known fault.
+set -eu
+export LC_ALL=C
+
+check() {
+  expected_code=$1
+  shift
+  code=0
+  "$PROGRAM" "$@" > out || code=$?
+  [ "$code" = "$expected_code" ] || { echo "$*: exit code $code"; cat out; exit 1; }
+}
+
+says() {
+  grep -qF -- "$1" out || { echo "expected '$1' in:"; cat out; exit 1; }
+}
+
+# Sound stages, which reshape the records and divide every character between writes.
+check 0 --header 'id,name,grade,mark' 'tail -n +2' 'dd bs=1 2> /dev/null' 'sort -t , -k 2 -r' \
+  "awk -F , '{ printf \"Report card\\n%-120s|%s\\n\", \$2, \$4 }'" 'tr A-Z a-z'
+check 0 'head -c 9 > start; cat > rest; cat start; sleep 0.2; cat rest' cat
+
+# The example in README.md.
+check 1 "tr , '\t'" 'iconv -f UTF-8 -t ASCII//TRANSLIT' 'cut -b 1-30'
+says '726 characters and 15 names: replaced by ?'
+says 'Stage 2 changed 15 names'
+says 'Stage 3 harms clean text when run alone'
+
+check 1 cat 'iconv -c -f UTF-8 -t LATIN1'
+says '726 characters and 15 names: characters dropped'
+
+for pair in LATIN1:Latin-1 MACINTOSH:'Mac Roman' IBM437:'DOS code page 437' \
+  IBM850:'DOS code page 850'; do
+  check 1 "iconv -f ${pair%:*} -t UTF-8"
+  says " names: bytes read in the wrong encoding (${pair#*:})"
+done
+
+# Windows-1252 has no character for byte 90, and iconv stops there.
+check 1 'iconv -f CP1252 -t UTF-8'
+says '612 characters and 2 names: bytes read in the wrong encoding (Windows-1252)'
+says '114 characters and 13 names: the stage stopped early and exited with code 1'
+
+check 1 "tr '\200-\377' '\000-\177'"
+says '726 characters and 15 names: bytes read in the wrong encoding (7-bit ASCII)'
+
+# This takes bytes 85 and a0 for white space at the end of a field.
+check 1 "perl -Mfeature=unicode_strings -pe 's/\s+,/,/g'"
+says '22 characters and 9 names: cut in the middle of a character'
+
+# A command line needn't be UTF-8.
+check 1 "tr -d $(printf '\205')"
+says 'Stage 1: tr -d \x85'
+says 'bytes dropped from inside a character'
+
+# A later stage gets probes in its own format.
+check 1 "tr , '|'" "awk -F '|' 'NF == 4 { sub(/ᖅ/, \"?\", \$2); print \$2 }'"
+says '    ᖅ U+1585'
+says '725 characters and 4 names: unharmed'
+
+check 3 gzip gunzip
+says 'At the end: 15 intact'
+
+# Each run of bytes in a report is in the saved pipe, at the offset that's given.
+check 1 --all --save pipes 'cut -b 1-60' 'fold -b -w 31' 'iconv -c -f LATIN1 -t UTF-8'
+perl -0777 -ne '
+  while (/\(pipe (\d+), offset (\d+)\)\n((?: {12}[0-9a-f ]+\n)*)/g) {
+    my ($pipe, $offset, $hex) = ($1, $2, $3);
+    my $shown = pack "H*", $hex =~ s/\s//gr;
+    open my $file, "<", "pipes/pipe-$pipe" or die $!;
+    substr(<$file>, $offset, length $shown) eq $shown or die "pipe $pipe differs at $offset";
+    $checked++;
+  }
+  $checked == 30 or die "checked $checked excerpts";
+' out

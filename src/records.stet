@@ -4,8 +4,12 @@ import ./samples { Sample }
 import ./tags
 
 // Text that the user chose. A tag in it would be taken for one of ours.
-pub type Header = Text where tags.find_tag(it) is none, "can't contain ZQ and four digits"
+pub type Header = Text where not may_form_tag(it), "can't contain ZQ and four digits"
 pub type Template = Header where it.contains(`{name}`), `has to contain {name}`
+
+fn may_form_tag(text: Str) -> Bool {
+  tags.find_tag(text.replace(`{id}`, "0000").replace(`{name}`, tags.end_mark)) is not none
+}
 
 pub data Layout { header: Header?, record: Template }
 
@@ -28,4 +32,11 @@ test "each sample fills two records, below the header" {
   layout = Layout { header: "id;name", record: `{id};{name};{name}` }
   expect layout.render([Sample { number: 7, text: "ᐊᒥ" }])
     == "id;name\n1;ZQ0007ᐊᒥQZ;ZQ0007ᐊᒥQZ\n2;ZQ0007ᐊᒥ;ZQ0007ᐊᒥ\n".bytes
+}
+
+test may_form_tag {
+  `{id},{name},7,B` => false
+  `zq0001,{name}`   => true
+  `ZQ00{id},{name}` => true
+  `{name}Q0001`     => true
 }

@@ -20,6 +20,13 @@ test "any bytes pass through every tap unchanged" (input: List<u8>) with scenari
   })
 }
 
+test "a divided character arrives whole, in whatever order the taps run" with scenarios {
+  with_shell(() => {
+    runs = simulate(only: [], () => run(["dribble 1", "cat", "dribble 2"], "ᐊ\u{11ab2}", forever))
+    expect runs == List.filled(3, finished("ᐊ\u{11ab2}"))
+  })
+}
+
 test "a stage's errors and exit code are kept" with scenarios {
   with_shell(() => {
     stage = run_alone("missing", "a", forever)

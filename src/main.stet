@@ -83,6 +83,11 @@ fn run(options: Options) -> Verdict {
 
 fn main() -> u8 {
   options = cli.read<Options>("syllatap") catch e { return cli.report(e) }
-  result = run(options) catch e { return io.report(2, "syllatap: {e}") }
+  result = run(options) catch e {
+    // The report's reader has gone, as after `| head`.
+    if e is io.Error { reason: :closed, .. } { return 141 }
+    return io.report(2, "syllatap: {e}")
+  }
+
   result.exit_code
 }

@@ -1,5 +1,5 @@
 // These tests run the real main on a simulated machine, with the commands of fake_shell.tests.
-import server/scenarios { CommandResult, run_command }
+import server/scenarios { CommandResult, run_command, start_command }
 import ./fake_shell
 
 fn with_tool(scene: fn()) {
@@ -148,5 +148,13 @@ test "a wrong command line exits with 2" with scenarios {
     for arguments in ["", "--record x cat", "--header zq0001 cat", "--timeout 0s cat"] {
       expect run_command(arguments) is CommandResult { exit_code: 2, stdout: "", .. }
     }
+  })
+}
+
+test "a reader that goes away ends the tool with 141" with scenarios {
+  with_tool(() => {
+    process = start_command("cat")
+    process.close_output()
+    expect process.wait_for_exit(1m) == 141
   })
 }

@@ -8,8 +8,8 @@ import ./chain { Ending, StageRun }
 import ./pipes { Pipe }
 import ./samples { Sample }
 
-// When a run loses records, it's repeated for this many parts of its samples. Halves would take
-// nearly twice as many runs for a stage that fails on every character.
+// When a run loses records, it's repeated for about this many parts of its samples. Halves would
+// take nearly twice as many runs for a stage that fails on every character.
 const parts_per_split = 8
 
 pub type Outcome =
@@ -100,7 +100,7 @@ fn Baseline.try_batch<E>(
       :loses_records
     }
   } else {
-    for part in batch.chunks(batch.size.ceil_div(parts_per_split)) {
+    for part in batch.chunks(max(batch.size / parts_per_split, 1)) {
       @try_batch(part, run, edit outcomes)
     }
   }

@@ -57,6 +57,11 @@ check 1 "tr , '|'" "awk -F '|' 'NF == 4 { sub(/ᖅ/, \"?\", \$2); print \$2 }'"
 says '    ᖅ U+1585'
 says '725 characters and 4 names: unharmed'
 
+# A stage that fails on every character is run no more often than README.md says.
+check 1 'echo >> runs; iconv -f UTF-8 -t ASCII'
+says '726 characters and 15 names: the stage stopped early and exited with code 1'
+[ "$(wc -l < runs)" -le 900 ]
+
 check 3 gzip gunzip
 says 'At the end: 15 intact'
 

@@ -1,0 +1,137 @@
+#!/bin/sh
+# Runs real commands that lay records out in columns, and read them from there.
+set -eu
+export LC_ALL=C
+
+# Compares the whole report with standard input.
+reports() {
+  expected_code=$1
+  shift
+  cat > expected
+  code=0
+  "$PROGRAM" "$@" > out || code=$?
+  diff expected out || { echo "$*: wrong report"; exit 1; }
+  [ "$code" = "$expected_code" ] || { echo "$*: exit code $code"; exit 1; }
+}
+
+# Writes a Perl program that counts characters or bytes, and runs some code for each line.
+program() {
+  if [ "$2" = characters ]; then echo 'use open qw(:std :utf8);'; fi > "$1"
+  printf 'while (<STDIN>) { %s }\n' "$3" >> "$1"
+}
+
+# Writes pad.pl and card.pl, given what they count, the column's width and any fault of card.pl's.
+columns() {
+  program pad.pl "$1" 'chomp; @f = split /,/; printf "%-'"$2"'s%2d\n", $f[1], $f[2]'
+  field=A
+  if [ "$1" = bytes ]; then field=a; fi
+  program card.pl "$1" '($n, $g) = unpack "'"$field$2 ${field}2"'"; $g =~ /\d/ or die "no grade\n";
+    '"${3-}"'; print "$n: grade $g\n"'
+}
+
+cat > clean <<'END'
+Following 15 names through the pipeline
+
+Stage 1: perl pad.pl
+  15 names entered intact, and 0 left changed.
+
+Stage 2: perl card.pl
+  15 names entered intact, and 0 left changed.
+
+At the end: 15 intact, 0 changed, 0 not seen.
+
+Probing each stage alone with 726 characters and 15 names
+
+Stage 1: perl pad.pl
+  726 characters and 15 names: unharmed
+
+Stage 2: perl card.pl
+  726 characters and 15 names: unharmed
+
+No damage: every name arrived intact, and no stage harms any syllabic.
+END
+
+for layout in 'characters 50' 'characters 120' 'bytes 120'; do
+  columns $layout
+  reports 0 'perl pad.pl' 'perl card.pl' < clean
+done
+
+# Two names in a record.
+program pad.pl characters 'chomp; @f = split /,/; printf "%-120s%-120s\n", $f[1], $f[2]'
+program card.pl characters '($n, $p) = unpack "A120 A120"; print "$n / $p\n"'
+reports 0 --record '{id},{name},{name}' 'perl pad.pl' 'perl card.pl' < clean
+
+# A culprit in front of the columns is named alone.
+columns characters 120
+reports 1 "tr '\200-\377' '?'" 'perl pad.pl' 'perl card.pl' <<'END'
+Following 15 names through the pipeline
+
+Stage 1: tr '\200-\377' '?'
+  15 names entered intact, and 15 left changed.
+  15 names: replaced by ? or �
+    before  "ᐊᒥ" (pipe 0, offset 8)
+            e1 90 8a e1 92 a5
+    after   "??????" (pipe 1, offset 8)
+            3f 3f 3f 3f 3f 3f
+
+Stage 2: perl pad.pl
+  No name entered intact.
+
+Stage 3: perl card.pl
+  No name entered intact.
+
+At the end: 0 intact, 15 changed, 0 not seen.
+
+Probing each stage alone with 726 characters and 15 names
+
+Stage 1: tr '\200-\377' '?'
+  726 characters and 15 names: replaced by ? or �
+    ᐀ U+1400 to ᙿ U+167F, ᢰ U+18B0 to ᣵ U+18F5, 𑪰 U+11AB0 to 𑪿 U+11ABF
+    before  "᐀"
+            e1 90 80
+    after   "???"
+            3f 3f 3f
+
+Stage 2: perl pad.pl
+  726 characters and 15 names: unharmed
+
+Stage 3: perl card.pl
+  726 characters and 15 names: unharmed
+
+Stage 1 changed 15 names: tr '\200-\377' '?'
+END
+
+# The stage that reads the columns harms one character.
+columns characters 50 '$n =~ s/\x{1585}/?/g'
+reports 1 'perl pad.pl' 'perl card.pl' <<'END'
+Following 15 names through the pipeline
+
+Stage 1: perl pad.pl
+  15 names entered intact, and 0 left changed.
+
+Stage 2: perl card.pl
+  15 names entered intact, and 11 left changed.
+  11 names: replaced by ? or �
+    before  "ᓯᕿᓂᖅ" (pipe 1, offset 360)
+            e1 93 af e1 95 bf e1 93 82 e1 96 85
+    after   "ᓯᕿᓂ?" (pipe 2, offset 168)
+            e1 93 af e1 95 bf e1 93 82 3f
+
+At the end: 4 intact, 11 changed, 0 not seen.
+
+Probing each stage alone with 726 characters and 15 names
+
+Stage 1: perl pad.pl
+  726 characters and 15 names: unharmed
+
+Stage 2: perl card.pl
+  1 character and 11 names: replaced by ? or �
+    ᖅ U+1585
+    before  "ᖅ"
+            e1 96 85
+    after   "?"
+            3f
+  725 characters and 4 names: unharmed
+
+Stage 2 changed 11 names: perl card.pl
+END

@@ -58,19 +58,13 @@ fn probe_stages(options: Options) -> List<Probe> {
   all = samples.characters() + samples.names()
   io.write_stdout(report.introduce_probes(all))
 
-  var shaped = options.layout().render(all.map(sample => probe.stand_in(sample)))
-  var probes = List<Probe>()
-  for index, command in options.stages {
-    found = probe.probe_stage(all, shaped, input => {
-      chain.run_alone(command, input, options.timeout else forever)
-    })
-
-    io.write_stdout(options.report().describe_probe(found, index))
-    shaped = found.rehearsal.output.bytes
-    probes.push(found)
-  }
-
-  probes
+  probe.probe_stages(
+    all,
+    options.layout(),
+    options.stages.size,
+    (index, input) => chain.run_alone(options.stages[index], input, options.timeout else forever),
+    (index, found) => io.write_stdout(options.report().describe_probe(found, index)),
+  )
 }
 
 fn run(options: Options) -> Verdict {

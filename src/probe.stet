@@ -6,6 +6,7 @@
 import ./blame { Finding }
 import ./chain { Ending, StageRun }
 import ./pipes { Pipe }
+import ./records { Layout }
 import ./samples { Sample }
 
 // When a run loses records, it's repeated for about this many parts of its samples. Halves would
@@ -35,15 +36,32 @@ pub fn Probe.found_harm(self) -> Bool {
 }
 
 // It has as many bytes as the text, so that records with columns of fixed width stay valid.
-pub fn stand_in(sample: Sample) -> Sample {
-  Sample { ..sample, text: "X".repeat(sample.text.size) }
-}
+fn stand_in(sample: Sample) -> Sample { Sample { ..sample, text: "X".repeat(sample.text.size) } }
 
 // The stage's run with stand-ins, which the other runs are compared with.
 data Baseline { input: Pipe, output: Pipe, ending: Ending }
 
+// `run` runs one stage on some input, and `tell` is given each stage's probe as soon as it's done.
+pub fn probe_stages<E>(
+  all: [Sample],
+  layout: Layout,
+  stage_count: Size,
+  run: fn(Size, [u8]) -> StageRun fails E,
+  tell: fn(Size, Probe) fails E,
+) -> List<Probe> {
+  var shaped = layout.render(all.map(sample => stand_in(sample))), probes = List<Probe>()
+  for stage in 0..stage_count {
+    found = probe_stage(all, shaped, input => run(stage, input))
+    tell(stage, found)
+    shaped = found.rehearsal.output.bytes
+    probes.push(found)
+  }
+
+  probes
+}
+
 // `records` has the stand-ins of `all`, and `run` runs the stage on some input.
-pub fn probe_stage<E>(all: [Sample], records: [u8], run: fn([u8]) -> StageRun fails E) -> Probe {
+fn probe_stage<E>(all: [Sample], records: [u8], run: fn([u8]) -> StageRun fails E) -> Probe {
   rehearsal = run(records)
   baseline = Baseline {
     input: Pipe.of(records),

@@ -1,4 +1,3 @@
-import ./records { Layout }
 import ./tap { Recording }
 
 const some_samples: List<Sample> = [

@@ -105,27 +105,114 @@ table Reaction  | outcome: Str {
   crash         | "stops"
 }
 
+// Writes each line as `rewrite` gives it, but reacts to each sample's text as `plan` says. It fails
+// at a line that `rewrite` can't read.
+fn run_lines(input: [u8], all: [Sample], plan: [Reaction], rewrite: fn([u8]) -> Text?) -> StageRun {
+  var output = List<u8>()
+  for read in input.split('\n').filter(line => not line.is_empty()) {
+    line = rewrite(read) else return wrote(output, code: 2)
+    index = all.find_where(sample => line.contains(sample.text))
+    text = if index is some(at) { all[at].text } else { "-" }
+    match if index is some(at) { plan[at] } else { Reaction.keep } {
+      :keep => output.extend(line)
+      :drop => output.extend(line.replace(text, ""))
+      :question_mark => output.extend(line.replace(text, "?"))
+      :skip_record => continue
+      :crash => return wrote(output, code: 1)
+    }
+
+    output.push('\n')
+  }
+
+  wrote(output)
+}
+
 test "whatever a stage does to each character, the probe says just that" (plan: [Reaction; 20]) {
   characters = samples.characters()[..plan.size]
   records = Layout { header: none, record: `{id},{name}` }.render(characters.map(c => stand_in(c)))
   found = probe_stage(characters, records, input => {
-    var output = List<u8>()
-    for line in input.trim_end().split('\n') {
-      index = characters.find_where(character => line.contains(character.text))
-      text = if index is some(at) { characters[at].text } else { "-" }
-      match if index is some(at) { plan[at] } else { Reaction.keep } {
-        :keep => output.extend(line)
-        :drop => output.extend(line.replace(text, ""))
-        :question_mark => output.extend(line.replace(text, "?"))
-        :skip_record => continue
-        :crash => return wrote(output, code: 1)
-      }
-
-      output.push('\n')
-    }
-
-    wrote(output)
+    run_lines(input, characters, plan, line => line.utf8_lossy())
   })
 
   for index, trial in found.trials { expect word_for(trial.outcome) == plan[index].outcome }
+}
+
+// None contains another. The last has far more bytes than characters.
+const column_samples: List<Sample> = [
+  Sample { number: 1, text: "ᐊ" },
+  Sample { number: 2, text: "\u{11ab2}" },
+  Sample { number: 3, text: "ᒥ-ᓕ" },
+  Sample { number: 4, text: "ᓯᕿᓂᖅᓯᕿᓂᖅ" },
+]
+
+// The stages of a pipeline, in order. The filters pass lines on without looking at their columns.
+type Role = first_filter | pad | second_filter | card | last_filter
+
+type Slack = Int where 0 <= it <= 30
+type SampleIndex = Int where 0 <= it <= 3
+
+// Each name's column is `slack` wider than the longest name needs, and the grade comes last.
+data Columns { counts_bytes: Bool, slack: Slack, aligns_right: Bool, has_two_names: Bool }
+
+data Fault { role: Role, sample: SampleIndex, reaction: Reaction }
+
+fn Columns.units(self, bytes: [u8]) -> List<List<u8>> {
+  if @counts_bytes { return bytes.map(byte => [byte]) }
+  bytes.utf8_lossy().char_list().map(character => copy "{character}".bytes)
+}
+
+fn Columns.width(self) -> Int { @units("ZQ0004{column_samples[3].text}QZ").size + @slack }
+
+fn Columns.pad(self, line: [u8]) -> Text {
+  var text = ""
+  for name in line.split(',') {
+    spaces = " ".repeat(max(@width() - @units(name).size, 0))
+    text.add(if @aligns_right { spaces + name.utf8_lossy() } else { name.utf8_lossy() + spaces })
+  }
+
+  text + "7"
+}
+
+// Returns none if the grade isn't in its place.
+fn Columns.read(self, line: [u8]) -> Text? {
+  units = @units(line)
+  end = @width() * (if @has_two_names { 2 } else { 1 })
+  if units.size != end + 1 { return none }
+  units[..end].chunks(@width()).map(field => field.join([]).trim().utf8_lossy()).join(" / ")
+}
+
+fn plan_of(role: Role, faults: [Fault]) -> List<Reaction> {
+  List.filled_by(column_samples.size, sample => {
+    faults.first_where(fault => fault.role == role and fault.sample == sample)?.reaction else :keep
+  })
+}
+
+test "each stage is charged with its own faults alone, whatever the columns" (
+  columns: Columns,
+  faults: [Fault],
+) {
+  record = if columns.has_two_names { `{name},{name}` } else { `{name}` }
+  probes = probe_stages(
+    column_samples,
+    Layout { header: none, record },
+    Role.all.size,
+    (stage, input) => run_lines(input, column_samples, plan_of(Role.all[stage], faults), line => {
+      match Role.all[stage] {
+        :pad => columns.pad(line)
+        :card => columns.read(line)
+        :first_filter | :second_filter | :last_filter => line.utf8_lossy()
+      }
+    }),
+    (_, _) => {},
+  )
+
+  for sample in 0..column_samples.size {
+    for stage, role in Role.all {
+      reaction = plan_of(role, faults)[sample]
+      expect word_for(probes[stage].trials[sample].outcome) == reaction.outcome
+
+      // There's no telling how this stage would have laid out the text that it harms.
+      if reaction is not :keep and role is :pad | :card and not columns.counts_bytes { break }
+    }
+  }
 }

@@ -1,13 +1,11 @@
-// Tries one stage alone with clean text.
-//
-// A later stage expects records in the shape that the earlier ones give them, but those stages may
-// be the ones that garble text. So the records pass through them with an ASCII stand-in for each
-// sample, and the real text is put in only for the stage that's being probed.
+// Tries each stage alone with clean text.
 import ./blame { Finding }
 import ./chain { Ending, StageRun }
 import ./pipes { Pipe }
 import ./records { Layout }
 import ./samples { Sample }
+import ./supply { Batch, Runs, Supply }
+import ./tags { TagNumber }
 
 // When a run loses records, it's repeated for about this many parts of its samples. Halves would
 // take nearly twice as many runs for a stage that fails on every character.
@@ -28,18 +26,12 @@ pub table Obstacle | description: Str {
 
 pub data Trial { sample: Sample, outcome: Outcome }
 
-// `rehearsal` is the stage's run with nothing but stand-ins. Its output is the next stage's input.
+// `rehearsal` is the stage's run with nothing but stand-ins.
 pub data Probe { trials: List<Trial>, rehearsal: StageRun }
 
 pub fn Probe.found_harm(self) -> Bool {
   @trials.any(trial => trial.outcome is :damaged(_) | :stops(_, _) | :loses_records)
 }
-
-// It has as many bytes as the text, so that records with columns of fixed width stay valid.
-fn stand_in(sample: Sample) -> Sample { Sample { ..sample, text: "X".repeat(sample.text.size) } }
-
-// The stage's run with stand-ins, which the other runs are compared with.
-data Baseline { input: Pipe, output: Pipe, ending: Ending }
 
 // `run` runs one stage on some input, and `tell` is given each stage's probe as soon as it's done.
 pub fn probe_stages<E>(
@@ -49,67 +41,87 @@ pub fn probe_stages<E>(
   run: fn(Size, [u8]) -> StageRun fails E,
   tell: fn(Size, Probe) fails E,
 ) -> List<Probe> {
-  var shaped = layout.render(all.map(sample => stand_in(sample))), probes = List<Probe>()
+  var source = Supply.new(layout, all), probes = List<Probe>()
   for stage in 0..stage_count {
-    found = probe_stage(all, shaped, input => run(stage, input))
+    runs = source.run_stage(run)
+    (found, blocked) = judge_stage(all, source, runs, part => {
+      batch = source.batch_of(part, run)
+      result = run(stage, batch.records.bytes)
+      (batch, result)
+    })
+
     tell(stage, found)
-    shaped = found.rehearsal.output.bytes
     probes.push(found)
+    if stage + 1 < stage_count { source.advance(runs, blocked, run) }
   }
 
   probes
 }
 
-// `records` has the stand-ins of `all`, and `run` runs the stage on some input.
-fn probe_stage<E>(all: [Sample], records: [u8], run: fn([u8]) -> StageRun fails E) -> Probe {
-  rehearsal = run(records)
+// The stage's run with stand-ins, which the other runs are compared with.
+data Baseline { input: read Pipe, output: Pipe, ending: Ending }
+
+// Also returns the samples that need a stand-in to get through the stage. `try_part` runs it with
+// just some of a batch's samples.
+fn judge_stage<E>(
+  all: [Sample],
+  source: Supply,
+  runs: Runs,
+  try_part: fn([Sample]) -> (Batch, StageRun) fails E,
+) -> (Probe, Set<TagNumber>) {
   baseline = Baseline {
-    input: Pipe.of(records),
-    output: Pipe.new(rehearsal.output),
-    ending: rehearsal.ending,
+    input: source.rehearsed,
+    output: Pipe.new(runs.rehearsal.output),
+    ending: runs.rehearsal.ending,
   }
 
-  var outcomes = Map<Int, Outcome>(), testable = List<Sample>()
-  for sample in all {
-    if baseline.obstacle(sample) is some(obstacle) {
+  var outcomes = Map<Int, Outcome>(), blocked = Set<TagNumber>()
+  for index, batch in source.batches {
+    baseline.judge(batch, runs.of_batches[index], edit outcomes, try_part)
+    output = Pipe.new(runs.of_batches[index].output)
+    for sample in batch.samples {
+      if baseline.blocks(sample, outcomes[sample.number], output) { blocked.add(sample.number) }
+    }
+  }
+
+  trials = all.map(sample => Trial {
+    sample,
+    outcome: outcomes.get(sample.number) else panic("every sample was given an outcome"),
+  })
+
+  (Probe { trials, rehearsal: runs.rehearsal }, blocked)
+}
+
+fn Baseline.obstacle(self, sample: Sample, input: Pipe) -> Obstacle? {
+  if input.condition(sample) is not :intact or not has_tag(@input, sample) { return :not_delivered }
+  if @ending is :timed_out { return :timed_out }
+  if has_tag(@output, sample) { none } else { :not_passed_on }
+}
+
+// A stage that stops at one character loses the records after it, and may leave an innocent one
+// half written. So nothing is concluded from such a run until it has just one sample.
+fn Baseline.judge<E>(
+  self,
+  batch: Batch,
+  result: StageRun,
+  edit outcomes: Map<Int, Outcome>,
+  try_part: fn([Sample]) -> (Batch, StageRun) fails E,
+) {
+  input = batch.records
+  var testable = List<Sample>()
+  for sample in batch.samples {
+    if @obstacle(sample, input) is some(obstacle) {
       outcomes[sample.number] = :untested(obstacle)
     } else {
       testable.push(sample)
     }
   }
 
-  if not testable.is_empty() { baseline.try_batch(testable, run, edit outcomes) }
-  trials = all.map(sample => Trial {
-    sample,
-    outcome: outcomes.get(sample.number) else panic("every sample was given an outcome"),
-  })
-
-  Probe { trials, rehearsal }
-}
-
-fn Baseline.obstacle(self, sample: Sample) -> Obstacle? {
-  if not has_room_for(@input, sample) { return :not_delivered }
-  if @ending is :timed_out { return :timed_out }
-  if @output.copies(sample.number).is_empty() { :not_passed_on } else { none }
-}
-
-// A stage that stops at one character loses the records after it, and may leave an innocent one
-// half written. So nothing is concluded from such a run until it has just one sample.
-fn Baseline.try_batch<E>(
-  self,
-  batch: [Sample],
-  run: fn([u8]) -> StageRun fails E,
-  edit outcomes: Map<Int, Outcome>,
-) {
-  input = Pipe.of(fill_in(@input, batch))
-  result = run(input.bytes)
+  if testable.is_empty() { return }
   output = Pipe.new(result.output)
-  lost_records = output.tag_count() < @output.tag_count()
-    or batch.any(sample => output.condition(sample) is :absent)
-
-  if not lost_records or result.ending is :timed_out {
-    for sample in batch { outcomes[sample.number] = outcome_of(sample, input, output) }
-  } else if batch is [sample] {
+  if not @lost_records(testable, input, output) or result.ending is :timed_out {
+    for sample in testable { outcomes[sample.number] = outcome_of(sample, input, output) }
+  } else if batch.samples is [sample] {
     outcomes[sample.number] = if result.ending != @ending {
       :stops(result.ending, result.errors)
     } else if blame.find(input, output, sample) is some(finding) {
@@ -118,33 +130,37 @@ fn Baseline.try_batch<E>(
       :loses_records
     }
   } else {
-    for part in batch.chunks(max(batch.size / parts_per_split, 1)) {
-      @try_batch(part, run, edit outcomes)
+    for part in testable.chunks(max(testable.size / parts_per_split, 1)) {
+      (smaller, smaller_result) = try_part(part)
+      @judge(smaller, smaller_result, edit outcomes, try_part)
     }
   }
 }
 
-// Whether the sample's stand-in is there, and no earlier stage has cut it.
-fn has_room_for(records: Pipe, sample: Sample) -> Bool {
-  expected = stand_in(sample).text
-  copies = records.copies(sample.number)
-  not copies.is_empty()
-    and copies.all(
-      at => records.bytes[at..].first_items(expected.size).equals_no_case_ascii(expected)
-    )
+fn Baseline.lost_records(self, group: [Sample], input: Pipe, output: Pipe) -> Bool {
+  if group.any(sample => output.condition(sample) is :absent) { return true }
+  if input.tag_count() >= @input.tag_count() { return output.tag_count() < @output.tag_count() }
+
+  // An earlier stage lost some records, and those don't count against this one.
+  group.any(sample => {
+    input.copies(sample.number).size >= @input.copies(sample.number).size
+      and output.copies(sample.number).size < @output.copies(sample.number).size
+  })
 }
 
-// Writes each sample's text over its stand-ins.
-fn fill_in(records: Pipe, batch: [Sample]) -> List<u8> {
-  var bytes = copy records.bytes
-  for sample in batch {
-    for at in records.copies(sample.number) {
-      for offset, byte in sample.text.bytes { bytes[at + offset] = byte }
-    }
+// Text that goes out of sight, as when it's compressed, is only blocked by a stage that brings its
+// stand-in back and not the text.
+fn Baseline.blocks(self, sample: Sample, outcome: Outcome, output: Pipe) -> Bool {
+  match outcome {
+    :unharmed => false
+    :damaged(_) | :stops(_, _) | :loses_records => true
+    :untested(obstacle) => (obstacle is :timed_out or not has_tag(@input, sample))
+      and has_tag(@output, sample)
+      and output.condition(sample) is not :intact
   }
-
-  bytes
 }
+
+fn has_tag(pipe: Pipe, sample: Sample) -> Bool { not pipe.copies(sample.number).is_empty() }
 
 fn outcome_of(sample: Sample, input: Pipe, output: Pipe) -> Outcome {
   if blame.find(input, output, sample) is some(finding) { return :damaged(finding) }

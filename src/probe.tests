@@ -8,18 +8,18 @@ const some_samples: List<Sample> = [
   Sample { number: 5, text: "ᐊᒥᐊᒥ" },
 ]
 
-fn rehearsed() -> List<u8> {
-  Layout { header: none, record: `{name},7` }.render(some_samples.map(sample => stand_in(sample)))
-}
-
 fn wrote(bytes: [u8], code: Int = 0) -> StageRun {
   StageRun { output: Recording { bytes, is_complete: true }, errors: [], ending: :exited(code) }
 }
 
-// Returns a word for each sample.
-fn outcomes(records: [u8], run: fn([u8]) -> StageRun) -> Text {
-  probe_stage(some_samples, records, run).trials.map(trial => word_for(trial.outcome)).join(" ")
+// Probes a pipeline, and returns a word for each sample in its last stage.
+fn last_outcomes(stage_count: Size, run: fn(Size, [u8]) -> StageRun) -> Text {
+  layout = Layout { header: none, record: `{name},7` }
+  probes = probe_stages(some_samples, layout, stage_count, run, (_, _) => {})
+  probes[stage_count - 1].trials.map(trial => word_for(trial.outcome)).join(" ")
 }
+
+fn outcomes(run: fn([u8]) -> StageRun) -> Text { last_outcomes(1, (_, input) => run(input)) }
 
 fn word_for(outcome: Outcome) -> Text {
   match outcome {
@@ -32,18 +32,19 @@ fn word_for(outcome: Outcome) -> Text {
 }
 
 test "only the samples that a stage changes are harmed" {
-  expect outcomes(rehearsed(), input => wrote(input.replace("ᒥ", "?")))
+  expect outcomes(input => wrote(input.replace("ᒥ", "?")))
     == "unharmed unharmed replaced unharmed replaced"
 }
 
 test "trimming byte 85 from the end of a field is caught" {
-  expect outcomes(rehearsed(), input => wrote(input.replace([0x85, ','], ",")))
+  expect outcomes(input => wrote(input.replace([0x85, ','], ",")))
     == "unharmed cut_inside unharmed unharmed unharmed"
 }
 
 test "the stage gets clean text, in the shape that earlier stages gave the records" {
   var inputs = List<List<u8>>()
-  _ = outcomes("[zq0001xxxqz] [zq0004xxxx]", input => {
+  _ = last_outcomes(2, (stage, input) => {
+    if stage == 0 { return wrote("[zq0001xxxqz] [zq0004xxxx]") }
     inputs.push(input)
     wrote(input)
   })
@@ -53,19 +54,20 @@ test "the stage gets clean text, in the shape that earlier stages gave the recor
 }
 
 test "a sample whose stand-in was cut earlier, or is filtered out here, isn't tested" {
-  records = rehearsed().replace("XXXXXXXXXXXXQZ", "XXXX")
-  expect outcomes(records, input => wrote(input.replace("ZQ0002", "")))
-    == "unharmed not_passed_on unharmed unharmed not_delivered"
+  expect last_outcomes(2, (stage, input) => {
+    if stage == 1 { return wrote(input.replace("ZQ0002", "")) }
+    wrote(input.split('\n').map(line => line.first_items(14)).join("\n"))
+  }) == "unharmed not_passed_on unharmed unharmed not_delivered"
 }
 
 test "nothing is tested if the stage doesn't finish even with stand-ins" {
-  expect outcomes(rehearsed(), input => StageRun { ..wrote(input), ending: :timed_out })
+  expect outcomes(input => StageRun { ..wrote(input), ending: :timed_out })
     == "timed_out timed_out timed_out timed_out timed_out"
 }
 
 test "a stage that dies with its output half written harms only what it died of" {
   // Its output ends inside the character of the record before.
-  crash = outcomes(rehearsed(), input => {
+  crash = outcomes(input => {
     at = input.find_bytes("ZQ0002ᐅ") else return wrote(input)
     wrote(input[..at - 5], code: 1)
   })
@@ -74,20 +76,20 @@ test "a stage that dies with its output half written harms only what it died of"
 }
 
 test "a stage that quietly skips some records harms their samples" {
-  expect outcomes(rehearsed(), input => {
+  expect outcomes(input => {
     wrote(input.split('\n').filter(line => not line.contains("ᒥ")).join("\n"))
   }) == "unharmed unharmed loses_records unharmed loses_records"
 }
 
 test "a stage that carries on is judged by its output, whatever its exit code" {
-  expect outcomes(rehearsed(), input => {
+  expect outcomes(input => {
     wrote(input.replace("ᐅ", ""), code: if input.contains("ᐅ") { 1 } else { 0 })
   }) == "unharmed dropped unharmed unharmed unharmed"
 }
 
 test "a run that times out isn't repeated, and what wasn't read isn't judged" {
   var runs = 0
-  stalled = outcomes(rehearsed(), input => {
+  stalled = outcomes(input => {
     runs += 1
     at = input.find_bytes("ᐅ") else return wrote(input)
     output = Recording { bytes: input[..at + 1], is_complete: false }
@@ -95,6 +97,45 @@ test "a run that times out isn't repeated, and what wasn't read isn't judged" {
   })
 
   expect stalled == "unharmed timed_out timed_out timed_out timed_out" and runs == 2
+}
+
+const all_unharmed = "unharmed unharmed unharmed unharmed unharmed"
+
+// Writes each line as many times as `count` says.
+fn repeat_lines(input: [u8], count: fn(Str) -> Size) -> StageRun {
+  wrote(input.utf8_lossy().lines().map(line => "{line}\n".repeat(count(line))).join(""))
+}
+
+test "a stage isn't judged by a stand-in that has more characters than the text" {
+  copies_if_long = each(0, 2)
+  expect outcomes(input => {
+    repeat_lines(input, line => if line.char_count() > 15 { copies_if_long } else { 1 })
+  }) == all_unharmed
+}
+
+test "a record that an earlier stage leaves out isn't charged to a later one" {
+  expect last_outcomes(3, (stage, input) => match stage {
+    0 => repeat_lines(input, line => if line.size > 20 { 0 } else { 1 })
+    1 => wrote(input.utf8_lossy().lines().map(line => "{line.pad_end(30)}\n").join(""))
+    else => wrote(input.replace("ZQ0002ᐅ,", ""))
+  }) == "unharmed loses_records unharmed unharmed unharmed"
+}
+
+test "text that's harmed out of sight still reaches a later stage clean" {
+  expect last_outcomes(3, (stage, input) => match stage {
+    0 => wrote(input.replace("ᒥ", "?").reversed())
+    1 => wrote(input.reversed())
+    else => wrote(input.replace("ᒥ", ""))
+  }) == "unharmed unharmed dropped unharmed dropped"
+}
+
+test "a stage that hangs on some text doesn't keep it from a later one" {
+  expect last_outcomes(2, (stage, input) => {
+    at = input.find_bytes("ᐅ") else return wrote(input)
+    if stage == 1 { return wrote(input) }
+    output = Recording { bytes: input[..at], is_complete: false }
+    StageRun { output, errors: [], ending: :timed_out }
+  }) == all_unharmed
 }
 
 table Reaction  | outcome: Str {
@@ -116,7 +157,7 @@ fn run_lines(input: [u8], all: [Sample], plan: [Reaction], rewrite: fn([u8]) -> 
     match if index is some(at) { plan[at] } else { Reaction.keep } {
       :keep => output.extend(line)
       :drop => output.extend(line.replace(text, ""))
-      :question_mark => output.extend(line.replace(text, "?"))
+      :question_mark => output.extend(line.replace(text, "?".repeat(text.char_count())))
       :skip_record => continue
       :crash => return wrote(output, code: 1)
     }
@@ -129,10 +170,13 @@ fn run_lines(input: [u8], all: [Sample], plan: [Reaction], rewrite: fn([u8]) -> 
 
 test "whatever a stage does to each character, the probe says just that" (plan: [Reaction; 20]) {
   characters = samples.characters()[..plan.size]
-  records = Layout { header: none, record: `{id},{name}` }.render(characters.map(c => stand_in(c)))
-  found = probe_stage(characters, records, input => {
-    run_lines(input, characters, plan, line => line.utf8_lossy())
-  })
+  found = probe_stages(
+    characters,
+    Layout { header: none, record: `{id},{name}` },
+    1,
+    (_, input) => run_lines(input, characters, plan, line => line.utf8_lossy()),
+    (_, _) => {},
+  )[0]
 
   for index, trial in found.trials { expect word_for(trial.outcome) == plan[index].outcome }
 }

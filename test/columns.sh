@@ -135,3 +135,59 @@ Stage 2: perl card.pl
 
 Stage 2 changed 11 names: perl card.pl
 END
+
+# Compares the lines of the probes' results with standard input.
+probes() {
+  expected_code=$1
+  shift
+  cat > expected
+  code=0
+  "$PROGRAM" "$@" > out || code=$?
+  sed -n '/^Probing/,$ s/^  \([^ ]\)/\1/p' out | diff expected - || { cat out; exit 1; }
+  [ "$code" = "$expected_code" ] || { echo "$*: exit code $code"; exit 1; }
+}
+
+# Culprits on either side of the padding hide a stage that stops at one character.
+columns characters 50 'die "bad name\n" if /\x{1585}/'
+probes 1 "sed 's/ᖅ/?/g'" 'perl pad.pl' "tr '\200-\377' '?'" 'perl card.pl' <<'END'
+1 character and 11 names: replaced by ? or �
+725 characters and 4 names: unharmed
+726 characters and 15 names: unharmed
+726 characters and 15 names: replaced by ? or �
+725 characters and 4 names: unharmed
+1 character and 11 names: the stage stopped early and exited with code 255
+END
+
+# The columns pass out of sight and back.
+columns characters 50
+probes 3 'perl pad.pl' gzip gunzip 'perl card.pl' <<'END'
+726 characters and 15 names: unharmed
+726 characters and 15 names: not tested, because this stage drops or hides even ASCII in their place
+726 characters and 15 names: not tested, because earlier stages cut, drop or hide even ASCII in their place
+726 characters and 15 names: unharmed
+END
+
+# A name that has too many bytes for its column would fail in ASCII too.
+columns bytes 50
+probes 3 'perl pad.pl' 'perl card.pl' <<'END'
+726 characters and 15 names: unharmed
+726 characters and 12 names: unharmed
+3 names: not tested, because this stage drops or hides even ASCII in their place
+It exited with code 255.
+Its last message: no grade
+END
+
+# Prints how often each stage is run.
+count_runs() {
+  rm -f runs
+  "$PROGRAM" "echo 1 >> runs; $1" "echo 2 >> runs; $2" > out || [ $? = 1 ]
+  echo "$(grep -c 1 runs) $(grep -c 2 runs)"
+}
+
+# The stages are run no more often than README.md says.
+columns bytes 120
+[ "$(count_runs 'perl pad.pl' 'perl card.pl')" = '3 3' ]
+[ "$(count_runs 'perl pad.pl' 'iconv -f UTF-8 -t ASCII')" = '3 825' ]
+columns characters 50
+[ "$(count_runs 'perl pad.pl' 'perl card.pl')" = '4 3' ]
+[ "$(count_runs 'perl pad.pl' 'iconv -f UTF-8 -t ASCII')" = '826 825' ]

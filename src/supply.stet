@@ -1,0 +1,169 @@
+// Makes the clean records that a stage is probed with.
+//
+// A stage expects records in the shape that the earlier ones give them, and that shape can depend
+// on the text, as when a column is padded to some number of characters. So the real text goes
+// through the earlier stages. Only where one of them would harm it does it go as an ASCII stand-in.
+import ./chain { StageRun }
+import ./pipes { Pipe }
+import ./records { Layout }
+import ./samples { Sample }
+import ./tags { TagNumber }
+
+// Records that have the text of some samples, and stand-ins for all the others.
+pub data Batch { samples: List<Sample>, records: Pipe }
+
+// A stage's run with nothing but stand-ins, and its run with each batch.
+pub data Runs { rehearsal: StageRun, of_batches: List<StageRun> }
+
+// The input of one stage, starting with the first. In each method, `run` runs the stage that has
+// the given index.
+pub type Supply {
+  layout: Layout,
+  all: List<Sample>,
+  // For each earlier stage, the samples that go through it as stand-ins.
+  masks: List<Set<TagNumber>>,
+  // Whether the earlier stages were seen to write just what they do for stand-ins, with the text in
+  // their place. While they do, any batch can be made from `rehearsed` without running them again.
+  can_fill_in: Bool,
+  // The records with nothing but stand-ins.
+  pub readonly rehearsed: Pipe,
+  // Each sample is in one of these.
+  pub readonly batches: List<Batch>,
+}
+
+pub fn Supply.new(layout: Layout, all: [Sample]) -> Supply {
+  Supply {
+    layout,
+    all,
+    masks: [],
+    can_fill_in: true,
+    rehearsed: Pipe.of(layout.render(all.map(sample => stand_in(sample)))),
+    batches: [Batch { samples: all, records: Pipe.of(layout.render(all)) }],
+  }
+}
+
+pub fn Supply.run_stage<E>(edit self, run: fn(Size, [u8]) -> StageRun fails E) -> Runs {
+  runs = Runs {
+    rehearsal: run(@masks.size, @rehearsed.bytes),
+    of_batches: @batches.map(batch => run(@masks.size, batch.records.bytes)),
+  }
+
+  if not @can_fill_in or not is_misleading(runs.rehearsal, runs.of_batches[0], @all) { return runs }
+  @stop_filling_in(run)
+  @run_stage(run)
+}
+
+// A stage that counts characters may find a stand-in too long, where the text itself fits.
+fn is_misleading(rehearsal: StageRun, real: StageRun, all: [Sample]) -> Bool {
+  expected = Pipe.new(rehearsal.output).tag_count()
+  output = Pipe.new(real.output)
+  output.tag_count() > expected
+    or (output.tag_count() < expected and all.all(sample => output.condition(sample) is :intact))
+}
+
+// Moves on to the next stage. `runs` are from the one that was just probed, and `blocked` has the
+// samples that can't get through it as they are.
+pub fn Supply.advance<E>(
+  edit self,
+  runs: Runs,
+  blocked: Set<TagNumber>,
+  run: fn(Size, [u8]) -> StageRun fails E,
+) {
+  var batches = List<Batch>()
+  if blocked.is_empty() {
+    for index, batch in @batches {
+      batches.push(filled_in(Pipe.of(runs.of_batches[index].output.bytes), batch.samples))
+    }
+  } else {
+    // A stage that changes even ASCII records may read their columns, so those have to be laid out
+    // for the stand-ins.
+    if runs.rehearsal.output.bytes != @rehearsed.bytes {
+      for edit mask in @masks { mask.add_all(blocked) }
+    }
+
+    for group in @groups(blocked) {
+      input = masked(@batch_of(group, run), blocked)
+      result = if input == @rehearsed.bytes { runs.rehearsal } else { run(@masks.size, input) }
+      batches.push(filled_in(Pipe.of(result.output.bytes), group))
+    }
+  }
+
+  @masks.push(blocked)
+  @batches = batches
+  @rehearsed = Pipe.of(runs.rehearsal.output.bytes)
+  if @can_fill_in and @batches[0].records.bytes != filled_in(@rehearsed, @all).records.bytes {
+    @stop_filling_in(run)
+  }
+}
+
+fn Supply.stop_filling_in<E>(edit self, run: fn(Size, [u8]) -> StageRun fails E) {
+  @can_fill_in = false
+  @rehearsed = @batch_of([], run).records
+  groups = @groups(Set())
+  if groups.size > 1 { @batches = groups.map(group => @batch_of(group, run)) }
+}
+
+// Text that took a stand-in's place may not fit its columns, so it's kept apart from the rest.
+fn Supply.groups(self, blocked: Set<TagNumber>) -> List<List<Sample>> {
+  if @can_fill_in { return [@all] }
+  @all
+    .group_by(sample => blocked.has(sample.number) or @masks.any(mask => mask.has(sample.number)))
+    .values()
+}
+
+pub fn Supply.batch_of<E>(self, group: [Sample], run: fn(Size, [u8]) -> StageRun fails E) -> Batch {
+  if @can_fill_in { return filled_in(@rehearsed, group) }
+
+  numbers = Set.of(group.map(sample => sample.number))
+  texts =
+    @all.map(sample => if numbers.has(sample.number) { sample } else { short_stand_in(sample) })
+  var batch = Batch { samples: group, records: Pipe.of(@layout.render(texts)) }
+  for stage, mask in @masks {
+    batch = filled_in(Pipe.of(run(stage, masked(batch, mask)).output.bytes), group)
+  }
+
+  batch
+}
+
+// It has as many bytes as the text, so that either can be written over the other.
+fn stand_in(sample: Sample) -> Sample { Sample { ..sample, text: "X".repeat(sample.text.size) } }
+
+// It fits wherever the text does, whether a column counts bytes or characters.
+fn short_stand_in(sample: Sample) -> Sample {
+  Sample { ..sample, text: "X".repeat(sample.text.char_count()) }
+}
+
+// Writes stand-ins over the text of the samples in `mask`.
+fn masked(batch: Batch, mask: Set<TagNumber>) -> List<u8> {
+  hidden = batch.samples.filter(sample => {
+    mask.has(sample.number) and batch.records.condition(sample) is :intact
+  })
+
+  overwrite(batch.records, hidden.map(sample => stand_in(sample)))
+}
+
+// Writes each sample's text over its stand-ins, if it has any.
+fn filled_in(records: Pipe, group: [Sample]) -> Batch {
+  fitting = group.filter(sample => has_room_for(records, sample))
+  filled = if fitting.is_empty() { records } else { Pipe.of(overwrite(records, fitting)) }
+  Batch { samples: group, records: filled }
+}
+
+// Whether the sample's stand-in is there, and no earlier stage has cut it.
+fn has_room_for(records: Pipe, sample: Sample) -> Bool {
+  expected = stand_in(sample).text
+  records.copies(sample.number).all(at => {
+    records.bytes[at..].first_items(expected.size).equals_no_case_ascii(expected)
+  })
+}
+
+fn overwrite(records: Pipe, group: [Sample]) -> List<u8> {
+  var bytes = copy records.bytes
+  for sample in group {
+    for at in records.copies(sample.number) {
+      for offset, byte in sample.text.bytes { bytes[at + offset] = byte }
+    }
+  }
+
+  bytes
+}

@@ -3,15 +3,13 @@ import ./samples { Sample }
 import ./tags { TagNumber, tag_at, tag_size }
 import ./tap { Recording }
 
-pub type Pipe {
-  pub readonly bytes: List<u8>,
-  pub readonly is_complete: Bool,
-  tag_offsets: List<Size>,
-}
-  claim every at in @tag_offsets { at <= @bytes.size }
+pub type Pipe { pub readonly bytes: List<u8>, pub readonly is_complete: Bool, tags: List<Tag> }
+  claim every tag in @tags { tag_at(@bytes, tag.at) == tag.number }
   claim every at in 0..@bytes.size {
-    if tag_at(@bytes, at) is not none { @tag_offsets.has(at) }
+    if tag_at(@bytes, at) is some(number) { @tags.has(Tag { at, number }) }
   }
+
+data Tag { at: Size, number: TagNumber }
 
 // The state of a sample in one pipe. It's `unread` if the recording stops before that can be told.
 pub type Condition = intact | changed | unread | absent
@@ -20,18 +18,18 @@ pub fn Pipe.new(take recording: Recording) -> Pipe {
   claim result.bytes == old recording.bytes and result.is_complete == old recording.is_complete
 
   Recording { bytes, is_complete } = take recording
-  var tag_offsets = List<Size>()
+  var found = List<Tag>()
   for at in 0..bytes.size {
-    if tag_at(bytes, at) is not none { tag_offsets.push(at) }
+    if tag_at(bytes, at) is some(number) { found.push(Tag { at, number }) }
   }
 
-  Pipe { bytes, is_complete, tag_offsets }
+  Pipe { bytes, is_complete, tags: found }
 }
 
 // A pipe that carried all of `bytes`.
 pub fn Pipe.of(take bytes: List<u8>) -> Pipe { Pipe.new(Recording { bytes, is_complete: true }) }
 
-pub fn Pipe.tag_count(self) -> Size { @tag_offsets.size }
+pub fn Pipe.tag_count(self) -> Size { @tags.size }
 
 // Whether the sample's text should start at `at`, because its tag ends there.
 pub spec fn follows_tag(bytes: [u8], at: Int, number: TagNumber) -> Bool {
@@ -45,7 +43,7 @@ pub fn Pipe.copies(self, number: TagNumber) -> List<Size> {
     if follows_tag(@bytes, at, number) { result.has(at) }
   }
 
-  @tag_offsets.filter(at => tag_at(@bytes, at) == number).map(at => at + tag_size)
+  @tags.filter(tag => tag.number == number).map(tag => tag.at + tag_size)
 }
 
 // Judges the copy of `text` that should start at `at`.

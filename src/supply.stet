@@ -27,7 +27,7 @@ pub type Supply {
   can_fill_in: Bool,
   // The records with nothing but stand-ins.
   pub readonly rehearsed: Pipe,
-  // Each sample is in one of these.
+  // Each sample is in one of these. There's just one while the text can be filled in.
   pub readonly batches: List<Batch>,
 }
 
@@ -83,8 +83,13 @@ pub fn Supply.advance<E>(
 
     for group in @groups(blocked) {
       input = masked(@batch_of(group, run), blocked)
-      result = if input == @rehearsed.bytes { runs.rehearsal } else { run(@masks.size, input) }
-      batches.push(filled_in(Pipe.of(result.output.bytes), group))
+      output = if input == @rehearsed.bytes {
+        copy runs.rehearsal.output.bytes
+      } else {
+        run(@masks.size, input).output.bytes
+      }
+
+      batches.push(filled_in(Pipe.of(output), group))
     }
   }
 
@@ -96,6 +101,7 @@ pub fn Supply.advance<E>(
   }
 }
 
+// From now on the stand-ins are short, since one of as many bytes could overflow a column.
 fn Supply.stop_filling_in<E>(edit self, run: fn(Size, [u8]) -> StageRun fails E) {
   @can_fill_in = false
   @rehearsed = @batch_of([], run).records
@@ -111,6 +117,7 @@ fn Supply.groups(self, blocked: Set<TagNumber>) -> List<List<Sample>> {
     .values()
 }
 
+// Unless the text can be filled in, this runs all the earlier stages.
 pub fn Supply.batch_of<E>(self, group: [Sample], run: fn(Size, [u8]) -> StageRun fails E) -> Batch {
   if @can_fill_in { return filled_in(@rehearsed, group) }
 

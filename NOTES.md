@@ -1,13 +1,7 @@
 # Notes
 
 ## Open questions
-- The spec doesn't say how the pipeline is given. Here each argument is one stage: a shell line that
-  reads standard input and writes standard output. A `|` inside an argument isn't tapped.
-- The spec doesn't say what a record looks like. Here it's a line of CSV in UTF-8, unless the user
-  gives another layout.
-- Is a change damage if a later stage undoes it, as with JSON's escapes? Here it's reported and the
-  exit code is 1, with a note that the names arrived intact. To judge such a pair as one, give it as
-  one stage.
+None.
 
 ## Rules that must always hold
 1. A stage is blamed only for text that entered it intact and left it changed.
@@ -16,18 +10,27 @@
 3. The bytes that a report shows as before and after are exactly those that were in the pipes.
 4. The taps alter nothing: each stage reads just what the one before it wrote.
 5. Each stage is probed with clean text, so one stage's damage neither hides another's nor is
-   charged to it.
+   charged to it. README.md gives the one limit, under Columns.
 6. A pipeline is never called clean unless all of it was checked.
+7. If every stage before it passes a text unharmed, a stage is said to harm that text only if it
+   does so on the records that those stages really write.
+8. A pipeline that passes every syllabic and name unchanged is never said to harm one, whether its
+   columns count characters or bytes.
 
 ## Other rules
+- A stage reads standard input and writes standard output. A `|` inside an argument isn't tapped.
+- Records are in UTF-8.
+- A change that a later stage undoes, as with JSON's escapes, is reported and the exit code is 1,
+  with a note that the names arrived intact. To judge such a pair as one, give it as one stage.
 - A name's field is a tag such as ZQ0007 and then the name, so a field's width includes 6 bytes of
   tag. Each name is sent twice, once followed by the end mark QZ and once without it.
 - A name is intact if its exact bytes follow every copy of its tag. What comes after it isn't judged.
 - A name whose tag is gone, as in filtered, compressed or UTF-16 data, is out of sight and not
   damaged. A stage whose input or output hides the tags can't be probed.
 - `--record` and `--header` are refused if they could form a tag.
-- A stage is probed with what the earlier stages make of ASCII stand-ins, with the real text written
-  over those. Text whose stand-in was cut or dropped on the way isn't tested.
+- A text isn't tested in a stage that drops even ASCII in its place, or if neither it nor its ASCII
+  stand-in gets there whole. That ASCII has as many bytes as the text, or as many characters once a
+  stage has been seen to write the two differently.
 - A stage that damages text by its position, as at the edge of its own buffer, is reported as
   harming whichever characters were there.
 - A stage runs under /bin/sh, and is over when all that it started has ended. It's in the background

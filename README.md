@@ -32,9 +32,13 @@ Here are parts of that report:
     Stage 2 changed 15 names: iconv -f UTF-8 -t ASCII//TRANSLIT
     Stage 3 harms clean text when run alone: cut -b 1-30
 
-**The commands really run,** three times each, or up to about 900 if one fails on syllabics. So
-leave off any stage that prints, mails or stores the cards. Use the locale of the real job, since
-many commands depend on it.
+**The commands really run,** so leave off any stage that prints, mails or stores the cards. Each
+runs three or four times, or up to about 900 if it fails on syllabics or loses records. If a stage
+doesn't write syllabics just as it writes ASCII, as when it pads by characters, compresses or adds
+the time, each runs up to eight times instead of four. A stage may then also run twice more for each
+later one that harms text, and about 900 more for each later one that fails or loses records.
+
+Use the locale of the real job, since many commands depend on it.
 
 | Option | |
 |-|-|
@@ -54,6 +58,18 @@ between characters, and bytes that were read as Latin-1, Windows-1252, Mac Roman
 or 850, or 7-bit ASCII. For any other change it just shows the bytes. The probes also report the
 characters that make a stage fail or lose records.
 
+## Columns
+Each stage is probed with the records that the earlier stages really write, so columns may count
+characters or bytes.
+
+A text that a stage harms gets past it as ASCII of as many bytes, and is put back afterward. So does
+one that's lost to a timeout, or while it's out of sight. That's exact if the columns count bytes,
+or if the stage passes any ASCII on unchanged, as `iconv` does. **Otherwise, columns that count
+characters are laid out for that text as if they counted bytes.** This happens when the text is
+harmed by the stage that pads the columns, or by a later one that also reads or rewrites them. The
+stages after it may then be blamed wrongly for that text, or have some harmed texts reported as not
+tested. Mend the first stage that's named, and run the program again.
+
 ## What's proved
 - A stage is blamed for a name only if every tagged copy in the recording of its input is intact,
   and one in the recording of its output isn't. If all of its output was read, it's always blamed
@@ -70,5 +86,6 @@ characters that make a stage fail or lose records.
 - Starting, connecting and stopping the stages, and giving each stage's own two recordings to the
   proved check. test/taps.sh compares real pipes with an untapped run.
 - Naming the kind of damage, and deciding where a damaged name ends.
-- The probes: building their clean input, and finding the characters that stop a stage.
+- The probes: building their clean input, and finding the characters that stop a stage. One test
+  draws pipelines with columns and faults, and test/columns.sh runs real ones and counts their runs.
 - Printing the report. test/damage.sh checks its bytes and offsets against the saved pipes.

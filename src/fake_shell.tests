@@ -24,12 +24,24 @@ fn run(line: Str) -> u8 {
     ["cut", width] => io.each_stdin_line(record => {
       io.write_stdout(concat([record.first_items(number(width)), "\n"]))
     })
+    // These pass everything on, and only then go wrong.
+    ["hang-after", text] => if copy_input().contains(text) { _ = tasks.sleep(forever) }
+    ["fail-after", texts] => {
+      input = copy_input()
+      if texts.split(',').all(text => input.contains(text)) { return io.report(1, "bad name") }
+    }
     // Hides the tags, until it's run again.
     ["reverse"] => io.write_stdout(io.read_stdin().reversed())
     else => return io.report(127, "not found")
   }
 
   0
+}
+
+fn copy_input() -> List<u8> {
+  input = io.read_stdin()
+  io.write_stdout(input)
+  input
 }
 
 fn number(digits: Str) -> Int { digits.to_int() else panic("expected a number") }

@@ -143,6 +143,42 @@ test "a pipeline that couldn't be checked in full isn't called clean" with scena
   })
 }
 
+test "a stage that writes every record of a probe and then hangs isn't called clean"
+    with scenarios {
+  with_tool(() => {
+    result = run_command("--timeout 5s 'hang-after ᙿ'")
+    expect result.exit_code == 3
+    expect probed(result, 1) == """
+        726 characters and 15 names: unharmed
+        With syllabics, it was still running when the time ran out.
+      """
+  })
+}
+
+test "nor is one that then fails, though no one character makes it" with scenarios {
+  with_tool(() => {
+    result = run_command("'fail-after ᐀,ᙿ'")
+    expect result.exit_code == 3
+    expect probed(result, 1) == """
+        726 characters and 15 names: unharmed
+        With syllabics, it exited with code 1.
+        Its last message: bad name
+      """
+  })
+}
+
+test "nor is one that fails in every probe, but not with the names alone" with scenarios {
+  with_tool(() => {
+    result = run_command("'fail-after ZQ0741'")
+    expect result.exit_code == 3
+    expect probed(result, 1) == """
+        726 characters and 15 names: unharmed
+        It exited with code 1.
+        Its last message: bad name
+      """
+  })
+}
+
 test "a wrong command line exits with 2" with scenarios {
   with_tool(() => {
     for arguments in ["", "--record x cat", "--header zq0001 cat", "--timeout 0s cat"] {

@@ -26,8 +26,8 @@ pub table Obstacle | description: Str {
 
 pub data Trial { sample: Sample, outcome: Outcome }
 
-// `rehearsal` is the stage's run with nothing but stand-ins.
-pub data Probe { trials: List<Trial>, rehearsal: StageRun }
+// `runs` leaves out the runs that were repeated with fewer samples.
+pub data Probe { trials: List<Trial>, runs: Runs }
 
 pub fn Probe.found_harm(self) -> Bool {
   @trials.any(trial => trial.outcome is :damaged(_) | :stops(_, _) | :loses_records)
@@ -89,7 +89,7 @@ fn judge_stage<E>(
     outcome: outcomes.get(sample.number) else panic("every sample was given an outcome"),
   })
 
-  (Probe { trials, rehearsal: runs.rehearsal }, blocked)
+  (Probe { trials, runs }, blocked)
 }
 
 fn Baseline.obstacle(self, sample: Sample, input: Pipe) -> Obstacle? {

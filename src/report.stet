@@ -22,7 +22,7 @@ pub fn Report.describe_trace(self, found: Trace, runs: [StageRun]) -> Text {
   for index, passage in found.passages {
     text.add(@heading(index))
     text.add(@describe_passage(passage, index))
-    text.add(describe_trouble(runs[index]))
+    text.add(describe_trouble(runs[index], "It"))
   }
 
   intact = found.arrivals.count(condition => condition is :intact)
@@ -78,7 +78,22 @@ pub fn Report.describe_probe(self, found: Probe, index: Size) -> Text {
     })
   }
 
-  text + describe_trouble(found.rehearsal)
+  text.add(describe_trouble(found.runs.rehearsal, "It"))
+  if found.runs.of_batches.first_where(run => not is_explained(run.ending, found)) is some(run) {
+    text.add(describe_trouble(run, "With syllabics, it"))
+  }
+
+  text
+}
+
+// Whether the rest of a probe's report accounts for one of its runs ending in this way.
+fn is_explained(ending: Ending, found: Probe) -> Bool {
+  if ending is :exited(0) or ending == found.runs.rehearsal.ending { return true }
+  if ending is :timed_out {
+    found.trials.any(trial => trial.outcome is :untested(:timed_out))
+  } else {
+    found.found_harm()
+  }
 }
 
 fn describe_outcome(outcome: Outcome) -> Text {
@@ -162,9 +177,9 @@ fn hex_rows(bytes: [u8]) -> Text {
 }
 
 // Says nothing of a stage that succeeded.
-fn describe_trouble(stage: StageRun) -> Text {
+fn describe_trouble(stage: StageRun, subject: Str) -> Text {
   if stage.ending is :exited(0) { return "" }
-  "  It {describe_ending(stage.ending)}.\n" + last_message(stage.errors, "  ")
+  "  {subject} {describe_ending(stage.ending)}.\n" + last_message(stage.errors, "  ")
 }
 
 fn last_message(errors: [u8], indent: Str) -> Text {

@@ -14,13 +14,14 @@ pub fn judge(found: Trace, runs: [StageRun], probes: [Probe]) -> Verdict {
   claim if found.passages.any(passage => not passage.findings.is_empty()) { result is :damaged }
 
   // A pipeline is clean exactly if every stage succeeded, every name arrived intact without being
-  // changed on the way, and every sample came unharmed through every stage alone.
+  // changed on the way, and every stage alone passed every sample unharmed and then succeeded.
   claim (result is :clean)
     == (runs.all(stage => stage.ending is :exited(0))
       and found.arrivals.all(condition => condition is :intact)
       and found.passages.all(passage => passage.findings.is_empty())
       and every stage in probes {
-        every trial in stage.trials { trial.outcome is :unharmed }
+        stage.trials.all(trial => trial.outcome is :unharmed)
+          and stage.runs.of_batches.all(run => run.ending is :exited(0))
       })
 
   if found.passages.any(passage => not passage.findings.is_empty())
@@ -32,5 +33,6 @@ pub fn judge(found: Trace, runs: [StageRun], probes: [Probe]) -> Verdict {
   has_gaps = runs.any(stage => stage.ending is not :exited(0))
     or found.arrivals.any(condition => condition is :absent | :unread)
     or probes.any(stage => stage.trials.any(trial => trial.outcome is :untested(_)))
+    or probes.any(stage => stage.runs.of_batches.any(run => run.ending is not :exited(0)))
   if has_gaps { :incomplete } else { :clean }
 }

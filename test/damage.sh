@@ -62,6 +62,12 @@ check 1 'echo >> runs; iconv -f UTF-8 -t ASCII'
 says '726 characters and 15 names: the stage stopped early and exited with code 1'
 [ "$(wc -l < runs)" -le 900 ]
 
+# These write every record, and only then go wrong, at a character that's in no name.
+check 3 'perl -ne '\''print; $b = 1 if /\xe1\x99\xbf/; END { $? = $b + 0 }'\'
+says 'exited with code 1'
+check 3 --timeout 3s 'perl -ne '\''$| = 1; print; $b = 1 if /ᙿ/; END { sleep 60 if $b }'\'
+says 'With syllabics, it was still running when the time ran out.'
+
 check 3 gzip gunzip
 says 'At the end: 15 intact'
 

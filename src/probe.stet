@@ -75,18 +75,18 @@ fn judge_stage<E>(
     ending: runs.rehearsal.ending,
   }
 
-  var outcomes = Map<Int, Outcome>(), blocked = Set<TagNumber>()
+  var outcomes = Map<Sample, Outcome>(), blocked = Set<TagNumber>()
   for index, batch in source.batches {
-    baseline.judge(batch, runs.of_batches[index], edit outcomes, try_part)
+    baseline.judge_batch(batch, runs.of_batches[index], edit outcomes, try_part)
     output = Pipe.new(runs.of_batches[index].output)
     for sample in batch.samples {
-      if baseline.blocks(sample, outcomes[sample.number], output) { blocked.add(sample.number) }
+      if baseline.blocks(sample, outcomes[sample], output) { blocked.add(sample.number) }
     }
   }
 
   trials = all.map(sample => Trial {
     sample,
-    outcome: outcomes.get(sample.number) else panic("every sample was given an outcome"),
+    outcome: outcomes.get(sample) else panic("every sample was given an outcome"),
   })
 
   (Probe { trials, runs }, blocked)
@@ -98,43 +98,61 @@ fn Baseline.obstacle(self, sample: Sample, input: Pipe) -> Obstacle? {
   if has_tag(@output, sample) { none } else { :not_passed_on }
 }
 
-// A stage that stops at one character loses the records after it, and may leave an innocent one
-// half written. So nothing is concluded from such a run until it has just one sample.
-fn Baseline.judge<E>(
+// Gives each of the batch's samples an outcome, with as many more runs as that takes.
+fn Baseline.judge_batch<E>(
   self,
   batch: Batch,
   result: StageRun,
-  edit outcomes: Map<Int, Outcome>,
+  edit outcomes: Map<Sample, Outcome>,
   try_part: fn([Sample]) -> (Batch, StageRun) fails E,
 ) {
+  var pending = split(@judge_run(batch, result, edit outcomes))
+  while pending.pop() is some(part) {
+    (smaller, smaller_result) = try_part(part)
+    pending.append(split(@judge_run(smaller, smaller_result, edit outcomes)))
+  }
+}
+
+fn split(group: [Sample]) -> List<List<Sample>> {
+  group.chunks(max(group.size / parts_per_split, 1)).map(part => copy part)
+}
+
+// Notes the outcomes that one run shows, and returns the samples that it leaves in doubt.
+fn Baseline.judge_run(
+  self,
+  batch: Batch,
+  result: StageRun,
+  edit outcomes: Map<Sample, Outcome>,
+) -> List<Sample> {
   input = batch.records
   var testable = List<Sample>()
   for sample in batch.samples {
     if @obstacle(sample, input) is some(obstacle) {
-      outcomes[sample.number] = :untested(obstacle)
+      outcomes[sample] = :untested(obstacle)
     } else {
       testable.push(sample)
     }
   }
 
-  if testable.is_empty() { return }
+  if testable.is_empty() { return [] }
   output = Pipe.new(result.output)
-  if not @lost_records(testable, input, output) or result.ending is :timed_out {
-    for sample in testable { outcomes[sample.number] = outcome_of(sample, input, output) }
-  } else if batch.samples is [sample] {
-    outcomes[sample.number] = if result.ending != @ending {
+  if result.ending is not :timed_out and @lost_records(testable, input, output) {
+    // A stage that stops at one character loses the records after it, and may leave an innocent one
+    // half written. So nothing is concluded from such a run until it has just one sample.
+    [sample] = batch.samples else return testable
+    outcomes[sample] = if result.ending != @ending {
       :stops(result.ending, result.errors)
     } else if blame.find(input, output, sample) is some(finding) {
       :damaged(finding)
     } else {
       :loses_records
     }
-  } else {
-    for part in testable.chunks(max(testable.size / parts_per_split, 1)) {
-      (smaller, smaller_result) = try_part(part)
-      @judge(smaller, smaller_result, edit outcomes, try_part)
-    }
+
+    return []
   }
+
+  for sample in testable { outcomes[sample] = outcome_of(sample, input, output) }
+  []
 }
 
 fn Baseline.lost_records(self, group: [Sample], input: Pipe, output: Pipe) -> Bool {

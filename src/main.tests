@@ -155,6 +155,19 @@ test "a stage that writes every record of a probe and then hangs isn't called cl
   })
 }
 
+test "nor is one that then fails, and the character that makes it is named" with scenarios {
+  with_tool(() => {
+    result = run_command("'fail-after ᙿ'")
+    expect result.exit_code == 3
+    expect probed(result, 1) == """
+        725 characters and 15 names: unharmed
+        1 character: came out intact, but the stage then exited with code 1
+          ᙿ U+167F
+          Its last message: bad name
+      """
+  })
+}
+
 test "nor is one that then fails, though no one character makes it" with scenarios {
   with_tool(() => {
     result = run_command("'fail-after ᐀,ᙿ'")

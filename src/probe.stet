@@ -7,15 +7,16 @@ import ./samples { Sample }
 import ./supply { Batch, Runs, Supply }
 import ./tags { TagNumber }
 
-// When a run loses records, it's repeated for about this many parts of its samples. Halves would
-// take nearly twice as many runs for a stage that fails on every character.
+// When a run fails or loses records, it's repeated for about this many parts of its samples. Halves
+// would take nearly twice as many runs for a stage that fails on every character.
 const parts_per_split = 8
 
 pub type Outcome =
   | unharmed
   | damaged(Finding)
   | stops(Ending, errors: List<u8>)  // With this sample alone, the stage fails before it's done.
-  | loses_records                    // The same, but the stage doesn't admit it.
+  | loses_records  // The same, but the stage doesn't admit it.
+  | fails_afterward(Ending, errors: List<u8>)  // The sample comes out intact, so it's not harmed.
   | untested(Obstacle)
 
 pub table Obstacle | description: Str {
@@ -151,8 +152,20 @@ fn Baseline.judge_run(
     return []
   }
 
-  for sample in testable { outcomes[sample] = outcome_of(sample, input, output) }
-  []
+  has_failed = result.ending is not :exited(0) | :timed_out and result.ending != @ending
+  var suspects = List<Sample>()
+  for sample in testable {
+    outcome = outcome_of(sample, input, output)
+    if outcome is not :unharmed or not has_failed {
+      outcomes[sample] = outcome
+    } else if batch.samples.size == 1 {
+      outcomes[sample] = :fails_afterward(result.ending, result.errors)
+    } else {
+      suspects.push(sample)
+    }
+  }
+
+  suspects
 }
 
 fn Baseline.lost_records(self, group: [Sample], input: Pipe, output: Pipe) -> Bool {
@@ -170,7 +183,7 @@ fn Baseline.lost_records(self, group: [Sample], input: Pipe, output: Pipe) -> Bo
 // stand-in back and not the text.
 fn Baseline.blocks(self, sample: Sample, outcome: Outcome, output: Pipe) -> Bool {
   match outcome {
-    :unharmed => false
+    :unharmed | :fails_afterward(_, _) => false
     :damaged(_) | :stops(_, _) | :loses_records => true
     :untested(obstacle) => (obstacle is :timed_out or not has_tag(@input, sample))
       and has_tag(@output, sample)

@@ -27,6 +27,7 @@ fn word_for(outcome: Outcome) -> Text {
     :damaged(finding) => "{finding.damage.kinds[0]}"
     :stops(_, _) => "stops"
     :loses_records => "loses_records"
+    :fails_afterward(_, _) => "fails_afterward"
     :untested(obstacle) => "{obstacle}"
   }
 }
@@ -87,6 +88,20 @@ test "a stage that carries on is judged by its output, whatever its exit code" {
   }) == "unharmed dropped unharmed unharmed unharmed"
 }
 
+test "a stage that writes everything and then fails is tried until the cause is found" {
+  ending = each(Ending.exited(1), :killed(11))
+  expect outcomes(input => {
+    if input.contains("ᒥ") { StageRun { ..wrote(input), ending } } else { wrote(input) }
+  }) == "unharmed unharmed fails_afterward unharmed fails_afterward"
+}
+
+test "no character is charged with a failure that ASCII causes too" {
+  fails_with_text = each(true, false)
+  expect outcomes(
+    input => wrote(input, code: if input.is_ascii() or fails_with_text { 1 } else { 0 })
+  ) == all_unharmed
+}
+
 test "a run that times out isn't repeated, and what wasn't read isn't judged" {
   var runs = 0
   stalled = outcomes(input => {
@@ -144,12 +159,13 @@ table Reaction  | outcome: Str {
   question_mark | "replaced"
   skip_record   | "loses_records"
   crash         | "stops"
+  fail_at_end   | "fails_afterward"
 }
 
 // Writes each line as `rewrite` gives it, but reacts to each sample's text as `plan` says. It fails
 // at a line that `rewrite` can't read.
 fn run_lines(input: [u8], all: [Sample], plan: [Reaction], rewrite: fn([u8]) -> Text?) -> StageRun {
-  var output = List<u8>()
+  var output = List<u8>(), code = 0
   for read in input.split('\n').filter(line => not line.is_empty()) {
     line = rewrite(read) else return wrote(output, code: 2)
     index = all.find_where(sample => line.contains(sample.text))
@@ -160,12 +176,16 @@ fn run_lines(input: [u8], all: [Sample], plan: [Reaction], rewrite: fn([u8]) -> 
       :question_mark => output.extend(line.replace(text, "?".repeat(text.char_count())))
       :skip_record => continue
       :crash => return wrote(output, code: 1)
+      :fail_at_end => {
+        output.extend(line)
+        code = 3
+      }
     }
 
     output.push('\n')
   }
 
-  wrote(output)
+  wrote(output, code)
 }
 
 test "whatever a stage does to each character, the probe says just that" (plan: [Reaction; 20]) {
@@ -256,7 +276,11 @@ test "each stage is charged with its own faults alone, whatever the columns" (
       expect word_for(probes[stage].trials[sample].outcome) == reaction.outcome
 
       // There's no telling how this stage would have laid out the text that it harms.
-      if reaction is not :keep and role is :pad | :card and not columns.counts_bytes { break }
+      if reaction is not :keep | :fail_at_end
+          and role is :pad | :card
+          and not columns.counts_bytes {
+        break
+      }
     }
   }
 }

@@ -73,7 +73,8 @@ pub fn Report.describe_probe(self, found: Probe, index: Size) -> Text {
     members = group.map(trial => trial.sample)
     text.add(match group[0].outcome {
       :unharmed | :untested(_) => "  {count_samples(members)}: {description}\n"
-      :stops(_, errors) => describe_group(members, description) + last_message(errors, "    ")
+      :stops(_, errors) | :fails_afterward(_, errors) =>
+        describe_group(members, description) + last_message(errors, "    ")
       :loses_records | :damaged(_) => describe_group(members, description)
     })
   }
@@ -92,7 +93,7 @@ fn is_explained(ending: Ending, found: Probe) -> Bool {
   if ending is :timed_out {
     found.trials.any(trial => trial.outcome is :untested(:timed_out))
   } else {
-    found.found_harm()
+    found.found_harm() or found.trials.any(trial => trial.outcome is :fails_afterward(_, _))
   }
 }
 
@@ -102,6 +103,7 @@ fn describe_outcome(outcome: Outcome) -> Text {
     :damaged(finding) => damage.describe([finding.damage])
     :stops(ending, _) => "the stage stopped early and {describe_ending(ending)}"
     :loses_records => "records went missing"
+    :fails_afterward(ending, _) => "came out intact, but the stage then {describe_ending(ending)}"
     :untested(obstacle) => "not tested, because {obstacle.description}"
   }
 }

@@ -32,7 +32,7 @@ pub fn judge(found: Trace, runs: [StageRun], probes: [Probe]) -> Verdict {
 
   has_gaps = runs.any(stage => stage.ending is not :exited(0))
     or found.arrivals.any(condition => condition is :absent | :unread)
-    or probes.any(stage => stage.trials.any(trial => trial.outcome is :untested(_)))
+    or probes.any(stage => stage.trials.any(trial => trial.outcome is not :unharmed))
     or probes.any(stage => stage.runs.of_batches.any(run => run.ending is not :exited(0)))
   if has_gaps { :incomplete } else { :clean }
 }

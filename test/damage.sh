@@ -61,10 +61,14 @@ says '725 characters and 4 names: unharmed'
 check 1 'echo >> runs; iconv -f UTF-8 -t ASCII'
 says '726 characters and 15 names: the stage stopped early and exited with code 1'
 [ "$(wc -l < runs)" -le 900 ]
+check 3 'echo >> late_runs; tee seen; ! grep -q -v "^[ -~]*$" seen'
+says '726 characters and 15 names: came out intact, but the stage then exited with code 1'
+[ "$(wc -l < late_runs)" -le 900 ]
 
 # These write every record, and only then go wrong, at a character that's in no name.
 check 3 'perl -ne '\''print; $b = 1 if /\xe1\x99\xbf/; END { $? = $b + 0 }'\'
-says 'exited with code 1'
+says '1 character: came out intact, but the stage then exited with code 1'
+says '    ᙿ U+167F'
 check 3 --timeout 3s 'perl -ne '\''$| = 1; print; $b = 1 if /ᙿ/; END { sleep 60 if $b }'\'
 says 'With syllabics, it was still running when the time ran out.'
 

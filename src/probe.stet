@@ -23,6 +23,7 @@ pub table Obstacle | description: Str {
   not_delivered    | "earlier stages cut, drop or hide even ASCII in their place"
   not_passed_on    | "this stage drops or hides even ASCII in their place"
   timed_out        | "the time ran out"
+  lost_together    | "records go missing when they're all sent, but not in smaller groups"
 }
 
 pub data Trial { sample: Sample, outcome: Outcome }
@@ -107,10 +108,18 @@ fn Baseline.judge_batch<E>(
   edit outcomes: Map<Sample, Outcome>,
   try_part: fn([Sample]) -> (Batch, StageRun) fails E,
 ) {
-  var pending = split(@judge_run(batch, result, edit outcomes))
+  suspects = @judge_run(batch, result, edit outcomes)
+  var pending = split(suspects)
   while pending.pop() is some(part) {
     (smaller, smaller_result) = try_part(part)
     pending.append(split(@judge_run(smaller, smaller_result, edit outcomes)))
+  }
+
+  // The smaller runs can't clear a stage of a loss that none of them explains.
+  if not suspects.is_empty()
+      and suspects.all(sample => outcomes[sample] is :unharmed)
+      and @lost_records(suspects, batch.records, Pipe.new(result.output)) {
+    for sample in suspects { outcomes[sample] = :untested(:lost_together) }
   }
 }
 
@@ -185,7 +194,7 @@ fn Baseline.blocks(self, sample: Sample, outcome: Outcome, output: Pipe) -> Bool
   match outcome {
     :unharmed | :fails_afterward(_, _) => false
     :damaged(_) | :stops(_, _) | :loses_records => true
-    :untested(obstacle) => (obstacle is :timed_out or not has_tag(@input, sample))
+    :untested(obstacle) => (obstacle is :timed_out | :lost_together or not has_tag(@input, sample))
       and has_tag(@output, sample)
       and output.condition(sample) is not :intact
   }

@@ -82,6 +82,24 @@ test "a stage that quietly skips some records harms their samples" {
   }) == "unharmed unharmed loses_records unharmed loses_records"
 }
 
+// Leaves out every line after the fourth that has syllabics.
+fn tire(input: [u8]) -> StageRun {
+  var seen = 0
+  repeat_lines(input, line => {
+    if not line.is_ascii() { seen += 1 }
+    if seen > 4 { 0 } else { 1 }
+  })
+}
+
+test "a stage that only loses records when it has many syllabics isn't cleared" {
+  expect outcomes(tire) == List.filled(5, "lost_together").join(" ")
+}
+
+test "nor does it keep those from a later stage" {
+  expect last_outcomes(2, (stage, input) => if stage == 0 { tire(input) } else { wrote(input) })
+    == all_unharmed
+}
+
 test "a stage that carries on is judged by its output, whatever its exit code" {
   expect outcomes(input => {
     wrote(input.replace("ᐅ", ""), code: if input.contains("ᐅ") { 1 } else { 0 })

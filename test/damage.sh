@@ -72,6 +72,10 @@ says '    ᙿ U+167F'
 check 3 --timeout 3s 'perl -ne '\''$| = 1; print; $b = 1 if /ᙿ/; END { sleep 60 if $b }'\'
 says 'With syllabics, it was still running when the time ran out.'
 
+# This loses records only when it has seen many syllabics, so no one of them is at fault.
+check 3 'perl -ne '\''$n++ if /[\x80-\xff]/; print if $n < 1000'\'
+says "not tested, because records go missing when they're all sent"
+
 check 3 gzip gunzip
 says 'At the end: 15 intact'
 

@@ -24,7 +24,12 @@ None.
   with a note that the names arrived intact. To judge such a pair as one, give it as one stage.
 - A name's field is a tag such as ZQ0007 and then the name, so a field's width includes 6 bytes of
   tag. Each name is sent twice, once followed by the end mark QZ and once without it.
-- A name is intact if its exact bytes follow every copy of its tag. What comes after it isn't judged.
+- A text is intact if its exact bytes follow every copy of its tag, and nothing was added between
+  it and its end mark. What follows a copy that has no mark isn't judged.
+- A later QZ is taken for the end mark only if fewer than half of the text's copies have one in
+  place, and another copy has fewer QZs before the next tag.
+- A name may exactly fill its line or column. So what comes between a name and its mark isn't an
+  addition if it has a line break, or also follows every other tag. After a single character it is.
 - A name whose tag is gone, as in filtered, compressed or UTF-16 data, is out of sight and not
   damaged. A stage whose input or output hides the tags can't be probed.
 - `--record` and `--header` are refused if they could form a tag.

@@ -53,10 +53,10 @@ Use the locale of the real job, since many commands depend on it.
 It exits with 0 if the pipeline is clean, 1 if it found damage, 2 if it couldn't do its work, and 3
 if it found no damage but couldn't check everything.
 
-It recognizes dropped characters or bytes, question marks and �, fields that were cut inside or
-between characters, and bytes that were read as Latin-1, Windows-1252, Mac Roman, DOS code page 437
-or 850, or 7-bit ASCII. For any other change it just shows the bytes. The probes also report the
-characters that make a stage fail or lose records.
+It recognizes dropped characters or bytes, question marks and �, bytes added at the end, fields that
+were cut inside or between characters, and bytes that were read as Latin-1, Windows-1252, Mac Roman,
+DOS code page 437 or 850, or 7-bit ASCII. For any other change it just shows the bytes. The probes
+also report the characters that make a stage fail or lose records.
 
 ## Columns
 Each stage is probed with the records that the earlier stages really write, so columns may count

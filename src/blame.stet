@@ -1,8 +1,9 @@
 // Decides whether one stage damaged a sample. Every finding in a report comes from here.
+import ./additions
 import ./damage { Damage }
-import ./pipes { Pipe, follows_tag }
+import ./pipes { Pipe, follows_tag, holds, is_changed_at, is_intact_in, is_whole_in }
 import ./samples { Sample }
-import ./tags
+import ./tags { find_end_mark, until_next_tag }
 
 const context_bytes = 12
 
@@ -16,22 +17,6 @@ pub type Finding {
   // The bytes that follow `after`, which show where a cut was made.
   pub readonly context: List<u8>,
   pub readonly damage: Damage,
-}
-
-spec fn holds(bytes: [u8], at: Int, text: [u8]) -> Bool {
-  0 <= at <= bytes.size and bytes[at..].starts_with(text)
-}
-
-// The sample's tag is there, and its text follows every copy of the tag.
-spec fn is_intact_in(bytes: [u8], sample: Sample) -> Bool {
-  (any at in 0..=bytes.size { follows_tag(bytes, at, sample.number) })
-    and every at in 0..=bytes.size {
-      if follows_tag(bytes, at, sample.number) { holds(bytes, at, sample.text) }
-    }
-}
-
-spec fn is_changed_at(bytes: [u8], at: Int, sample: Sample) -> Bool {
-  follows_tag(bytes, at, sample.number) and not holds(bytes, at, sample.text)
 }
 
 pub fn find(input: Pipe, output: Pipe, sample: Sample) -> Finding? {
@@ -50,9 +35,11 @@ pub fn find(input: Pipe, output: Pipe, sample: Sample) -> Finding? {
   }
 
   // If the reading stopped early, even inside a character, only a line that was read to its end
-  // can be blamed.
+  // can be blamed, and never for an addition.
   claim if result is some(found) {
-    output.is_complete or output.bytes[found.after.at..].has('\n')
+    output.is_complete
+      or (output.bytes[found.after.at..].has('\n')
+        and not holds(output.bytes, found.after.at, sample.text))
   }
 
   // The evidence is exactly what was in the pipes.
@@ -68,8 +55,8 @@ pub fn find(input: Pipe, output: Pipe, sample: Sample) -> Finding? {
   if input.condition(sample) is not :intact { return none }
   at = try changed_copy(output, sample)
   entered = input.copies(sample.number)
-  had_end_mark = entered.any(start => tags.find_end_mark(input.until_next_tag(start)) is not none)
-  field = output.until_next_tag(at)
+  had_end_mark = entered.any(start => find_end_mark(until_next_tag(input.bytes, start)) is not none)
+  field = until_next_tag(output.bytes, at)
   (diagnosis, size) = damage.diagnose(sample.text, field, had_end_mark)
   Finding {
     sample,
@@ -82,17 +69,19 @@ pub fn find(input: Pipe, output: Pipe, sample: Sample) -> Finding? {
 
 // Prefers a copy that kept its end mark, since that shows exactly what became of the text.
 fn changed_copy(pipe: Pipe, sample: Sample) -> Size? {
-  changed = pipe.copies(sample.number).filter(at => pipe.condition_at(at, sample.text) is :changed)
+  if pipe.condition(sample) is not :changed { return none }
+  copies = pipe.copies(sample.number)
+  changed = copies.filter(at => pipe.condition_at(at, sample.text) is :changed)
   for at in changed {
-    if tags.find_end_mark(pipe.until_next_tag(at)) is not none { return at }
+    if find_end_mark(until_next_tag(pipe.bytes, at)) is not none { return at }
   }
 
-  changed.first()
+  changed.first() else additions.find(pipe.bytes, copies, sample)
 }
 
 // A stage that was writing the text intact isn't blamed, wherever the reading of `written` stopped.
 pub proof fn stopping_is_not_damage(input: Pipe, output: Pipe, written: [u8], sample: Sample) {
-  require is_intact_in(written, sample) and not sample.text.has('\n')
+  require is_whole_in(written, sample) and not sample.text.has('\n')
   require written.starts_with(output.bytes) and not output.is_complete
   claim find(input, output, sample) is none
 

@@ -10,6 +10,7 @@ pub table Kind | description: Str {
   bytes_lost   | "bytes dropped from inside a character"
   cut_inside   | "cut in the middle of a character"
   cut_short    | "cut short"
+  lengthened   | "bytes added at the end"
   unrecognized | "changed in a way that isn't recognized"
 }
 
@@ -109,7 +110,10 @@ fn damage_of(best: [Fit]) -> Damage {
 // `field` is what follows the tag, up to the next one. `had_end_mark` says whether the text entered
 // the stage with its end mark. Returns the damage, and how much of `field` the text became.
 pub fn diagnose(text: Str, field: [u8], had_end_mark: Bool) -> (Damage, Size) {
-  require not field.starts_with(text)
+  if field.starts_with(text) {
+    size = tags.find_end_mark(field) else panic("only its end mark shows that a whole text changed")
+    return (Damage { kinds: [:lengthened] }, size)
+  }
 
   if tags.find_end_mark(field) is some(size) and not is_wrapped(text, field[..size]) {
     return (diagnose_whole(text, field[..size]), size)

@@ -23,6 +23,7 @@ test of_ami {
   [0xe1, 0x90]                       => "cut_inside 2"
   [0xe1, '\n', 0x90, 0x8a, 0xe1, 0x92, 0xa5, 'Q', 'Z'] => "cut_inside 1"
   [0xe1, 0xe1, 0xa5, 'Q', 'Z']       => "bytes_lost 3"
+  "ᐊᒥ?QZ,7"                          => "lengthened 7"
   "amiQZ"                            => "unrecognized 3"
   "ᒥᐊQZ"                             => "unrecognized 6"
   `\u140a\u14a5QZ`                   => "unrecognized 12"

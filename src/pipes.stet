@@ -1,4 +1,5 @@
 // Finds tagged text in the recording of a pipe.
+import ./additions
 import ./samples { Sample }
 import ./tags { TagNumber, tag_at, tag_size }
 import ./tap { Recording }
@@ -7,6 +8,9 @@ pub type Pipe { pub readonly bytes: List<u8>, pub readonly is_complete: Bool, ta
   claim every tag in @tags { tag_at(@bytes, tag.at) == tag.number }
   claim every at in 0..@bytes.size {
     if tag_at(@bytes, at) is some(number) { @tags.has(Tag { at, number }) }
+  }
+  claim every later in 0..@tags.size {
+    every earlier in 0..later { @tags[earlier].at < @tags[later].at }
   }
 
 data Tag { at: Size, number: TagNumber }
@@ -33,17 +37,61 @@ pub fn Pipe.tag_count(self) -> Size { @tags.size }
 
 // Whether the sample's text should start at `at`, because its tag ends there.
 pub spec fn follows_tag(bytes: [u8], at: Int, number: TagNumber) -> Bool {
-  tag_size <= at <= bytes.size and tag_at(bytes, at - tag_size) == number
+  tag_size <= at <= bytes.size <= Size.max_items() and tag_at(bytes, at - tag_size) == number
+}
+
+pub spec fn copies_in(bytes: [u8], number: TagNumber) -> List<Int> {
+  claim every at in result {
+    follows_tag(bytes, at, number) and 0 <= at <= Size.max_items()
+  }
+
+  claim every at in 0..=bytes.size {
+    if follows_tag(bytes, at, number) { result.has(at) }
+  }
+
+  range_list(0, bytes.size + 1).filter(at => follows_tag(bytes, at, number))
+}
+
+pub spec fn holds(bytes: [u8], at: Int, text: [u8]) -> Bool {
+  0 <= at <= bytes.size and bytes[at..].starts_with(text)
+}
+
+// The sample's tag is there, and its text follows every copy of the tag.
+pub spec fn is_whole_in(bytes: [u8], sample: Sample) -> Bool {
+  (any at in 0..=bytes.size { follows_tag(bytes, at, sample.number) })
+    and every at in 0..=bytes.size {
+      if follows_tag(bytes, at, sample.number) { holds(bytes, at, sample.text) }
+    }
+}
+
+// Something else follows this copy of the tag, or bytes were added after the text.
+pub spec fn is_changed_at(bytes: [u8], at: Int, sample: Sample) -> Bool {
+  follows_tag(bytes, at, sample.number)
+    and (not holds(bytes, at, sample.text)
+      or additions.is_lengthened(bytes, copies_in(bytes, sample.number), at, sample))
+}
+
+pub spec fn is_intact_in(bytes: [u8], sample: Sample) -> Bool {
+  is_whole_in(bytes, sample) and every at in 0..=bytes.size { not is_changed_at(bytes, at, sample) }
 }
 
 // Returns the offset just after each tag with this number.
 pub fn Pipe.copies(self, number: TagNumber) -> List<Size> {
+  claim result == copies_in(@bytes, number)
   claim every at in result { follows_tag(@bytes, at, number) }
   claim every at in 0..=@bytes.size {
     if follows_tag(@bytes, at, number) { result.has(at) }
   }
 
-  @tags.filter(tag => tag.number == number).map(tag => tag.at + tag_size)
+  found: List<Size> = @tags.filter(tag => tag.number == number).map(tag => tag.at + tag_size)
+  prove every at in found { follows_tag(@bytes, at, number) }
+  prove every at in 0..=@bytes.size {
+    if follows_tag(@bytes, at, number) { found.has(at) }
+  }
+
+  prove every at in copies_in(@bytes, number) { found.has(at) }
+  proof same_members_sorted<Int>(found, copies_in(@bytes, number), (a, b) => a < b)
+  found
 }
 
 // Judges the copy of `text` that should start at `at`.
@@ -57,21 +105,24 @@ pub fn Pipe.condition_at(self, at: Size, text: Str) -> Condition {
 
 // A sample is only intact if all of its copies are.
 pub fn Pipe.condition(self, sample: Sample) -> Condition {
+  claim (result is :intact) == is_intact_in(@bytes, sample)
+  claim if @is_complete {
+    (result is :changed) == any at in 0..=@bytes.size { is_changed_at(@bytes, at, sample) }
+  }
+
   copies = @copies(sample.number)
   if copies.is_empty() {
     return if @is_complete { :absent } else { :unread }
   }
 
-  if copies.all(at => @condition_at(at, sample.text) is :intact) { return :intact }
+  if copies.all(at => @condition_at(at, sample.text) is :intact) {
+    if additions.find(@bytes, copies, sample) is none { return :intact }
+
+    // The copies that weren't read might have shown that nothing was added.
+    return if @is_complete { :changed } else { :unread }
+  }
+
   if copies.any(at => @condition_at(at, sample.text) is :changed) { :changed } else { :unread }
-}
-
-// Returns the bytes from `at` to the next tag, or to the end.
-pub fn Pipe.until_next_tag(self, at: Size) -> [u8] {
-  require at <= @bytes.size
-
-  rest = @bytes[at..]
-  rest[..tags.find_tag(rest) else rest.size]
 }
 
 fn condition_in(bytes: [u8], is_complete: Bool) -> Condition {
@@ -79,13 +130,15 @@ fn condition_in(bytes: [u8], is_complete: Bool) -> Condition {
 }
 
 test condition_in {
-  "ZQ0001ᐊᒥ", true             => :intact
-  "7;zq0001ᐊᒥqz;B", false      => :intact
-  "ZQ0001ᐊ", true              => :changed
-  "ZQ0001ᐊ", false             => :unread
-  "ZQ0001ᐊ\n", false           => :changed
-  "ZQ0001ᐊᒥ\nZQ0001??\n", true => :changed
-  "ZQ0001ᐊᒥ\nZQ0001ᐊ", false   => :unread
-  "ZQ0002ᐊᒥ", true             => :absent
-  "ZQ0002ᐊᒥ", false            => :unread
+  "ZQ0001ᐊᒥ", true              => :intact
+  "7;zq0001ᐊᒥqz;B", false       => :intact
+  "ZQ0001ᐊ", true               => :changed
+  "ZQ0001ᐊ", false              => :unread
+  "ZQ0001ᐊ\n", false            => :changed
+  "ZQ0001ᐊᒥ\nZQ0001??\n", true  => :changed
+  "ZQ0001ᐊᒥ\nZQ0001ᐊ", false    => :unread
+  "ZQ0001ᐊᒥ?QZ ZQ0001ᐊᒥ", true  => :changed
+  "ZQ0001ᐊᒥ?QZ ZQ0001ᐊᒥ", false => :unread
+  "ZQ0002ᐊᒥ", true              => :absent
+  "ZQ0002ᐊᒥ", false             => :unread
 }

@@ -175,6 +175,7 @@ table Reaction  | outcome: Str {
   keep          | "unharmed"
   drop          | "dropped"
   question_mark | "replaced"
+  doubled       | "lengthened"
   skip_record   | "loses_records"
   crash         | "stops"
   fail_at_end   | "fails_afterward"
@@ -192,6 +193,7 @@ fn run_lines(input: [u8], all: [Sample], plan: [Reaction], rewrite: fn([u8]) -> 
       :keep => output.extend(line)
       :drop => output.extend(line.replace(text, ""))
       :question_mark => output.extend(line.replace(text, "?".repeat(text.char_count())))
+      :doubled => output.extend(line.replace(text, text.repeat(2)))
       :skip_record => continue
       :crash => return wrote(output, code: 1)
       :fail_at_end => {

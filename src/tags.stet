@@ -28,14 +28,41 @@ pub fn find_tag(bytes: [u8]) -> Size? {
   none
 }
 
+// Returns the bytes from `at` to the next tag, or to the end.
+pub fn until_next_tag(bytes: [u8], at: Size) -> [u8] {
+  require at <= bytes.size
+
+  rest = bytes[at..]
+  rest[..find_tag(rest) else rest.size]
+}
+
+pub spec fn is_marked_at(bytes: [u8], at: Int) -> Bool {
+  0 <= at <= bytes.size - 2 and bytes[at] is 'Q' | 'q' and bytes[at + 1] is 'Z' | 'z'
+}
+
+pub fn has_end_mark_at(bytes: [u8], at: Size) -> Bool {
+  claim result == is_marked_at(bytes, at)
+
+  bytes.get(at) is some('Q' | 'q') and bytes.get(at + 1) is some('Z' | 'z')
+}
+
 pub fn find_end_mark(bytes: [u8]) -> Size? {
   claim if result is some(at) { at <= bytes.size }
 
-  for at in 0..bytes.size - 1 {
-    if bytes[at..at + 2].equals_no_case_ascii(end_mark) { return at }
+  for at in 0..bytes.size {
+    if has_end_mark_at(bytes, at) { return at }
   }
 
   none
+}
+
+pub fn count_end_marks(bytes: [u8]) -> Size {
+  var count = 0
+  for at in 0..bytes.size {
+    if has_end_mark_at(bytes, at) { count += 1 }
+  }
+
+  count
 }
 
 test "every tag reads back, in either case" {

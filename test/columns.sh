@@ -56,6 +56,12 @@ for layout in 'characters 50' 'characters 120' 'bytes 120'; do
   reports 0 'perl pad.pl' 'perl card.pl' < clean
 done
 
+# The longest name just fills its column, so its end mark spills into the next.
+program pad.pl characters 'chomp; @f = split /,/; printf "%-37s%2d\n", $f[1], $f[2]'
+program card.pl characters '($n, $g) = unpack "A37 A2"; print "$n: grade $g\n"'
+reports 0 --save pipes 'perl pad.pl' 'perl card.pl' < clean
+grep -q 'ᖅ: grade QZ' pipes/pipe-2
+
 # Two names in a record.
 program pad.pl characters 'chomp; @f = split /,/; printf "%-120s%-120s\n", $f[1], $f[2]'
 program card.pl characters '($n, $p) = unpack "A120 A120"; print "$n / $p\n"'

@@ -47,6 +47,20 @@ says '726 characters and 15 names: bytes read in the wrong encoding (7-bit ASCII
 check 1 "perl -Mfeature=unicode_strings -pe 's/\s+,/,/g'"
 says '22 characters and 9 names: cut in the middle of a character'
 
+# These add bytes after a character, which only the end mark shows.
+check 1 "sed 's/ᙿ/ᙿ?/g'"
+says '1 character: bytes added at the end'
+says 'after   "ᙿ?"'
+check 1 "sed 's/ᖅ/ᖅᖅ/g'" cat
+says '15 names entered intact, and 11 left changed.'
+says '4 names entered intact, and 0 left changed.'
+says '725 characters and 4 names: unharmed'
+says '726 characters and 15 names: unharmed'
+
+# A QZ in the rest of a record is neither taken for an addition, nor hides one.
+check 0 --record '{id},{name},qz' cat
+check 1 --record '{id},{name},qz,{name}' "sed 's/ᙿ/ᙿ?/'"
+
 # A command line needn't be UTF-8.
 check 1 "tr -d $(printf '\205')"
 says 'Stage 1: tr -d \x85'

@@ -1,0 +1,67 @@
+// Finds bytes that were added between a text and its end mark.
+//
+// Only half of a sample's copies are sent with a mark, and the rest of a record may happen to have
+// a QZ. So a QZ that comes later is only taken for the mark if the other copies bear that out.
+import ./samples { Sample }
+import ./tags { count_end_marks, find_end_mark, tag_at, tag_size, until_next_tag }
+
+// `copies` has the offset after each of the sample's tags. Returns one whose text is whole, but
+// has had bytes added after it.
+pub fn find(bytes: [u8], copies: [Size], sample: Sample) -> Size? {
+  proved require every at in copies { at + sample.text.size <= bytes.size }
+  claim if result is some(at) { copies.has(at) and is_lengthened(bytes, copies, at, sample) }
+  claim if result is none {
+    every at in copies { not is_lengthened(bytes, copies, at, sample) }
+  }
+
+  size = sample.text.size
+  if 2 * copies.count(at => tags.has_end_mark_at(bytes, at + size)) >= copies.size { return none }
+  fewest = try copies.map(at => marks_after(bytes, at + size)).min()
+  copies.first_where(at => marks_after(bytes, at + size) > fewest and has_gap(bytes, at, sample))
+}
+
+// Some of the sample's marks are out of place. This copy has a QZ that another lacks, and it
+// doesn't come right after the text.
+pub spec fn is_lengthened(bytes: [u8], copies: [Int], at: Int, sample: Sample) -> Bool {
+  opaque
+
+  size = sample.text.size
+  bytes.size <= Size.max_items()
+    and (every start in copies { 0 <= start <= bytes.size - size })
+    and copies.has(at)
+    and 2 * copies.count(start => tags.is_marked_at(bytes, start + size)) < copies.size
+    and (any start in copies {
+      marks_after(bytes, start + size) < marks_after(bytes, at + size)
+    })
+    and has_gap(bytes, at, sample)
+}
+
+fn marks_after(bytes: [u8], at: Size) -> Size {
+  require at <= bytes.size
+  claim never panics
+
+  count_end_marks(until_next_tag(bytes, at))
+}
+
+// A name may exactly fill its line or its column, and then only its mark is pushed past the end.
+// That excuses no single character, since no sound stage has so little room.
+fn has_gap(bytes: [u8], at: Size, sample: Sample) -> Bool {
+  require at + sample.text.size <= bytes.size
+  claim never panics
+
+  rest = until_next_tag(bytes, at + sample.text.size)
+  gap = rest[..find_end_mark(rest) else 0]
+  not gap.is_empty() and (sample.text.char_count() == 1 or not is_separator(gap, bytes))
+}
+
+// Whether `gap` ends a line, or is something that follows every tag in `bytes`.
+fn is_separator(gap: [u8], bytes: [u8]) -> Bool {
+  if gap.has('\n') { return true }
+  for at in 0..bytes.size {
+    if tag_at(bytes, at) is not none and not until_next_tag(bytes, at + tag_size).contains(gap) {
+      return false
+    }
+  }
+
+  true
+}

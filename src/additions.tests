@@ -1,0 +1,66 @@
+import ./pipes { Pipe }
+import ./records { Layout }
+
+fn found_in(bytes: [u8], text: Str) -> Size? {
+  find(bytes, Pipe.of(bytes).copies(1), Sample { number: 1, text })
+}
+
+test found_in {
+  "ZQ0001ᐊQZ,7\nZQ0001ᐊ,7\n", "ᐊ"                  => none
+  "ZQ0001ᐊ?QZ,7\nZQ0001ᐊ?,7\n", "ᐊ"                => 6
+  "zq0001ᐊ,7\nzq0001ᐊ qz,7\n", "ᐊ"                 => 18
+  "ZQ0001ᐊ\nQZ,7\nZQ0001ᐊ\n,7\n", "ᐊ"              => 6
+  // Just one of a record's two names has grown.
+  "ZQ0001ᐊ?QZ,ZQ0001ᐊQZ\nZQ0001ᐊ?,ZQ0001ᐊ\n", "ᐊ"  => 6
+  // The records have a QZ of their own.
+  "ZQ0001ᐊQZ,7\nZQ0001ᐊ,aqz\n", "ᐊ"                => none
+  "ZQ0001ᐊ,qz\n", "ᐊ"                              => none
+  "ZQ0001ᐊ?QZ,qz\nZQ0001ᐊ?,qz\n", "ᐊ"              => 6
+  // The mark that follows is another sample's.
+  "ZQ0001ᐊ,ZQ0002ᒥQZ\nZQ0001ᐊ\n", "ᐊ"              => none
+  // A name fills its line or its column, or else has really grown.
+  "ZQ0001ᐊᒥ\n QZ\nZQ0001ᐊᒥ\n", "ᐊᒥ"                => none
+  "ZQ0001ᐊᒥ|QZ\nZQ0001ᐊᒥ|7\nZQ0002ᒥ |7\n", "ᐊᒥ"    => none
+  "ZQ0001ᐊᒥ-QZ|7\nZQ0001ᐊᒥ-|7\nZQ0002ᒥ |7\n", "ᐊᒥ" => 6
+}
+
+const both = [Sample { number: 1, text: "ᐊ" }, Sample { number: 2, text: "ᒥᓕ" }]
+
+// Enough to make marks, parts of marks, line breaks and other text, but no tag.
+table Piece | bytes: Str {
+  q         | "q"
+  z         | "Z"
+  mark      | "QZ"
+  comma     | ","
+  newline   | "\n"
+  syllabic  | "ᖅ"
+}
+
+fn joined(pieces: [Piece]) -> Text { pieces.map(piece => piece.bytes).join("") }
+
+fn rendered(rest: [Piece], has_two_names: Bool) -> List<u8> {
+  field = `{name},` + joined(rest)
+  Layout { header: none, record: field.repeat(if has_two_names { 2 } else { 1 }) }.render(both)
+}
+
+test "whatever is added after a character is seen, whatever else the records have" (
+  added: [Piece],
+  rest: [Piece],
+  has_two_names: Bool,
+) {
+  bytes = rendered(rest, has_two_names).replace("ᐊ", "ᐊ{joined(added)}")
+
+  // A stage that adds a mark of its own right after the text can't be told from one that adds none.
+  is_seen = not added.is_empty() and not tags.has_end_mark_at(joined(added), 0)
+  expect Pipe.of(bytes).condition(both[0]) == if is_seen { :changed } else { :intact }
+  expect Pipe.of(bytes).condition(both[1]) == :intact
+}
+
+test "nothing that follows a field is taken for an addition, even if marks are cut off" (
+  rest: [Piece],
+  has_two_names: Bool,
+) {
+  kept = each("QZ", "Q", "")
+  bytes = rendered(rest, has_two_names).replace("ᐊQZ", "ᐊ{kept}").replace("ᓕQZ", "ᓕ{kept}")
+  expect both.all(sample => Pipe.of(bytes).condition(sample) is :intact)
+}

@@ -1,7 +1,7 @@
 // Decides whether one stage damaged a sample. Every finding in a report comes from here.
 import ./additions
 import ./damage { Damage }
-import ./pipes { Pipe, follows_tag, holds, is_changed_at, is_intact_in, is_whole_in }
+import ./pipes { Pipe, follows_tag, holds, is_changed_at, is_changed_in, is_intact_in, is_whole_in }
 import ./samples { Sample }
 import ./tags { find_end_mark, until_next_tag }
 
@@ -19,19 +19,30 @@ pub type Finding {
   pub readonly damage: Damage,
 }
 
+// The text entered intact and left changed, and the evidence is exactly what was in the pipes.
+pub spec fn is_shown_by(found: Finding, input: [u8], output: [u8]) -> Bool {
+  opaque
+
+  is_intact_in(input, found.sample)
+    and is_changed_at(output, found.after.at, found.sample)
+    and found.before.bytes == found.sample.text.bytes
+    and follows_tag(input, found.before.at, found.sample.number)
+    and holds(input, found.before.at, found.before.bytes)
+    and holds(output, found.after.at, found.after.bytes)
+    and holds(output, found.after.at + found.after.bytes.size, found.context)
+}
+
 pub fn find(input: Pipe, output: Pipe, sample: Sample) -> Finding? {
   // A stage is blamed only for text that entered intact and left changed.
   claim if result is some(found) {
-    is_intact_in(input.bytes, sample) and is_changed_at(output.bytes, found.after.at, sample)
+    found.sample == sample and is_shown_by(found, input.bytes, output.bytes)
   }
 
   // It's always blamed for such text, if all of its output was read.
-  claim every at in 0..=output.bytes.size {
-    if output.is_complete
-        and is_intact_in(input.bytes, sample)
-        and is_changed_at(output.bytes, at, sample) {
-      result is not none
-    }
+  claim if output.is_complete
+      and is_intact_in(input.bytes, sample)
+      and is_changed_in(output.bytes, sample) {
+    result is not none
   }
 
   // If the reading stopped early, even inside a character, only a line that was read to its end
@@ -40,16 +51,6 @@ pub fn find(input: Pipe, output: Pipe, sample: Sample) -> Finding? {
     output.is_complete
       or (output.bytes[found.after.at..].has('\n')
         and not holds(output.bytes, found.after.at, sample.text))
-  }
-
-  // The evidence is exactly what was in the pipes.
-  claim if result is some(found) {
-    found.sample == sample
-      and found.before.bytes == sample.text.bytes
-      and follows_tag(input.bytes, found.before.at, sample.number)
-      and holds(input.bytes, found.before.at, found.before.bytes)
-      and holds(output.bytes, found.after.at, found.after.bytes)
-      and holds(output.bytes, found.after.at + found.after.bytes.size, found.context)
   }
 
   if input.condition(sample) is not :intact { return none }
@@ -69,6 +70,12 @@ pub fn find(input: Pipe, output: Pipe, sample: Sample) -> Finding? {
 
 // Prefers a copy that kept its end mark, since that shows exactly what became of the text.
 fn changed_copy(pipe: Pipe, sample: Sample) -> Size? {
+  claim if result is some(at) { is_changed_at(pipe.bytes, at, sample) }
+  claim if pipe.is_complete and is_changed_in(pipe.bytes, sample) { result is not none }
+  claim if result is some(at) {
+    pipe.is_complete or (pipe.bytes[at..].has('\n') and not holds(pipe.bytes, at, sample.text))
+  }
+
   if pipe.condition(sample) is not :changed { return none }
   copies = pipe.copies(sample.number)
   changed = copies.filter(at => pipe.condition_at(at, sample.text) is :changed)

@@ -71,8 +71,16 @@ pub spec fn is_changed_at(bytes: [u8], at: Int, sample: Sample) -> Bool {
       or additions.is_lengthened(bytes, copies_in(bytes, sample.number), at, sample))
 }
 
+pub spec fn is_changed_in(bytes: [u8], sample: Sample) -> Bool {
+  opaque
+
+  any at in 0..=bytes.size { is_changed_at(bytes, at, sample) }
+}
+
 pub spec fn is_intact_in(bytes: [u8], sample: Sample) -> Bool {
-  is_whole_in(bytes, sample) and every at in 0..=bytes.size { not is_changed_at(bytes, at, sample) }
+  opaque
+
+  is_whole_in(bytes, sample) and not is_changed_in(bytes, sample)
 }
 
 // Returns the offset just after each tag with this number.
@@ -106,9 +114,7 @@ pub fn Pipe.condition_at(self, at: Size, text: Str) -> Condition {
 // A sample is only intact if all of its copies are.
 pub fn Pipe.condition(self, sample: Sample) -> Condition {
   claim (result is :intact) == is_intact_in(@bytes, sample)
-  claim if @is_complete {
-    (result is :changed) == any at in 0..=@bytes.size { is_changed_at(@bytes, at, sample) }
-  }
+  claim if @is_complete { (result is :changed) == is_changed_in(@bytes, sample) }
 
   copies = @copies(sample.number)
   if copies.is_empty() {

@@ -1,8 +1,9 @@
 // Follows the names across every pipe of one run.
 import ./blame { Finding }
 import ./chain { StageRun }
-import ./pipes { Condition, Pipe }
+import ./pipes { Condition, Pipe, is_changed_in, is_intact_in }
 import ./samples { Sample }
+import ./tap { Recording }
 
 // What became of the names in one stage.
 pub data Passage {
@@ -17,9 +18,52 @@ pub data Passage {
 // `arrivals` has each name's condition in the last pipe.
 pub data Trace { passages: List<Passage>, arrivals: List<Condition> }
 
+// Pipe 0 is the first stage's input, and pipe n is the output of stage n.
+pub spec fn pipe(number: Int, input: [u8], runs: [StageRun]) -> [u8] {
+  if 1 <= number <= runs.size { runs[number - 1].output.bytes } else { input }
+}
+
+// The passage blames a stage only for names that it changed between these two recordings, and for
+// all of those if its whole output was read.
+pub spec fn is_judged_from(
+  found: Passage,
+  names: [Sample],
+  input: [u8],
+  output: Recording,
+) -> Bool {
+  opaque
+
+  found.entered_intact == names.count(name => is_intact_in(input, name))
+    and (every finding in found.findings {
+      names.has(finding.sample) and blame.is_shown_by(finding, input, output.bytes)
+    })
+    and every name in names {
+      if output.is_complete and is_intact_in(input, name) and is_changed_in(output.bytes, name) {
+        any finding in found.findings { finding.sample == name }
+      }
+    }
+}
+
 pub fn follow(names: [Sample], input: [u8], runs: [StageRun]) -> Trace {
+  // Each stage has a passage, which is judged from that stage's own two pipes.
+  claim result.passages.size == runs.size
+  claim every stage, found in result.passages {
+    is_judged_from(found, names, pipe(stage, input, runs), runs[stage].output)
+  }
+
+  // A name is said to arrive intact exactly if it's intact in the last pipe.
+  claim result.arrivals.size == names.size
+  claim every index, arrival in result.arrivals {
+    (arrival is :intact) == is_intact_in(pipe(runs.size, input, runs), names[index])
+  }
+
   var entering = Pipe.of(input), passages = List<Passage>()
-  for stage in runs {
+  for index, stage in runs {
+    invariant entering.bytes == pipe(index, input, runs) and passages.size == index
+    invariant every done, found in passages {
+      is_judged_from(found, names, pipe(done, input, runs), runs[done].output)
+    }
+
     leaving = Pipe.new(stage.output)
     passages.push(passage(names, entering, leaving))
     entering = leaving
@@ -29,6 +73,9 @@ pub fn follow(names: [Sample], input: [u8], runs: [StageRun]) -> Trace {
 }
 
 fn passage(names: [Sample], input: Pipe, output: Pipe) -> Passage {
+  spec recording = Recording { bytes: output.bytes, is_complete: output.is_complete }
+  claim is_judged_from(result, names, input.bytes, recording)
+
   moves = names.map(name => (input.condition(name), output.condition(name)))
   Passage {
     entered_intact: moves.count(move => move is (:intact, _)),

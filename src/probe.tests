@@ -1,3 +1,5 @@
+import ./baseline { Outcome }
+import ./chain { Ending }
 import ./tap { Recording }
 
 const some_samples: List<Sample> = [

@@ -1,9 +1,10 @@
 // Words the results for a person.
 import system
+import ./baseline { Outcome }
 import ./blame { Finding }
 import ./chain { Ending, StageRun }
 import ./damage
-import ./probe { Outcome, Probe }
+import ./probe { Probe }
 import ./samples { Sample }
 import ./show
 import ./trace { Passage, Trace }

@@ -19,7 +19,7 @@ pub data Runs { rehearsal: StageRun, of_batches: List<StageRun> }
 // the given index.
 pub type Supply {
   layout: Layout,
-  all: List<Sample>,
+  pub readonly all: List<Sample>,
   // For each earlier stage, the samples that go through it as stand-ins.
   masks: List<Set<TagNumber>>,
   // Whether the earlier stages were seen to write just what they do for stand-ins, with the text in
@@ -42,10 +42,13 @@ pub fn Supply.new(layout: Layout, all: [Sample]) -> Supply {
   }
 }
 
+// The index of the stage that this is the input of.
+pub fn Supply.stage(self) -> Size { @masks.size }
+
 pub fn Supply.run_stage<E>(edit self, run: fn(Size, [u8]) -> StageRun fails E) -> Runs {
   runs = Runs {
-    rehearsal: run(@masks.size, @rehearsed.bytes),
-    of_batches: @batches.map(batch => run(@masks.size, batch.records.bytes)),
+    rehearsal: run(@stage(), @rehearsed.bytes),
+    of_batches: @batches.map(batch => run(@stage(), batch.records.bytes)),
   }
 
   if not @can_fill_in or not is_misleading(runs.rehearsal, runs.of_batches[0], @all) { return runs }
@@ -86,7 +89,7 @@ pub fn Supply.advance<E>(
       output = if input == @rehearsed.bytes {
         copy runs.rehearsal.output.bytes
       } else {
-        run(@masks.size, input).output.bytes
+        run(@stage(), input).output.bytes
       }
 
       batches.push(filled_in(Pipe.of(output), group))

@@ -1,7 +1,7 @@
 // Judges one run of a stage, by comparing it with the stage's run with nothing but stand-ins.
 import ./blame { Finding }
 import ./chain { Ending, StageRun }
-import ./pipes { Pipe }
+import ./pipes { Pipe, copies_in, is_intact_in, tags_in }
 import ./samples { Sample }
 import ./supply { Batch }
 
@@ -30,10 +30,51 @@ pub data Judgment { trials: List<Trial>, suspects: List<Sample>, has_lost_record
 // The stage's run with stand-ins.
 pub data Baseline { input: read Pipe, output: Pipe, ending: Ending }
 
+// The output has fewer tags than it had with stand-ins: the sample's own, or in all.
+pub spec fn lacks_records(output: [u8], rehearsed: [u8], sample: Sample) -> Bool {
+  opaque
+
+  copies_in(output, sample.number).size < copies_in(rehearsed, sample.number).size
+    or tags_in(output) < tags_in(rehearsed)
+}
+
+// What a run has to show for a trial to be true. `rehearsed` is the stage's output for stand-ins.
+pub spec fn is_shown_by(trial: Trial, input: [u8], run: StageRun, rehearsed: [u8]) -> Bool {
+  opaque
+
+  sample = trial.sample
+  output = run.output.bytes
+  is_intact_in(input, sample) and match trial.outcome {
+    :unharmed => is_intact_in(output, sample)
+    :damaged(finding) => finding.sample == sample and blame.is_shown_by(finding, input, output)
+    :stops(ending, _) => ending == run.ending and lacks_records(output, rehearsed, sample)
+    :loses_records => lacks_records(output, rehearsed, sample)
+    :fails_afterward(ending, _) =>
+      ending == run.ending and ending is not :exited(0) and is_intact_in(output, sample)
+    :untested(_) => false
+  }
+}
+
+pub spec fn has_trial(trials: [Trial], sample: Sample) -> Bool {
+  any trial in trials { trial.sample == sample }
+}
+
 pub fn Baseline.judge(self, batch: Batch, run: StageRun) -> Judgment {
+  // Whatever is said of a sample, it went in intact and this run shows it.
+  claim every trial in result.trials {
+    trial.outcome is :untested(_) or is_shown_by(trial, batch.records.bytes, run, @output.bytes)
+  }
+
+  // No sample is passed over.
+  claim every sample in batch.samples {
+    has_trial(result.trials, sample) or result.suspects.has(sample)
+  }
+
   input = batch.records
   var trials = List<Trial>(), testable = List<Sample>()
-  for sample in batch.samples {
+  for index, sample in batch.samples {
+    invariant every done in batch.samples[..index] { has_trial(trials, done) or testable.has(done) }
+
     if @obstacle(sample, input) is some(obstacle) {
       trials.push(Trial { sample, outcome: :untested(obstacle) })
     } else {
@@ -60,7 +101,11 @@ pub fn Baseline.judge(self, batch: Batch, run: StageRun) -> Judgment {
 
   has_failed = run.ending is not :exited(0) | :timed_out and run.ending != @ending
   var suspects = List<Sample>()
-  for sample in testable {
+  for index, sample in testable {
+    invariant every member in batch.samples {
+      has_trial(trials, member) or suspects.has(member) or testable[index..].has(member)
+    }
+
     outcome = outcome_of(sample, input, output)
     if outcome is not :unharmed or not has_failed {
       trials.push(Trial { sample, outcome })
@@ -75,12 +120,22 @@ pub fn Baseline.judge(self, batch: Batch, run: StageRun) -> Judgment {
 }
 
 fn Baseline.obstacle(self, sample: Sample, input: Pipe) -> Obstacle? {
+  claim if result is none {
+    is_intact_in(input.bytes, sample) and copies_in(@output.bytes, sample.number).size > 0
+  }
+
   if input.condition(sample) is not :intact or not has_tag(@input, sample) { return :not_delivered }
   if @ending is :timed_out { return :timed_out }
   if has_tag(@output, sample) { none } else { :not_passed_on }
 }
 
 fn Baseline.lost_records(self, group: [Sample], input: Pipe, output: Pipe) -> Bool {
+  proved require not group.is_empty()
+  proved require every sample in group { copies_in(@output.bytes, sample.number).size > 0 }
+  claim if result {
+    any sample in group { lacks_records(output.bytes, @output.bytes, sample) }
+  }
+
   if group.any(sample => output.condition(sample) is :absent) { return true }
   if input.tag_count() >= @input.tag_count() { return output.tag_count() < @output.tag_count() }
 

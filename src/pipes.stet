@@ -12,6 +12,7 @@ pub type Pipe { pub readonly bytes: List<u8>, pub readonly is_complete: Bool, ta
   claim every later in 0..@tags.size {
     every earlier in 0..later { @tags[earlier].at < @tags[later].at }
   }
+  claim @tags.size == tags_in(@bytes)
 
 data Tag { at: Size, number: TagNumber }
 
@@ -24,6 +25,8 @@ pub fn Pipe.new(take recording: Recording) -> Pipe {
   Recording { bytes, is_complete } = take recording
   var found = List<Tag>()
   for at in 0..bytes.size {
+    invariant found.size == range_list(0, at).count(start => is_tag_at(bytes, start))
+
     if tag_at(bytes, at) is some(number) { found.push(Tag { at, number }) }
   }
 
@@ -33,7 +36,19 @@ pub fn Pipe.new(take recording: Recording) -> Pipe {
 // A pipe that carried all of `bytes`.
 pub fn Pipe.of(take bytes: List<u8>) -> Pipe { Pipe.new(Recording { bytes, is_complete: true }) }
 
-pub fn Pipe.tag_count(self) -> Size { @tags.size }
+pub spec fn tags_in(bytes: [u8]) -> Int {
+  range_list(0, bytes.size).count(at => is_tag_at(bytes, at))
+}
+
+spec fn is_tag_at(bytes: [u8], at: Int) -> Bool {
+  0 <= at <= bytes.size <= Size.max_items() and tag_at(bytes, at) is not none
+}
+
+pub fn Pipe.tag_count(self) -> Size {
+  claim result == tags_in(@bytes)
+
+  @tags.size
+}
 
 // Whether the sample's text should start at `at`, because its tag ends there.
 pub spec fn follows_tag(bytes: [u8], at: Int, number: TagNumber) -> Bool {
@@ -114,6 +129,7 @@ pub fn Pipe.condition_at(self, at: Size, text: Str) -> Condition {
 // A sample is only intact if all of its copies are.
 pub fn Pipe.condition(self, sample: Sample) -> Condition {
   claim (result is :intact) == is_intact_in(@bytes, sample)
+  claim if result is :absent { copies_in(@bytes, sample.number).size == 0 }
   claim if @is_complete { (result is :changed) == is_changed_in(@bytes, sample) }
 
   copies = @copies(sample.number)

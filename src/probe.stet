@@ -1,10 +1,10 @@
 // Tries each stage alone with clean text.
-import ./baseline { Baseline, Trial }
+import ./baseline { Baseline, Trial, has_trial, is_shown_by }
 import ./chain { StageRun }
 import ./pipes { Pipe }
 import ./records { Layout }
 import ./samples { Sample }
-import ./supply { Batch, Runs, Supply }
+import ./supply { Batch, Runs, Supply, run_once, was_run }
 import ./tags { TagNumber }
 
 // When a run fails or loses records, it's repeated for about this many parts of its samples. Halves
@@ -16,6 +16,13 @@ pub data Probe { trials: List<Trial>, runs: Runs }
 
 pub fn Probe.found_harm(self) -> Bool { @trials.any(trial => trial.outcome.is_harm()) }
 
+// Unless the sample wasn't tested, a real run of this stage shows what the trial says.
+pub spec fn was_seen(trial: Trial, stage: Int, rehearsed: [u8]) -> Bool {
+  trial.outcome is :untested(_) or any run_once(index, input, _) returned got {
+    index == stage and is_shown_by(trial, input, got, rehearsed)
+  }
+}
+
 // `run` runs one stage on some input, and `tell` is given each stage's probe as soon as it's done.
 pub fn probe_stages<E>(
   all: [Sample],
@@ -24,8 +31,32 @@ pub fn probe_stages<E>(
   run: fn(Size, [u8]) -> StageRun fails E,
   tell: fn(Size, Probe) fails E,
 ) -> List<Probe> {
+  // Every stage gets a probe, and every sample a trial in it.
+  claim if succeeds { result.size == stage_count }
+  claim if succeeds {
+    every found in result {
+      every sample in all { has_trial(found.trials, sample) }
+    }
+  }
+
+  claim if succeeds {
+    every stage, found in result {
+      every trial in found.trials { was_seen(trial, stage, found.runs.rehearsal.output.bytes) }
+    }
+  }
+
   var source = Supply.new(layout, all), probes = List<Probe>()
   for stage in 0..stage_count {
+    invariant probes.size == stage and source.all == all
+    invariant stage == stage_count or source.stage() == stage
+    invariant every found in probes {
+      every sample in all { has_trial(found.trials, sample) }
+    }
+
+    invariant every done, found in probes {
+      every trial in found.trials { was_seen(trial, done, found.runs.rehearsal.output.bytes) }
+    }
+
     runs = source.run_stage(run)
     (found, blocked) = judge_stage(source, runs, run)
     tell(stage, found)
@@ -36,12 +67,32 @@ pub fn probe_stages<E>(
   probes
 }
 
+spec fn is_shown_by_one_of(trial: Trial, batches: [Batch], runs: Runs) -> Bool {
+  any index, got in runs.of_batches {
+    index < batches.size
+      and is_shown_by(trial, batches[index].records.bytes, got, runs.rehearsal.output.bytes)
+  }
+}
+
 // Also returns the samples that need a stand-in to get through the stage.
 fn judge_stage<E>(
   source: Supply,
   runs: Runs,
   run: fn(Size, [u8]) -> StageRun fails E,
 ) -> (Probe, Set<TagNumber>) {
+  proved require runs.of_batches.size == source.batches.size
+  claim if succeeds { result.0.runs == runs }
+  claim if succeeds {
+    every sample in source.all { has_trial(result.0.trials, sample) }
+  }
+
+  claim if succeeds {
+    every trial in result.0.trials {
+      was_seen(trial, source.stage(), runs.rehearsal.output.bytes)
+        or is_shown_by_one_of(trial, source.batches, runs)
+    }
+  }
+
   expected = Baseline {
     input: source.rehearsed,
     output: Pipe.new(runs.rehearsal.output),
@@ -50,6 +101,15 @@ fn judge_stage<E>(
 
   var trials = List<Trial>(), blocked = Set<TagNumber>()
   for index, batch in source.batches {
+    invariant every done in source.batches[..index] {
+      every sample in done.samples { has_trial(trials, sample) }
+    }
+
+    invariant every trial in trials {
+      was_seen(trial, source.stage(), runs.rehearsal.output.bytes)
+        or is_shown_by_one_of(trial, source.batches, runs)
+    }
+
     found = judge_batch(batch, runs.of_batches[index], expected, source, run)
     output = Pipe.new(runs.of_batches[index].output)
     for trial in found {
@@ -74,6 +134,17 @@ fn judge_batch<E>(
   source: Supply,
   run: fn(Size, [u8]) -> StageRun fails E,
 ) -> List<Trial> {
+  claim if succeeds {
+    every sample in batch.samples { has_trial(result, sample) }
+  }
+
+  claim if succeeds {
+    every trial in result {
+      was_seen(trial, source.stage(), expected.output.bytes)
+        or is_shown_by(trial, batch.records.bytes, whole, expected.output.bytes)
+    }
+  }
+
   first = expected.judge(batch, whole)
   retried = retry(first.suspects, expected, source, run)
 
@@ -93,10 +164,23 @@ fn retry<E>(
   source: Supply,
   run: fn(Size, [u8]) -> StageRun fails E,
 ) -> List<Trial> {
+  claim if succeeds {
+    every sample in suspects { has_trial(result, sample) }
+  }
+
+  claim if succeeds {
+    every trial in result { was_seen(trial, source.stage(), expected.output.bytes) }
+  }
+
   var trials = List<Trial>(), pending = split(suspects)
   while pending.pop() is some(part) {
+    invariant every trial in trials { was_seen(trial, source.stage(), expected.output.bytes) }
+    invariant every sample in suspects {
+      has_trial(trials, sample) or any group in pending { group.has(sample) }
+    }
+
     batch = source.batch_of(part, run)
-    judgment = expected.judge(batch, run(source.stage(), batch.records.bytes))
+    judgment = expected.judge(batch, run_once(source.stage(), batch.records.bytes, run))
     trials.append(judgment.trials)
     pending.append(split(judgment.suspects))
   }
@@ -105,5 +189,21 @@ fn retry<E>(
 }
 
 fn split(group: [Sample]) -> List<List<Sample>> {
-  group.chunks(max(group.size / parts_per_split, 1)).map(part => copy part)
+  claim every sample in group {
+    any part in result { part.has(sample) }
+  }
+
+  size = max(group.size / parts_per_split, 1)
+  var parts = List<List<Sample>>(), done = 0
+  while done < group.size {
+    invariant every sample in group[..done] {
+      any part in parts { part.has(sample) }
+    }
+
+    next = min(done + size, group.size)
+    parts.push(group[done..next])
+    done = next
+  }
+
+  parts
 }

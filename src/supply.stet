@@ -30,8 +30,26 @@ pub type Supply {
   // Each sample is in one of these. There's just one while the text can be filled in.
   pub readonly batches: List<Batch>,
 }
+  claim every sample in @all { is_in_a_batch(sample, @batches) }
+
+spec fn is_in_a_batch(sample: Sample, batches: [Batch]) -> Bool {
+  any batch in batches { batch.samples.has(sample) }
+}
+
+// Every run of a stage goes through here, so that claims can refer to what was really run.
+pub fn run_once<E>(stage: Size, input: [u8], run: fn(Size, [u8]) -> StageRun fails E) -> StageRun {
+  run(stage, input)
+}
+
+pub spec fn was_run(stage: Int, input: [u8], outcome: StageRun) -> Bool {
+  any run_once(index, bytes, _) returned got {
+    index == stage and bytes == input and got == outcome
+  }
+}
 
 pub fn Supply.new(layout: Layout, all: [Sample]) -> Supply {
+  claim result.stage() == 0 and result.all == all
+
   Supply {
     layout,
     all,
@@ -46,9 +64,18 @@ pub fn Supply.new(layout: Layout, all: [Sample]) -> Supply {
 pub fn Supply.stage(self) -> Size { @masks.size }
 
 pub fn Supply.run_stage<E>(edit self, run: fn(Size, [u8]) -> StageRun fails E) -> Runs {
+  claim @stage() == old @stage() and @all == old @all
+  claim if succeeds {
+    result.of_batches.size == @batches.size
+      and was_run(@stage(), @rehearsed.bytes, result.rehearsal)
+      and every index, batch in @batches {
+        was_run(@stage(), batch.records.bytes, result.of_batches[index])
+      }
+  }
+
   runs = Runs {
-    rehearsal: run(@stage(), @rehearsed.bytes),
-    of_batches: @batches.map(batch => run(@stage(), batch.records.bytes)),
+    rehearsal: run_once(@stage(), @rehearsed.bytes, run),
+    of_batches: @batches.map(batch => run_once(@stage(), batch.records.bytes, run)),
   }
 
   if not @can_fill_in or not is_misleading(runs.rehearsal, runs.of_batches[0], @all) { return runs }
@@ -72,9 +99,14 @@ pub fn Supply.advance<E>(
   blocked: Set<TagNumber>,
   run: fn(Size, [u8]) -> StageRun fails E,
 ) {
+  claim if succeeds { @stage() == old @stage() + 1 and @all == old @all }
+
   var batches = List<Batch>()
   if blocked.is_empty() {
     for index, batch in @batches {
+      invariant batches.size == index
+      invariant every done in 0..index { batches[done].samples == @batches[done].samples }
+
       batches.push(filled_in(Pipe.of(runs.of_batches[index].output.bytes), batch.samples))
     }
   } else {
@@ -84,12 +116,16 @@ pub fn Supply.advance<E>(
       for edit mask in @masks { mask.add_all(blocked) }
     }
 
-    for group in @groups(blocked) {
+    groups = @groups(blocked)
+    for index, group in groups {
+      invariant batches.size == index
+      invariant every done in 0..index { batches[done].samples == groups[done] }
+
       input = masked(@batch_of(group, run), blocked)
       output = if input == @rehearsed.bytes {
         copy runs.rehearsal.output.bytes
       } else {
-        run(@stage(), input).output.bytes
+        run_once(@stage(), input, run).output.bytes
       }
 
       batches.push(filled_in(Pipe.of(output), group))
@@ -106,14 +142,30 @@ pub fn Supply.advance<E>(
 
 // From now on the stand-ins are short, since one of as many bytes could overflow a column.
 fn Supply.stop_filling_in<E>(edit self, run: fn(Size, [u8]) -> StageRun fails E) {
+  claim @stage() == old @stage() and @all == old @all
+
   @can_fill_in = false
   @rehearsed = @batch_of([], run).records
   groups = @groups(Set())
-  if groups.size > 1 { @batches = groups.map(group => @batch_of(group, run)) }
+  if groups.size <= 1 { return }
+
+  var batches = List<Batch>()
+  for index, group in groups {
+    invariant batches.size == index
+    invariant every done in 0..index { batches[done].samples == groups[done] }
+
+    batches.push(@batch_of(group, run))
+  }
+
+  @batches = batches
 }
 
 // Text that took a stand-in's place may not fit its columns, so it's kept apart from the rest.
 fn Supply.groups(self, blocked: Set<TagNumber>) -> List<List<Sample>> {
+  claim every sample in @all {
+    any group in result { group.has(sample) }
+  }
+
   if @can_fill_in { return [@all] }
   @all
     .group_by(sample => blocked.has(sample.number) or @masks.any(mask => mask.has(sample.number)))
@@ -122,6 +174,8 @@ fn Supply.groups(self, blocked: Set<TagNumber>) -> List<List<Sample>> {
 
 // Unless the text can be filled in, this runs all the earlier stages.
 pub fn Supply.batch_of<E>(self, group: [Sample], run: fn(Size, [u8]) -> StageRun fails E) -> Batch {
+  claim if succeeds { result.samples == group }
+
   if @can_fill_in { return filled_in(@rehearsed, group) }
 
   numbers = Set.of(group.map(sample => sample.number))
@@ -129,7 +183,7 @@ pub fn Supply.batch_of<E>(self, group: [Sample], run: fn(Size, [u8]) -> StageRun
     @all.map(sample => if numbers.has(sample.number) { sample } else { short_stand_in(sample) })
   var batch = Batch { samples: group, records: Pipe.of(@layout.render(texts)) }
   for stage, mask in @masks {
-    batch = filled_in(Pipe.of(run(stage, masked(batch, mask)).output.bytes), group)
+    batch = filled_in(Pipe.of(run_once(stage, masked(batch, mask), run).output.bytes), group)
   }
 
   batch
@@ -154,6 +208,8 @@ fn masked(batch: Batch, mask: Set<TagNumber>) -> List<u8> {
 
 // Writes each sample's text over its stand-ins, if it has any.
 fn filled_in(records: Pipe, group: [Sample]) -> Batch {
+  claim result.samples == group
+
   fitting = group.filter(sample => has_room_for(records, sample))
   filled = if fitting.is_empty() { records } else { Pipe.of(overwrite(records, fitting)) }
   Batch { samples: group, records: filled }

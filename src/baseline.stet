@@ -59,6 +59,21 @@ pub spec fn has_trial(trials: [Trial], sample: Sample) -> Bool {
   any trial in trials { trial.sample == sample }
 }
 
+pub spec fn are_unharmed(trials: [Trial]) -> Bool {
+  every trial in trials { trial.outcome is :unharmed }
+}
+
+pub spec fn are_intact_in(bytes: [u8], group: [Sample]) -> Bool {
+  every sample in group { is_intact_in(bytes, sample) }
+}
+
+// The stage succeeded, and wrote each sample intact and as often as its stand-in.
+pub spec fn is_sound(run: StageRun, rehearsed: [u8], group: [Sample]) -> Bool {
+  run.ending is :exited(0)
+    and are_intact_in(run.output.bytes, group)
+    and every sample in group { not lacks_records(run.output.bytes, rehearsed, sample) }
+}
+
 pub fn Baseline.judge(self, batch: Batch, run: StageRun) -> Judgment {
   // Whatever is said of a sample, it went in intact and this run shows it.
   claim every trial in result.trials {
@@ -70,45 +85,100 @@ pub fn Baseline.judge(self, batch: Batch, run: StageRun) -> Judgment {
     has_trial(result.trials, sample) or result.suspects.has(sample)
   }
 
+  // A run that loses records clears no sample, and any other leaves only intact ones in doubt.
+  claim if result.has_lost_records {
+    every trial in result.trials { trial.outcome is not :unharmed }
+  } else {
+    are_intact_in(run.output.bytes, result.suspects)
+  }
+
+  // A sound run is charged with nothing.
+  claim if is_sound(run, @output.bytes, batch.samples) {
+    result.suspects.is_empty() and every trial in result.trials { not trial.outcome.is_harm() }
+  }
+
   input = batch.records
-  var trials = List<Trial>(), testable = List<Sample>()
+  var untested = List<Trial>(), testable = List<Sample>()
   for index, sample in batch.samples {
-    invariant every done in batch.samples[..index] { has_trial(trials, done) or testable.has(done) }
+    invariant every done in batch.samples[..index] {
+      has_trial(untested, done) or testable.has(done)
+    }
+
+    invariant every trial in untested { trial.outcome is :untested(_) }
+    invariant every member in testable {
+      batch.samples.has(member) and @can_test(member, input.bytes)
+    }
 
     if @obstacle(sample, input) is some(obstacle) {
-      trials.push(Trial { sample, outcome: :untested(obstacle) })
+      untested.push(Trial { sample, outcome: :untested(obstacle) })
     } else {
       testable.push(sample)
     }
   }
 
   if testable.is_empty() {
-    return Judgment { trials, suspects: [], has_lost_records: false }
+    return Judgment { trials: untested, suspects: [], has_lost_records: false }
   }
 
   output = Pipe.new(run.output)
   is_alone = batch.samples.size == 1
-  if run.ending is not :timed_out and @lost_records(testable, input, output) {
-    // A stage that stops at one character loses the records after it, and may leave an innocent one
-    // half written. So nothing is concluded from such a run until it has just one sample.
-    if not is_alone {
-      return Judgment { trials, suspects: testable, has_lost_records: true }
-    }
+  if run.ending is :timed_out or not @lost_records(testable, input, output) {
+    (trials, suspects) = @judge_each(testable, input, output, run, is_alone)
+    return Judgment { trials: untested + trials, suspects, has_lost_records: false }
+  }
 
-    trial = Trial { sample: testable[0], outcome: @cause_of_loss(testable[0], input, output, run) }
-    return Judgment { trials: [trial], suspects: [], has_lost_records: true }
+  // A stage that stops at one character loses the records after it, and may leave an innocent one
+  // half written. So nothing is concluded from such a run until it has just one sample.
+  if not is_alone {
+    return Judgment { trials: untested, suspects: testable, has_lost_records: true }
+  }
+
+  sample = batch.samples[0]
+  prove every member in testable { member == sample }
+  trial = Trial { sample, outcome: @cause_of_loss(sample, input, output, run) }
+  Judgment { trials: [trial], suspects: [], has_lost_records: true }
+}
+
+// Judges a run that lost no records. If the stage failed, as it didn't with stand-ins, then each
+// sample that came out intact is a suspect.
+fn Baseline.judge_each(
+  self,
+  group: [Sample],
+  input: Pipe,
+  output: Pipe,
+  run: StageRun,
+  is_alone: Bool,
+) -> (List<Trial>, List<Sample>) {
+  proved require output.bytes == run.output.bytes and are_intact_in(input.bytes, group)
+  claim every trial in result.0 {
+    trial.outcome is :untested(_) or is_shown_by(trial, input.bytes, run, @output.bytes)
+  }
+
+  claim every sample in group { has_trial(result.0, sample) or result.1.has(sample) }
+  claim are_intact_in(output.bytes, result.1)
+  claim if run.ending is :exited(0) and are_intact_in(output.bytes, group) {
+    are_unharmed(result.0) and result.1.is_empty()
   }
 
   has_failed = run.ending is not :exited(0) | :timed_out and run.ending != @ending
-  var suspects = List<Sample>()
-  for index, sample in testable {
-    invariant every member in batch.samples {
-      has_trial(trials, member) or suspects.has(member) or testable[index..].has(member)
+  var trials = List<Trial>(), suspects = List<Sample>()
+  for index, sample in group {
+    invariant every done in group[..index] { has_trial(trials, done) or suspects.has(done) }
+    invariant every trial in trials {
+      trial.outcome is :untested(_) or is_shown_by(trial, input.bytes, run, @output.bytes)
     }
 
-    outcome = outcome_of(sample, input, output)
-    if outcome is not :unharmed or not has_failed {
-      trials.push(Trial { sample, outcome })
+    invariant are_intact_in(output.bytes, suspects)
+    invariant if run.ending is :exited(0) and are_intact_in(output.bytes, group) {
+      are_unharmed(trials) and suspects.is_empty()
+    }
+
+    if blame.find(input, output, sample) is some(finding) {
+      trials.push(Trial { sample, outcome: :damaged(finding) })
+    } else if output.condition(sample) is not :intact {
+      trials.push(Trial { sample, outcome: :untested(:timed_out) })
+    } else if not has_failed {
+      trials.push(Trial { sample, outcome: :unharmed })
     } else if is_alone {
       trials.push(Trial { sample, outcome: :fails_afterward(run.ending, run.errors) })
     } else {
@@ -116,13 +186,15 @@ pub fn Baseline.judge(self, batch: Batch, run: StageRun) -> Judgment {
     }
   }
 
-  Judgment { trials, suspects, has_lost_records: false }
+  (trials, suspects)
+}
+
+spec fn Baseline.can_test(self, sample: Sample, input: [u8]) -> Bool {
+  is_intact_in(input, sample) and copies_in(@output.bytes, sample.number).size > 0
 }
 
 fn Baseline.obstacle(self, sample: Sample, input: Pipe) -> Obstacle? {
-  claim if result is none {
-    is_intact_in(input.bytes, sample) and copies_in(@output.bytes, sample.number).size > 0
-  }
+  claim if result is none { @can_test(sample, input.bytes) }
 
   if input.condition(sample) is not :intact or not has_tag(@input, sample) { return :not_delivered }
   if @ending is :timed_out { return :timed_out }
@@ -153,17 +225,17 @@ fn Baseline.cause_of_loss(
   output: Pipe,
   run: StageRun,
 ) -> Outcome {
+  proved require output.bytes == run.output.bytes and is_intact_in(input.bytes, sample)
+  proved require lacks_records(output.bytes, @output.bytes, sample)
+  claim result.is_harm()
+  claim is_shown_by(Trial { sample, outcome: result }, input.bytes, run, @output.bytes)
+
   if run.ending != @ending { return :stops(run.ending, run.errors) }
   if blame.find(input, output, sample) is some(finding) {
     :damaged(finding)
   } else {
     :loses_records
   }
-}
-
-fn outcome_of(sample: Sample, input: Pipe, output: Pipe) -> Outcome {
-  if blame.find(input, output, sample) is some(finding) { return :damaged(finding) }
-  if output.condition(sample) is :intact { :unharmed } else { :untested(:timed_out) }
 }
 
 // Whether the sample needs a stand-in to get through the stage. Text that goes out of sight, as

@@ -1,5 +1,5 @@
 // Tries each stage alone with clean text.
-import ./baseline { Baseline, Trial, has_trial, is_shown_by }
+import ./baseline { Baseline, Trial, are_intact_in, are_unharmed, has_trial, is_shown_by, is_sound }
 import ./chain { StageRun }
 import ./pipes { Pipe }
 import ./records { Layout }
@@ -20,6 +20,31 @@ pub fn Probe.found_harm(self) -> Bool { @trials.any(trial => trial.outcome.is_ha
 pub spec fn was_seen(trial: Trial, stage: Int, rehearsed: [u8]) -> Bool {
   trial.outcome is :untested(_) or any run_once(index, input, _) returned got {
     index == stage and is_shown_by(trial, input, got, rehearsed)
+  }
+}
+
+// The trials clear the samples only if the run wrote them all intact, and charge it with no harm if
+// it was sound.
+pub spec fn agree_with(trials: [Trial], whole: StageRun, rehearsed: [u8], group: [Sample]) -> Bool {
+  (if are_unharmed(trials) { are_intact_in(whole.output.bytes, group) })
+    and if is_sound(whole, rehearsed, group) {
+      every trial in trials { not trial.outcome.is_harm() }
+    }
+}
+
+// The stage was run on just these records, and its probe agrees with that run.
+pub spec fn is_probed_with(input: [u8], found: Probe, stage: Int, all: [Sample]) -> Bool {
+  found.runs.of_batches is [whole]
+    and was_run(stage, input, whole)
+    and agree_with(found.trials, whole, found.runs.rehearsal.output.bytes, all)
+}
+
+// What the stage before this one wrote when it was probed, or `first` if there's none.
+pub spec fn written_before(stage: Int, probes: [Probe], first: [u8]) -> [u8] {
+  if probes.get(stage - 1) is some(earlier) and earlier.runs.of_batches is [whole] {
+    whole.output.bytes
+  } else {
+    first
   }
 }
 
@@ -45,6 +70,16 @@ pub fn probe_stages<E>(
     }
   }
 
+  // Until a stage fails to pass some sample, each is probed with just what the one before it wrote.
+  spec first = layout.render(all)
+  claim if succeeds {
+    every stage, found in result {
+      if every earlier in 0..stage { are_unharmed(result[earlier].trials) } {
+        is_probed_with(written_before(stage, result, first), found, stage, all)
+      }
+    }
+  }
+
   var source = Supply.new(layout, all), probes = List<Probe>()
   for stage in 0..stage_count {
     invariant probes.size == stage and source.all == all
@@ -55,6 +90,16 @@ pub fn probe_stages<E>(
 
     invariant every done, found in probes {
       every trial in found.trials { was_seen(trial, done, found.runs.rehearsal.output.bytes) }
+    }
+
+    invariant every done, found in probes {
+      if every earlier in 0..done { are_unharmed(probes[earlier].trials) } {
+        is_probed_with(written_before(done, probes, first), found, done, all)
+      }
+    }
+
+    invariant if stage < stage_count and every found in probes { are_unharmed(found.trials) } {
+      source.is_just(written_before(stage, probes, first))
     }
 
     runs = source.run_stage(run)
@@ -93,6 +138,11 @@ fn judge_stage<E>(
     }
   }
 
+  claim if succeeds and are_unharmed(result.0.trials) { result.1.is_empty() }
+  claim if succeeds and source.batches is [batch] {
+    agree_with(result.0.trials, runs.of_batches[0], runs.rehearsal.output.bytes, batch.samples)
+  }
+
   expected = Baseline {
     input: source.rehearsed,
     output: Pipe.new(runs.rehearsal.output),
@@ -110,9 +160,17 @@ fn judge_stage<E>(
         or is_shown_by_one_of(trial, source.batches, runs)
     }
 
+    invariant if are_unharmed(trials) { blocked.is_empty() }
+    invariant index > 0 or trials.is_empty()
+    invariant if index == 1 {
+      agree_with(trials, runs.of_batches[0], runs.rehearsal.output.bytes, source.batches[0].samples)
+    }
+
     found = judge_batch(batch, runs.of_batches[index], expected, source, run)
     output = Pipe.new(runs.of_batches[index].output)
     for trial in found {
+      invariant if are_unharmed(trials) and are_unharmed(found) { blocked.is_empty() }
+
       if expected.blocks(trial, output) { blocked.add(trial.sample.number) }
     }
 
@@ -145,6 +203,10 @@ fn judge_batch<E>(
     }
   }
 
+  claim if succeeds {
+    agree_with(result, whole, expected.output.bytes, batch.samples)
+  }
+
   first = expected.judge(batch, whole)
   retried = retry(first.suspects, expected, source, run)
 
@@ -172,12 +234,16 @@ fn retry<E>(
     every trial in result { was_seen(trial, source.stage(), expected.output.bytes) }
   }
 
+  claim if succeeds and suspects.is_empty() { result.is_empty() }
+
   var trials = List<Trial>(), pending = split(suspects)
   while pending.pop() is some(part) {
     invariant every trial in trials { was_seen(trial, source.stage(), expected.output.bytes) }
     invariant every sample in suspects {
       has_trial(trials, sample) or any group in pending { group.has(sample) }
     }
+
+    invariant if suspects.is_empty() { trials.is_empty() and pending.is_empty() }
 
     batch = source.batch_of(part, run)
     judgment = expected.judge(batch, run_once(source.stage(), batch.records.bytes, run))
@@ -192,6 +258,8 @@ fn split(group: [Sample]) -> List<List<Sample>> {
   claim every sample in group {
     any part in result { part.has(sample) }
   }
+
+  claim if group.is_empty() { result.is_empty() }
 
   size = max(group.size / parts_per_split, 1)
   var parts = List<List<Sample>>(), done = 0

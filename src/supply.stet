@@ -4,7 +4,7 @@
 // on the text, as when a column is padded to some number of characters. So the real text goes
 // through the earlier stages. Only where one of them would harm it does it go as an ASCII stand-in.
 import ./chain { StageRun }
-import ./pipes { Pipe }
+import ./pipes { Pipe, holds, is_intact_in }
 import ./records { Layout }
 import ./samples { Sample }
 import ./tags { TagNumber }
@@ -47,8 +47,21 @@ pub spec fn was_run(stage: Int, input: [u8], outcome: StageRun) -> Bool {
   }
 }
 
+// All the samples are in one batch, which is just these bytes, and none has needed a stand-in.
+pub spec fn Supply.is_just(self, bytes: [u8]) -> Bool {
+  @has_masked_nothing()
+    and @batches is [batch]
+    and batch.samples == @all
+    and batch.records.bytes == bytes
+}
+
+spec fn Supply.has_masked_nothing(self) -> Bool {
+  every mask in @masks { mask.is_empty() }
+}
+
 pub fn Supply.new(layout: Layout, all: [Sample]) -> Supply {
   claim result.stage() == 0 and result.all == all
+  claim result.is_just(layout.render(all))
 
   Supply {
     layout,
@@ -65,6 +78,7 @@ pub fn Supply.stage(self) -> Size { @masks.size }
 
 pub fn Supply.run_stage<E>(edit self, run: fn(Size, [u8]) -> StageRun fails E) -> Runs {
   claim @stage() == old @stage() and @all == old @all
+  claim if (old self).has_masked_nothing() { @has_masked_nothing() and @batches == old @batches }
   claim if succeeds {
     result.of_batches.size == @batches.size
       and was_run(@stage(), @rehearsed.bytes, result.rehearsal)
@@ -101,11 +115,27 @@ pub fn Supply.advance<E>(
 ) {
   claim if succeeds { @stage() == old @stage() + 1 and @all == old @all }
 
+  // If the stage passed every sample, the next one gets just what it wrote.
+  claim if succeeds
+      and old @batches is [batch]
+      and (old self).is_just(batch.records.bytes)
+      and blocked.is_empty()
+      and runs.of_batches is [whole]
+      and every sample in @all { is_intact_in(whole.output.bytes, sample) } {
+    @is_just(whole.output.bytes)
+  }
+
   var batches = List<Batch>()
   if blocked.is_empty() {
     for index, batch in @batches {
       invariant batches.size == index
       invariant every done in 0..index { batches[done].samples == @batches[done].samples }
+      invariant every done in 0..index {
+        written = runs.of_batches[done].output.bytes
+        if every sample in @batches[done].samples { is_intact_in(written, sample) } {
+          batches[done].records.bytes == written
+        }
+      }
 
       batches.push(filled_in(Pipe.of(runs.of_batches[index].output.bytes), batch.samples))
     }
@@ -143,6 +173,7 @@ pub fn Supply.advance<E>(
 // From now on the stand-ins are short, since one of as many bytes could overflow a column.
 fn Supply.stop_filling_in<E>(edit self, run: fn(Size, [u8]) -> StageRun fails E) {
   claim @stage() == old @stage() and @all == old @all
+  claim if (old self).has_masked_nothing() { @has_masked_nothing() and @batches == old @batches }
 
   @can_fill_in = false
   @rehearsed = @batch_of([], run).records
@@ -165,6 +196,8 @@ fn Supply.groups(self, blocked: Set<TagNumber>) -> List<List<Sample>> {
   claim every sample in @all {
     any group in result { group.has(sample) }
   }
+
+  claim if blocked.is_empty() and @has_masked_nothing() { result.size <= 1 }
 
   if @can_fill_in { return [@all] }
   @all
@@ -209,6 +242,9 @@ fn masked(batch: Batch, mask: Set<TagNumber>) -> List<u8> {
 // Writes each sample's text over its stand-ins, if it has any.
 fn filled_in(records: Pipe, group: [Sample]) -> Batch {
   claim result.samples == group
+  claim if every sample in group { is_intact_in(records.bytes, sample) } {
+    result.records.bytes == records.bytes
+  }
 
   fitting = group.filter(sample => has_room_for(records, sample))
   filled = if fitting.is_empty() { records } else { Pipe.of(overwrite(records, fitting)) }
@@ -224,10 +260,22 @@ fn has_room_for(records: Pipe, sample: Sample) -> Bool {
 }
 
 fn overwrite(records: Pipe, group: [Sample]) -> List<u8> {
+  spec is_all_there = every sample in group { is_intact_in(records.bytes, sample) }
+  claim if is_all_there { result == records.bytes }
+
   var bytes = copy records.bytes
   for sample in group {
+    invariant if is_all_there { bytes == records.bytes }
+
     for at in records.copies(sample.number) {
-      for offset, byte in sample.text.bytes { bytes[at + offset] = byte }
+      invariant if is_all_there { bytes == records.bytes }
+
+      prove if is_all_there { holds(records.bytes, at, sample.text) }
+      for offset, byte in sample.text.bytes {
+        invariant if is_all_there { bytes == records.bytes }
+
+        bytes[at + offset] = byte
+      }
     }
   }
 

@@ -13,6 +13,7 @@ pub data StageRun { output: Recording, errors: List<u8>, ending: Ending }
 // Returns one result for each command. Stages that are still running after `timeout` are killed.
 pub fn run(commands: [Text], input: [u8], timeout: Duration) -> List<StageRun> {
   require not commands.is_empty()
+  claim if succeeds { result.size == commands.size }
 
   children = commands.map(command => start(command))
   (_, runs) = tasks.limit_waits(

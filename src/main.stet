@@ -1,11 +1,13 @@
 // syllatap [OPTIONS] STAGE...
 import cli
 import io
+import ./baseline { are_intact_in }
 import ./chain { StageRun }
 import ./probe { Probe }
 import ./records { Header, Layout, Template }
 import ./report { Report }
-import ./samples
+import ./samples { Sample }
+import ./supply
 import ./trace { Trace }
 import ./verdict { Verdict }
 
@@ -42,6 +44,17 @@ fn Options.layout(self) -> Layout { Layout { header: @header, record: @record } 
 fn Options.report(self) -> Report { Report { commands: @stages, shows_all: @all } }
 
 fn trace_pipeline(options: Options) -> (Trace, List<StageRun>) {
+  // The trace is that of a real run of these stages, on the records that it's compared with.
+  claim if succeeds {
+    any chain.run(commands, input, _) returned runs {
+      commands == options.stages
+        and runs == result.1
+        and trace.is_trace_of(result.0, samples.names(), input, runs)
+    }
+  }
+
+  claim if succeeds { result.1.size == options.stages.size }
+
   names = samples.names()
   input = options.layout().render(names)
   runs = chain.run(options.stages, input, options.timeout else forever)
@@ -52,10 +65,8 @@ fn trace_pipeline(options: Options) -> (Trace, List<StageRun>) {
   (found, runs)
 }
 
-// The names are tried again too, since a cut only shows in long text, and an earlier stage may have
-// kept them from arriving intact.
 fn probe_stages(options: Options) -> List<Probe> {
-  all = samples.characters() + samples.names()
+  all = samples.for_probes()
   io.write_stdout(report.introduce_probes(all))
 
   probe.probe_stages(
@@ -67,7 +78,32 @@ fn probe_stages(options: Options) -> List<Probe> {
   )
 }
 
+spec fn delivers(names: [Sample], runs: [StageRun], stage_count: Int) -> Bool {
+  runs.size == stage_count
+    and runs.all(stage => stage.ending is :exited(0))
+    and runs.last() is some(last)
+    and are_intact_in(last.output.bytes, names)
+}
+
+spec fn was_seen_to_pass(stage: Int, all: [Sample]) -> Bool {
+  any supply.run_once(index, _, _) returned got {
+    index == stage and got.ending is :exited(0) and are_intact_in(got.output.bytes, all)
+  }
+}
+
 fn run(options: Options) -> Verdict {
+  // A pipeline is clean only if it succeeded and delivered every name intact, and then each stage
+  // alone wrote every syllabic and name intact and succeeded.
+  claim if succeeds and result is :clean {
+    any trace_pipeline(_) returned traced {
+      delivers(samples.names(), traced.1, options.stages.size)
+    }
+  }
+
+  claim if succeeds and result is :clean {
+    every stage in 0..options.stages.size { was_seen_to_pass(stage, samples.for_probes()) }
+  }
+
   (found, runs) = trace_pipeline(options)
   probes = probe_stages(options)
   result = verdict.judge(found, runs, probes)

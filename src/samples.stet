@@ -42,6 +42,10 @@ pub fn characters() -> List<Sample> {
   numbered(texts, made_up_names.size + 1)
 }
 
+// What each stage is probed with. The names are tried again too, since a cut only shows in long
+// text, and an earlier stage may have kept them from arriving intact.
+pub fn for_probes() -> List<Sample> { characters() + names() }
+
 // Returns none for a name.
 pub fn Sample.character(self) -> Char? {
   if @text.char_list() is [only] { only } else { none }

@@ -44,18 +44,21 @@ pub spec fn is_judged_from(
     }
 }
 
-pub fn follow(names: [Sample], input: [u8], runs: [StageRun]) -> Trace {
-  // Each stage has a passage, which is judged from that stage's own two pipes.
-  claim result.passages.size == runs.size
-  claim every stage, found in result.passages {
-    is_judged_from(found, names, pipe(stage, input, runs), runs[stage].output)
-  }
+// Each stage has a passage, which is judged from that stage's own two pipes. A name is said to
+// arrive intact exactly if it's intact in the last pipe.
+pub spec fn is_trace_of(found: Trace, names: [Sample], input: [u8], runs: [StageRun]) -> Bool {
+  found.passages.size == runs.size
+    and (every stage, passed in found.passages {
+      is_judged_from(passed, names, pipe(stage, input, runs), runs[stage].output)
+    })
+    and found.arrivals.size == names.size
+    and every index, arrival in found.arrivals {
+      (arrival is :intact) == is_intact_in(pipe(runs.size, input, runs), names[index])
+    }
+}
 
-  // A name is said to arrive intact exactly if it's intact in the last pipe.
-  claim result.arrivals.size == names.size
-  claim every index, arrival in result.arrivals {
-    (arrival is :intact) == is_intact_in(pipe(runs.size, input, runs), names[index])
-  }
+pub fn follow(names: [Sample], input: [u8], runs: [StageRun]) -> Trace {
+  claim is_trace_of(result, names, input, runs)
 
   var entering = Pipe.of(input), passages = List<Passage>()
   for index, stage in runs {

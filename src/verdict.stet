@@ -1,6 +1,8 @@
 // Sums up the run of the whole pipeline and the probes.
+import ./baseline { has_trial }
 import ./chain { StageRun }
 import ./probe { Probe }
+import ./samples
 import ./trace { Trace }
 
 pub table Verdict | exit_code: u8 {
@@ -10,8 +12,31 @@ pub table Verdict | exit_code: u8 {
 }
 
 pub fn judge(found: Trace, runs: [StageRun], probes: [Probe]) -> Verdict {
+  // The results cover every stage, name and syllabic. Empty ones would seem to be clean.
+  proved require not runs.is_empty()
+    and found.passages.size == runs.size
+    and probes.size == runs.size
+  proved require found.arrivals.size == samples.names().size
+  proved require every stage in probes {
+    every sample in samples.for_probes() { has_trial(stage.trials, sample) }
+  }
+
   // Damage is never passed over.
   claim if found.passages.any(passage => not passage.findings.is_empty()) { result is :damaged }
+  claim if probes.any(
+    stage => stage.trials.any(trial => trial.outcome is :damaged(_) | :stops(_, _) | :loses_records)
+  ) {
+    result is :damaged
+  }
+
+  // Nor is it reported unless a stage was blamed, a name arrived changed or a probe found harm.
+  claim if result is :damaged {
+    found.passages.any(passage => not passage.findings.is_empty())
+      or found.arrivals.has(:changed)
+      or any stage in probes {
+        any trial in stage.trials { trial.outcome is :damaged(_) | :stops(_, _) | :loses_records }
+      }
+  }
 
   // A pipeline is clean exactly if every stage succeeded, every name arrived intact without being
   // changed on the way, and every stage alone passed every sample unharmed and then succeeded.

@@ -23,6 +23,12 @@ pub spec fn was_seen(trial: Trial, stage: Int, rehearsed: [u8]) -> Bool {
   }
 }
 
+pub spec fn is_from_real_runs(found: Probe, stage: Int) -> Bool {
+  rehearsal = found.runs.rehearsal
+  (any run_once(index, _, _) returned got { index == stage and got == rehearsal })
+    and every trial in found.trials { was_seen(trial, stage, rehearsal.output.bytes) }
+}
+
 // The trials clear the samples only if the run wrote them all intact, and charge it with no harm if
 // it was sound.
 pub spec fn agree_with(trials: [Trial], whole: StageRun, rehearsed: [u8], group: [Sample]) -> Bool {
@@ -65,9 +71,7 @@ pub fn probe_stages<E>(
   }
 
   claim if succeeds {
-    every stage, found in result {
-      every trial in found.trials { was_seen(trial, stage, found.runs.rehearsal.output.bytes) }
-    }
+    every stage, found in result { is_from_real_runs(found, stage) }
   }
 
   // Until a stage fails to pass some sample, each is probed with just what the one before it wrote.
@@ -88,10 +92,7 @@ pub fn probe_stages<E>(
       every sample in all { has_trial(found.trials, sample) }
     }
 
-    invariant every done, found in probes {
-      every trial in found.trials { was_seen(trial, done, found.runs.rehearsal.output.bytes) }
-    }
-
+    invariant every done, found in probes { is_from_real_runs(found, done) }
     invariant every done, found in probes {
       if every earlier in 0..done { are_unharmed(probes[earlier].trials) } {
         is_probed_with(written_before(done, probes, first), found, done, all)

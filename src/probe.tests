@@ -292,6 +292,7 @@ test "each stage is charged with its own faults alone, whatever the columns" (
     (_, _) => {},
   )
 
+  expect probes.all(found => found.trials.map(trial => trial.sample) == column_samples)
   for sample in 0..column_samples.size {
     for stage, role in Role.all {
       reaction = plan_of(role, faults)[sample]

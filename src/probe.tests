@@ -84,6 +84,11 @@ test "a stage that quietly skips some records harms their samples" {
   }) == "unharmed unharmed loses_records unharmed loses_records"
 }
 
+test "a stage that loses one of a sample's records and changes the other shows the change" {
+  expect outcomes(input => wrote(input.replace("ZQ0002ᐅ,7\n", "").replace("ᐅ", "?")))
+    == "unharmed replaced unharmed unharmed unharmed"
+}
+
 // Leaves out every line after the fourth that has syllabics.
 fn tire(input: [u8]) -> StageRun {
   var seen = 0

@@ -79,6 +79,16 @@ check 3 'echo >> late_runs; tee seen; ! grep -q -v "^[ -~]*$" seen'
 says '726 characters and 15 names: came out intact, but the stage then exited with code 1'
 [ "$(wc -l < late_runs)" -le 900 ]
 
+check 1 'grep -v ᙿ'
+says '1 character: records went missing'
+says '725 characters and 15 names: unharmed'
+
+# A signal is a failure like any other.
+check 3 'cat; kill -9 $$'
+says 'It was killed by signal 9.'
+check 3 'tee seen; if grep -q ᙿ seen; then kill -9 $$; fi'
+says '1 character: came out intact, but the stage then was killed by signal 9'
+
 # These write every record, and only then go wrong, at a character that's in no name.
 check 3 'perl -ne '\''print; $b = 1 if /\xe1\x99\xbf/; END { $? = $b + 0 }'\'
 says '1 character: came out intact, but the stage then exited with code 1'

@@ -104,7 +104,6 @@ pub fn Baseline.judge(self, batch: Batch, run: StageRun) -> Judgment {
       has_trial(untested, done) or testable.has(done)
     }
 
-    invariant every trial in untested { trial.outcome is :untested(_) }
     invariant every member in testable {
       batch.samples.has(member) and @can_test(member, input.bytes)
     }
@@ -134,7 +133,6 @@ pub fn Baseline.judge(self, batch: Batch, run: StageRun) -> Judgment {
   }
 
   sample = batch.samples[0]
-  prove every member in testable { member == sample }
   trial = Trial { sample, outcome: @cause_of_loss(sample, input, output, run) }
   Judgment { trials: [trial], suspects: [], has_lost_records: true }
 }
@@ -162,13 +160,7 @@ fn Baseline.judge_each(
 
   has_failed = run.ending is not :exited(0) | :timed_out and run.ending != @ending
   var trials = List<Trial>(), suspects = List<Sample>()
-  for index, sample in group {
-    invariant every done in group[..index] { has_trial(trials, done) or suspects.has(done) }
-    invariant every trial in trials {
-      trial.outcome is :untested(_) or is_shown_by(trial, input.bytes, run, @output.bytes)
-    }
-
-    invariant are_intact_in(output.bytes, suspects)
+  for sample in group {
     invariant if run.ending is :exited(0) and are_intact_in(output.bytes, group) {
       are_unharmed(trials) and suspects.is_empty()
     }

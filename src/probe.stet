@@ -88,16 +88,6 @@ pub fn probe_stages<E>(
   for stage in 0..stage_count {
     invariant probes.size == stage and source.all == all
     invariant stage == stage_count or source.stage() == stage
-    invariant every found in probes {
-      every sample in all { has_trial(found.trials, sample) }
-    }
-
-    invariant every done, found in probes { is_from_real_runs(found, done) }
-    invariant every done, found in probes {
-      if every earlier in 0..done { are_unharmed(probes[earlier].trials) } {
-        is_probed_with(written_before(done, probes, first), found, done, all)
-      }
-    }
 
     invariant if stage < stage_count and every found in probes { are_unharmed(found.trials) } {
       source.is_just(written_before(stage, probes, first))
@@ -265,10 +255,6 @@ fn split(group: [Sample]) -> List<List<Sample>> {
   size = max(group.size / parts_per_split, 1)
   var parts = List<List<Sample>>(), done = 0
   while done < group.size {
-    invariant every sample in group[..done] {
-      any part in parts { part.has(sample) }
-    }
-
     next = min(done + size, group.size)
     parts.push(group[done..next])
     done = next

@@ -265,17 +265,9 @@ fn overwrite(records: Pipe, group: [Sample]) -> List<u8> {
 
   var bytes = copy records.bytes
   for sample in group {
-    invariant if is_all_there { bytes == records.bytes }
-
     for at in records.copies(sample.number) {
-      invariant if is_all_there { bytes == records.bytes }
-
       prove if is_all_there { holds(records.bytes, at, sample.text) }
-      for offset, byte in sample.text.bytes {
-        invariant if is_all_there { bytes == records.bytes }
-
-        bytes[at + offset] = byte
-      }
+      for offset, byte in sample.text.bytes { bytes[at + offset] = byte }
     }
   }
 

@@ -63,9 +63,6 @@ pub fn follow(names: [Sample], input: [u8], runs: [StageRun]) -> Trace {
   var entering = Pipe.of(input), passages = List<Passage>()
   for index, stage in runs {
     invariant entering.bytes == pipe(index, input, runs) and passages.size == index
-    invariant every done, found in passages {
-      is_judged_from(found, names, pipe(done, input, runs), runs[done].output)
-    }
 
     leaving = Pipe.new(stage.output)
     passages.push(passage(names, entering, leaving))

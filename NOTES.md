@@ -1,7 +1,8 @@
 # Notes
 
 ## Open questions
-None.
+- Is it damage if a stage writes a character intact, and then fails because of it? Rule 8 says that
+  it isn't, so the character is named and the exit code is 3, not 1.
 
 ## Rules that must always hold
 1. A stage is blamed only for text that entered it intact and left it changed.
@@ -42,4 +43,8 @@ None.
   of the terminal, so it can't ask questions there.
 - A stage's standard error isn't passed on. Its last line is shown if the stage fails.
 - A stage that a closed pipe ends, as before `head`, counts as not having succeeded.
-- A probe that times out isn't repeated with fewer characters.
+- A probe that times out isn't repeated with fewer characters. Nor is one that writes every record
+  and then fails just as it does with ASCII.
+- A probe's run with ASCII needn't succeed for a pipeline to be clean, but its run with the text must.
+- If a stage loses records when all the texts are sent, and harms none in smaller groups, those
+  texts are reported as not tested.

@@ -51,7 +51,8 @@ Use the locale of the real job, since many commands depend on it.
     tmp/main --header 'name;grade' --record '{name};7' 'tail -n +2' 'iconv -f LATIN1 -t UTF-8'
 
 It exits with 0 if the pipeline is clean, 1 if it found damage, 2 if it couldn't do its work, and 3
-if it found no damage but couldn't check everything.
+if it found no damage but couldn't check everything. A stage that passes the text on intact and then
+fails or hangs counts as not checked.
 
 It recognizes dropped characters or bytes, question marks and �, bytes added at the end, fields that
 were cut inside or between characters, and bytes that were read as Latin-1, Windows-1252, Mac Roman,
@@ -70,22 +71,60 @@ harmed by the stage that pads the columns, or by a later one that also reads or 
 stages after it may then be blamed wrongly for that text, or have some harmed texts reported as not
 tested. Mend the first stage that's named, and run the program again.
 
+## Added bytes
+Each text is sent twice, and one copy ends with the mark QZ. Bytes that a stage puts between the two
+are damage. **Bytes that it adds only where a field ends, as `sed 's/ᙿ,/ᙿ?,/'` does, aren't seen,**
+since they can't be told from the record's own layout. Nor are any that it adds after an earlier
+stage has cut off the mark.
+
 ## What's proved
-- A stage is blamed for a name only if every tagged copy in the recording of its input is intact,
-  and one in the recording of its output isn't. If all of its output was read, it's always blamed
-  then.
-- A stage that was writing a name intact isn't blamed for it, wherever the reading stopped.
-- A finding's bytes before and after are those in the recordings, at the offsets that it gives.
+A text is *intact* in a recording if it follows every copy of its tag, with no bytes added.
+
+**The taps**
 - A tap's recording is the bytes that it read, in order, however the reads divided them. It hands
   just those bytes to the next stage, and to nothing else.
-- The verdict is "clean" exactly if the results say that every stage succeeded, no stage was
-  blamed, every name arrived intact and every probe was unharmed.
+
+**Blame**
+- Each stage's part of the trace is judged from the recordings of its own input and output.
+- A stage is blamed for a name only if it's intact in the first and changed in the second. If all of
+  the stage's output was read, it's blamed for every such name.
+- A stage that was writing a name intact isn't blamed for it, wherever the reading stopped.
+- A finding's bytes before and after are those in the recordings, at the offsets that it gives.
+- A name is said to arrive intact exactly if it's intact in the last pipe.
+
+**The probes**
+- Every stage gets a probe, and every syllabic and name gets a result in it.
+- Unless that result is "not tested", the text went intact into a run of that stage. If it's
+  "unharmed", it came out of that run intact. If it's damage, it came out changed, as the bytes that
+  are given. If the stage is said to stop or to lose records, that run wrote fewer tags than the run
+  with ASCII did, for that text or in all.
+- As long as the earlier stages pass every text unharmed, a stage is run on just the bytes that the
+  one before it wrote. It's then cleared only if every text came out of that run intact. It's
+  charged with no harm if they did, it succeeded, and it wrote as many tags as with ASCII, for each
+  text and in all.
+
+**The verdict**
+- It's "clean" exactly if every stage succeeded, none was blamed, every name arrived intact, and
+  each stage's probe succeeded with every text unharmed. It's only ever given results that cover
+  every stage, name and syllabic.
+- So in a clean pipeline, the last pipe held every name intact, and each stage had a run of its own
+  that wrote every syllabic and name intact and then succeeded.
+- It's "damaged" if a stage was blamed or a probe found harm, and otherwise only if a name arrived
+  changed.
+
+The proofs are about runs of the program that reach their end. They don't rule out a panic.
 
 ## What's only tested
-- Reading a tag's number, which the proofs above share with the code.
-- Starting, connecting and stopping the stages, and giving each stage's own two recordings to the
-  proved check. test/taps.sh compares real pipes with an untapped run.
+- Reading a tag's number, and telling added bytes from a separator or a stray QZ. The proofs above
+  share these with the code.
+- That the probes' texts are all 726 syllabics and the 15 names, and making records of them.
+- Starting, connecting and stopping the stages, and that a probe's run of a stage starts that
+  stage's command. test/taps.sh compares real pipes with an untapped run.
 - Naming the kind of damage, and deciding where a damaged name ends.
-- The probes: building their clean input, and finding the characters that stop a stage. One test
-  draws pipelines with columns and faults, and test/columns.sh runs real ones and counts their runs.
+- That a probe tests all that it can. The proofs would allow "not tested" for any text, though such
+  a pipeline is never clean.
+- Getting harmed text past a stage as ASCII, and finding which characters make a stage fail or lose
+  records. The smaller runs for that have the text written over ASCII records, if that gave the real
+  bytes for the whole run. One test draws pipelines with columns and faults, and test/columns.sh
+  runs real ones and counts their runs.
 - Printing the report. test/damage.sh checks its bytes and offsets against the saved pipes.

@@ -24,6 +24,7 @@ fn run(line: Str) -> u8 {
     ["cut", width] => io.each_stdin_line(record => {
       io.write_stdout(concat([record.first_items(number(width)), "\n"]))
     })
+    ["skip-line"] => io.write_stdout(io.read_stdin().cut('\n').1 else "")
     // These pass everything on, and only then go wrong.
     ["hang-after", text] => if copy_input().contains(text) { _ = tasks.sleep(forever) }
     ["fail-after", texts] => {

@@ -129,6 +129,21 @@ test "the report ends by naming the stages at fault" with scenarios {
   })
 }
 
+test "a stage that only brings an earlier one's added bytes to light isn't blamed" with scenarios {
+  with_tool(() => {
+    // The added comma looks like a separator, until the real ones are changed.
+    expect conclusion("'replace ᖅ ᖅ,' 'replace ,7,B ;7;B'")
+      == "1 Stage 1 changed 7 names: replace ᖅ ᖅ,\n"
+  })
+}
+
+test "a record's own QZ isn't taken for a mark that was filtered out" with scenarios {
+  with_tool(() => {
+    expect conclusion(`--record '{name},qz,{name}' skip-line`)
+      == "3 No damage was found, but not everything could be checked.\n"
+  })
+}
+
 test "a pipeline that divides characters between reads is clean" with scenarios {
   with_tool(() => {
     expect conclusion("'dribble {each(100, 257)}' cat")

@@ -1,3 +1,4 @@
+import ./blame
 import ./pipes { Pipe }
 import ./records { Layout }
 
@@ -63,4 +64,40 @@ test "nothing that follows a field is taken for an addition, even if marks are c
   kept = each("QZ", "Q", "")
   bytes = rendered(rest, has_two_names).replace("ᐊQZ", "ᐊ{kept}").replace("ᓕQZ", "ᓕ{kept}")
   expect both.all(sample => Pipe.of(bytes).condition(sample) is :intact)
+}
+
+// What a stage may do to its lines without touching any text.
+type Rewrite = keep_lines | reverse_lines | join_lines | change_commas | first_column | sign_lines
+
+// `picks` says which lines are kept, or get a QZ of the stage's own.
+fn Rewrite.apply(self, input: [u8], picks: u16) -> List<u8> {
+  lines = input.split('\n').map(line => copy line)
+  picked = List.filled_by(lines.size, index => (picks >> (index % 16)) & 1 == 1)
+  var output = List<u8>()
+  for index, line in lines {
+    output.extend(match self {
+      :keep_lines => if picked[index] { concat([line, "\n"]) } else { [] }
+      :reverse_lines => concat([lines[lines.size - 1 - index], "\n"])
+      :join_lines => concat([line, if picked[index] { "\n" } else { ";" }])
+      :change_commas => concat([line.replace(",", " | "), "\n"])
+      :first_column => concat([line.cut(',').0, "\n"])
+      :sign_lines => concat([line, if picked[index] { " qz\n" } else { "\n" }])
+    })
+  }
+
+  output
+}
+
+test "a stage that touches no text isn't blamed, whatever earlier ones did to the marks" (
+  added: [Piece],
+  between: [Piece],
+  has_two_names: Bool,
+  picks: u16,
+) {
+  record = `{name},` + joined(between) + if has_two_names { `,{name},7` } else { "" }
+  sent = Layout { header: none, record }.render(both)
+  ending = each("QZ", "Q", "")
+  input = sent.replace("ᓕQZ", "ᓕ{ending}").replace("ᓕ", "ᓕ{joined(added)}")
+  output = each(Rewrite.all).apply(input, picks)
+  expect both.all(sample => blame.find(Pipe.of(input), Pipe.of(output), sample) is none)
 }

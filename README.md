@@ -86,11 +86,13 @@ A text is *intact* in a recording if it follows every copy of its tag, with no b
 
 **Blame**
 - Each stage's part of the trace is judged from the recordings of its own input and output.
-- A stage is blamed for a name only if it's intact in the first and changed in the second. If all of
-  the stage's output was read, it's blamed for every such name.
+- A stage is blamed for a name only if it's intact in the first and changed in the second. For added
+  bytes, the name also has to have entered with its marks in place, and to have lost no copy and no
+  QZ. If all of the stage's output was read, it's blamed for every such name.
 - A stage that was writing a name intact isn't blamed for it, wherever the reading stopped.
 - A finding's bytes before and after are those in the recordings, at the offsets that it gives.
-- A name is said to arrive intact exactly if it's intact in the last pipe.
+- A name is said to arrive intact exactly if it's intact in the last pipe, and changed only if it
+  changed between the first pipe and the last.
 
 **The probes**
 - Every stage gets a probe, and every syllabic and name gets a result in it.

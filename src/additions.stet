@@ -2,6 +2,7 @@
 //
 // Only half of a sample's copies are sent with a mark, and the rest of a record may happen to have
 // a QZ. So a QZ that comes later is only taken for the mark if the other copies bear that out.
+// That's a guess about one pipe. Which stage added the bytes, if any did, takes two pipes to tell.
 import ./samples { Sample }
 import ./tags { count_end_marks, find_end_mark, tag_at, tag_size, until_next_tag }
 
@@ -34,6 +35,36 @@ pub spec fn is_lengthened(bytes: [u8], copies: [Int], at: Int, sample: Sample) -
       marks_after(bytes, start + size) < marks_after(bytes, at + size)
     })
     and has_gap(bytes, at, sample)
+}
+
+// How many copies of a text a pipe has, how many have a QZ right after them, and how many QZs there
+// are in all from each one to the next tag.
+pub data Marks { copies: Int, in_place: Int, total: Int }
+
+pub fn Marks.of(bytes: [u8], copies: [Int], text_size: Size) -> Marks {
+  require every at in copies { 0 <= at <= bytes.size }
+
+  Marks {
+    copies: copies.size,
+    in_place: copies.count(at => tags.has_end_mark_at(bytes, at + text_size)),
+    total: copies.sum(at => marks_after(bytes, at)),
+  }
+}
+
+// Half of the copies are sent with a mark.
+pub fn Marks.are_in_place(self) -> Bool { 2 * @in_place >= @copies }
+
+// Whether a stage pushed the marks away from the text. If it lost a copy or a QZ, the QZs that are
+// left may be no marks at all.
+pub fn were_pushed(before: Marks, after: Marks) -> Bool {
+  before.are_in_place()
+    and not after.are_in_place()
+    and after.copies >= before.copies
+    and after.total * before.copies >= before.total * after.copies
+}
+
+pub spec fn marks_from(bytes: [u8], at: Int) -> Int {
+  if 0 <= at <= bytes.size <= Size.max_items() { marks_after(bytes, at) } else { 0 }
 }
 
 fn marks_after(bytes: [u8], at: Size) -> Size {

@@ -18,6 +18,7 @@ pub table Obstacle | description: Str {
   not_passed_on    | "this stage drops or hides even ASCII in their place"
   timed_out        | "the time ran out"
   lost_together    | "records go missing when they're all sent, but not in smaller groups"
+  unclear          | "it can't be told whether this stage added bytes at the end"
 }
 
 pub fn Outcome.is_harm(self) -> Bool { self is :damaged(_) | :stops(_, _) | :loses_records }
@@ -167,6 +168,8 @@ fn Baseline.judge_each(
 
     if blame.find(input, output, sample) is some(finding) {
       trials.push(Trial { sample, outcome: :damaged(finding) })
+    } else if output.condition(sample) is :changed {
+      trials.push(Trial { sample, outcome: :untested(:unclear) })
     } else if output.condition(sample) is not :intact {
       trials.push(Trial { sample, outcome: :untested(:timed_out) })
     } else if not has_failed {
@@ -237,7 +240,8 @@ pub fn Baseline.blocks(self, trial: Trial, output: Pipe) -> Bool {
   match outcome {
     :unharmed | :fails_afterward(_, _) => false
     :damaged(_) | :stops(_, _) | :loses_records => true
-    :untested(obstacle) => (obstacle is :timed_out | :lost_together or not has_tag(@input, sample))
+    :untested(obstacle) => (obstacle is :timed_out | :lost_together | :unclear
+        or not has_tag(@input, sample))
       and has_tag(@output, sample)
       and output.condition(sample) is not :intact
   }

@@ -19,11 +19,33 @@ pub type Finding {
   pub readonly damage: Damage,
 }
 
+// The text entered intact and left changed. If it's still whole, then only its marks show a change,
+// and they have to have moved between these two pipes.
+pub spec fn is_changed_between(input: [u8], output: [u8], sample: Sample) -> Bool {
+  opaque
+
+  is_intact_in(input, sample)
+    and is_changed_in(output, sample)
+    and if is_whole_in(output, sample) { pushes_marks(input, output, sample) }
+}
+
+// The marks entered in place and didn't leave so, and neither a copy nor a QZ was lost.
+spec fn pushes_marks(input: [u8], output: [u8], sample: Sample) -> Bool {
+  opaque
+
+  entered = pipes.copies_in(input, sample.number).size
+  left = pipes.copies_in(output, sample.number).size
+  pipes.has_marks_in_place(input, sample)
+    and not pipes.has_marks_in_place(output, sample)
+    and left >= entered
+    and pipes.marks_in(output, sample) * entered >= pipes.marks_in(input, sample) * left
+}
+
 // The text entered intact and left changed, and the evidence is exactly what was in the pipes.
 pub spec fn is_shown_by(found: Finding, input: [u8], output: [u8]) -> Bool {
   opaque
 
-  is_intact_in(input, found.sample)
+  is_changed_between(input, output, found.sample)
     and is_changed_at(output, found.after.at, found.sample)
     and found.before.bytes == found.sample.text.bytes
     and follows_tag(input, found.before.at, found.sample.number)
@@ -39,9 +61,7 @@ pub fn find(input: Pipe, output: Pipe, sample: Sample) -> Finding? {
   }
 
   // It's always blamed for such text, if all of its output was read.
-  claim if output.is_complete
-      and is_intact_in(input.bytes, sample)
-      and is_changed_in(output.bytes, sample) {
+  claim if output.is_complete and is_changed_between(input.bytes, output.bytes, sample) {
     result is not none
   }
 
@@ -55,6 +75,11 @@ pub fn find(input: Pipe, output: Pipe, sample: Sample) -> Finding? {
 
   if input.condition(sample) is not :intact { return none }
   at = try changed_copy(output, sample)
+  is_whole = output.condition_at(at, sample.text) is :intact
+  if is_whole and not additions.were_pushed(input.marks(sample), output.marks(sample)) {
+    return none
+  }
+
   entered = input.copies(sample.number)
   had_end_mark = entered.any(start => find_end_mark(until_next_tag(input.bytes, start)) is not none)
   field = until_next_tag(output.bytes, at)
@@ -71,6 +96,10 @@ pub fn find(input: Pipe, output: Pipe, sample: Sample) -> Finding? {
 // Prefers a copy that kept its end mark, since that shows exactly what became of the text.
 fn changed_copy(pipe: Pipe, sample: Sample) -> Size? {
   claim if result is some(at) { is_changed_at(pipe.bytes, at, sample) }
+  claim if result is some(at) {
+    holds(pipe.bytes, at, sample.text) == is_whole_in(pipe.bytes, sample)
+  }
+
   claim if pipe.is_complete and is_changed_in(pipe.bytes, sample) { result is not none }
   claim if result is some(at) {
     pipe.is_complete or (pipe.bytes[at..].has('\n') and not holds(pipe.bytes, at, sample.text))

@@ -1,5 +1,5 @@
 // Finds tagged text in the recording of a pipe.
-import ./additions
+import ./additions { Marks }
 import ./samples { Sample }
 import ./tags { TagNumber, tag_at, tag_size }
 import ./tap { Recording }
@@ -115,6 +115,24 @@ pub fn Pipe.copies(self, number: TagNumber) -> List<Size> {
   prove every at in copies_in(@bytes, number) { found.has(at) }
   proof same_members_sorted<Int>(found, copies_in(@bytes, number), (a, b) => a < b)
   found
+}
+
+pub spec fn has_marks_in_place(bytes: [u8], sample: Sample) -> Bool {
+  copies = copies_in(bytes, sample.number)
+  2 * copies.count(at => tags.is_marked_at(bytes, at + sample.text.size)) >= copies.size
+}
+
+// The QZs between each copy of the sample's tag and the next tag, whether or not they're marks.
+pub spec fn marks_in(bytes: [u8], sample: Sample) -> Int {
+  copies_in(bytes, sample.number).sum(at => additions.marks_from(bytes, at))
+}
+
+pub fn Pipe.marks(self, sample: Sample) -> Marks {
+  claim result.copies == copies_in(@bytes, sample.number).size
+  claim result.are_in_place() == has_marks_in_place(@bytes, sample)
+  claim result.total == marks_in(@bytes, sample)
+
+  Marks.of(@bytes, @copies(sample.number), sample.text.size)
 }
 
 // Judges the copy of `text` that should start at `at`.

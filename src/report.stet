@@ -26,10 +26,12 @@ pub fn Report.describe_trace(self, found: Trace, runs: [StageRun]) -> Text {
     text.add(describe_trouble(runs[index], "It"))
   }
 
-  intact = found.arrivals.count(condition => condition is :intact)
-  changed = found.arrivals.count(condition => condition is :changed)
-  missing = found.arrivals.size - intact - changed
-  text + "\nAt the end: {intact} intact, {changed} changed, {missing} not seen.\n"
+  intact = found.arrivals.count(arrival => arrival is :intact)
+  changed = found.arrivals.count(arrival => arrival is :changed)
+  unclear = found.arrivals.count(arrival => arrival is :unclear)
+  unseen = found.arrivals.count(arrival => arrival is :unseen)
+  doubt = if unclear > 0 { ", {unclear} in doubt" } else { "" }
+  text + "\nAt the end: {intact} intact, {changed} changed{doubt}, {unseen} not seen.\n"
 }
 
 fn Report.heading(self, index: Size) -> Text { "\nStage {index + 1}: {@command(index)}\n" }
@@ -46,6 +48,10 @@ fn Report.describe_passage(self, passage: Passage, index: Size) -> Text {
   }
 
   text.add(@describe_findings(passage.findings, index))
+  if passage.unclear > 0 {
+    text.add("  {names(passage.unclear)} may have had bytes added, here or earlier.\n")
+  }
+
   if passage.vanished > 0 {
     text.add("  {names(passage.vanished)} went out of sight here.\n")
   }
@@ -131,7 +137,7 @@ fn Report.name_culprits(self, found: Trace, probes: [Probe]) -> Text {
     return "Names arrived changed, but no one stage can be blamed.\n"
   }
 
-  if found.arrivals.all(condition => condition is :intact) {
+  if found.arrivals.all(arrival => arrival is :intact) {
     text.add("Even so, the names that were followed all arrived intact.\n")
   }
 

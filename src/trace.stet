@@ -1,7 +1,7 @@
 // Follows the names across every pipe of one run.
-import ./blame { Finding }
+import ./blame { Finding, is_changed_between }
 import ./chain { StageRun }
-import ./pipes { Condition, Pipe, is_changed_in, is_intact_in }
+import ./pipes { Pipe, is_intact_in }
 import ./samples { Sample }
 import ./tap { Recording }
 
@@ -13,10 +13,14 @@ pub data Passage {
   vanished: Size,
   reappeared_changed: Size,
   restored: Size,
+  // These seem to have bytes added, but nothing shows that this stage added them.
+  unclear: Size,
 }
 
-// `arrivals` has each name's condition in the last pipe.
-pub data Trace { passages: List<Passage>, arrivals: List<Condition> }
+// A name's state in the last pipe. It's `unclear` if it's whole, but bytes may have been added.
+pub type Arrival = intact | changed | unclear | unseen
+
+pub data Trace { passages: List<Passage>, arrivals: List<Arrival> }
 
 // Pipe 0 is the first stage's input, and pipe n is the output of stage n.
 pub spec fn pipe(number: Int, input: [u8], runs: [StageRun]) -> [u8] {
@@ -38,14 +42,15 @@ pub spec fn is_judged_from(
       names.has(finding.sample) and blame.is_shown_by(finding, input, output.bytes)
     })
     and every name in names {
-      if output.is_complete and is_intact_in(input, name) and is_changed_in(output.bytes, name) {
+      if output.is_complete and is_changed_between(input, output.bytes, name) {
         any finding in found.findings { finding.sample == name }
       }
     }
 }
 
 // Each stage has a passage, which is judged from that stage's own two pipes. A name is said to
-// arrive intact exactly if it's intact in the last pipe.
+// arrive intact exactly if it's intact in the last pipe, and changed only if it has changed since
+// the first.
 pub spec fn is_trace_of(found: Trace, names: [Sample], input: [u8], runs: [StageRun]) -> Bool {
   found.passages.size == runs.size
     and (every stage, passed in found.passages {
@@ -53,7 +58,9 @@ pub spec fn is_trace_of(found: Trace, names: [Sample], input: [u8], runs: [Stage
     })
     and found.arrivals.size == names.size
     and every index, arrival in found.arrivals {
-      (arrival is :intact) == is_intact_in(pipe(runs.size, input, runs), names[index])
+      last = pipe(runs.size, input, runs)
+      (arrival is :intact) == is_intact_in(last, names[index])
+        and if arrival is :changed { is_changed_between(input, last, names[index]) }
     }
 }
 
@@ -69,7 +76,20 @@ pub fn follow(names: [Sample], input: [u8], runs: [StageRun]) -> Trace {
     entering = leaving
   }
 
-  Trace { passages, arrivals: names.map(name => entering.condition(name)) }
+  first = Pipe.of(input)
+  Trace { passages, arrivals: names.map(name => arrival_of(name, first, entering)) }
+}
+
+// Judges the whole pipeline as if it were one stage.
+fn arrival_of(name: Sample, first: Pipe, last: Pipe) -> Arrival {
+  claim (result is :intact) == is_intact_in(last.bytes, name)
+  claim if result is :changed { is_changed_between(first.bytes, last.bytes, name) }
+
+  match last.condition(name) {
+    :intact => :intact
+    :changed => if blame.find(first, last, name) is none { :unclear } else { :changed }
+    :absent | :unread => :unseen
+  }
 }
 
 fn passage(names: [Sample], input: Pipe, output: Pipe) -> Passage {
@@ -77,11 +97,14 @@ fn passage(names: [Sample], input: Pipe, output: Pipe) -> Passage {
   claim is_judged_from(result, names, input.bytes, recording)
 
   moves = names.map(name => (input.condition(name), output.condition(name)))
+  findings = names.filter_map(name => blame.find(input, output, name))
+  unclear = moves.count(move => move is (:intact, :changed)) - findings.size
   Passage {
     entered_intact: moves.count(move => move is (:intact, _)),
-    findings: names.filter_map(name => blame.find(input, output, name)),
+    findings,
     vanished: moves.count(move => move is (:intact | :changed, :absent)),
     reappeared_changed: moves.count(move => move is (:absent, :changed)),
     restored: moves.count(move => move is (:changed, :intact)),
+    unclear,
   }
 }

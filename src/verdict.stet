@@ -42,7 +42,7 @@ pub fn judge(found: Trace, runs: [StageRun], probes: [Probe]) -> Verdict {
   // changed on the way, and every stage alone passed every sample unharmed and then succeeded.
   claim (result is :clean)
     == (runs.all(stage => stage.ending is :exited(0))
-      and found.arrivals.all(condition => condition is :intact)
+      and found.arrivals.all(arrival => arrival is :intact)
       and found.passages.all(passage => passage.findings.is_empty())
       and every stage in probes {
         stage.trials.all(trial => trial.outcome is :unharmed)
@@ -50,13 +50,13 @@ pub fn judge(found: Trace, runs: [StageRun], probes: [Probe]) -> Verdict {
       })
 
   if found.passages.any(passage => not passage.findings.is_empty())
-      or found.arrivals.any(condition => condition is :changed)
+      or found.arrivals.any(arrival => arrival is :changed)
       or probes.any(stage => stage.found_harm()) {
     return :damaged
   }
 
   has_gaps = runs.any(stage => stage.ending is not :exited(0))
-    or found.arrivals.any(condition => condition is :absent | :unread)
+    or found.arrivals.any(arrival => arrival is :unclear | :unseen)
     or probes.any(stage => stage.trials.any(trial => trial.outcome is not :unharmed))
     or probes.any(stage => stage.runs.of_batches.any(run => run.ending is not :exited(0)))
   if has_gaps { :incomplete } else { :clean }

@@ -60,6 +60,15 @@ says '726 characters and 15 names: unharmed'
 # A QZ in the rest of a record is neither taken for an addition, nor hides one.
 check 0 --record '{id},{name},qz' cat
 check 1 --record '{id},{name},qz,{name}' "sed 's/ᙿ/ᙿ?/'"
+check 3 --record '{id},{name},qz,{name}' 'sed 1d'
+says '1 name may have had bytes added, here or earlier.'
+says 'At the end: 14 intact, 0 changed, 1 in doubt, 0 not seen.'
+says "1 character: not tested, because it can't be told whether this stage added bytes"
+
+# The added space passes for a separator until cut has run, but cut isn't blamed for it.
+check 1 --record '{id},{name},Grade 7' "sed 's/ᖅ/ᖅ /g'" 'cut -d , -f 2'
+says 'At the end: 4 intact, 11 changed, 0 not seen.'
+[ "$(tail -n 1 out)" = "Stage 1 changed 7 names: sed 's/ᖅ/ᖅ /g'" ]
 
 # A command line needn't be UTF-8.
 check 1 "tr -d $(printf '\205')"

@@ -137,6 +137,15 @@ test "a stage that only brings an earlier one's added bytes to light isn't blame
   })
 }
 
+test "a name that gains a separator isn't called unharmed, or passed on to the next probe"
+    with scenarios {
+  with_tool(() => {
+    result = run_command("'replace ᖅ ᖅ,' ascii")
+    expect probed(result, 1).contains("  725 characters and 4 names: unharmed")
+    expect probed(result, 2).starts_with("  726 characters and 15 names: replaced by ?")
+  })
+}
+
 test "a record's own QZ isn't taken for a mark that was filtered out" with scenarios {
   with_tool(() => {
     expect conclusion(`--record '{name},qz,{name}' skip-line`)

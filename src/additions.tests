@@ -1,6 +1,9 @@
 import ./blame
+import ./chain { StageRun }
 import ./pipes { Pipe }
+import ./probe
 import ./records { Layout }
+import ./tap { Recording }
 
 fn found_in(bytes: [u8], text: Str) -> Size? {
   find(bytes, Pipe.of(bytes).copies(1), Sample { number: 1, text })
@@ -39,9 +42,13 @@ table Piece | bytes: Str {
 
 fn joined(pieces: [Piece]) -> Text { pieces.map(piece => piece.bytes).join("") }
 
-fn rendered(rest: [Piece], has_two_names: Bool) -> List<u8> {
+fn layout_of(rest: [Piece], has_two_names: Bool) -> Layout {
   field = `{name},` + joined(rest)
-  Layout { header: none, record: field.repeat(if has_two_names { 2 } else { 1 }) }.render(both)
+  Layout { header: none, record: field.repeat(if has_two_names { 2 } else { 1 }) }
+}
+
+fn rendered(rest: [Piece], has_two_names: Bool) -> List<u8> {
+  layout_of(rest, has_two_names).render(both)
 }
 
 test "whatever is added after a character is seen, whatever else the records have" (
@@ -100,4 +107,32 @@ test "a stage that touches no text isn't blamed, whatever earlier ones did to th
   input = sent.replace("ᓕQZ", "ᓕ{ending}").replace("ᓕ", "ᓕ{joined(added)}")
   output = each(Rewrite.all).apply(input, picks)
   expect both.all(sample => blame.find(Pipe.of(input), Pipe.of(output), sample) is none)
+}
+
+test "a probe never clears a text that gains bytes, and the next stage gets it without them" (
+  added: [Piece],
+  rest: [Piece],
+  has_two_names: Bool,
+) {
+  // As above, a mark that's added right after the text can't be seen.
+  if added.is_empty() or tags.has_end_mark_at(joined(added), 0) { return }
+
+  grown = each(0..both.size)
+  text = both[grown].text
+  layout = layout_of(rest, has_two_names)
+  var last_input = List<u8>()
+  probes = probe.probe_stages(
+    both,
+    layout,
+    2,
+    (stage, input) => {
+      last_input = input
+      bytes = if stage == 0 { input.replace(text, "{text}{joined(added)}") } else { copy input }
+      StageRun { output: Recording { bytes, is_complete: true }, errors: [], ending: :exited(0) }
+    },
+    (_, _) => {},
+  )
+
+  for index, trial in probes[0].trials { expect (trial.outcome is :unharmed) == (index != grown) }
+  expect last_input == layout.render(both)
 }

@@ -31,6 +31,7 @@
   place, and another copy has fewer QZs before the next tag.
 - A name may exactly fill its line or column. So what comes between a name and its mark isn't an
   addition if it has a line break, or also follows every other tag. After a single character it is.
+  If the name's ASCII stand-in kept its mark in place, a probe reports the name as not tested.
 - A stage is blamed for an addition only if the text entered with its marks in place, and it lost no
   copy of the text and no QZ. Otherwise the text is in doubt, and a probe reports it as not tested.
 - A name whose tag is gone, as in filtered, compressed or UTF-16 data, is out of sight and not

@@ -1,5 +1,6 @@
 // Judges one run of a stage, by comparing it with the stage's run with nothing but stand-ins.
-import ./blame { Finding }
+import ./additions
+import ./blame { Finding, pushes_marks }
 import ./chain { Ending, StageRun }
 import ./pipes { Pipe, copies_in, is_intact_in, tags_in }
 import ./samples { Sample }
@@ -156,19 +157,19 @@ fn Baseline.judge_each(
   claim every sample in group { has_trial(result.0, sample) or result.1.has(sample) }
   claim are_intact_in(output.bytes, result.1)
   claim if run.ending is :exited(0) and are_intact_in(output.bytes, group) {
-    are_unharmed(result.0) and result.1.is_empty()
+    are_cleared(result.0, input.bytes, output.bytes) and result.1.is_empty()
   }
 
   has_failed = run.ending is not :exited(0) | :timed_out and run.ending != @ending
   var trials = List<Trial>(), suspects = List<Sample>()
   for sample in group {
     invariant if run.ending is :exited(0) and are_intact_in(output.bytes, group) {
-      are_unharmed(trials) and suspects.is_empty()
+      are_cleared(trials, input.bytes, output.bytes) and suspects.is_empty()
     }
 
     if blame.find(input, output, sample) is some(finding) {
       trials.push(Trial { sample, outcome: :damaged(finding) })
-    } else if output.condition(sample) is :changed {
+    } else if output.condition(sample) is :changed or @may_have_grown(sample, input, output) {
       trials.push(Trial { sample, outcome: :untested(:unclear) })
     } else if output.condition(sample) is not :intact {
       trials.push(Trial { sample, outcome: :untested(:timed_out) })
@@ -182,6 +183,23 @@ fn Baseline.judge_each(
   }
 
   (trials, suspects)
+}
+
+// Each sample is unharmed, or else in doubt because its marks were moved.
+spec fn are_cleared(trials: [Trial], input: [u8], output: [u8]) -> Bool {
+  every trial in trials {
+    trial.outcome is :unharmed
+      or (trial.outcome is :untested(:unclear) and pushes_marks(input, output, trial.sample))
+  }
+}
+
+// A name whose marks were pushed past a separator counts as intact, since it may just fill its
+// column. But then its stand-in is likely to fill the column too.
+fn Baseline.may_have_grown(self, sample: Sample, input: Pipe, output: Pipe) -> Bool {
+  claim if result { pushes_marks(input.bytes, output.bytes, sample) }
+
+  additions.were_pushed(input.marks(sample), output.marks(sample))
+    and supply.has_marked_stand_in(@output, sample)
 }
 
 spec fn Baseline.can_test(self, sample: Sample, input: [u8]) -> Bool {
@@ -239,9 +257,8 @@ pub fn Baseline.blocks(self, trial: Trial, output: Pipe) -> Bool {
   Trial { sample, outcome } = trial
   match outcome {
     :unharmed | :fails_afterward(_, _) => false
-    :damaged(_) | :stops(_, _) | :loses_records => true
-    :untested(obstacle) => (obstacle is :timed_out | :lost_together | :unclear
-        or not has_tag(@input, sample))
+    :damaged(_) | :stops(_, _) | :loses_records | :untested(:unclear) => true
+    :untested(obstacle) => (obstacle is :timed_out | :lost_together or not has_tag(@input, sample))
       and has_tag(@output, sample)
       and output.condition(sample) is not :intact
   }

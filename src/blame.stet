@@ -30,7 +30,7 @@ pub spec fn is_changed_between(input: [u8], output: [u8], sample: Sample) -> Boo
 }
 
 // The marks entered in place and didn't leave so, and neither a copy nor a QZ was lost.
-spec fn pushes_marks(input: [u8], output: [u8], sample: Sample) -> Bool {
+pub spec fn pushes_marks(input: [u8], output: [u8], sample: Sample) -> Bool {
   opaque
 
   entered = pipes.copies_in(input, sample.number).size

@@ -230,6 +230,12 @@ fn short_stand_in(sample: Sample) -> Sample {
   Sample { ..sample, text: "X".repeat(sample.text.char_count()) }
 }
 
+// Whether the sample's stand-in, of either length, has its end marks right after it.
+pub fn has_marked_stand_in(records: Pipe, sample: Sample) -> Bool {
+  records.marks(stand_in(sample)).are_in_place()
+    or records.marks(short_stand_in(sample)).are_in_place()
+}
+
 // Writes stand-ins over the text of the samples in `mask`.
 fn masked(batch: Batch, mask: Set<TagNumber>) -> List<u8> {
   hidden = batch.samples.filter(sample => {

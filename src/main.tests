@@ -90,6 +90,22 @@ test "a change that's undone, or made out of sight, is reported as such" with sc
   })
 }
 
+test "cutting off a mark doesn't undo the bytes that were added before it" with scenarios {
+  with_tool(() => {
+    result = run_command("'replace ᖅ ᖅ?' 'cut 21'")
+    expect not result.stdout.contains("restored")
+    expect result.stdout.contains("At the end: 3 intact, 11 changed, 1 in doubt, 0 not seen.")
+  })
+}
+
+test "a stage that does take added bytes off again has restored the names" with scenarios {
+  with_tool(() => {
+    result = run_command("'replace ᖅ ᖅ?' 'replace ᖅ? ᖅ'")
+    expect traced(result, 2).ends_with("\n  It restored 11 names.")
+    expect result.stdout.contains("At the end: 15 intact, 0 changed, 0 not seen.")
+  })
+}
+
 test "a stage that's stopped halfway through a character isn't blamed" with scenarios {
   with_tool(() => {
     expect traced(run_command("--timeout 5s 'stall-after 10' cat"), 1) == """

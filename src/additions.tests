@@ -4,6 +4,7 @@ import ./pipes { Pipe }
 import ./probe
 import ./records { Layout }
 import ./tap { Recording }
+import ./trace
 
 fn found_in(bytes: [u8], text: Str) -> Size? {
   find(bytes, Pipe.of(bytes).copies(1), Sample { number: 1, text })
@@ -109,6 +110,10 @@ test "a stage that touches no text isn't blamed, whatever earlier ones did to th
   expect both.all(sample => blame.find(Pipe.of(input), Pipe.of(output), sample) is none)
 }
 
+fn wrote(bytes: [u8]) -> StageRun {
+  StageRun { output: Recording { bytes, is_complete: true }, errors: [], ending: :exited(0) }
+}
+
 test "a probe never clears a text that gains bytes, and the next stage gets it without them" (
   added: [Piece],
   rest: [Piece],
@@ -127,12 +132,30 @@ test "a probe never clears a text that gains bytes, and the next stage gets it w
     2,
     (stage, input) => {
       last_input = input
-      bytes = if stage == 0 { input.replace(text, "{text}{joined(added)}") } else { copy input }
-      StageRun { output: Recording { bytes, is_complete: true }, errors: [], ending: :exited(0) }
+      if stage == 0 { wrote(input.replace(text, "{text}{joined(added)}")) } else { wrote(input) }
     },
     (_, _) => {},
   )
 
   for index, trial in probes[0].trials { expect (trial.outcome is :unharmed) == (index != grown) }
   expect last_input == layout.render(both)
+}
+
+test "a text that keeps its added bytes is never said to be restored, or to arrive intact" (
+  added: [Piece],
+  rest: [Piece],
+  has_two_names: Bool,
+  picks: u16,
+) {
+  if added.is_empty() or tags.has_end_mark_at(joined(added), 0) { return }
+
+  sent = rendered(rest, has_two_names)
+  grown = "ᐊ{joined(added)}"
+  first = sent.replace("ᐊ", grown)
+  cut = first.replace("{grown}QZ", grown + each("QZ", "Q", ""))
+  second = each(Rewrite.all).apply(cut, picks)
+  if not second.contains(grown) { return }
+
+  found = trace.follow(both, sent, [wrote(first), wrote(second)])
+  expect found.passages[1].restored == 0 and found.arrivals[0] is not :intact
 }

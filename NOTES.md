@@ -34,6 +34,8 @@
   If the name's ASCII stand-in kept its mark in place, a probe reports the name as not tested.
 - A stage is blamed for an addition only if the text entered with its marks in place, and it lost no
   copy of the text and no QZ. Otherwise the text is in doubt, and a probe reports it as not tested.
+- A name that had bytes added counts as restored, or as arriving intact, only once its marks are
+  back in place.
 - A name whose tag is gone, as in filtered, compressed or UTF-16 data, is out of sight and not
   damaged. A stage whose input or output hides the tags can't be probed.
 - `--record` and `--header` are refused if they could form a tag.

@@ -91,8 +91,8 @@ A text is *intact* in a recording if it follows every copy of its tag, with no b
   QZ. If all of the stage's output was read, it's blamed for every such name.
 - A stage that was writing a name intact isn't blamed for it, wherever the reading stopped.
 - A finding's bytes before and after are those in the recordings, at the offsets that it gives.
-- A name is said to arrive intact exactly if it's intact in the last pipe, and changed only if it
-  changed between the first pipe and the last.
+- A name is said to arrive intact only if it's intact in the last pipe, and always if no stage was
+  blamed for it either. It's said to arrive changed only if it changed since the first pipe.
 
 **The probes**
 - Every stage gets a probe, and every syllabic and name gets a result in it.

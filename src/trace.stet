@@ -48,9 +48,7 @@ pub spec fn is_judged_from(
     }
 }
 
-// Each stage has a passage, which is judged from that stage's own two pipes. A name is said to
-// arrive intact exactly if it's intact in the last pipe, and changed only if it has changed since
-// the first.
+// Each stage has a passage, which is judged from that stage's own two pipes.
 pub spec fn is_trace_of(found: Trace, names: [Sample], input: [u8], runs: [StageRun]) -> Bool {
   found.passages.size == runs.size
     and (every stage, passed in found.passages {
@@ -58,10 +56,26 @@ pub spec fn is_trace_of(found: Trace, names: [Sample], input: [u8], runs: [Stage
     })
     and found.arrivals.size == names.size
     and every index, arrival in found.arrivals {
-      last = pipe(runs.size, input, runs)
-      (arrival is :intact) == is_intact_in(last, names[index])
-        and if arrival is :changed { is_changed_between(input, last, names[index]) }
+      is_arrival_of(arrival, names[index], input, pipe(runs.size, input, runs), found.passages)
     }
+}
+
+// A name is said to arrive intact only if it's intact in the last pipe, and always if no stage was
+// blamed for it either. It's said to arrive changed only if it has changed since the first pipe.
+spec fn is_arrival_of(
+  arrival: Arrival,
+  name: Sample,
+  first: [u8],
+  last: [u8],
+  passages: [Passage],
+) -> Bool {
+  is_blamed = any passed in passages {
+    any finding in passed.findings { finding.sample == name }
+  }
+
+  (if arrival is :intact { is_intact_in(last, name) })
+    and (if is_intact_in(last, name) and not is_blamed { arrival is :intact })
+    and if arrival is :changed { is_changed_between(first, last, name) }
 }
 
 pub fn follow(names: [Sample], input: [u8], runs: [StageRun]) -> Trace {
@@ -77,16 +91,24 @@ pub fn follow(names: [Sample], input: [u8], runs: [StageRun]) -> Trace {
   }
 
   first = Pipe.of(input)
-  Trace { passages, arrivals: names.map(name => arrival_of(name, first, entering)) }
+  arrivals = names.map(name => arrival_of(name, first, entering, passages))
+  Trace { passages, arrivals }
 }
 
 // Judges the whole pipeline as if it were one stage.
-fn arrival_of(name: Sample, first: Pipe, last: Pipe) -> Arrival {
-  claim (result is :intact) == is_intact_in(last.bytes, name)
-  claim if result is :changed { is_changed_between(first.bytes, last.bytes, name) }
+fn arrival_of(name: Sample, first: Pipe, last: Pipe, passages: [Passage]) -> Arrival {
+  claim is_arrival_of(result, name, first.bytes, last.bytes, passages)
+
+  was_lengthened = passages.any(passed => {
+    passed.findings.any(found => found.sample == name and found.damage.kinds.has(:lengthened))
+  })
 
   match last.condition(name) {
-    :intact => :intact
+    :intact => if was_lengthened and not last.marks(name).are_in_place() {
+      :unclear
+    } else {
+      :intact
+    }
     :changed => if blame.find(first, last, name) is none { :unclear } else { :changed }
     :absent | :unread => :unseen
   }
@@ -104,7 +126,15 @@ fn passage(names: [Sample], input: Pipe, output: Pipe) -> Passage {
     findings,
     vanished: moves.count(move => move is (:intact | :changed, :absent)),
     reappeared_changed: moves.count(move => move is (:absent, :changed)),
-    restored: moves.count(move => move is (:changed, :intact)),
+    restored: names.count(name => is_restored(name, input, output)),
     unclear,
   }
+}
+
+// Added bytes also go out of sight when a mark is lost, so the marks have to be back in place.
+fn is_restored(name: Sample, input: Pipe, output: Pipe) -> Bool {
+  was_whole = input.copies(name.number).all(at => input.condition_at(at, name.text) is :intact)
+  input.condition(name) is :changed
+    and output.condition(name) is :intact
+    and (not was_whole or output.marks(name).are_in_place())
 }

@@ -76,6 +76,25 @@ test "each kind of damage has an example, or with --all, every finding has" with
   })
 }
 
+test "an unknown change to a name with no mark isn't called a cut or a drop" with scenarios {
+  with_tool(() => {
+    expect traced(run_command("'replace ᖅ, q,'"), 1).starts_with("""
+        15 names entered intact, and 9 left changed.
+        9 names: changed in a way that isn't recognized
+          before  "ᓯᕿᓂᖅ" (pipe 0, offset 146)
+                  e1 93 af e1 95 bf e1 93 82 e1 96 85
+          after   "ᓯᕿᓂq" then ",7,B\\x0a" (pipe 1, offset 173)
+      """)
+    expect traced(run_command("'cut 14' 'replace ᐊ %E1%90%8A'"), 2).starts_with("""
+        1 name entered intact, and 1 left changed.
+        1 name: changed in a way that isn't recognized
+          before  "ᐊᒥ" (pipe 1, offset 8)
+                  e1 90 8a e1 92 a5
+          after   "%E1%90%8Aᒥ" then "\\x0a" (pipe 2, offset 8)
+      """)
+  })
+}
+
 test "a change that's undone, or made out of sight, is reported as such" with scenarios {
   with_tool(() => {
     undone = run_command("'replace ᒥ @' 'replace @ ᒥ'")

@@ -33,3 +33,38 @@ test "wherever the reading of a sound stage's output stops, nothing is blamed" {
     expect names.all(name => find(input, output, name) is none)
   }
 }
+
+// What a stage may turn characters into, though it's no known fault.
+table Spelling | bytes: Str {
+  letter       | "k"
+  json         | `\u140a`
+  html         | "&#5130;"
+  percent      | "%E1"
+  syllabic     | "ᙿ"
+}
+
+test "text that's respelled is shown in full, and not taken for lost, with or without its marks" (
+  first: Spelling,
+  others: [Spelling],
+  name_index: u8,
+  kept_count: u8,
+) {
+  names = samples.names()
+  name = names[Int(name_index) % names.size]
+  characters = name.text.char_list()
+  kept = characters[..Int(kept_count) % characters.size].map(character => "{character}").join("")
+  respelled = kept + first.bytes + others.map(spelling => spelling.bytes).join("")
+
+  sent = Layout { header: none, record: each(`{id},{name},7`, `{name}`) }.render([name])
+  input = sent.replace("QZ", each("QZ", "Q", ""))
+
+  // The stage changes every copy, or only those that end their field.
+  output = if each(true, false) {
+    input.replace(name.text, respelled)
+  } else {
+    input.replace("{name.text},", "{respelled},").replace("{name.text}\n", "{respelled}\n")
+  }
+
+  found = find(Pipe.of(input), Pipe.of(output), name) else panic("the name has changed")
+  expect found.after.bytes == respelled.bytes and found.damage.kinds == [:unrecognized]
+}

@@ -36,6 +36,9 @@
   copy of the text and no QZ. Otherwise the text is in doubt, and a probe reports it as not tested.
 - A name that had bytes added counts as restored, or as arriving intact, only once its marks are
   back in place.
+- A changed text with no mark is called cut short or dropped only if the stage lost its mark, or what
+  follows is a line break or a byte that follows a whole copy. Otherwise the change isn't recognized,
+  and is shown up to the next such byte. The bytes after it are shown too, as they are after a cut.
 - A name whose tag is gone, as in filtered, compressed or UTF-16 data, is out of sight and not
   damaged. A stage whose input or output hides the tags can't be probed.
 - `--record` and `--header` are refused if they could form a tag.

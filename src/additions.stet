@@ -60,7 +60,12 @@ pub fn were_pushed(before: Marks, after: Marks) -> Bool {
   before.are_in_place()
     and not after.are_in_place()
     and after.copies >= before.copies
-    and after.total * before.copies >= before.total * after.copies
+    and not were_lost(before, after)
+}
+
+// Whether there are fewer QZs for each copy than there were.
+pub fn were_lost(before: Marks, after: Marks) -> Bool {
+  after.total * before.copies < before.total * after.copies
 }
 
 pub spec fn marks_from(bytes: [u8], at: Int) -> Int {

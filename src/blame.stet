@@ -1,6 +1,6 @@
 // Decides whether one stage damaged a sample. Every finding in a report comes from here.
 import ./additions
-import ./damage { Damage }
+import ./damage { Clues, Damage }
 import ./pipes { Pipe, follows_tag, holds, is_changed_at, is_changed_in, is_intact_in, is_whole_in }
 import ./samples { Sample }
 import ./tags { find_end_mark, until_next_tag }
@@ -81,9 +81,8 @@ pub fn find(input: Pipe, output: Pipe, sample: Sample) -> Finding? {
   }
 
   entered = input.copies(sample.number)
-  had_end_mark = entered.any(start => find_end_mark(until_next_tag(input.bytes, start)) is not none)
   field = until_next_tag(output.bytes, at)
-  (diagnosis, size) = damage.diagnose(sample.text, field, had_end_mark)
+  (diagnosis, size) = damage.diagnose(sample.text, field, clues(input, output, sample))
   Finding {
     sample,
     before: Excerpt { at: entered[0], bytes: sample.text.bytes },
@@ -91,6 +90,23 @@ pub fn find(input: Pipe, output: Pipe, sample: Sample) -> Finding? {
     context: field[size..].first_items(context_bytes),
     damage: diagnosis,
   }
+}
+
+fn clues(input: Pipe, output: Pipe, sample: Sample) -> Clues {
+  before = input.marks(sample)
+  Clues {
+    had_end_mark: before.total > 0,
+    has_lost_mark: additions.were_lost(before, output.marks(sample)),
+    separators: separators(input, sample) + separators(output, sample),
+  }
+}
+
+// Returns the byte after each whole copy of the text, or after its mark if it has one.
+fn separators(pipe: Pipe, sample: Sample) -> List<u8> {
+  pipe.copies(sample.number).filter_map(at => {
+    rest = try pipe.bytes[at..].strip_prefix(sample.text)
+    rest.get(if tags.has_end_mark_at(rest, 0) { tags.end_mark.size } else { 0 })
+  })
 }
 
 // Prefers a copy that kept its end mark, since that shows exactly what became of the text.

@@ -107,9 +107,18 @@ fn damage_of(best: [Fit]) -> Damage {
   }
 }
 
-// `field` is what follows the tag, up to the next one. `had_end_mark` says whether the text entered
-// the stage with its end mark. Returns the damage, and how much of `field` the text became.
-pub fn diagnose(text: Str, field: [u8], had_end_mark: Bool) -> (Damage, Size) {
+// What the text's other copies show about one that has no end mark.
+pub data Clues {
+  had_end_mark: Bool,  // The text entered the stage with its mark.
+  has_lost_mark: Bool,
+  separators: List<u8>,  // Each of these was seen to come right after the text's field.
+}
+
+fn Clues.ends_field(self, byte: u8) -> Bool { byte is '\r' | '\n' or @separators.has(byte) }
+
+// `field` is what follows the tag, up to the next one. Returns the damage, and how much of `field`
+// the text became.
+pub fn diagnose(text: Str, field: [u8], clues: Clues) -> (Damage, Size) {
   if field.starts_with(text) {
     size = tags.find_end_mark(field) else panic("only its end mark shows that a whole text changed")
     return (Damage { kinds: [:lengthened] }, size)
@@ -119,7 +128,7 @@ pub fn diagnose(text: Str, field: [u8], had_end_mark: Bool) -> (Damage, Size) {
     return (diagnose_whole(text, field[..size]), size)
   }
 
-  diagnose_start(text, field, had_end_mark)
+  diagnose_start(text, field, clues)
 }
 
 // A line break in the text cuts it, though the rest follows on the next line.
@@ -144,8 +153,8 @@ fn is_subsequence(part: [u8], whole: [u8]) -> Bool {
   matched == part.size
 }
 
-// What's left of the text is at the start of `field`, and nothing shows where it ends.
-fn diagnose_start(text: Str, field: [u8], had_end_mark: Bool) -> (Damage, Size) {
+// What's left of the text is at the start of `field`, and no mark shows where it ends.
+fn diagnose_start(text: Str, field: [u8], clues: Clues) -> (Damage, Size) {
   fits = all_fits(text, field)
   size = fits.map(found => found.size).max() else panic("some faults are known")
   best = fits.filter(found => found.size == size)
@@ -156,8 +165,15 @@ fn diagnose_start(text: Str, field: [u8], had_end_mark: Bool) -> (Damage, Size) 
   if stump > 0 {
     damage.kinds.push(:cut_inside)
   } else if not unmatched.is_empty() {
+    // If the field goes on and wasn't cut, the rest of the text has turned into something else.
+    rest = field[size..]
+    unknown = rest.find_where(byte => clues.ends_field(byte)) else rest.size
+    if unknown > 0 and not clues.has_lost_mark {
+      return (Damage { kinds: [:unrecognized] }, size + unknown)
+    }
+
     // Only the loss of the end mark tells a cut from dropping the last characters.
-    damage.kinds.push_unique(if had_end_mark { :cut_short } else { :dropped })
+    damage.kinds.push_unique(if clues.had_end_mark { :cut_short } else { :dropped })
   }
 
   (damage, size + stump)

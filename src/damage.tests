@@ -1,8 +1,11 @@
 import ./samples
 
+const cut_off = Clues { had_end_mark: true, has_lost_mark: true, separators: [','] }
+const unmarked = Clues { had_end_mark: false, has_lost_mark: false, separators: [','] }
+
 // ᐊ is e1 90 8a, and ᒥ is e1 92 a5.
 fn of_ami(field: [u8]) -> Text {
-  (found, size) = diagnose("ᐊᒥ", field, true)
+  (found, size) = diagnose("ᐊᒥ", field, cut_off)
   "{found.kinds.map(kind => kind.name).join("+")} {size}"
 }
 
@@ -30,11 +33,11 @@ test of_ami {
 }
 
 test "a character of four bytes may become two question marks" {
-  expect diagnose("\u{11ab2}ᓇ", "???QZ", true) == (Damage { kinds: [:replaced] }, 3)
+  expect diagnose("\u{11ab2}ᓇ", "???QZ", cut_off) == (Damage { kinds: [:replaced] }, 3)
 }
 
 test "a missing end isn't called a cut unless the end mark was lost with it" {
-  expect diagnose("ᐊᒥ", ",7", false) == (Damage { kinds: [:dropped] }, 0)
+  expect diagnose("ᐊᒥ", ",7", unmarked) == (Damage { kinds: [:dropped] }, 0)
 }
 
 test "a cut at any byte of any name is told apart from a cut between characters" {
@@ -42,20 +45,21 @@ test "a cut at any byte of any name is told apart from a cut between characters"
     for size in 0..name.text.size {
       kept = name.text.bytes[..size]
       kind: Kind = if kept.utf8() is none { :cut_inside } else { :cut_short }
-      expect diagnose(name.text, concat([kept, ",7,B\n"]), true) == (Damage { kinds: [kind] }, size)
+      expect diagnose(name.text, concat([kept, ",7,B\n"]), cut_off)
+        == (Damage { kinds: [kind] }, size)
     }
   }
 }
 
-test "whatever comes out, it's given a kind" (kept: u8, rest: List<u8>, had_end_mark: Bool) {
+test "whatever comes out, it's given a kind" (kept: u8, rest: List<u8>, clues: Clues) {
   text = "ᐊ-\u{11ab2}ᒥ"
   field = concat([text.bytes[..Int(kept) % text.size], rest])
   if field.starts_with(text) { return }
-  (found, size) = diagnose(text, field, had_end_mark)
+  (found, size) = diagnose(text, field, clues)
   expect not found.kinds.is_empty() and size <= field.size
 }
 
-fn described(text: Str, field: [u8]) -> Text { describe([diagnose(text, field, true).0]) }
+fn described(text: Str, field: [u8]) -> Text { describe([diagnose(text, field, cut_off).0]) }
 
 const wrong = "bytes read in the wrong encoding"
 
@@ -73,9 +77,9 @@ test described {
 }
 
 test "a second text can settle which encoding it was" {
-  either = diagnose("ᐱ", "á\u{90}±QZ", true).0
-  latin = diagnose("ᒥ", "á\u{92}¥QZ", true).0
-  mac = diagnose("ᒥ", "·í•QZ", true).0
+  either = diagnose("ᐱ", "á\u{90}±QZ", cut_off).0
+  latin = diagnose("ᒥ", "á\u{92}¥QZ", cut_off).0
+  mac = diagnose("ᒥ", "·í•QZ", cut_off).0
   expect describe([either, latin]) == "{wrong} (Latin-1)"
   expect describe([latin, mac]) == wrong
 }

@@ -7,6 +7,7 @@ import ./damage
 import ./probe { Probe }
 import ./samples { Sample }
 import ./show
+import ./tags
 import ./trace { Passage, Trace }
 import ./verdict { Verdict }
 
@@ -168,7 +169,12 @@ fn describe_finding(finding: Finding, pipe: Size?) -> Text {
   Finding { before, after, context, .. } = finding
   is_cut = finding.damage.kinds.any(kind => kind is :cut_inside | :cut_short)
   rest_of_line = context.first_items(context.find_or_end('\n') + 1)
-  next = if is_cut { " then {quoted(rest_of_line)}" } else { "" }
+  next = if is_cut or not tags.has_end_mark_at(context, 0) {
+    " then {quoted(rest_of_line)}"
+  } else {
+    ""
+  }
+
   "    before  {quoted(before.bytes)}{place(pipe, before.at)}\n"
     + hex_rows(before.bytes)
     + "    after   {quoted(after.bytes)}{next}{place(pipe.map(number => number + 1), after.at)}\n"

@@ -3,6 +3,25 @@
 ## Open questions
 - Is it damage if a stage writes a character intact, and then fails because of it? Rule 8 says that
   it isn't, so the character is named and the exit code is 3, not 1.
+- Should the start of a field be tested? A tag always comes first, so a stage that capitalizes a
+  name's first byte as Latin-1, or takes that byte as an initial, is called clean. A third record
+  for each text, with the tag after it, would show the first of those.
+- Should the probes look for a stage that decodes each block of its input by itself? It's found only
+  if a block happens to end inside a character. With the default record, blocks of 4 KiB are found,
+  and blocks of 8 or 64 KiB are called clean. More runs, with longer and shifted input, would do it.
+- Should bytes that are added only where a field ends be damage? They're called clean. Comparing
+  with the ASCII run would show them, but could blame a stage whose layout depends on the text.
+- Should a pipeline be clean if a stage leaves out one of a text's two records, even in ASCII? It is
+  now, though after `awk NR%2` no later stage is tried with text that ends its field. Exit code 3
+  would be stricter, but would also go to a stage that skips a header when there's no `--header`.
+- Is it enough to warn of the limit under Columns in README.md? A sound stage is still named, after
+  the one at fault. The stages after that one could report those texts as not tested instead, which
+  would hide any real harm that they do.
+- Should a stage's output have a limit? `--timeout 1s yes` takes about 7 GB, so with a longer
+  timeout a runaway stage can use up the machine's memory. A limit would also stop large, sound
+  runs.
+- Should `--save` remove the pipes of an earlier, longer pipeline? It leaves them beside the new
+  ones.
 
 ## Rules that must always hold
 1. A stage is blamed only for text that entered it intact and left it changed.
@@ -36,9 +55,10 @@
   copy of the text and no QZ. Otherwise the text is in doubt, and a probe reports it as not tested.
 - A name that had bytes added counts as restored, or as arriving intact, only once its marks are
   back in place.
-- A changed text with no mark is called cut short or dropped only if the stage lost its mark, or what
-  follows is a line break or a byte that follows a whole copy. Otherwise the change isn't recognized,
-  and is shown up to the next such byte. The bytes after it are shown too, as they are after a cut.
+- A changed text with no mark is called cut short or dropped only if the stage lost its mark, or
+  what follows is a line break or a byte that follows a whole copy. Otherwise the change isn't
+  recognized, and is shown up to the next such byte. The bytes after it are shown too, as they are
+  after a cut.
 - A name whose tag is gone, as in filtered, compressed or UTF-16 data, is out of sight and not
   damaged. A stage whose input or output hides the tags can't be probed.
 - `--record` and `--header` are refused if they could form a tag.
@@ -46,7 +66,8 @@
   stand-in gets there whole. That ASCII has as many bytes as the text, or as many characters once a
   stage has been seen to write the two differently.
 - A stage that damages text by its position, as at the edge of its own buffer, is reported as
-  harming whichever characters were there.
+  harming whichever characters were there. So may one that keeps lines by their number, if an
+  earlier stage wraps the text onto other lines than its ASCII.
 - A stage runs under /bin/sh, and is over when all that it started has ended. It's in the background
   of the terminal, so it can't ask questions there.
 - A stage's standard error isn't passed on. Its last line is shown if the stage fails.

@@ -46,7 +46,7 @@ Use the locale of the real job, since many commands depend on it.
 | `--header LINE` | A line that goes before the records |
 | `--all` | Show the bytes of every finding, and not one of each kind |
 | `--save FOLDER` | Keep the bytes of each pipe. pipe-0 is the input, and pipe-N is the output of stage N |
-| `--timeout DURATION` | Kill any run that takes longer, as in `30s`. Use it if a stage may hang or write without end, since all output is held in memory |
+| `--timeout DURATION` | Kill any run that takes longer, as in `30s`. Use it if a stage may hang. Keep it short if one may write without end, since all output is held in memory, and that can be gigabytes a second |
 
     tmp/main --header 'name;grade' --record '{name};7' 'tail -n +2' 'iconv -f LATIN1 -t UTF-8'
 
@@ -73,12 +73,25 @@ tested. Mend the first stage that's named, and run the program again.
 
 ## Added bytes
 Each text is sent twice, and one copy ends with the mark QZ. Bytes that a stage puts between the two
-are damage. **Bytes that it adds only where a field ends, as `sed 's/ᙿ,/ᙿ?,/'` does, aren't seen,**
-since they can't be told from the record's own layout. Nor are any that it adds after an earlier
-stage has cut off the mark.
+are damage. If the stage also lost a copy or a mark, or the mark was already out of place, the text
+is *in doubt*: no stage is blamed for it, and the pipeline isn't called clean.
+
+Keep QZ out of `--record` if you can, since it may be taken for a mark that was cut off. A cut is
+then reported as a change that isn't recognized.
+
+## What it can't see
+**A pipeline with one of these faults can be called clean.**
+- Harm to just the start of a field, as when its first byte is capitalized or taken as an initial.
+  Every name has a tag in front of it.
+- Decoding each block of the input by itself, unless a block happens to end inside a character. With
+  the default record, a probe is only about 30 KB.
+- Bytes that are added only where a field ends, as by `sed 's/ᙿ,/ᙿ?,/'`, or after an earlier stage
+  has cut off the mark.
+- Harm to just the end of a field, or added bytes, after a stage that leaves out every other record.
 
 ## What's proved
-A text is *intact* in a recording if it follows every copy of its tag, with no bytes added.
+A text is *intact* in a recording if it follows every copy of its tag, and its marks show no added
+bytes.
 
 **The taps**
 - A tap's recording is the bytes that it read, in order, however the reads divided them. It hands
@@ -129,4 +142,5 @@ The proofs are about runs of the program that reach their end. They don't rule o
   records. The smaller runs for that have the text written over ASCII records, if that gave the real
   bytes for the whole run. One test draws pipelines with columns and faults, and test/columns.sh
   runs real ones and counts their runs.
+- The counts of names that were restored or are in doubt, and the exit code for each verdict.
 - Printing the report. test/damage.sh checks its bytes and offsets against the saved pipes.

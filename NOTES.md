@@ -1,25 +1,12 @@
 # Notes
 
 ## Open questions
-- Is it damage if a stage writes a character intact, and then fails because of it? Rule 8 says that
-  it isn't, so the character is named and the exit code is 3, not 1.
 - Should the start of a field be tested? A tag always comes first, so a stage that capitalizes a
   name's first byte as Latin-1, or takes that byte as an initial, is called clean. A third record
   for each text, with the tag after it, would show the first of those.
 - Should the probes look for a stage that decodes each block of its input by itself? It's found only
   if a block happens to end inside a character. With the default record, blocks of 4 KiB are found,
   and blocks of 8 or 64 KiB are called clean. More runs, with longer and shifted input, would do it.
-- Should bytes that are added only where a field ends be damage? They're called clean. Comparing
-  with the ASCII run would show them, but could blame a stage whose layout depends on the text.
-- Should a pipeline be clean if a stage leaves out one of a text's two records, even in ASCII? It is
-  now, though after `awk NR%2` no later stage is tried with text that ends its field. Exit code 3
-  would be stricter, but would also go to a stage that skips a header when there's no `--header`.
-- Is it enough to warn of the limit under Columns in README.md? A sound stage is still named, after
-  the one at fault. The stages after that one could report those texts as not tested instead, which
-  would hide any real harm that they do.
-- Should a stage's output have a limit? `--timeout 1s yes` takes about 7 GB, so with a longer
-  timeout a runaway stage can use up the machine's memory. A limit would also stop large, sound
-  runs.
 - Should `--save` remove the pipes of an earlier, longer pipeline? It leaves them beside the new
   ones.
 

@@ -46,13 +46,13 @@ Use the locale of the real job, since many commands depend on it.
 | `--header LINE` | A line that goes before the records |
 | `--all` | Show the bytes of every finding, and not one of each kind |
 | `--save FOLDER` | Keep the bytes of each pipe. pipe-0 is the input, and pipe-N is the output of stage N |
-| `--timeout DURATION` | Kill any run that takes longer, as in `30s`. Use it if a stage may hang. Keep it short if one may write without end, since all output is held in memory, and that can be gigabytes a second |
+| `--timeout DURATION` | Kill any run that takes longer, as in `30s`. Use it if a stage may hang. Keep it short if one may write without end, since a stage's output has no limit and is all held in memory, which can be gigabytes a second |
 
     tmp/main --header 'name;grade' --record '{name};7' 'tail -n +2' 'iconv -f LATIN1 -t UTF-8'
 
 It exits with 0 if the pipeline is clean, 1 if it found damage, 2 if it couldn't do its work, and 3
 if it found no damage but couldn't check everything. A stage that passes the text on intact and then
-fails or hangs counts as not checked.
+fails or hangs counts as not checked, and a character that makes it fail is named.
 
 It recognizes dropped characters or bytes, question marks and �, bytes added at the end, fields that
 were cut inside or between characters, and bytes that were read as Latin-1, Windows-1252, Mac Roman,
@@ -87,7 +87,8 @@ then reported as a change that isn't recognized.
   the default record, a probe is only about 30 KB.
 - Bytes that are added only where a field ends, as by `sed 's/ᙿ,/ᙿ?,/'`, or after an earlier stage
   has cut off the mark.
-- Harm to just the end of a field, or added bytes, after a stage that leaves out every other record.
+- Leaving out one of a text's two records, as `awk NR%2` does. After such a stage, harm to just the
+  end of a field, or added bytes, may not be seen either.
 
 ## What's proved
 A text is *intact* in a recording if it follows every copy of its tag, and its marks show no added

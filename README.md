@@ -54,10 +54,11 @@ It exits with 0 if the pipeline is clean, 1 if it found damage, 2 if it couldn't
 if it found no damage but couldn't check everything. A stage that passes the text on intact and then
 fails or hangs counts as not checked, and a character that makes it fail is named.
 
-It recognizes dropped characters or bytes, question marks and �, bytes added at the end, fields that
-were cut inside or between characters, and bytes that were read as Latin-1, Windows-1252, Mac Roman,
-DOS code page 437 or 850, or 7-bit ASCII. For any other change it just shows the bytes. The probes
-also report the characters that make a stage fail or lose records.
+It recognizes dropped characters or bytes, characters that became ? or � (one, two, or one for each
+byte), bytes added at the end, fields that were cut inside or between characters, and bytes that
+were read as Latin-1, Windows-1252, Mac Roman, DOS code page 437 or 850, or 7-bit ASCII. For any
+other change it just shows the bytes. The probes also report the characters that make a stage fail
+or lose records.
 
 ## Columns
 Each stage is probed with the records that the earlier stages really write, so columns may count

@@ -20,8 +20,9 @@ pub data Damage { kinds: List<Kind>, read_as: Set<Encoding> = Set() }
 // What a fault turns a character into, if it touches it.
 type Fault = nothing | drop | replace(mark: Char, per: Unit) | misread(Encoding, Undefined)
 
-// What a stage counts as one character. Java and JavaScript count UTF-16 units.
-type Unit = character | byte | utf16_unit
+// What a stage counts as one character. Java and JavaScript count UTF-16 units. A stage that
+// decodes each block by itself sees two parts of a character that lies across blocks.
+type Unit = character | byte | utf16_unit | part
 
 // What a stage does with a byte that its encoding doesn't define.
 type Undefined = control_code | question_mark | replacement_mark | skip
@@ -65,6 +66,7 @@ fn Unit.count_in(self, character: Char) -> Int {
     :character => 1
     :byte => character.utf8_size()
     :utf16_unit => if Int(character) > 0xffff { 2 } else { 1 }
+    :part => 2
   }
 }
 

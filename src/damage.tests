@@ -36,6 +36,19 @@ test "a character of four bytes may become two question marks" {
   expect diagnose("\u{11ab2}ᓇ", "???QZ", cut_off) == (Damage { kinds: [:replaced] }, 3)
 }
 
+test "any character of any name may become two marks, whether or not the end mark follows" {
+  mark = each("?", "\u{fffd}")
+  ending = each("QZ,7", ",7")
+  for name in samples.names() {
+    characters = name.text.char_list().map(character => "{character}")
+    for index in 0..characters.size {
+      left = characters[..index].join("") + mark.repeat(2) + characters[index + 1..].join("")
+      expect diagnose(name.text, left + ending, unmarked)
+        == (Damage { kinds: [:replaced] }, left.size)
+    }
+  }
+}
+
 test "a missing end isn't called a cut unless the end mark was lost with it" {
   expect diagnose("ᐊᒥ", ",7", unmarked) == (Damage { kinds: [:dropped] }, 0)
 }

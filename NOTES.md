@@ -7,8 +7,6 @@
 - Should the probes look for a stage that decodes each block of its input by itself? It's found only
   if a block happens to end inside a character. With the default record, blocks of 4 KiB are found,
   and blocks of 8 or 64 KiB are called clean. More runs, with longer and shifted input, would do it.
-- Should `--save` remove the pipes of an earlier, longer pipeline? It leaves them beside the new
-  ones.
 
 ## Rules that must always hold
 1. A stage is blamed only for text that entered it intact and left it changed.
@@ -48,6 +46,8 @@
   after a cut.
 - A name whose tag is gone, as in filtered, compressed or UTF-16 data, is out of sight and not
   damaged. A stage whose input or output hides the tags can't be probed.
+- `--save` takes any plain file with a higher pipe's exact name for an earlier pipeline's, even after
+  a gap in the numbers. It leaves links, folders and names such as pipe-03.
 - `--record` and `--header` are refused if they could form a tag.
 - A text isn't tested in a stage that drops even ASCII in its place, or if neither it nor its ASCII
   stand-in gets there whole. That ASCII has as many bytes as the text, or as many characters once a

@@ -45,7 +45,7 @@ Use the locale of the real job, since many commands depend on it.
 | `--record TEMPLATE` | One record as the first stage reads it, on any number of lines. `{name}` is a tagged name, and `{id}` counts from 1. The default is `{id},{name},7,B` |
 | `--header LINE` | A line that goes before the records |
 | `--all` | Show the bytes of every finding, and not one of each kind |
-| `--save FOLDER` | Keep the bytes of each pipe. pipe-0 is the input, and pipe-N is the output of stage N |
+| `--save FOLDER` | Keep the bytes of each pipe. pipe-0 is the input, and pipe-N is the output of stage N. Any higher pipe-N files there are removed |
 | `--timeout DURATION` | Kill any run that takes longer, as in `30s`. Use it if a stage may hang. Keep it short if one may write without end, since a stage's output has no limit and is all held in memory, which can be gigabytes a second |
 
     tmp/main --header 'name;grade' --record '{name};7' 'tail -n +2' 'iconv -f LATIN1 -t UTF-8'

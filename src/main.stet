@@ -37,6 +37,19 @@ fn save_pipes(folder: Path, input: [u8], runs: [StageRun]) {
   io.make_folders(folder)
   io.save("{folder}/pipe-0", input)
   for index, stage in runs { io.save("{folder}/pipe-{index + 1}", stage.output.bytes) }
+
+  // An earlier, longer pipeline may have left more.
+  for entry in io.list(folder) {
+    if entry.stat.kind is :file and pipe_number(entry.name) is some(number) and number > runs.size {
+      io.remove("{folder}/{entry.name}")
+    }
+  }
+}
+
+// Returns none unless a pipe could have been saved under just this name.
+fn pipe_number(file_name: Str) -> Int? {
+  number = try (try file_name.strip_prefix("pipe-")).parse_digits(10)
+  if file_name == "pipe-{number}" { number } else { none }
 }
 
 fn Options.layout(self) -> Layout { Layout { header: @header, record: @record } }

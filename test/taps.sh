@@ -36,3 +36,16 @@ tap --timeout 1s 'sleep 60 & echo $! >> pids; wait'
 for pid in $(cat pids); do
   if kill -0 "$pid" 2> /dev/null; then echo "process $pid is still running"; exit 1; fi
 done
+
+# Saving removes the higher pipes of an earlier, longer pipeline, and nothing else.
+tap --save kept cat cat cat cat cat cat cat cat cat cat
+mkdir kept/pipe-11
+ln -s pipe-0 kept/pipe-12
+for name in notes old-pipe-3 pipe- pipe-+3 pipe-03 pipe-3.txt pipe-11/pipe-3; do
+  : > "kept/$name"
+done
+rm kept/pipe-5
+tap --save kept cat cat
+[ "$(echo $(LC_ALL=C ls kept))" \
+  = 'notes old-pipe-3 pipe- pipe-+3 pipe-0 pipe-03 pipe-1 pipe-11 pipe-12 pipe-2 pipe-3.txt' ]
+[ -f kept/pipe-11/pipe-3 ]

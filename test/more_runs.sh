@@ -1,0 +1,69 @@
+#!/bin/sh
+# Runs real pipelines in which neither the first trace nor the probes find anything.
+set -eu
+export LC_ALL=C
+
+# Prints the first trace and the probes of such a pipeline, given the program's arguments.
+nothing_found() {
+  while [ "${1#--}" != "$1" ]; do shift 2; done
+  printf 'Following 15 names through the pipeline\n\n'
+  each_stage '15 names entered intact, and 0 left changed.' "$@"
+  printf 'At the end: 15 intact, 0 changed, 0 not seen.\n\n'
+  printf 'Probing each stage alone with 726 characters and 15 names\n\n'
+  each_stage '726 characters and 15 names: unharmed' "$@"
+}
+
+each_stage() {
+  finding=$1
+  shift
+  number=0
+  for stage; do
+    number=$((number + 1))
+    printf 'Stage %d: %s\n  %s\n\n' "$number" "$stage" "$finding"
+  done
+}
+
+# Compares the whole report. Standard input has the part that follows the probes.
+reports() {
+  expected_code=$1
+  shift
+  { nothing_found "$@"; cat; } > expected
+  code=0
+  "$PROGRAM" "$@" > out || code=$?
+  diff expected out || { echo "$*: wrong report"; exit 1; }
+  [ "$code" = "$expected_code" ] || { echo "$*: exit code $code"; exit 1; }
+}
+
+# This decodes each 64 KiB by itself.
+cat > blocks.pl <<'END'
+while (read STDIN, $_, 65536) {
+  s/^[\x80-\xbf]+/?/;
+  s/\xe1[\x80-\xbf]?\z/?/;
+  print;
+}
+END
+reports 1 cat 'perl blocks.pl' sort <<'END'
+Following 3000 names through a long run
+
+Stage 1: cat
+  3000 names entered intact, and 0 left changed.
+
+Stage 2: perl blocks.pl
+  3000 names entered intact, and 6 left changed.
+  6 names: replaced by ? or �
+    before  "ᐃᓕᓴᐱᖃᐅᒪᔪᖅᑐᓗᒐᕐᔪᐊᖅᐊᕐᓇᑦᓯᐊᖅᑎᕆᒐᓂᐊᖅ" (pipe 1, offset 65422)
+            e1 90 83 e1 93 95 e1 93 b4 e1 90 b1 e1 96 83 e1 90 85 e1 92 aa e1 94 aa e1 96 85 e1 91 90
+            e1 93 97 e1 92 90 e1 95 90 e1 94 aa e1 90 8a e1 96 85 e1 90 8a e1 95 90 e1 93 87 e1 91 a6
+            e1 93 af e1 90 8a e1 96 85 e1 91 8e e1 95 86 e1 92 90 e1 93 82 e1 90 8a e1 96 85
+    after   "ᐃᓕᓴ??ᖃᐅᒪᔪᖅᑐᓗᒐᕐᔪᐊᖅᐊᕐᓇᑦᓯᐊᖅᑎᕆᒐᓂᐊᖅ" then ",7,B\x0a" (pipe 2, offset 65526)
+            e1 90 83 e1 93 95 e1 93 b4 3f 3f e1 96 83 e1 90 85 e1 92 aa e1 94 aa e1 96 85 e1 91 90 e1
+            93 97 e1 92 90 e1 95 90 e1 94 aa e1 90 8a e1 96 85 e1 90 8a e1 95 90 e1 93 87 e1 91 a6 e1
+            93 af e1 90 8a e1 96 85 e1 91 8e e1 95 86 e1 92 90 e1 93 82 e1 90 8a e1 96 85
+
+Stage 3: sort
+  2994 names entered intact, and 0 left changed.
+
+At the end: 2994 intact, 6 changed, 0 not seen.
+
+Stage 2 changed 6 names: perl blocks.pl
+END

@@ -24,6 +24,20 @@ fn run(line: Str) -> u8 {
     ["cut", width] => io.each_stdin_line(record => {
       io.write_stdout(concat([record.first_items(number(width)), "\n"]))
     })
+    // Replaces just one syllabic, the first that starts after `size` bytes.
+    ["replace-after", size, to] => {
+      input = io.read_stdin()
+      skipped = min(number(size), input.size)
+      at = skipped + input[skipped..].find_or_end(0xe1)
+      io.write_stdout(input[..at])
+      if at < input.size { io.write_stdout(concat([to, input[at + 3..]])) }
+    }
+    // Keeps the first lines, and exits with `code` if there are more.
+    ["lines", count, code] => {
+      records = io.read_stdin().split('\n').map(record => concat([record, "\n"]))
+      io.write_stdout(records.first_items(number(count)).join(""))
+      if records.size > number(count) { return u8(number(code)) }
+    }
     ["skip-line"] => io.write_stdout(io.read_stdin().cut('\n').1 else "")
     // These pass everything on, and only then go wrong.
     ["hang-after", text] => if copy_input().contains(text) { _ = tasks.sleep(forever) }

@@ -251,6 +251,31 @@ test "nor is one that fails in every probe, but not with the names alone" with s
   })
 }
 
+// These are past the end of a probe's input.
+type LateOffset = Int where 40_000 <= it <= 600_000
+type LateLine = Int where 1500 <= it <= 5998
+
+test "a stage that harms one character, however far into a long input, is blamed" (
+  offset: LateOffset,
+  is_first: Bool,
+) with scenarios {
+  with_tool(() => {
+    stage = "replace-after {offset} ??"
+    expect conclusion(if is_first { "'{stage}' cat" } else { "cat '{stage}'" })
+      == "1 Stage {if is_first { 1 } else { 2 }} changed 1 name: {stage}\n"
+  })
+}
+
+test "a stage that gives up on a long input isn't called clean, whether or not it says so" (
+  count: LateLine,
+  fails_too: Bool,
+) with scenarios {
+  with_tool(() => {
+    expect conclusion("'lines {count} {if fails_too { 1 } else { 0 }}'")
+      == "3 No damage was found, but not everything could be checked.\n"
+  })
+}
+
 test "a wrong command line exits with 2" with scenarios {
   with_tool(() => {
     for arguments in ["", "--record x cat", "--header zq0001 cat", "--timeout 0s cat"] {

@@ -4,9 +4,6 @@
 - Should the start of a field be tested? A tag always comes first, so a stage that capitalizes a
   name's first byte as Latin-1, or takes that byte as an initial, is called clean. A third record
   for each text, with the tag after it, would show the first of those.
-- Should the probes look for a stage that decodes each block of its input by itself? It's found only
-  if a block happens to end inside a character. With the default record, blocks of 4 KiB are found,
-  and blocks of 8 or 64 KiB are called clean. More runs, with longer and shifted input, would do it.
 
 ## Rules that must always hold
 1. A stage is blamed only for text that entered it intact and left it changed.
@@ -16,11 +13,12 @@
 4. The taps alter nothing: each stage reads just what the one before it wrote.
 5. Each stage is probed with clean text, so one stage's damage neither hides another's nor is
    charged to it. README.md gives the one limit, under Columns.
-6. A pipeline is never called clean unless all of it was checked.
+6. A pipeline is never called clean unless all of it was checked. In every run of the whole
+   pipeline, each stage has to succeed and each name has to arrive intact.
 7. If every stage before it passes a text unharmed, a stage is said to harm that text only if it
    does so on the records that those stages really write.
 8. A pipeline that passes every syllabic and name unchanged is never said to harm one, whether its
-   columns count characters or bytes.
+   columns count characters or bytes. A sound one that handles text by characters is called clean.
 
 ## Other rules
 - A stage reads standard input and writes standard output. A `|` inside an argument isn't tapped.

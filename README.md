@@ -33,9 +33,9 @@ Here are parts of that report:
     Stage 3 harms clean text when run alone: cut -b 1-30
 
 **The commands really run,** so leave off any stage that prints, mails or stores the cards. Each
-runs three or four times, or up to about 900 if it fails on syllabics or loses records. If a stage
+runs three to five times, or up to about 900 if it fails on syllabics or loses records. If a stage
 doesn't write syllabics just as it writes ASCII, as when it pads by characters, compresses or adds
-the time, each runs up to eight times instead of four. A stage may then also run twice more for each
+the time, each runs up to nine times instead of five. A stage may then also run twice more for each
 later one that harms text, and about 900 more for each later one that fails or loses records.
 
 Use the locale of the real job, since many commands depend on it.
@@ -59,6 +59,16 @@ byte), bytes added at the end, fields that were cut inside or between characters
 were read as Latin-1, Windows-1252, Mac Roman, DOS code page 437 or 850, or 7-bit ASCII. For any
 other change it just shows the bytes. The probes also report the characters that make a stage fail
 or lose records.
+
+## More runs
+If the first trace and the probes find nothing, the whole pipeline is run again, with the same
+header, record and timeout. A run that finds nothing prints nothing. One that does find something is
+printed after the probes, and decides the exit code. `--save` then keeps its pipes, in place of the
+first trace's.
+
+**The long run** is like the first trace, but sends the three longest names in turn, with 3000 tags
+in 6000 records. It finds a stage that decodes each block of its input by itself, or gives up on a
+long input.
 
 ## Columns
 Each stage is probed with the records that the earlier stages really write, so columns may count
@@ -84,8 +94,9 @@ then reported as a change that isn't recognized.
 **A pipeline with one of these faults can be called clean.**
 - Harm to just the start of a field, as when its first byte is capitalized or taken as an initial.
   Every name has a tag in front of it.
-- Decoding each block of the input by itself, unless a block happens to end inside a character. With
-  the default record, a probe is only about 30 KB.
+- Decoding each block of the input by itself, if no block of the long run happens to end inside a
+  character. With the default record that run is about 630 KB, and mostly syllabics. A miss is
+  likelier if the blocks are larger, or if names are a small part of each record.
 - Bytes that are added only where a field ends, as by `sed 's/ᙿ,/ᙿ?,/'`, or after an earlier stage
   has cut off the mark.
 - Leaving out one of a text's two records, as `awk NR%2` does. After such a stage, harm to just the

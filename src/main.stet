@@ -3,12 +3,13 @@ import cli
 import io
 import ./baseline { are_intact_in }
 import ./chain { StageRun }
+import ./course { Course, Traced }
 import ./probe { Probe }
 import ./records { Header, Layout, Template }
 import ./report { Report }
 import ./samples { Sample }
 import ./supply
-import ./trace { Trace }
+import ./trace
 import ./verdict { Verdict }
 
 // Finds which command of a pipeline garbles Inuktitut syllabics.
@@ -56,26 +57,31 @@ fn Options.layout(self) -> Layout { Layout { header: @header, record: @record } 
 
 fn Options.report(self) -> Report { Report { commands: @stages, shows_all: @all } }
 
-fn trace_pipeline(options: Options) -> (Trace, List<StageRun>) {
+fn trace_pipeline(options: Options, course: Course) -> Traced {
   // The trace is that of a real run of these stages, on the records that it's compared with.
   claim if succeeds {
     any chain.run(commands, input, _) returned runs {
-      commands == options.stages
-        and runs == result.1
-        and trace.is_trace_of(result.0, samples.names(), input, runs)
+      commands == options.stages and input == result.input and runs == result.runs
     }
   }
 
-  claim if succeeds { result.1.size == options.stages.size }
+  claim if succeeds {
+    result.course == course
+      and result.runs.size == options.stages.size
+      and trace.is_trace_of(result.trace, course.names(), result.input, result.runs)
+  }
 
-  names = samples.names()
+  names = course.names()
   input = options.layout().render(names)
   runs = chain.run(options.stages, input, options.timeout else forever)
-  if options.save is some(folder) { save_pipes(folder.path(), input, runs) }
-
   found = trace.follow(names, input, runs)
-  io.write_stdout(options.report().describe_trace(found, runs))
-  (found, runs)
+  Traced { course, input, runs, trace: found }
+}
+
+// The pipes that are saved are those that the latest offsets refer to.
+fn save_and_print(options: Options, traced: Traced) {
+  if options.save is some(folder) { save_pipes(folder.path(), traced.input, traced.runs) }
+  io.write_stdout(options.report().describe_trace(traced))
 }
 
 fn probe_stages(options: Options) -> List<Probe> {
@@ -91,11 +97,19 @@ fn probe_stages(options: Options) -> List<Probe> {
   )
 }
 
-spec fn delivers(names: [Sample], runs: [StageRun], stage_count: Int) -> Bool {
-  runs.size == stage_count
-    and runs.all(stage => stage.ending is :exited(0))
-    and runs.last() is some(last)
-    and are_intact_in(last.output.bytes, names)
+fn conclude(options: Options, outcome: Verdict, traced: Traced, probes: [Probe]) -> Verdict {
+  io.write_stdout(options.report().conclude(outcome, traced.trace, probes))
+  outcome
+}
+
+spec fn was_seen_to_deliver(course: Course, stage_count: Int) -> Bool {
+  any trace_pipeline(_, taken) returned traced {
+    taken == course
+      and traced.runs.size == stage_count
+      and traced.runs.all(stage => stage.ending is :exited(0))
+      and traced.runs.last() is some(last)
+      and are_intact_in(last.output.bytes, course.names())
+  }
 }
 
 spec fn was_seen_to_pass(stage: Int, all: [Sample]) -> Bool {
@@ -105,23 +119,26 @@ spec fn was_seen_to_pass(stage: Int, all: [Sample]) -> Bool {
 }
 
 fn run(options: Options) -> Verdict {
-  // A pipeline is clean only if it succeeded and delivered every name intact, and then each stage
-  // alone wrote every syllabic and name intact and succeeded.
+  // A pipeline is clean only if it succeeded and delivered every name intact on every course, and
+  // each stage alone wrote every syllabic and name intact and succeeded.
   claim if succeeds and result is :clean {
-    any trace_pipeline(_) returned traced {
-      delivers(samples.names(), traced.1, options.stages.size)
-    }
+    every course: Course { was_seen_to_deliver(course, options.stages.size) }
   }
 
   claim if succeeds and result is :clean {
     every stage in 0..options.stages.size { was_seen_to_pass(stage, samples.for_probes()) }
   }
 
-  (found, runs) = trace_pipeline(options)
+  first = trace_pipeline(options, :first)
+  save_and_print(options, first)
   probes = probe_stages(options)
-  result = verdict.judge(found, runs, probes)
-  io.write_stdout(options.report().conclude(result, found, probes))
-  result
+  so_far = verdict.judge(first, probes)
+  if so_far is not :clean { return conclude(options, so_far, first, probes) }
+
+  long = trace_pipeline(options, :long)
+  outcome = verdict.judge(long, probes)
+  if outcome is not :clean { save_and_print(options, long) }
+  conclude(options, outcome, long, probes)
 }
 
 fn main() -> u8 {

@@ -3,6 +3,7 @@ import system
 import ./baseline { Outcome }
 import ./blame { Finding }
 import ./chain { Ending, StageRun }
+import ./course { Traced }
 import ./damage
 import ./probe { Probe }
 import ./samples { Sample }
@@ -19,8 +20,10 @@ const ranges_per_row = 4
 // With `shows_all`, every finding's bytes are shown, and not just one of each kind.
 pub data Report { commands: List<Text>, shows_all: Bool }
 
-pub fn Report.describe_trace(self, found: Trace, runs: [StageRun]) -> Text {
-  var text = "Following {names(found.arrivals.size)} through the pipeline\n"
+pub fn Report.describe_trace(self, traced: Traced) -> Text {
+  Traced { course, runs, trace: found, .. } = traced
+  var text = if course is :first { "" } else { "\n" }
+  text.add("Following {names(found.arrivals.size)} {course.description}\n")
   for index, passage in found.passages {
     text.add(@heading(index))
     text.add(@describe_passage(passage, index))
@@ -211,7 +214,10 @@ fn describe_ending(ending: Ending) -> Text {
   }
 }
 
-fn names(count: Int) -> Text { count.with_noun("name", "names") }
+// Unlike `with_noun`, this puts no comma in 3000.
+fn names(count: Int) -> Text {
+  if count == 1 { "1 name" } else { "{count} names" }
+}
 
 fn count_samples(all: [Sample]) -> Text {
   singles = all.count(sample => sample.character() is not none)

@@ -27,6 +27,14 @@ const made_up_names: List<Text> = [
 
 pub fn names() -> List<Sample> { numbered(made_up_names, 1) }
 
+const long_run_size = 3000
+
+// The three long names in turn, so that most of the input's bytes are inside a character.
+pub fn for_long_run() -> List<Sample> {
+  longest = made_up_names.last_items(3)
+  numbered(List.filled_by(long_run_size, index => longest[index % longest.size]), 1)
+}
+
 // The first and last code point of each of Unicode's blocks of Canadian syllabics.
 const blocks = [(0x1400, 0x167f), (0x18b0, 0x18f5), (0x11ab0, 0x11abf)]
 

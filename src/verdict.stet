@@ -1,9 +1,8 @@
-// Sums up the run of the whole pipeline and the probes.
+// Sums up a run of the whole pipeline and the probes.
 import ./baseline { has_trial }
-import ./chain { StageRun }
+import ./course { Traced }
 import ./probe { Probe }
 import ./samples
-import ./trace { Trace }
 
 pub table Verdict | exit_code: u8 {
   clean           | 0
@@ -11,18 +10,21 @@ pub table Verdict | exit_code: u8 {
   incomplete      | 3
 }
 
-pub fn judge(found: Trace, runs: [StageRun], probes: [Probe]) -> Verdict {
+pub fn judge(traced: Traced, probes: [Probe]) -> Verdict {
   // The results cover every stage, name and syllabic. Empty ones would seem to be clean.
-  proved require not runs.is_empty()
-    and found.passages.size == runs.size
-    and probes.size == runs.size
-  proved require found.arrivals.size == samples.names().size
+  proved require not traced.runs.is_empty()
+    and traced.trace.passages.size == traced.runs.size
+    and probes.size == traced.runs.size
+  proved require traced.trace.arrivals.size == traced.course.names().size
   proved require every stage in probes {
     every sample in samples.for_probes() { has_trial(stage.trials, sample) }
   }
 
   // Damage is never passed over.
-  claim if found.passages.any(passage => not passage.findings.is_empty()) { result is :damaged }
+  claim if traced.trace.passages.any(passage => not passage.findings.is_empty()) {
+    result is :damaged
+  }
+
   claim if probes.any(
     stage => stage.trials.any(trial => trial.outcome is :damaged(_) | :stops(_, _) | :loses_records)
   ) {
@@ -31,8 +33,8 @@ pub fn judge(found: Trace, runs: [StageRun], probes: [Probe]) -> Verdict {
 
   // Nor is it reported unless a stage was blamed, a name arrived changed or a probe found harm.
   claim if result is :damaged {
-    found.passages.any(passage => not passage.findings.is_empty())
-      or found.arrivals.has(:changed)
+    traced.trace.passages.any(passage => not passage.findings.is_empty())
+      or traced.trace.arrivals.has(:changed)
       or any stage in probes {
         any trial in stage.trials { trial.outcome is :damaged(_) | :stops(_, _) | :loses_records }
       }
@@ -41,22 +43,22 @@ pub fn judge(found: Trace, runs: [StageRun], probes: [Probe]) -> Verdict {
   // A pipeline is clean exactly if every stage succeeded, every name arrived intact without being
   // changed on the way, and every stage alone passed every sample unharmed and then succeeded.
   claim (result is :clean)
-    == (runs.all(stage => stage.ending is :exited(0))
-      and found.arrivals.all(arrival => arrival is :intact)
-      and found.passages.all(passage => passage.findings.is_empty())
+    == (traced.runs.all(stage => stage.ending is :exited(0))
+      and traced.trace.arrivals.all(arrival => arrival is :intact)
+      and traced.trace.passages.all(passage => passage.findings.is_empty())
       and every stage in probes {
         stage.trials.all(trial => trial.outcome is :unharmed)
           and stage.runs.of_batches.all(run => run.ending is :exited(0))
       })
 
-  if found.passages.any(passage => not passage.findings.is_empty())
-      or found.arrivals.any(arrival => arrival is :changed)
+  if traced.trace.passages.any(passage => not passage.findings.is_empty())
+      or traced.trace.arrivals.any(arrival => arrival is :changed)
       or probes.any(stage => stage.found_harm()) {
     return :damaged
   }
 
-  has_gaps = runs.any(stage => stage.ending is not :exited(0))
-    or found.arrivals.any(arrival => arrival is :unclear | :unseen)
+  has_gaps = traced.runs.any(stage => stage.ending is not :exited(0))
+    or traced.trace.arrivals.any(arrival => arrival is :unclear | :unseen)
     or probes.any(stage => stage.trials.any(trial => trial.outcome is not :unharmed))
     or probes.any(stage => stage.runs.of_batches.any(run => run.ending is not :exited(0)))
   if has_gaps { :incomplete } else { :clean }

@@ -67,3 +67,64 @@ At the end: 2994 intact, 6 changed, 0 not seen.
 
 Stage 2 changed 6 names: perl blocks.pl
 END
+
+# This drops a character that lies across two blocks.
+cat > drop.pl <<'END'
+while (read STDIN, $_, 65536) {
+  s/^[\x80-\xbf]+//;
+  s/\xe1[\x80-\xbf]?\z//;
+  print;
+}
+END
+reports 1 --record '{id},{name},Grade 7,Mathematics,B' 'perl drop.pl' <<'END'
+Following 3000 names through a long run
+
+Stage 1: perl drop.pl
+  3000 names entered intact, and 6 left changed.
+  6 names: characters dropped
+    before  "ᓖ-ᐋ-ᕿᒧᒃᓯᖅᑎᐊᒪᕈᐊᓕᒃᖃᕝᕕᒐᕐᔪᒃᓯᒃᓯᒃᐅᑲᓕᖅ" (pipe 0, offset 196440)
+            e1 93 96 2d e1 90 8b 2d e1 95 bf e1 92 a7 e1 92 83 e1 93 af e1 96 85 e1 91 8e e1 90 8a e1
+            92 aa e1 95 88 e1 90 8a e1 93 95 e1 92 83 e1 96 83 e1 95 9d e1 95 95 e1 92 90 e1 95 90 e1
+            94 aa e1 92 83 e1 93 af e1 92 83 e1 93 af e1 92 83 e1 90 85 e1 91 b2 e1 93 95 e1 96 85
+    after   "ᓖ-ᐋ-ᕿᒧᒃᓯᖅᑎᐊᒪᕈᐊᓕᖃᕝᕕᒐᕐᔪᒃᓯᒃᓯᒃᐅᑲᓕᖅ" then ",Grade 7,Mat" (pipe 1, offset 196565)
+            e1 93 96 2d e1 90 8b 2d e1 95 bf e1 92 a7 e1 92 83 e1 93 af e1 96 85 e1 91 8e e1 90 8a e1
+            92 aa e1 95 88 e1 90 8a e1 93 95 e1 96 83 e1 95 9d e1 95 95 e1 92 90 e1 95 90 e1 94 aa e1
+            92 83 e1 93 af e1 92 83 e1 93 af e1 92 83 e1 90 85 e1 91 b2 e1 93 95 e1 96 85
+
+At the end: 2994 intact, 6 changed, 0 not seen.
+
+Stage 1 changed 6 names: perl drop.pl
+END
+
+# These harm no name, but don't get through a long input.
+cat > strict.pl <<'END'
+while (read STDIN, $_, 65536) {
+  unless (utf8::decode(my $text = $_)) { print STDERR "not UTF-8\n"; exit 1 }
+  print;
+}
+END
+reports 3 'perl strict.pl' <<'END'
+Following 3000 names through a long run
+
+Stage 1: perl strict.pl
+  3000 names entered intact, and 0 left changed.
+  3000 names went out of sight here.
+  It exited with code 1.
+  Its last message: not UTF-8
+
+At the end: 0 intact, 0 changed, 3000 not seen.
+
+No damage was found, but not everything could be checked.
+END
+
+reports 3 'sed -n 1,4000p' <<'END'
+Following 3000 names through a long run
+
+Stage 1: sed -n 1,4000p
+  3000 names entered intact, and 0 left changed.
+  1000 names went out of sight here.
+
+At the end: 2000 intact, 0 changed, 1000 not seen.
+
+No damage was found, but not everything could be checked.
+END

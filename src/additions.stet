@@ -6,10 +6,18 @@
 import ./samples { Sample }
 import ./tags { count_end_marks, find_end_mark, tag_at, tag_size, until_next_tag }
 
+// Says of some gaps between a text and a QZ whether they're separators in one pipe.
+pub type KnownGaps = Map<List<u8>, Bool>
+
+pub spec fn are_true_of(known: KnownGaps, bytes: [u8]) -> Bool {
+  every gap, answer in known { answer == is_separator(gap, bytes) }
+}
+
 // `copies` has the offset after each of the sample's tags. Returns one whose text is whole, but
 // has had bytes added after it.
-pub fn find(bytes: [u8], copies: [Size], sample: Sample) -> Size? {
+pub fn find(bytes: [u8], copies: [Size], sample: Sample, known: KnownGaps = Map()) -> Size? {
   proved require every at in copies { at + sample.text.size <= bytes.size }
+  proved require are_true_of(known, bytes)
   claim if result is some(at) { copies.has(at) and is_lengthened(bytes, copies, at, sample) }
   claim if result is none {
     every at in copies { not is_lengthened(bytes, copies, at, sample) }
@@ -18,7 +26,9 @@ pub fn find(bytes: [u8], copies: [Size], sample: Sample) -> Size? {
   size = sample.text.size
   if 2 * copies.count(at => tags.has_end_mark_at(bytes, at + size)) >= copies.size { return none }
   fewest = try copies.map(at => marks_after(bytes, at + size)).min()
-  copies.first_where(at => marks_after(bytes, at + size) > fewest and has_gap(bytes, at, sample))
+  copies.first_where(
+    at => marks_after(bytes, at + size) > fewest and has_gap(bytes, at, sample, known)
+  )
 }
 
 // Some of the sample's marks are out of place. This copy has a QZ that another lacks, and it
@@ -34,7 +44,7 @@ pub spec fn is_lengthened(bytes: [u8], copies: [Int], at: Int, sample: Sample) -
     and (any start in copies {
       marks_after(bytes, start + size) < marks_after(bytes, at + size)
     })
-    and has_gap(bytes, at, sample)
+    and has_gap(bytes, at, sample, Map())
 }
 
 // How many copies of a text a pipe has, how many have a QZ right after them, and how many QZs there
@@ -81,17 +91,26 @@ fn marks_after(bytes: [u8], at: Size) -> Size {
 
 // A name may exactly fill its line or its column, and then only its mark is pushed past the end.
 // That excuses no single character, since no sound stage has so little room.
-fn has_gap(bytes: [u8], at: Size, sample: Sample) -> Bool {
+fn has_gap(bytes: [u8], at: Size, sample: Sample, known: KnownGaps) -> Bool {
   require at + sample.text.size <= bytes.size
   claim never panics
 
-  rest = until_next_tag(bytes, at + sample.text.size)
-  gap = rest[..find_end_mark(rest) else 0]
-  not gap.is_empty() and (sample.text.char_count() == 1 or not is_separator(gap, bytes))
+  gap = gap_at(bytes, at + sample.text.size)
+  not gap.is_empty()
+    and (sample.text.char_count() == 1 or not (known.get(gap) else is_separator(gap, bytes)))
+}
+
+// Returns the bytes from `at` to a QZ, if there's one before the next tag.
+pub fn gap_at(bytes: [u8], at: Size) -> [u8] {
+  require at <= bytes.size
+  claim never panics
+
+  rest = until_next_tag(bytes, at)
+  rest[..find_end_mark(rest) else 0]
 }
 
 // Whether `gap` ends a line, or is something that follows every tag in `bytes`.
-fn is_separator(gap: [u8], bytes: [u8]) -> Bool {
+pub fn is_separator(gap: [u8], bytes: [u8]) -> Bool {
   if gap.has('\n') { return true }
   for at in 0..bytes.size {
     if tag_at(bytes, at) is not none and not until_next_tag(bytes, at + tag_size).contains(gap) {

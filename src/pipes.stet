@@ -1,10 +1,15 @@
 // Finds tagged text in the recording of a pipe.
-import ./additions { Marks }
+import ./additions { KnownGaps, Marks }
 import ./samples { Sample }
 import ./tags { TagNumber, tag_at, tag_size }
 import ./tap { Recording }
 
-pub type Pipe { pub readonly bytes: List<u8>, pub readonly is_complete: Bool, tags: List<Tag> }
+pub type Pipe {
+  pub readonly bytes: List<u8>,
+  pub readonly is_complete: Bool,
+  tags: List<Tag>,
+  known_gaps: KnownGaps = Map(),
+}
   claim every tag in @tags { tag_at(@bytes, tag.at) == tag.number }
   claim every at in 0..@bytes.size {
     if tag_at(@bytes, at) is some(number) { @tags.has(Tag { at, number }) }
@@ -13,6 +18,7 @@ pub type Pipe { pub readonly bytes: List<u8>, pub readonly is_complete: Bool, ta
     every earlier in 0..later { @tags[earlier].at < @tags[later].at }
   }
   claim @tags.size == tags_in(@bytes)
+  claim additions.are_true_of(@known_gaps, @bytes)
 
 data Tag { at: Size, number: TagNumber }
 
@@ -35,6 +41,20 @@ pub fn Pipe.new(take recording: Recording) -> Pipe {
 
 // A pipe that carried all of `bytes`.
 pub fn Pipe.of(take bytes: List<u8>) -> Pipe { Pipe.new(Recording { bytes, is_complete: true }) }
+
+// Only saves time. It takes a pass over the whole pipe to tell whether a gap is a separator, and a
+// thousand names of a long run may have the same gap.
+pub fn Pipe.learn_gaps(edit self, all: [Sample]) {
+  claim @bytes == old @bytes and @is_complete == old @is_complete
+
+  for sample in all {
+    for at in @copies(sample.number) {
+      if not @bytes[at..].starts_with(sample.text) { continue }
+      gap = additions.gap_at(@bytes, at + sample.text.size)
+      if not @known_gaps.has(gap) { @known_gaps[gap] = additions.is_separator(gap, @bytes) }
+    }
+  }
+}
 
 pub spec fn tags_in(bytes: [u8]) -> Int {
   range_list(0, bytes.size).count(at => is_tag_at(bytes, at))
@@ -156,7 +176,7 @@ pub fn Pipe.condition(self, sample: Sample) -> Condition {
   }
 
   if copies.all(at => @condition_at(at, sample.text) is :intact) {
-    if additions.find(@bytes, copies, sample) is none { return :intact }
+    if additions.find(@bytes, copies, sample, @known_gaps) is none { return :intact }
 
     // The copies that weren't read might have shown that nothing was added.
     return if @is_complete { :changed } else { :unread }

@@ -85,7 +85,8 @@ pub fn follow(names: [Sample], input: [u8], runs: [StageRun]) -> Trace {
   for index, stage in runs {
     invariant entering.bytes == pipe(index, input, runs) and passages.size == index
 
-    leaving = Pipe.new(stage.output)
+    var leaving = Pipe.new(stage.output)
+    leaving.learn_gaps(names)
     passages.push(passage(names, entering, leaving))
     entering = leaving
   }

@@ -128,3 +128,9 @@ At the end: 2000 intact, 0 changed, 1000 not seen.
 
 No damage was found, but not everything could be checked.
 END
+
+# A thousand names just fill their column, so that a label comes before their marks, on long cards.
+cat > spill.pl <<'END'
+while (<STDIN>) { printf "%-37s: grade %s%s\n", (split /,/)[1] =~ /(.{0,37})(.*)/, "." x 2000 }
+END
+timeout 60 "$PROGRAM" 'perl -CS spill.pl' cat cat > out

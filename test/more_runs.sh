@@ -134,3 +134,27 @@ cat > spill.pl <<'END'
 while (<STDIN>) { printf "%-37s: grade %s%s\n", (split /,/)[1] =~ /(.{0,37})(.*)/, "." x 2000 }
 END
 timeout 60 "$PROGRAM" 'perl -CS spill.pl' cat cat > out
+
+# This capitalizes a name's first byte as Latin-1.
+cat > capital.pl <<'END'
+use feature "unicode_strings";
+while (<STDIN>) { @f = split /,/; $f[1] = ucfirst $f[1]; print join ",", @f }
+END
+reports 1 'perl capital.pl' cat <<'END'
+Following 15 names that start their fields
+
+Stage 1: perl capital.pl
+  15 names entered intact, and 15 left changed.
+  15 names: changed in a way that isn't recognized
+    before  "ᐊᒥ" (pipe 0, offset 2)
+            e1 90 8a e1 92 a5
+    after   "\xc1\x90\x8aᒥ" (pipe 1, offset 2)
+            c1 90 8a e1 92 a5
+
+Stage 2: cat
+  No name entered intact.
+
+At the end: 0 intact, 15 changed, 0 not seen.
+
+Stage 1 changed 15 names: perl capital.pl
+END

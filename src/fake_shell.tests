@@ -1,4 +1,5 @@
 // Stands in for /bin/sh on a simulated machine. It knows a few commands, each with one fault.
+import codec
 import io
 import tasks
 
@@ -31,6 +32,19 @@ fn run(line: Str) -> u8 {
       at = skipped + input[skipped..].find_or_end(0xe1)
       io.write_stdout(input[..at])
       if at < input.size { io.write_stdout(concat([to, input[at + 3..]])) }
+    }
+    // If a line's second field starts with a syllabic, puts other bytes in place of its first few.
+    ["replace-start", separator, size, hex] => {
+      start = codec.from_hex(hex.trim_prefix("0x")) else panic("expected hex")
+      records = io.read_stdin().split('\n').map(record => {
+        if record.cut_bytes(separator) is (id, some(field)) and field[0] >= 0x80 {
+          concat([id, separator, start, field[number(size)..]])
+        } else {
+          copy record
+        }
+      })
+
+      io.write_stdout(records.join("\n"))
     }
     // Keeps the first lines, and exits with `code` if there are more.
     ["lines", count, code] => {

@@ -1,6 +1,8 @@
 // These tests run the real main on a simulated machine, with the commands of fake_shell.tests.
+import codec
 import server/scenarios { CommandResult, run_command, start_command }
 import ./fake_shell
+import ./show
 
 fn with_tool(scene: fn()) {
   scenarios.run(main, autostart: false, other_programs: _ => fake_shell.main(), scene)
@@ -273,6 +275,36 @@ test "a stage that gives up on a long input isn't called clean, whether or not i
   with_tool(() => {
     expect conclusion("'lines {count} {if fails_too { 1 } else { 0 }}'")
       == "3 No damage was found, but not everything could be checked.\n"
+  })
+}
+
+// The shortest name has six bytes.
+type StartSize = Int where 1 <= it <= 6
+
+// It's no part of a syllabic, and neither starts a tag nor ends a line or a Separator.
+type ForeignByte = u8 where (it < 0x80 or 0xc0 <= it < 0xe0) and not "Zz\n,-e>".bytes.has(it)
+
+table Separator | bytes: Str {
+  comma         | ","
+  hyphen        | "-"
+  label         | ":Name"
+  cell          | "<td>"
+}
+
+test "whatever a stage makes of the start of a name, it's blamed, and the whole field is shown" (
+  size: StartSize,
+  start: [ForeignByte],
+  separator: Separator,
+) with scenarios {
+  with_tool(() => {
+    between = separator.bytes
+    stage = "replace-start {between} {size} 0x{codec.hex(start)}"
+    result = run_command("--record '\{id}{between}\{name},7' cat '{stage}'")
+    expect result.exit_code == 1
+      and result.stdout.ends_with("\nStage 2 changed 15 names: {stage}\n")
+
+    field = show.escaped(concat([start, "ᐊᒥ".bytes[size..]]))
+    expect result.stdout.contains("after   \"{field}\" (pipe 2, offset {1 + between.size})\n")
   })
 }
 

@@ -1,9 +1,7 @@
 # Notes
 
 ## Open questions
-- Should the start of a field be tested? A tag always comes first, so a stage that capitalizes a
-  name's first byte as Latin-1, or takes that byte as an initial, is called clean. A third record
-  for each text, with the tag after it, would show the first of those.
+None.
 
 ## Rules that must always hold
 1. A stage is blamed only for text that entered it intact and left it changed.
@@ -29,6 +27,8 @@
   tag. Each name is sent twice, once followed by the end mark QZ and once without it.
 - A text is intact if its exact bytes follow every copy of its tag, and nothing was added between
   it and its end mark. What follows a copy that has no mark isn't judged.
+- The rules on marks and additions don't apply to the start run, which has no marks. There, bytes
+  between a name and its tag are damage, and are called bytes added at the end.
 - A later QZ is taken for the end mark only if fewer than half of the text's copies have one in
   place, and another copy has fewer QZs before the next tag.
 - A name may exactly fill its line or column. So what comes between a name and its mark isn't an

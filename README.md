@@ -33,9 +33,9 @@ Here are parts of that report:
     Stage 3 harms clean text when run alone: cut -b 1-30
 
 **The commands really run,** so leave off any stage that prints, mails or stores the cards. Each
-runs three to five times, or up to about 900 if it fails on syllabics or loses records. If a stage
+runs three to six times, or up to about 900 if it fails on syllabics or loses records. If a stage
 doesn't write syllabics just as it writes ASCII, as when it pads by characters, compresses or adds
-the time, each runs up to nine times instead of five. A stage may then also run twice more for each
+the time, each runs up to ten times instead of six. A stage may then also run twice more for each
 later one that harms text, and about 900 more for each later one that fails or loses records.
 
 Use the locale of the real job, since many commands depend on it.
@@ -61,14 +61,20 @@ other change it just shows the bytes. The probes also report the characters that
 or lose records.
 
 ## More runs
-If the first trace and the probes find nothing, the whole pipeline is run again, with the same
-header, record and timeout. A run that finds nothing prints nothing. One that does find something is
+If the first trace and the probes find nothing, the whole pipeline is run up to twice more, with
+the same header, record and timeout. A run that finds nothing prints nothing. One that does find something is
 printed after the probes, and decides the exit code. `--save` then keeps its pipes, in place of the
 first trace's.
 
-**The long run** is like the first trace, but sends the three longest names in turn, with 3000 tags
-in 6000 records. It finds a stage that decodes each block of its input by itself, or gives up on a
-long input.
+**The start run** has the first trace's 30 records, but each name comes before its tag, with no end
+mark, so it starts its field as a real one does. It's intact if it comes right before every copy of
+its tag. A changed name is shown from the start of its field to the tag. That start is a guess: going
+back from what's left of the name's end, it's just after the first line break, tag, or byte that
+came right before the name in the stage's input.
+
+**The long run** follows if the start run finds nothing. It's like the first trace, but sends the
+three longest names in turn, with 3000 tags in 6000 records. It finds a stage that decodes each
+block of its input by itself, or gives up on a long input.
 
 ## Columns
 Each stage is probed with the records that the earlier stages really write, so columns may count
@@ -92,8 +98,8 @@ then reported as a change that isn't recognized.
 
 ## What it can't see
 **A pipeline with one of these faults can be called clean.**
-- Harm to just the start of a field, as when its first byte is capitalized or taken as an initial.
-  Every name has a tag in front of it.
+- Harm to the start of a field, if it's only done to characters that start none of the 15 names.
+- Bytes that are added before a name.
 - Decoding each block of the input by itself, if no block of the long run happens to end inside a
   character. With the default record that run is about 630 KB, and mostly syllabics. A miss is
   likelier if the blocks are larger, or if names are a small part of each record.

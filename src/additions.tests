@@ -156,6 +156,6 @@ test "a text that keeps its added bytes is never said to be restored, or to arri
   second = each(Rewrite.all).apply(cut, picks)
   if not second.contains(grown) { return }
 
-  found = trace.follow(both, sent, [wrote(first), wrote(second)])
+  found = trace.follow(both, :tag_first, sent, [wrote(first), wrote(second)])
   expect found.passages[1].restored == 0 and found.arrivals[0] is not :intact
 }

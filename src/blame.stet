@@ -3,7 +3,8 @@ import ./additions
 import ./damage { Clues, Damage }
 import ./pipes { Pipe, follows_tag, holds, is_changed_at, is_changed_in, is_intact_in, is_whole_in }
 import ./samples { Sample }
-import ./tags { find_end_mark, until_next_tag }
+import ./starts
+import ./tags { find_end_mark, tag_size, until_next_tag }
 
 const context_bytes = 12
 
@@ -131,6 +132,42 @@ fn changed_copy(pipe: Pipe, sample: Sample) -> Size? {
   changed.first() else additions.find(pipe.bytes, copies, sample)
 }
 
+// The same as `is_shown_by`, for the start run. Both excerpts end at a copy of the name's tag.
+pub spec fn is_start_shown_by(found: Finding, input: [u8], output: [u8]) -> Bool {
+  opaque
+
+  end = found.after.at + found.after.bytes.size
+  starts.is_intact_in(input, found.sample)
+    and starts.is_tagged_at(output, end, found.sample)
+    and not starts.ends_at(output, end, found.sample)
+    and found.before.bytes == found.sample.text.bytes
+    and starts.is_tagged_at(input, found.before.at + found.before.bytes.size, found.sample)
+    and holds(input, found.before.at, found.before.bytes)
+    and holds(output, found.after.at, found.after.bytes)
+    and holds(output, end, found.context)
+}
+
+pub fn find_at_start(input: Pipe, output: Pipe, name: Sample) -> Finding? {
+  claim (result is not none)
+    == (starts.is_intact_in(input.bytes, name) and starts.is_changed_in(output.bytes, name))
+  claim if result is some(found) {
+    found.sample == name and is_start_shown_by(found, input.bytes, output.bytes)
+  }
+
+  if starts.condition(input, name) is not :intact { return none }
+  end = try starts.changed_copy(output, name)
+  at = starts.field_start(input, output.bytes, end, name)
+  field = output.bytes[at..end]
+  entered = input.copies(name.number)
+  Finding {
+    sample: name,
+    before: Excerpt { at: entered[0] - tag_size - name.text.size, bytes: name.text.bytes },
+    after: Excerpt { at, bytes: field },
+    context: output.bytes[end..end + tag_size],
+    damage: damage.diagnose_whole(name.text, field),
+  }
+}
+
 // A stage that was writing the text intact isn't blamed, wherever the reading of `written` stopped.
 pub proof fn stopping_is_not_damage(input: Pipe, output: Pipe, written: [u8], sample: Sample) {
   require is_whole_in(written, sample) and not sample.text.has('\n')
@@ -140,7 +177,7 @@ pub proof fn stopping_is_not_damage(input: Pipe, output: Pipe, written: [u8], sa
   // What was read after the tag would be the start of the text, so it couldn't hold a line's end.
   if find(input, output, sample) is some(found) {
     at = found.after.at
-    prove output.bytes[at - tags.tag_size..at] == written[at - tags.tag_size..at]
+    prove output.bytes[at - tag_size..at] == written[at - tag_size..at]
     prove follows_tag(written, at, sample.number)
     prove holds(written, at, sample.text)
     prove sample.text.bytes.starts_with(output.bytes[at..])

@@ -1,11 +1,13 @@
 // The runs of the whole pipeline. Each after the first is only made if nothing has been found.
 import ./chain { StageRun }
+import ./order { Order }
 import ./samples { Sample }
 import ./trace { Trace }
 
-pub table Course | description: Str {
-  first          | "through the pipeline"
-  long           | "through a long run"
+pub table Course | order: Order | description: Str {
+  first          | :tag_first   | "through the pipeline"
+  start          | :name_first  | "that start their fields"
+  long           | :tag_first   | "through a long run"
 }
 
 pub fn Course.names(self) -> List<Sample> {

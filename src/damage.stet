@@ -123,7 +123,7 @@ fn Clues.ends_field(self, byte: u8) -> Bool { byte is '\r' | '\n' or @separators
 pub fn diagnose(text: Str, field: [u8], clues: Clues) -> (Damage, Size) {
   if field.starts_with(text) {
     size = tags.find_end_mark(field) else panic("only its end mark shows that a whole text changed")
-    return (Damage { kinds: [:lengthened] }, size)
+    return (diagnose_whole(text, field[..size]), size)
   }
 
   if tags.find_end_mark(field) is some(size) and not is_wrapped(text, field[..size]) {
@@ -139,7 +139,8 @@ fn is_wrapped(text: Str, field: [u8]) -> Bool {
 }
 
 // All of `field` came from the text, and it's all that did.
-fn diagnose_whole(text: Str, field: [u8]) -> Damage {
+pub fn diagnose_whole(text: Str, field: [u8]) -> Damage {
+  if field.starts_with(text) { return Damage { kinds: [:lengthened] } }
   exact =
     all_fits(text, field).filter(found => found.unmatched.is_empty() and found.size == field.size)
   if not exact.is_empty() { return damage_of(exact) }

@@ -68,13 +68,13 @@ fn trace_pipeline(options: Options, course: Course) -> Traced {
   claim if succeeds {
     result.course == course
       and result.runs.size == options.stages.size
-      and trace.is_trace_of(result.trace, course.names(), result.input, result.runs)
+      and trace.is_trace_of(result.trace, course.names(), course.order, result.input, result.runs)
   }
 
   names = course.names()
-  input = options.layout().render(names)
+  input = options.layout().render(names, course.order)
   runs = chain.run(options.stages, input, options.timeout else forever)
-  found = trace.follow(names, input, runs)
+  found = trace.follow(names, course.order, input, runs)
   Traced { course, input, runs, trace: found }
 }
 
@@ -108,7 +108,7 @@ spec fn was_seen_to_deliver(course: Course, stage_count: Int) -> Bool {
       and traced.runs.size == stage_count
       and traced.runs.all(stage => stage.ending is :exited(0))
       and traced.runs.last() is some(last)
-      and are_intact_in(last.output.bytes, course.names())
+      and every name in course.names() { course.order.is_intact_in(last.output.bytes, name) }
   }
 }
 
@@ -135,10 +135,16 @@ fn run(options: Options) -> Verdict {
   so_far = verdict.judge(first, probes)
   if so_far is not :clean { return conclude(options, so_far, first, probes) }
 
-  long = trace_pipeline(options, :long)
-  outcome = verdict.judge(long, probes)
-  if outcome is not :clean { save_and_print(options, long) }
-  conclude(options, outcome, long, probes)
+  for course in [Course.start, Course.long] {
+    later = trace_pipeline(options, course)
+    outcome = verdict.judge(later, probes)
+    if outcome is not :clean {
+      save_and_print(options, later)
+      return conclude(options, outcome, later, probes)
+    }
+  }
+
+  conclude(options, :clean, first, probes)
 }
 
 fn main() -> u8 {

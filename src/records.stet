@@ -1,5 +1,6 @@
 // Builds the first stage's input from samples.
 import system
+import ./order { Order }
 import ./samples { Sample }
 import ./tags
 
@@ -15,12 +16,17 @@ pub data Layout { header: Header?, record: Template }
 
 // Each sample goes in two records. In the first an end mark follows it. In the second it ends its
 // field as a real name does, since some stages harm only a field's last character.
-pub fn Layout.render(self, all: [Sample]) -> List<u8> {
+// With the name first, the tag shows where it ends, and the two fields are the same.
+pub fn Layout.render(self, all: [Sample], order: Order = :tag_first) -> List<u8> {
   var text = if @header is some(header) { "{header}\n" } else { "" }, id = 0
   for sample in all {
     for ending in [tags.end_mark, ""] {
       id += 1
-      field = "{tags.tag(sample.number)}{sample.text}{ending}"
+      field = match order {
+        :tag_first => "{tags.tag(sample.number)}{sample.text}{ending}"
+        :name_first => "{sample.text}{tags.tag(sample.number)}"
+      }
+
       text.add("{@record.replace(`{id}`, "{id}").replace(`{name}`, field)}\n")
     }
   }
@@ -32,6 +38,8 @@ test "each sample fills two records, below the header" {
   layout = Layout { header: "id;name", record: `{id};{name};{name}` }
   expect layout.render([Sample { number: 7, text: "ᐊᒥ" }])
     == "id;name\n1;ZQ0007ᐊᒥQZ;ZQ0007ᐊᒥQZ\n2;ZQ0007ᐊᒥ;ZQ0007ᐊᒥ\n".bytes
+  expect layout.render([Sample { number: 7, text: "ᐊᒥ" }], :name_first)
+    == "id;name\n1;ᐊᒥZQ0007;ᐊᒥZQ0007\n2;ᐊᒥZQ0007;ᐊᒥZQ0007\n".bytes
 }
 
 test may_form_tag {

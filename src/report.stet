@@ -172,11 +172,8 @@ fn describe_finding(finding: Finding, pipe: Size?) -> Text {
   Finding { before, after, context, .. } = finding
   is_cut = finding.damage.kinds.any(kind => kind is :cut_inside | :cut_short)
   rest_of_line = context.first_items(context.find_or_end('\n') + 1)
-  next = if is_cut or not tags.has_end_mark_at(context, 0) {
-    " then {quoted(rest_of_line)}"
-  } else {
-    ""
-  }
+  shows_end = tags.has_end_mark_at(context, 0) or tags.tag_at(context, 0) is not none
+  next = if is_cut or not shows_end { " then {quoted(rest_of_line)}" } else { "" }
 
   "    before  {quoted(before.bytes)}{place(pipe, before.at)}\n"
     + hex_rows(before.bytes)

@@ -1,4 +1,4 @@
-// A tag, such as ZQ0007, goes directly before a piece of text, so that the text can be found again
+// A tag, such as ZQ0007, goes right next to a piece of text, so that the text can be found again
 // however a stage rearranges the records. Its letters and digits survive any encoding that extends
 // ASCII, and its case is ignored. It's as wide as two syllabics, so a field that's cut at a fixed
 // width is cut at the same byte of a character as it would be with no tag.

@@ -1,7 +1,8 @@
 // Follows the names across every pipe of one run.
-import ./blame { Finding, is_changed_between }
+import ./blame { Finding }
 import ./chain { StageRun }
-import ./pipes { Pipe, is_intact_in }
+import ./order { Order }
+import ./pipes { Pipe }
 import ./samples { Sample }
 import ./tap { Recording }
 
@@ -32,31 +33,45 @@ pub spec fn pipe(number: Int, input: [u8], runs: [StageRun]) -> [u8] {
 pub spec fn is_judged_from(
   found: Passage,
   names: [Sample],
+  order: Order,
   input: [u8],
   output: Recording,
 ) -> Bool {
   opaque
 
-  found.entered_intact == names.count(name => is_intact_in(input, name))
+  found.entered_intact == names.count(name => order.is_intact_in(input, name))
     and (every finding in found.findings {
-      names.has(finding.sample) and blame.is_shown_by(finding, input, output.bytes)
+      names.has(finding.sample) and order.is_shown_by(finding, input, output.bytes)
     })
     and every name in names {
-      if output.is_complete and is_changed_between(input, output.bytes, name) {
+      if output.is_complete and order.is_changed_between(input, output.bytes, name) {
         any finding in found.findings { finding.sample == name }
       }
     }
 }
 
 // Each stage has a passage, which is judged from that stage's own two pipes.
-pub spec fn is_trace_of(found: Trace, names: [Sample], input: [u8], runs: [StageRun]) -> Bool {
+pub spec fn is_trace_of(
+  found: Trace,
+  names: [Sample],
+  order: Order,
+  input: [u8],
+  runs: [StageRun],
+) -> Bool {
   found.passages.size == runs.size
     and (every stage, passed in found.passages {
-      is_judged_from(passed, names, pipe(stage, input, runs), runs[stage].output)
+      is_judged_from(passed, names, order, pipe(stage, input, runs), runs[stage].output)
     })
     and found.arrivals.size == names.size
     and every index, arrival in found.arrivals {
-      is_arrival_of(arrival, names[index], input, pipe(runs.size, input, runs), found.passages)
+      is_arrival_of(
+        arrival,
+        names[index],
+        order,
+        input,
+        pipe(runs.size, input, runs),
+        found.passages,
+      )
     }
 }
 
@@ -65,6 +80,7 @@ pub spec fn is_trace_of(found: Trace, names: [Sample], input: [u8], runs: [Stage
 spec fn is_arrival_of(
   arrival: Arrival,
   name: Sample,
+  order: Order,
   first: [u8],
   last: [u8],
   passages: [Passage],
@@ -73,13 +89,13 @@ spec fn is_arrival_of(
     any finding in passed.findings { finding.sample == name }
   }
 
-  (if arrival is :intact { is_intact_in(last, name) })
-    and (if is_intact_in(last, name) and not is_blamed { arrival is :intact })
-    and if arrival is :changed { is_changed_between(first, last, name) }
+  (if arrival is :intact { order.is_intact_in(last, name) })
+    and (if order.is_intact_in(last, name) and not is_blamed { arrival is :intact })
+    and if arrival is :changed { order.is_changed_between(first, last, name) }
 }
 
-pub fn follow(names: [Sample], input: [u8], runs: [StageRun]) -> Trace {
-  claim is_trace_of(result, names, input, runs)
+pub fn follow(names: [Sample], order: Order, input: [u8], runs: [StageRun]) -> Trace {
+  claim is_trace_of(result, names, order, input, runs)
 
   var entering = Pipe.of(input), passages = List<Passage>()
   for index, stage in runs {
@@ -87,55 +103,55 @@ pub fn follow(names: [Sample], input: [u8], runs: [StageRun]) -> Trace {
 
     var leaving = Pipe.new(stage.output)
     leaving.learn_gaps(names)
-    passages.push(passage(names, entering, leaving))
+    passages.push(passage(names, order, entering, leaving))
     entering = leaving
   }
 
   first = Pipe.of(input)
-  arrivals = names.map(name => arrival_of(name, first, entering, passages))
+  arrivals = names.map(name => arrival_of(name, order, first, entering, passages))
   Trace { passages, arrivals }
 }
 
 // Judges the whole pipeline as if it were one stage.
-fn arrival_of(name: Sample, first: Pipe, last: Pipe, passages: [Passage]) -> Arrival {
-  claim is_arrival_of(result, name, first.bytes, last.bytes, passages)
+fn arrival_of(name: Sample, order: Order, first: Pipe, last: Pipe, passages: [Passage]) -> Arrival {
+  claim is_arrival_of(result, name, order, first.bytes, last.bytes, passages)
 
   was_lengthened = passages.any(passed => {
     passed.findings.any(found => found.sample == name and found.damage.kinds.has(:lengthened))
   })
 
-  match last.condition(name) {
-    :intact => if was_lengthened and not last.marks(name).are_in_place() {
+  match order.condition(last, name) {
+    :intact => if order is :tag_first and was_lengthened and not last.marks(name).are_in_place() {
       :unclear
     } else {
       :intact
     }
-    :changed => if blame.find(first, last, name) is none { :unclear } else { :changed }
+    :changed => if order.find_change(first, last, name) is none { :unclear } else { :changed }
     :absent | :unread => :unseen
   }
 }
 
-fn passage(names: [Sample], input: Pipe, output: Pipe) -> Passage {
+fn passage(names: [Sample], order: Order, input: Pipe, output: Pipe) -> Passage {
   spec recording = Recording { bytes: output.bytes, is_complete: output.is_complete }
-  claim is_judged_from(result, names, input.bytes, recording)
+  claim is_judged_from(result, names, order, input.bytes, recording)
 
-  moves = names.map(name => (input.condition(name), output.condition(name)))
-  findings = names.filter_map(name => blame.find(input, output, name))
+  moves = names.map(name => (order.condition(input, name), order.condition(output, name)))
+  findings = names.filter_map(name => order.find_change(input, output, name))
   unclear = moves.count(move => move is (:intact, :changed)) - findings.size
   Passage {
     entered_intact: moves.count(move => move is (:intact, _)),
     findings,
     vanished: moves.count(move => move is (:intact | :changed, :absent)),
     reappeared_changed: moves.count(move => move is (:absent, :changed)),
-    restored: names.count(name => is_restored(name, input, output)),
+    restored: names.count(name => is_restored(name, order, input, output)),
     unclear,
   }
 }
 
 // Added bytes also go out of sight when a mark is lost, so the marks have to be back in place.
-fn is_restored(name: Sample, input: Pipe, output: Pipe) -> Bool {
+fn is_restored(name: Sample, order: Order, input: Pipe, output: Pipe) -> Bool {
   was_whole = input.copies(name.number).all(at => input.condition_at(at, name.text) is :intact)
-  input.condition(name) is :changed
-    and output.condition(name) is :intact
-    and (not was_whole or output.marks(name).are_in_place())
+  order.condition(input, name) is :changed
+    and order.condition(output, name) is :intact
+    and (order is :name_first or not was_whole or output.marks(name).are_in_place())
 }

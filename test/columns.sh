@@ -192,8 +192,8 @@ count_runs() {
 
 # The stages are run no more often than README.md says.
 columns bytes 120
-[ "$(count_runs 'perl pad.pl' 'perl card.pl')" = '4 4' ]
+[ "$(count_runs 'perl pad.pl' 'perl card.pl')" = '5 5' ]
 [ "$(count_runs 'perl pad.pl' 'iconv -f UTF-8 -t ASCII')" = '3 825' ]
 columns characters 50
-[ "$(count_runs 'perl pad.pl' 'perl card.pl')" = '5 4' ]
+[ "$(count_runs 'perl pad.pl' 'perl card.pl')" = '6 5' ]
 [ "$(count_runs 'perl pad.pl' 'iconv -f UTF-8 -t ASCII')" = '826 825' ]

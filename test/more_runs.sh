@@ -158,3 +158,16 @@ At the end: 0 intact, 15 changed, 0 not seen.
 
 Stage 1 changed 15 names: perl capital.pl
 END
+
+# This leaves out any name that doesn't start with a Latin letter.
+reports 3 "awk '/^[0-9]+,[A-Za-z]/'" <<'END'
+Following 15 names that start their fields
+
+Stage 1: awk '/^[0-9]+,[A-Za-z]/'
+  15 names entered intact, and 0 left changed.
+  15 names went out of sight here.
+
+At the end: 0 intact, 0 changed, 15 not seen.
+
+No damage was found, but not everything could be checked.
+END

@@ -171,3 +171,22 @@ At the end: 0 intact, 0 changed, 15 not seen.
 
 No damage was found, but not everything could be checked.
 END
+
+# This adds a name's first byte as an initial.
+cat > initial.pl <<'END'
+while (<STDIN>) { @f = split /,/; $f[1] = substr($f[1], 0, 1) . ". $f[1]"; print join ",", @f }
+END
+reports 3 cat 'perl initial.pl' <<'END'
+Following 15 names that start their fields
+
+Stage 1: cat
+  15 names entered intact, and 0 left changed.
+
+Stage 2: perl initial.pl
+  15 names entered intact, and 0 left changed.
+  It wrote a byte that isn't UTF-8: e1 (pipe 2, offset 2)
+
+At the end: 15 intact, 0 changed, 0 not seen.
+
+No damage was found, but not everything could be checked.
+END

@@ -3,6 +3,7 @@ import codec
 import server/scenarios { CommandResult, run_command, start_command }
 import ./fake_shell
 import ./show
+import ./tags
 
 fn with_tool(scene: fn()) {
   scenarios.run(main, autostart: false, other_programs: _ => fake_shell.main(), scene)
@@ -305,6 +306,40 @@ test "whatever a stage makes of the start of a name, it's blamed, and the whole 
 
     field = show.escaped(concat([start, "ᐊᒥ".bytes[size..]]))
     expect result.stdout.contains("after   \"{field}\" (pipe 2, offset {1 + between.size})\n")
+  })
+}
+
+// Each way for bytes not to be UTF-8.
+table Malformed | hex: Str {
+  lone_lead     | "e1"
+  cut_off       | "f091aa"
+  stray         | "90"
+  overlong      | "c080"
+  surrogate     | "eda080"
+  too_large     | "f4908080"
+  never_used    | "ff"
+}
+
+test "anything but UTF-8 that's put before a name is reported, by its first bad byte" (
+  sound: Text,
+  malformed: Malformed,
+) with scenarios {
+  if tags.find_tag(sound) is not none { return }
+
+  with_tool(() => {
+    result = run_command("cat 'replace-start , 0 0x{codec.hex(sound)}{malformed.hex}' cat")
+    expect result.exit_code == 3 and result.stdout.ends_with("""
+        15 names entered intact, and 0 left changed.
+        It wrote a byte that isn't UTF-8: {malformed.hex[..2]} (pipe 2, offset {2 + sound.size})
+
+      Stage 3: cat
+        15 names entered intact, and 0 left changed.
+
+      At the end: 15 intact, 0 changed, 0 not seen.
+
+      No damage was found, but not everything could be checked.
+
+      """)
   })
 }
 

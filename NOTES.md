@@ -6,7 +6,7 @@ None.
 ## Rules that must always hold
 1. A stage is blamed only for text that entered it intact and left it changed.
 2. A character that's divided between two reads is never taken for damage. Nor is one whose end
-   wasn't read because the run was stopped.
+   wasn't read because the run was stopped, and it has no bad byte either.
 3. The bytes that a report shows as before and after are exactly those that were in the pipes.
 4. The taps alter nothing: each stage reads just what the one before it wrote.
 5. Each stage is probed with clean text, so one stage's damage neither hides another's nor is

@@ -72,6 +72,10 @@ its tag. A changed name is shown from the start of its field to the tag. That st
 back from what's left of the name's end, it's just after the first line break, tag, or byte that
 came right before the name in the stage's input.
 
+A stage may change no name in that run, and yet write invalid UTF-8, as when it takes a name's first
+byte for an initial. If its input is valid, and its output in the first trace was too, its first bad
+byte is given. No name is blamed, and the exit code is 3 unless there's damage as well.
+
 **The long run** follows if the start run finds nothing. It's like the first trace, but sends the
 three longest names in turn, with 3000 tags in 6000 records. It finds a stage that decodes each
 block of its input by itself, or gives up on a long input.
@@ -99,7 +103,7 @@ then reported as a change that isn't recognized.
 ## What it can't see
 **A pipeline with one of these faults can be called clean.**
 - Harm to the start of a field, if it's only done to characters that start none of the 15 names.
-- Bytes that are added before a name.
+- Bytes that are added before a name, unless the start run finds that they aren't UTF-8.
 - Decoding each block of the input by itself, if no block of the long run happens to end inside a
   character. With the default record that run is about 630 KB, and mostly syllabics. A miss is
   likelier if the blocks are larger, or if names are a small part of each record.

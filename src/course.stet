@@ -1,4 +1,5 @@
 // The runs of the whole pipeline. Each after the first is only made if nothing has been found.
+import ./bad_bytes { BadByte }
 import ./chain { StageRun }
 import ./order { Order }
 import ./samples { Sample }
@@ -15,4 +16,10 @@ pub fn Course.names(self) -> List<Sample> {
 }
 
 // One such run: what went in, what each stage did, and what became of the names.
-pub data Traced { course: Course, input: List<u8>, runs: List<StageRun>, trace: Trace }
+pub data Traced {
+  course: Course,
+  input: List<u8>,
+  runs: List<StageRun>,
+  trace: Trace,
+  bad_bytes: List<BadByte>,  // Only the start run looks for these.
+}

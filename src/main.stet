@@ -1,6 +1,7 @@
 // syllatap [OPTIONS] STAGE...
 import cli
 import io
+import ./bad_bytes
 import ./baseline { are_intact_in }
 import ./chain { StageRun }
 import ./course { Course, Traced }
@@ -57,7 +58,8 @@ fn Options.layout(self) -> Layout { Layout { header: @header, record: @record } 
 
 fn Options.report(self) -> Report { Report { commands: @stages, shows_all: @all } }
 
-fn trace_pipeline(options: Options, course: Course) -> Traced {
+// `first_runs` are the first trace's, once it's been made.
+fn trace_pipeline(options: Options, course: Course, first_runs: [StageRun]) -> Traced {
   // The trace is that of a real run of these stages, on the records that it's compared with.
   claim if succeeds {
     any chain.run(commands, input, _) returned runs {
@@ -75,7 +77,8 @@ fn trace_pipeline(options: Options, course: Course) -> Traced {
   input = options.layout().render(names, course.order)
   runs = chain.run(options.stages, input, options.timeout else forever)
   found = trace.follow(names, course.order, input, runs)
-  Traced { course, input, runs, trace: found }
+  bad = if course is :start { bad_bytes.find(input, runs, found.passages, first_runs) } else { [] }
+  Traced { course, input, runs, trace: found, bad_bytes: bad }
 }
 
 // The pipes that are saved are those that the latest offsets refer to.
@@ -103,10 +106,11 @@ fn conclude(options: Options, outcome: Verdict, traced: Traced, probes: [Probe])
 }
 
 spec fn was_seen_to_deliver(course: Course, stage_count: Int) -> Bool {
-  any trace_pipeline(_, taken) returned traced {
+  any trace_pipeline(_, taken, _) returned traced {
     taken == course
       and traced.runs.size == stage_count
       and traced.runs.all(stage => stage.ending is :exited(0))
+      and traced.bad_bytes.is_empty()
       and traced.runs.last() is some(last)
       and every name in course.names() { course.order.is_intact_in(last.output.bytes, name) }
   }
@@ -129,14 +133,14 @@ fn run(options: Options) -> Verdict {
     every stage in 0..options.stages.size { was_seen_to_pass(stage, samples.for_probes()) }
   }
 
-  first = trace_pipeline(options, :first)
+  first = trace_pipeline(options, :first, [])
   save_and_print(options, first)
   probes = probe_stages(options)
   so_far = verdict.judge(first, probes)
   if so_far is not :clean { return conclude(options, so_far, first, probes) }
 
   for course in [Course.start, Course.long] {
-    later = trace_pipeline(options, course)
+    later = trace_pipeline(options, course, first.runs)
     outcome = verdict.judge(later, probes)
     if outcome is not :clean {
       save_and_print(options, later)

@@ -28,6 +28,10 @@ pub fn Report.describe_trace(self, traced: Traced) -> Text {
     text.add(@heading(index))
     text.add(@describe_passage(passage, index))
     text.add(describe_trouble(runs[index], "It"))
+    if traced.bad_bytes.first_where(bad => bad.stage == index) is some(bad) {
+      text.add("  It wrote a byte that isn't UTF-8: {show.hex([bad.byte])}")
+      text.add("{place(index + 1, bad.at)}\n")
+    }
   }
 
   intact = found.arrivals.count(arrival => arrival is :intact)

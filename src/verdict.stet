@@ -40,10 +40,12 @@ pub fn judge(traced: Traced, probes: [Probe]) -> Verdict {
       }
   }
 
-  // A pipeline is clean exactly if every stage succeeded, every name arrived intact without being
-  // changed on the way, and every stage alone passed every sample unharmed and then succeeded.
+  // A pipeline is clean exactly if every stage succeeded with no bad byte, every name arrived
+  // intact without being changed on the way, and every stage alone passed every sample unharmed and
+  // then succeeded.
   claim (result is :clean)
     == (traced.runs.all(stage => stage.ending is :exited(0))
+      and traced.bad_bytes.is_empty()
       and traced.trace.arrivals.all(arrival => arrival is :intact)
       and traced.trace.passages.all(passage => passage.findings.is_empty())
       and every stage in probes {
@@ -58,6 +60,7 @@ pub fn judge(traced: Traced, probes: [Probe]) -> Verdict {
   }
 
   has_gaps = traced.runs.any(stage => stage.ending is not :exited(0))
+    or not traced.bad_bytes.is_empty()
     or traced.trace.arrivals.any(arrival => arrival is :unclear | :unseen)
     or probes.any(stage => stage.trials.any(trial => trial.outcome is not :unharmed))
     or probes.any(stage => stage.runs.of_batches.any(run => run.ending is not :exited(0)))

@@ -190,3 +190,9 @@ At the end: 15 intact, 0 changed, 0 not seen.
 
 No damage was found, but not everything could be checked.
 END
+
+# The same two are sound if they work by characters.
+reports 0 --header 'id,name,grade,mark' 'sed 1d' 'perl -CS capital.pl' \
+  'perl -CS initial.pl' 'awk NR%2' <<'END'
+No damage: every name arrived intact, and no stage harms any syllabic.
+END

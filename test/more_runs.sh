@@ -196,3 +196,67 @@ reports 0 --header 'id,name,grade,mark' 'sed 1d' 'perl -CS capital.pl' \
   'perl -CS initial.pl' 'awk NR%2' <<'END'
 No damage: every name arrived intact, and no stage harms any syllabic.
 END
+
+check() {
+  expected_code=$1
+  shift
+  code=0
+  "$PROGRAM" "$@" > out || code=$?
+  [ "$code" = "$expected_code" ] || { echo "$*: exit code $code"; cat out; exit 1; }
+}
+
+says() {
+  grep -qF -- "$1" out || { echo "expected '$1' in:"; cat out; exit 1; }
+}
+
+# Checks that the report has this many runs of bytes, each in the saved pipe at its offset.
+excerpts_are_saved() {
+  COUNT=$1 perl -0777 -ne '
+    while (/\(pipe (\d+), offset (\d+)\)\n((?: {12}[0-9a-f ]+\n)*)/g) {
+      my ($pipe, $offset, $hex) = ($1, $2, $3);
+      my $shown = pack "H*", $hex =~ s/\s//gr;
+      open my $file, "<", "pipes/pipe-$pipe" or die $!;
+      substr(<$file>, $offset, length $shown) eq $shown or die "pipe $pipe differs at $offset";
+      $checked++;
+    }
+    $checked == $ENV{COUNT} or die "checked $checked excerpts";
+  ' out
+}
+
+# The pipes that are saved are those of the last run that's printed.
+check 1 --all --save pipes 'sort -r' 'perl capital.pl'
+excerpts_are_saved 30
+check 1 --all --save pipes cat 'perl blocks.pl' sort
+excerpts_are_saved 12
+check 0 --save pipes cat
+[ "$(head -n 1 pipes/pipe-1)" = 1,ZQ0001ᐊᒥQZ,7,B ]
+[ "$(wc -l < pipes/pipe-1)" = 30 ]
+
+# Each run has the header and the record, and is only made if nothing has been found.
+check 0 --header head --record '{id};{name}' "tee seen; sed -n '1,2p;\$s/;.*//p' seen >> inputs"
+[ "$(echo $(tail -n 6 inputs))" \
+  = 'head 1;ᐊᒥZQ0001 30 head 1;ZQ0001ᐃᓕᓴᐱᖃᐅᒪᔪᖅᑐᓗᒐᕐᔪᐊᖅᐊᕐᓇᑦᓯᐊᖅᑎᕆᒐᓂᐊᖅQZ 6000' ]
+check 3 'echo >> runs; perl initial.pl' 'perl blocks.pl'
+[ "$(wc -l < runs)" = 4 ]
+
+# Each has the timeout too.
+check 3 --timeout 3s 'tee seen; if grep -q ᐊᒥZQ seen; then sleep 60; fi'
+says 'Following 15 names that start their fields'
+says 'It was still running when the time ran out.'
+check 3 --timeout 3s 'tee seen; if grep -q ZQ3000 seen; then sleep 60; fi'
+says 'Following 3000 names through a long run'
+says 'It was still running when the time ran out.'
+
+# A bad byte ends its stage's section, and damage by another stage outranks it.
+check 1 'tee seen | perl initial.pl; ! grep -q ᐊᒥZQ seen' "sed 's/ᐊᒥZQ/?ᒥZQ/'"
+[ "$(grep -A 1 'It exited with code 1' out | tail -n 1)" \
+  = "  It wrote a byte that isn't UTF-8: e1 (pipe 1, offset 2)" ]
+[ "$(tail -n 1 out)" = "Stage 2 changed 1 name: sed 's/ᐊᒥZQ/?ᒥZQ/'" ]
+
+# A stage that always writes a footer in Latin-1 is still clean, and so is the one after it.
+check 0 "cat; printf '\351cole\n'" cat
+
+# A change to the start of a name is reported even if a later stage undoes it.
+check 1 "sed 's/,ᐊ/,@/'" "sed 's/,@/,ᐊ/'"
+says 'It restored 3 names.'
+says 'Even so, the names that were followed all arrived intact.'

@@ -183,3 +183,20 @@ pub proof fn stopping_is_not_damage(input: Pipe, output: Pipe, written: [u8], sa
     prove sample.text.bytes.starts_with(output.bytes[at..])
   }
 }
+
+// Nor is it in the start run.
+pub proof fn stopping_is_not_damage_at_start(
+  input: Pipe,
+  output: Pipe,
+  written: [u8],
+  name: Sample,
+) {
+  require starts.is_intact_in(written, name) and written.starts_with(output.bytes)
+  claim find_at_start(input, output, name) is none
+
+  if starts.changed_copy(output, name) is some(at) {
+    prove output.bytes[at..at + tag_size] == written[at..at + tag_size]
+    prove follows_tag(written, at + tag_size, name.number)
+    prove starts.ends_at(written, at, name)
+  }
+}

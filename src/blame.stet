@@ -195,7 +195,6 @@ pub proof fn stopping_is_not_damage_at_start(
   claim find_at_start(input, output, name) is none
 
   if starts.changed_copy(output, name) is some(at) {
-    prove output.bytes[at..at + tag_size] == written[at..at + tag_size]
     prove follows_tag(written, at + tag_size, name.number)
     prove starts.ends_at(written, at, name)
   }

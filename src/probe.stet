@@ -234,8 +234,6 @@ fn retry<E>(
       has_trial(trials, sample) or any group in pending { group.has(sample) }
     }
 
-    invariant if suspects.is_empty() { trials.is_empty() and pending.is_empty() }
-
     batch = source.batch_of(part, run)
     judgment = expected.judge(batch, run_once(source.stage(), batch.records.bytes, run))
     trials.append(judgment.trials)

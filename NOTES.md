@@ -4,9 +4,9 @@
 None.
 
 ## Rules that must always hold
-1. A stage is blamed only for text that entered it intact and left it changed.
+1. In every run, a stage is blamed only for text that entered it intact and left it changed.
 2. A character that's divided between two reads is never taken for damage. Nor is one whose end
-   wasn't read because the run was stopped, and it has no bad byte either.
+   wasn't read because the run was stopped. Neither is reported as a bad byte.
 3. The bytes that a report shows as before and after are exactly those that were in the pipes.
 4. The taps alter nothing: each stage reads just what the one before it wrote.
 5. Each stage is probed with clean text, so one stage's damage neither hides another's nor is
@@ -23,12 +23,13 @@ None.
 - Records are in UTF-8.
 - A change that a later stage undoes, as with JSON's escapes, is reported and the exit code is 1,
   with a note that the names arrived intact. To judge such a pair as one, give it as one stage.
-- A name's field is a tag such as ZQ0007 and then the name, so a field's width includes 6 bytes of
-  tag. Each name is sent twice, once followed by the end mark QZ and once without it.
+- Outside the start run, a name's field is a tag such as ZQ0007 and then the name. Each name is sent
+  twice, once followed by the end mark QZ and once without it. A field's width includes 6 bytes of
+  tag.
 - A text is intact if its exact bytes follow every copy of its tag, and nothing was added between
   it and its end mark. What follows a copy that has no mark isn't judged.
-- The rules on marks and additions don't apply to the start run, which has no marks. There, bytes
-  between a name and its tag are damage, and are called bytes added at the end.
+- That rule, and those below on marks and additions, don't apply to the start run. There, any bytes
+  between a name and its tag are damage.
 - A later QZ is taken for the end mark only if fewer than half of the text's copies have one in
   place, and another copy has fewer QZs before the next tag.
 - A name may exactly fill its line or column. So what comes between a name and its mark isn't an

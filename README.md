@@ -5,7 +5,8 @@ Linux.
 
 It sends made-up names through the pipeline, with a tap in every pipe, and blames a stage for each
 name that entered it intact and left changed. Then it probes each stage alone with all 726
-syllabics, which also finds faults that an earlier stage was hiding.
+syllabics, which also finds faults that an earlier stage was hiding. If all that finds nothing, it
+tries names that start their fields, and a long input.
 
 ## Running it
 Build it with `stet build`, which writes tmp/main. Give each stage as one quoted shell line:
@@ -61,16 +62,16 @@ other change it just shows the bytes. The probes also report the characters that
 or lose records.
 
 ## More runs
-If the first trace and the probes find nothing, the whole pipeline is run up to twice more, with
-the same header, record and timeout. A run that finds nothing prints nothing. One that does find something is
-printed after the probes, and decides the exit code. `--save` then keeps its pipes, in place of the
-first trace's.
+If the first trace and the probes find nothing, the whole pipeline is run up to twice more, with the
+same header, record and timeout. A run that finds nothing prints nothing. One that finds something
+is printed after the probes, and decides the exit code. `--save` then keeps its pipes, in place of
+the first trace's.
 
 **The start run** has the first trace's 30 records, but each name comes before its tag, with no end
 mark, so it starts its field as a real one does. It's intact if it comes right before every copy of
-its tag. A changed name is shown from the start of its field to the tag. That start is a guess: going
-back from what's left of the name's end, it's just after the first line break, tag, or byte that
-came right before the name in the stage's input.
+its tag. A changed name is shown from the start of its field to the tag. That start is a guess. The
+program goes back over what's left of the name's end, and then on to the nearest line break, tag or
+separator, which is the byte that came right before the name in the stage's input.
 
 A stage may change no name in that run, and yet write invalid UTF-8, as when it takes a name's first
 byte for an initial. If its input is valid, and its output in the first trace was too, its first bad
@@ -114,7 +115,8 @@ then reported as a change that isn't recognized.
 
 ## What's proved
 A text is *intact* in a recording if it follows every copy of its tag, and its marks show no added
-bytes.
+bytes. In the start run, it's intact if it comes right before every copy. What's said of a trace
+here holds for the first one, the start run and the long run.
 
 **The taps**
 - A tap's recording is the bytes that it read, in order, however the reads divided them. It hands
@@ -122,13 +124,17 @@ bytes.
 
 **Blame**
 - Each stage's part of the trace is judged from the recordings of its own input and output.
-- A stage is blamed for a name only if it's intact in the first and changed in the second. For added
-  bytes, the name also has to have entered with its marks in place, and to have lost no copy and no
-  QZ. If all of the stage's output was read, it's blamed for every such name.
+- A stage is blamed for a name only if it's intact in the first and changed in the second. For bytes
+  added before a mark, the name also has to have entered with its marks in place, and to have lost
+  no copy and no QZ. If all of the stage's output was read, it's blamed for every such name.
 - A stage that was writing a name intact isn't blamed for it, wherever the reading stopped.
-- A finding's bytes before and after are those in the recordings, at the offsets that it gives.
+- A finding's bytes before and after are those in the recordings, at the offsets that it gives. In
+  the start run, both end at the name's tag.
 - A name is said to arrive intact only if it's intact in the last pipe, and always if no stage was
   blamed for it either. It's said to arrive changed only if it changed since the first pipe.
+- A bad byte is found for a stage exactly if it was blamed for no name and its output isn't UTF-8,
+  while its input and its earlier output are. That byte is in the recording, at the offset that's
+  given, and starts no character.
 
 **The probes**
 - Every stage gets a probe, and every syllabic and name gets a result in it.
@@ -142,11 +148,12 @@ bytes.
   text and in all.
 
 **The verdict**
-- It's "clean" exactly if every stage succeeded, none was blamed, every name arrived intact, and
-  each stage's probe succeeded with every text unharmed. It's only ever given results that cover
-  every stage, name and syllabic.
-- So in a clean pipeline, the last pipe held every name intact, and each stage had a run of its own
-  that wrote every syllabic and name intact and then succeeded.
+- A trace is judged "clean" exactly if every stage succeeded, none was blamed or had a bad byte,
+  every name arrived intact, and each stage's probe succeeded with every text unharmed. It's only
+  ever judged with results that cover every stage, name and syllabic.
+- If a pipeline is called clean, then in all three runs every stage succeeded and the last pipe held
+  every name intact. Each stage also had a run of its own that wrote every syllabic and name intact
+  and then succeeded.
 - It's "damaged" if a stage was blamed or a probe found harm, and otherwise only if a name arrived
   changed.
 
@@ -155,10 +162,13 @@ The proofs are about runs of the program that reach their end. They don't rule o
 ## What's only tested
 - Reading a tag's number, and telling added bytes from a separator or a stray QZ. The proofs above
   share these with the code.
-- That the probes' texts are all 726 syllabics and the 15 names, and making records of them.
+- That the probes' texts are all 726 syllabics and the 15 names, that the long run has its 3000,
+  and making records of them.
+- That the start run is checked for bad bytes against the first trace, and that the byte that's
+  given is the first.
 - Starting, connecting and stopping the stages, and that a probe's run of a stage starts that
   stage's command. test/taps.sh compares real pipes with an untapped run.
-- Naming the kind of damage, and deciding where a damaged name ends.
+- Naming the kind of damage, and deciding where a damaged name starts or ends.
 - That a probe tests all that it can. The proofs would allow "not tested" for any text, though such
   a pipeline is never clean.
 - Getting harmed text past a stage as ASCII, and finding which characters make a stage fail or lose
@@ -166,4 +176,6 @@ The proofs are about runs of the program that reach their end. They don't rule o
   bytes for the whole run. One test draws pipelines with columns and faults, and test/columns.sh
   runs real ones and counts their runs.
 - The counts of names that were restored or are in doubt, and the exit code for each verdict.
-- Printing the report. test/damage.sh checks its bytes and offsets against the saved pipes.
+- That sound pipelines are called clean, which the scripts in test/ try with real commands.
+- Printing the report and saving the pipes. test/damage.sh and test/more_runs.sh check its bytes and
+  offsets against the saved pipes.

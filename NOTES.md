@@ -1,28 +1,45 @@
 # Notes
 
 ## Open questions
-None.
+- Should the start run look for broken UTF-16 too? It "looks for bad bytes as it does today", which
+  is taken to mean in a pipe's own bytes, whatever its form. So a stage that reads or writes UTF-16
+  is excused, and one that takes half of a pair for an initial can be called clean.
 
 ## Rules that must always hold
 1. In every run, a stage is blamed only for text that entered it intact and left it changed.
-2. A character that's divided between two reads is never taken for damage. Nor is one whose end
-   wasn't read because the run was stopped. Neither is reported as a bad byte.
-3. The bytes that a report shows as before and after are exactly those that were in the pipes.
-4. The taps alter nothing: each stage reads just what the one before it wrote.
+2. A character, an escape, a pair or a two-byte unit that's divided between two reads is never taken
+   for damage. Nor is one whose end wasn't read because the run was stopped. Neither is reported as
+   a bad byte.
+3. Whatever the forms, the bytes and offsets that a report shows are exactly those in the pipes.
+4. The taps alter nothing: whatever the forms, each stage reads just what the one before it wrote.
 5. Each stage is probed with clean text, so one stage's damage neither hides another's nor is
-   charged to it. README.md gives the one limit, under Columns.
+   charged to it. README.md gives the limits, under Columns and Text that's put back.
 6. A pipeline is never called clean unless all of it was checked. In every run of the whole
    pipeline, each stage has to succeed and each name has to arrive intact.
 7. If every stage before it passes a text unharmed, a stage is said to harm that text only if it
    does so on the records that those stages really write.
 8. A pipeline that passes every syllabic and name unchanged is never said to harm one, whether its
    columns count characters or bytes. A sound one that handles text by characters is called clean.
+9. A stage that only rewrites text soundly, from its input's form to its output's, is never blamed,
+   and a pipeline of such stages is clean.
+10. A form never hides a change that would be found in the same text in UTF-8.
 
 ## Other rules
 - A stage reads standard input and writes standard output. A `|` inside an argument isn't tapped.
-- Records are in UTF-8.
-- A change that a later stage undoes, as with JSON's escapes, is reported and the exit code is 1,
-  with a note that the names arrived intact. To judge such a pair as one, give it as one stage.
+- Records are in UTF-8. Each later pipe is judged by what it reads as in its form, so the rules below
+  on texts, tags, marks and line breaks are about that reading.
+- A form's name, `&amp;` and the `u` of `\u140a` have to be in lower case. An HTML number may have
+  leading zeros. A surrogate's number spells no character in HTML, even in a pair.
+- Only the first two bytes of a UTF-16 pipe can be its byte order mark, which reads as nothing. It
+  doesn't change the byte order that `--form` gave.
+- A text is "turned into escapes" only if all of its copies would be intact if read once more.
+- The start of an escape or a unit is taken for a cut inside it if the field ends right after it, or
+  if the stage lost the mark and no whole escape stands there. If it makes a separator together with
+  what follows, as a `\` does before a `"`, the text is called cut short.
+- "then" shows at most 12 of the pipe's own bytes, up to the end of the first line break in its form.
+- A change that a later stage undoes, as with escapes in a `utf-8` pipe, is reported and the exit
+  code is 1, with a note that the names arrived intact. To judge such a pair as one, give it as one
+  stage.
 - Outside the start run, a name's field is a tag such as ZQ0007 and then the name. Each name is sent
   twice, once followed by the end mark QZ and once without it. A field's width includes 6 bytes of
   tag.
@@ -43,14 +60,14 @@ None.
   what follows is a line break or a byte that follows a whole copy. Otherwise the change isn't
   recognized, and is shown up to the next such byte. The bytes after it are shown too, as they are
   after a cut.
-- A name whose tag is gone, as in filtered, compressed or UTF-16 data, is out of sight and not
-  damaged. A stage whose input or output hides the tags can't be probed.
+- A name whose tag is gone, as in filtered or compressed data, or UTF-16 that no `--form` names, is
+  out of sight and not damaged. A stage whose input or output hides the tags can't be probed.
 - `--save` takes any plain file with a higher pipe's exact name for an earlier pipeline's, even after
   a gap in the numbers. It leaves links, folders and names such as pipe-03.
 - `--record` and `--header` are refused if they could form a tag.
 - A text isn't tested in a stage that drops even ASCII in its place, or if neither it nor its ASCII
-  stand-in gets there whole. That ASCII has as many bytes as the text, or as many characters once a
-  stage has been seen to write the two differently.
+  stand-in gets there whole. That ASCII has a letter for each byte of the text in UTF-8, or for each
+  character once a stage has been seen to write the two differently.
 - A stage that damages text by its position, as at the edge of its own buffer, is reported as
   harming whichever characters were there. So may one that keeps lines by their number, if an
   earlier stage wraps the text onto other lines than its ASCII.

@@ -1,0 +1,140 @@
+// The ways that text may be written in a pipe, and what each escape or unit stands for.
+pub table Form | title: Str {
+  utf_8        | "utf-8"
+  html         | "html"
+  json         | "json"
+  utf_16le     | "utf-16le"
+  utf_16be     | "utf-16be"
+}
+
+pub fn Form.is_utf_16(self) -> Bool { self is :utf_16le | :utf_16be }
+
+// What stands at one place in a pipe.
+pub type Piece =
+  | spelled(Char, size: Size)  // An escape, a two-byte unit, or a pair of either.
+  | plain(size: Size)          // These bytes stand for themselves.
+  | unfinished                 // The bytes end before it can be told.
+
+pub fn Form.piece_at(self, bytes: [u8], at: Size) -> Piece {
+  require at < bytes.size
+
+  match self {
+    :utf_8 => :plain(1)
+    :html => if bytes[at] == '&' { reference_at(bytes, at) } else { :plain(1) }
+    :json => if bytes[at] == '\\' { escape_at(bytes, at) } else { :plain(1) }
+    :utf_16le | :utf_16be => @character_at(bytes, at)
+  }
+}
+
+fn reference_at(bytes: [u8], at: Size) -> Piece {
+  rest = bytes[at..]
+  if rest.starts_with("&amp;") { return :spelled('&', 5) }
+  if "&amp;".bytes.starts_with(rest) { return :unfinished }
+  if not rest.starts_with("&#") { return :plain(1) }
+
+  (start, radix) = if rest.get(2) is some('x' | 'X') { (3, 16) } else { (2, 10) }
+  digits = rest[start..].find_where(byte => byte.to_digit(radix) is none) else return :unfinished
+  end = start + digits
+  if rest[end] == ';'
+      and rest[start..end].parse_digits(radix) is some(number)
+      and character_of(number) is some(character) {
+    return :spelled(character, end + 1)
+  }
+
+  :plain(1)
+}
+
+fn escape_at(bytes: [u8], at: Size) -> Piece {
+  if bytes.get(at + 1) is some(letter) and short_escape(letter) is some(character) {
+    :spelled(character, 2)
+  } else {
+    Form.json.character_at(bytes, at)
+  }
+}
+
+table short_escape(letter: u8) -> Char? {
+  '"'  => '"'
+  '\\' => '\\'
+  '/'  => '/'
+  'b'  => '\u{8}'
+  'f'  => '\u{c}'
+  'n'  => '\n'
+  'r'  => '\r'
+  't'  => '\t'
+  else => none
+}
+
+// One of UTF-16's units, which JSON writes as \u and four digits.
+type Unit = whole(Int) | other | unfinished
+
+// Reads one unit, or a pair.
+fn Form.character_at(self, bytes: [u8], at: Size) -> Piece {
+  size = if self is :json { 6 } else { 2 }
+  first = match @unit_at(bytes, at) {
+    :whole(unit) => unit
+    :other => return :plain(1)
+    :unfinished => return :unfinished
+  }
+
+  if character_of(first) is some(character) { return :spelled(character, size) }
+  if first >= 0xdc00 { return :plain(size) }
+  match @unit_at(bytes, at + size) {
+    :whole(second) if 0xdc00 <= second <= 0xdfff =>
+      :spelled(Char(u32(0x10000 + (first - 0xd800) * 0x400 + second - 0xdc00)), 2 * size)
+    :whole(_) | :other => :plain(size)
+    :unfinished => :unfinished
+  }
+}
+
+fn Form.unit_at(self, bytes: [u8], at: Size) -> Unit {
+  if @is_utf_16() {
+    unit = if self is :utf_16le { bytes.le16(at) } else { bytes.be16(at) }
+    return :whole(unit else return :unfinished)
+  }
+
+  var unit = 0
+  for offset in 0..6 {
+    byte = bytes.get(at + offset) else return :unfinished
+    if offset >= 2 {
+      unit = unit * 16 + (byte.to_digit(16) else return :other)
+    } else if byte != `\u`[offset] {
+      return :other
+    }
+  }
+
+  :whole(unit)
+}
+
+fn character_of(number: Int) -> Char? { Char.of(try u32.of(number)) }
+
+// In HTML and JSON, escapes every character but ASCII. So `text` mustn't have an & or a \.
+pub fn Form.write(self, text: Str) -> List<u8> {
+  var bytes = List<u8>()
+  for character in text.chars {
+    if self is :utf_8 or (Int(character) < 0x80 and not @is_utf_16()) {
+      bytes.extend("{character}")
+    } else if self is :html {
+      bytes.extend("&#{Int(character)};")
+    } else {
+      var units = List<u16>()
+      units.extend_utf16("{character}")
+      for unit in units { bytes.extend(@write_unit(unit)) }
+    }
+  }
+
+  bytes
+}
+
+fn Form.write_unit(self, unit: u16) -> List<u8> {
+  if self is :json { return copy "\\u{Int(unit).hex(4)}".bytes }
+  if self is :utf_16le { unit.le_bytes() } else { unit.be_bytes() }
+}
+
+test "text is written with each syllabic escaped, or in two-byte units" {
+  text = "ᐊ-\u{11ab2}"
+  expect Form.utf_8.write(text) == text.bytes
+  expect Form.html.write(text) == "&#5130;-&#72370;".bytes
+  expect Form.json.write(text) == `\u140a-\ud806\udeb2`.bytes
+  expect Form.utf_16le.write(text) == [0x0a, 0x14, '-', 0, 0x06, 0xd8, 0xb2, 0xde]
+  expect Form.utf_16be.write(text) == [0x14, 0x0a, 0, '-', 0xd8, 0x06, 0xde, 0xb2]
+}

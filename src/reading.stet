@@ -1,0 +1,122 @@
+// Reads a pipe's own bytes in its form, once and from left to right, and finds the way back from an
+// offset in that reading to one in the bytes.
+import ./forms { Form }
+
+// An offset for every byte would take eight times as much memory as the reading.
+const bytes_per_landmark = 256
+
+// A pipe's own bytes. Unless they're complete, the reading leaves out an unfinished last piece.
+pub spec data Source { form: Form, bytes: [u8], is_complete: Bool = true }
+
+// What the pipe reads as.
+pub spec fn Source.text(self) -> [u8] {
+  if @form is :utf_8 { @bytes } else { @text_from(@start()) }
+}
+
+// The offset in the pipe's own bytes of the one that's at `at` in its text.
+pub spec fn Source.offset(self, at: Int) -> Int {
+  if @form is :utf_8 { at } else { @offset_from(@start(), at) }
+}
+
+// A byte order mark is no part of the text.
+spec fn Source.start(self) -> Int {
+  if (@form is :utf_16le and @bytes.starts_with([0xff, 0xfe]))
+      or (@form is :utf_16be and @bytes.starts_with([0xfe, 0xff])) {
+    2
+  } else {
+    0
+  }
+}
+
+spec fn Source.text_from(self, at: Int) -> [u8] {
+  decreases @bytes.size - at
+
+  if not (0 <= at < @bytes.size <= Size.max_items()) { return [] }
+  match @form.piece_at(@bytes, at) {
+    :spelled(character, size) => "{character}".bytes + @text_from(at + size)
+    :plain(size) => @bytes[at..at + size] + @text_from(at + size)
+    :unfinished => if @is_complete { @bytes[at..] } else { [] }
+  }
+}
+
+// Where the next `count` bytes of text end. A piece is never divided.
+spec fn Source.offset_from(self, at: Int, count: Int) -> Int {
+  decreases @bytes.size - at
+
+  if count <= 0 or not (0 <= at < @bytes.size <= Size.max_items()) { return at }
+  match @form.piece_at(@bytes, at) {
+    :spelled(character, size) => @offset_from(at + size, count - character.utf8_size())
+    :plain(size) => @offset_from(at + size, count - size)
+    :unfinished => min(at + count, @bytes.size)
+  }
+}
+
+// A place between two pieces, by its offsets in the own bytes and in the text.
+pub data Landmark { own: Size, text: Size }
+
+pub data Reading { text: List<u8>, landmarks: List<Landmark> }
+
+// Reads all of a pipe.
+pub fn read_pipe(form: Form, bytes: [u8], is_complete: Bool) -> Reading {
+  mark = form.write("\u{feff}")
+  start = if form.is_utf_16() and bytes.starts_with(mark) { mark.size } else { 0 }
+  read_from(form, bytes, is_complete, start)
+}
+
+// Reads some bytes from the middle of a pipe, by themselves.
+pub fn read(form: Form, bytes: [u8]) -> List<u8> { read_from(form, bytes, true, 0).text }
+
+fn read_from(form: Form, bytes: [u8], is_complete: Bool, start: Size) -> Reading {
+  var text = List<u8>(), at = start
+  var landmarks: List<Landmark> = [Landmark { own: start, text: 0 }]
+  while at < bytes.size {
+    if text.size >= landmarks.size * bytes_per_landmark {
+      landmarks.push(Landmark { own: at, text: text.size })
+    }
+
+    match form.piece_at(bytes, at) {
+      :spelled(character, size) => {
+        text.extend("{character}")
+        at += size
+      }
+      :plain(size) => {
+        text.extend(bytes[at..at + size])
+        at += size
+      }
+      :unfinished => {
+        if is_complete { text.extend(bytes[at..]) }
+        break
+      }
+    }
+  }
+
+  Reading { text, landmarks }
+}
+
+// Returns the offset in `bytes` of the one that's at `at` in their text.
+pub fn own_offset(form: Form, bytes: [u8], landmarks: [Landmark], at: Size) -> Size {
+  nearest = landmarks[landmarks.partition_point(landmark => landmark.text <= at) - 1]
+  skip(form, bytes, nearest.own, at - nearest.text)
+}
+
+// Returns how many of `bytes` it takes to read as `count` bytes of text.
+pub fn own_size(form: Form, bytes: [u8], count: Size) -> Size { skip(form, bytes, 0, count) }
+
+fn skip(form: Form, bytes: [u8], start: Size, count: Size) -> Size {
+  var at = start, left: Int = count
+  while left > 0 and at < bytes.size {
+    match form.piece_at(bytes, at) {
+      :spelled(character, size) => {
+        at += size
+        left -= character.utf8_size()
+      }
+      :plain(size) => {
+        at += size
+        left -= size
+      }
+      :unfinished => return min(at + left, bytes.size)
+    }
+  }
+
+  at
+}

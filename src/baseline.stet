@@ -3,6 +3,7 @@ import ./additions
 import ./blame { Finding, pushes_marks }
 import ./chain { Ending, StageRun }
 import ./pipes { Pipe, copies_in, is_intact_in, tags_in }
+import ./reading { Source }
 import ./samples { Sample }
 import ./supply { Batch }
 
@@ -48,7 +49,12 @@ pub spec fn is_shown_by(trial: Trial, input: [u8], run: StageRun, rehearsed: [u8
   output = run.output.bytes
   is_intact_in(input, sample) and match trial.outcome {
     :unharmed => is_intact_in(output, sample)
-    :damaged(finding) => finding.sample == sample and blame.is_shown_by(finding, input, output)
+    :damaged(finding) => finding.sample == sample
+      and blame.is_shown_by(
+        finding,
+        Source { form: :utf_8, bytes: input },
+        pipes.source_of(run.output, :utf_8),
+      )
     :stops(ending, _) => ending == run.ending and lacks_records(output, rehearsed, sample)
     :loses_records => lacks_records(output, rehearsed, sample)
     :fails_afterward(ending, _) =>

@@ -1,15 +1,34 @@
 // Decides whether one stage damaged a sample. Every finding in a report comes from here.
 import ./additions
 import ./damage { Clues, Damage }
+import ./forms { Form }
 import ./pipes { Pipe, follows_tag, holds, is_changed_at, is_changed_in, is_intact_in, is_whole_in }
+import ./reading { Source }
 import ./samples { Sample }
 import ./starts
 import ./tags { find_end_mark, tag_size, until_next_tag }
 
 const context_bytes = 12
 
-// Some bytes of a pipe, and the offset where they start.
-pub data Excerpt { at: Size, bytes: List<u8> }
+// Some of a pipe's own bytes, and the offset where they start.
+pub data Excerpt { at: Size, bytes: List<u8>, form: Form = :utf_8 }
+
+// The excerpt is in the pipe's own bytes, at the offset that it gives.
+spec fn Excerpt.is_in(self, pipe: Source) -> Bool {
+  @form == pipe.form and holds(pipe.bytes, @at, @bytes)
+}
+
+// It's the bytes that read as the part of the pipe's text from `start` to `end`.
+spec fn Excerpt.spells(self, pipe: Source, start: Int, end: Int) -> Bool {
+  @is_in(pipe) and @at == pipe.offset(start) and @at + @bytes.size == pipe.offset(end)
+}
+
+fn Excerpt.of(pipe: Pipe, start: Size, end: Size) -> Excerpt {
+  claim result.spells(pipe.source(), start, end)
+
+  at = pipe.own_offset(start)
+  Excerpt { at, bytes: pipe.own_bytes()[at..pipe.own_offset(end)], form: pipe.form }
+}
 
 pub type Finding {
   pub readonly sample: Sample,
@@ -43,22 +62,27 @@ pub spec fn pushes_marks(input: [u8], output: [u8], sample: Sample) -> Bool {
 }
 
 // The text entered intact and left changed, and the evidence is exactly what was in the pipes.
-pub spec fn is_shown_by(found: Finding, input: [u8], output: [u8]) -> Bool {
+pub spec fn is_shown_by(found: Finding, input: Source, output: Source) -> Bool {
   opaque
 
-  is_changed_between(input, output, found.sample)
-    and is_changed_at(output, found.after.at, found.sample)
-    and found.before.bytes == found.sample.text.bytes
-    and follows_tag(input, found.before.at, found.sample.number)
-    and holds(input, found.before.at, found.before.bytes)
-    and holds(output, found.after.at, found.after.bytes)
-    and holds(output, found.after.at + found.after.bytes.size, found.context)
+  sample = found.sample
+  is_changed_between(input.text(), output.text(), sample)
+    and (any at in 0..=input.text().size {
+      follows_tag(input.text(), at, sample.number)
+        and holds(input.text(), at, sample.text)
+        and found.before.spells(input, at, at + sample.text.size)
+    })
+    and (any at in 0..=output.text().size {
+      is_changed_at(output.text(), at, sample) and found.after.at == output.offset(at)
+    })
+    and found.after.is_in(output)
+    and holds(output.bytes, found.after.at + found.after.bytes.size, found.context)
 }
 
 pub fn find(input: Pipe, output: Pipe, sample: Sample) -> Finding? {
   // A stage is blamed only for text that entered intact and left changed.
   claim if result is some(found) {
-    found.sample == sample and is_shown_by(found, input.bytes, output.bytes)
+    found.sample == sample and is_shown_by(found, input.source(), output.source())
   }
 
   // It's always blamed for such text, if all of its output was read.
@@ -69,9 +93,12 @@ pub fn find(input: Pipe, output: Pipe, sample: Sample) -> Finding? {
   // If the reading stopped early, even inside a character, only a line that was read to its end
   // can be blamed, and never for an addition.
   claim if result is some(found) {
-    output.is_complete
-      or (output.bytes[found.after.at..].has('\n')
-        and not holds(output.bytes, found.after.at, sample.text))
+    output.is_complete or any at in 0..=output.bytes.size {
+      found.after.at == output.source().offset(at)
+        and follows_tag(output.bytes, at, sample.number)
+        and output.bytes[at..].has('\n')
+        and not holds(output.bytes, at, sample.text)
+    }
   }
 
   if input.condition(sample) is not :intact { return none }
@@ -84,11 +111,12 @@ pub fn find(input: Pipe, output: Pipe, sample: Sample) -> Finding? {
   entered = input.copies(sample.number)
   field = until_next_tag(output.bytes, at)
   (diagnosis, size) = damage.diagnose(sample.text, field, clues(input, output, sample))
+  rest = output.own_bytes()[output.own_offset(at + size)..output.own_offset(at + field.size)]
   Finding {
     sample,
-    before: Excerpt { at: entered[0], bytes: sample.text.bytes },
-    after: Excerpt { at, bytes: field[..size] },
-    context: field[size..].first_items(context_bytes),
+    before: Excerpt.of(input, entered[0], entered[0] + sample.text.size),
+    after: Excerpt.of(output, at, at + size),
+    context: rest.first_items(context_bytes),
     damage: diagnosis,
   }
 }
@@ -133,37 +161,43 @@ fn changed_copy(pipe: Pipe, sample: Sample) -> Size? {
 }
 
 // The same as `is_shown_by`, for the start run. Both excerpts end at a copy of the name's tag.
-pub spec fn is_start_shown_by(found: Finding, input: [u8], output: [u8]) -> Bool {
+pub spec fn is_start_shown_by(found: Finding, input: Source, output: Source) -> Bool {
   opaque
 
-  end = found.after.at + found.after.bytes.size
-  starts.is_intact_in(input, found.sample)
-    and starts.is_tagged_at(output, end, found.sample)
-    and not starts.ends_at(output, end, found.sample)
-    and found.before.bytes == found.sample.text.bytes
-    and starts.is_tagged_at(input, found.before.at + found.before.bytes.size, found.sample)
-    and holds(input, found.before.at, found.before.bytes)
-    and holds(output, found.after.at, found.after.bytes)
-    and holds(output, end, found.context)
+  name = found.sample
+  own_end = found.after.at + found.after.bytes.size
+  starts.is_intact_in(input.text(), name)
+    and (any end in 0..=input.text().size {
+      starts.is_tagged_at(input.text(), end, name)
+        and starts.ends_at(input.text(), end, name)
+        and found.before.spells(input, end - name.text.size, end)
+    })
+    and (any end in 0..=output.text().size {
+      starts.is_tagged_at(output.text(), end, name)
+        and not starts.ends_at(output.text(), end, name)
+        and own_end == output.offset(end)
+    })
+    and found.after.is_in(output)
+    and holds(output.bytes, own_end, found.context)
 }
 
 pub fn find_at_start(input: Pipe, output: Pipe, name: Sample) -> Finding? {
   claim (result is not none)
     == (starts.is_intact_in(input.bytes, name) and starts.is_changed_in(output.bytes, name))
   claim if result is some(found) {
-    found.sample == name and is_start_shown_by(found, input.bytes, output.bytes)
+    found.sample == name and is_start_shown_by(found, input.source(), output.source())
   }
 
   if starts.condition(input, name) is not :intact { return none }
   end = try starts.changed_copy(output, name)
   at = starts.field_start(input, output.bytes, end, name)
   field = output.bytes[at..end]
-  entered = input.copies(name.number)
+  entered_end = input.copies(name.number)[0] - tag_size
   Finding {
     sample: name,
-    before: Excerpt { at: entered[0] - tag_size - name.text.size, bytes: name.text.bytes },
-    after: Excerpt { at, bytes: field },
-    context: output.bytes[end..end + tag_size],
+    before: Excerpt.of(input, entered_end - name.text.size, entered_end),
+    after: Excerpt.of(output, at, end),
+    context: Excerpt.of(output, end, end + tag_size).bytes,
     damage: damage.diagnose_whole(name.text, field),
   }
 }
@@ -175,8 +209,7 @@ pub proof fn stopping_is_not_damage(input: Pipe, output: Pipe, written: [u8], sa
   claim find(input, output, sample) is none
 
   // What was read after the tag would be the start of the text, so it couldn't hold a line's end.
-  if find(input, output, sample) is some(found) {
-    at = found.after.at
+  if changed_copy(output, sample) is some(at) {
     prove output.bytes[at - tag_size..at] == written[at - tag_size..at]
     prove follows_tag(written, at, sample.number)
     prove holds(written, at, sample.text)

@@ -9,6 +9,16 @@ pub table Form | title: Str {
 
 pub fn Form.is_utf_16(self) -> Bool { self is :utf_16le | :utf_16be }
 
+// The form of the pipes from `first` to `last`.
+pub data Span { first: Int, last: Int, form: Form } where 1 <= first <= last
+
+// The form of every pipe. Pipe 0 is the first stage's input, and pipe n is the output of stage n.
+pub data Forms { spans: List<Span> = [] }
+
+pub fn Forms.of(self, pipe: Int) -> Form {
+  @spans.first_where(span => span.first <= pipe <= span.last)?.form else :utf_8
+}
+
 // What stands at one place in a pipe.
 pub type Piece =
   | spelled(Char, size: Size)  // An escape, a two-byte unit, or a pair of either.

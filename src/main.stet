@@ -5,6 +5,7 @@ import ./bad_bytes
 import ./baseline { are_intact_in }
 import ./chain { StageRun }
 import ./course { Course, Traced }
+import ./forms
 import ./probe { Probe }
 import ./records { Header, Layout, Template }
 import ./report { Report }
@@ -70,7 +71,14 @@ fn trace_pipeline(options: Options, course: Course, first_runs: [StageRun]) -> T
   claim if succeeds {
     result.course == course
       and result.runs.size == options.stages.size
-      and trace.is_trace_of(result.trace, course.names(), course.order, result.input, result.runs)
+      and trace.is_trace_of(
+        result.trace,
+        course.names(),
+        course.order,
+        result.input,
+        result.runs,
+        forms.Forms {},
+      )
   }
 
   names = course.names()

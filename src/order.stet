@@ -1,6 +1,7 @@
 // Whether a name comes after its tag or before it, and how a trace judges it in each case.
 import ./blame { Finding }
 import ./pipes { Condition, Pipe }
+import ./reading { Source }
 import ./samples { Sample }
 import ./starts
 
@@ -20,7 +21,7 @@ pub spec fn Order.is_changed_between(self, input: [u8], output: [u8], name: Samp
   }
 }
 
-pub spec fn Order.is_shown_by(self, found: Finding, input: [u8], output: [u8]) -> Bool {
+pub spec fn Order.is_shown_by(self, found: Finding, input: Source, output: Source) -> Bool {
   match self {
     :tag_first => blame.is_shown_by(found, input, output)
     :name_first => blame.is_start_shown_by(found, input, output)
@@ -40,7 +41,7 @@ pub fn Order.find_change(self, input: Pipe, output: Pipe, name: Sample) -> Findi
   claim if result is some(found) {
     found.sample == name
       and @is_changed_between(input.bytes, output.bytes, name)
-      and @is_shown_by(found, input.bytes, output.bytes)
+      and @is_shown_by(found, input.source(), output.source())
   }
 
   claim if output.is_complete and @is_changed_between(input.bytes, output.bytes, name) {

@@ -1,15 +1,23 @@
 // Finds tagged text in the recording of a pipe.
 import ./additions { KnownGaps, Marks }
+import ./forms { Form }
+import ./reading { Landmark, Reading, Source }
 import ./samples { Sample }
 import ./tags { TagNumber, tag_at, tag_size }
 import ./tap { Recording }
 
 pub type Pipe {
+  pub readonly form: Form,
+  // What the recording reads as. Offsets are into this, unless they're called the pipe's own.
   pub readonly bytes: List<u8>,
   pub readonly is_complete: Bool,
+  // These two are empty in UTF-8, which reads as itself.
+  spelled: List<u8>,
+  landmarks: List<Landmark>,
   tags: List<Tag>,
   known_gaps: KnownGaps = Map(),
 }
+  claim @bytes == @source().text()
   claim every tag in @tags { tag_at(@bytes, tag.at) == tag.number }
   claim every at in 0..@bytes.size {
     if tag_at(@bytes, at) is some(number) { @tags.has(Tag { at, number }) }
@@ -25,10 +33,33 @@ data Tag { at: Size, number: TagNumber }
 // The state of a sample in one pipe. It's `unread` if the recording stops before that can be told.
 pub type Condition = intact | changed | unread | absent
 
-pub fn Pipe.new(take recording: Recording) -> Pipe {
-  claim result.bytes == old recording.bytes and result.is_complete == old recording.is_complete
+pub spec fn Pipe.source(self) -> Source {
+  Source {
+    form: @form,
+    bytes: if @form is :utf_8 { @bytes } else { @spelled },
+    is_complete: @is_complete,
+  }
+}
+
+pub spec fn source_of(recording: Recording, form: Form) -> Source {
+  Source { form, bytes: recording.bytes, is_complete: recording.is_complete }
+}
+
+pub fn Pipe.new(take recording: Recording, form: Form = :utf_8) -> Pipe {
+  claim result.source() == source_of(old recording, form)
 
   Recording { bytes, is_complete } = take recording
+  if form is :utf_8 {
+    found = find_tags(bytes)
+    return Pipe { form, bytes, is_complete, spelled: [], landmarks: [], tags: found }
+  }
+
+  Reading { text, landmarks } = take reading.read_pipe(form, bytes, is_complete)
+  found = find_tags(text)
+  Pipe { form, bytes: text, is_complete, spelled: bytes, landmarks, tags: found }
+}
+
+fn find_tags(bytes: [u8]) -> List<Tag> {
   var found = List<Tag>()
   for at in 0..bytes.size {
     invariant found.size == range_list(0, at).count(start => is_tag_at(bytes, start))
@@ -36,16 +67,32 @@ pub fn Pipe.new(take recording: Recording) -> Pipe {
     if tag_at(bytes, at) is some(number) { found.push(Tag { at, number }) }
   }
 
-  Pipe { bytes, is_complete, tags: found }
+  found
 }
 
 // A pipe that carried all of `bytes`.
-pub fn Pipe.of(take bytes: List<u8>) -> Pipe { Pipe.new(Recording { bytes, is_complete: true }) }
+pub fn Pipe.of(take bytes: List<u8>, form: Form = :utf_8) -> Pipe {
+  Pipe.new(Recording { bytes, is_complete: true }, form)
+}
+
+// The bytes that were recorded.
+pub fn Pipe.own_bytes(self) -> [u8] {
+  claim result == @source().bytes
+
+  if @form is :utf_8 { @bytes } else { @spelled }
+}
+
+// Turns an offset in what the pipe reads as into one in its own bytes.
+pub fn Pipe.own_offset(self, at: Size) -> Size {
+  claim result == @source().offset(at)
+
+  if @form is :utf_8 { at } else { reading.own_offset(@form, @spelled, @landmarks, at) }
+}
 
 // Only saves time. It takes a pass over the whole pipe to tell whether a gap is a separator, and a
 // thousand names of a long run may have the same gap.
 pub fn Pipe.learn_gaps(edit self, all: [Sample]) {
-  claim @bytes == old @bytes and @is_complete == old @is_complete
+  claim @source() == (old self).source()
 
   for sample in all {
     for at in @copies(sample.number) {

@@ -1,10 +1,11 @@
 // Follows the names across every pipe of one run.
 import ./blame { Finding }
 import ./chain { StageRun }
+import ./forms { Forms }
 import ./order { Order }
 import ./pipes { Pipe }
+import ./reading { Source }
 import ./samples { Sample }
-import ./tap { Recording }
 
 // What became of the names in one stage.
 pub data Passage {
@@ -24,8 +25,12 @@ pub type Arrival = intact | changed | unclear | unseen
 pub data Trace { passages: List<Passage>, arrivals: List<Arrival> }
 
 // Pipe 0 is the first stage's input, and pipe n is the output of stage n.
-pub spec fn pipe(number: Int, input: [u8], runs: [StageRun]) -> [u8] {
-  if 1 <= number <= runs.size { runs[number - 1].output.bytes } else { input }
+pub spec fn pipe(number: Int, input: [u8], runs: [StageRun], forms: Forms) -> Source {
+  if 1 <= number <= runs.size {
+    pipes.source_of(runs[number - 1].output, forms.of(number))
+  } else {
+    Source { form: :utf_8, bytes: input }
+  }
 }
 
 // The passage blames a stage only for names that it changed between these two recordings, and for
@@ -34,17 +39,17 @@ pub spec fn is_judged_from(
   found: Passage,
   names: [Sample],
   order: Order,
-  input: [u8],
-  output: Recording,
+  input: Source,
+  output: Source,
 ) -> Bool {
   opaque
 
-  found.entered_intact == names.count(name => order.is_intact_in(input, name))
+  found.entered_intact == names.count(name => order.is_intact_in(input.text(), name))
     and (every finding in found.findings {
-      names.has(finding.sample) and order.is_shown_by(finding, input, output.bytes)
+      names.has(finding.sample) and order.is_shown_by(finding, input, output)
     })
     and every name in names {
-      if output.is_complete and order.is_changed_between(input, output.bytes, name) {
+      if output.is_complete and order.is_changed_between(input.text(), output.text(), name) {
         any finding in found.findings { finding.sample == name }
       }
     }
@@ -57,10 +62,17 @@ pub spec fn is_trace_of(
   order: Order,
   input: [u8],
   runs: [StageRun],
+  forms: Forms,
 ) -> Bool {
   found.passages.size == runs.size
     and (every stage, passed in found.passages {
-      is_judged_from(passed, names, order, pipe(stage, input, runs), runs[stage].output)
+      is_judged_from(
+        passed,
+        names,
+        order,
+        pipe(stage, input, runs, forms),
+        pipe(stage + 1, input, runs, forms),
+      )
     })
     and found.arrivals.size == names.size
     and every index, arrival in found.arrivals {
@@ -69,7 +81,7 @@ pub spec fn is_trace_of(
         names[index],
         order,
         input,
-        pipe(runs.size, input, runs),
+        pipe(runs.size, input, runs, forms).text(),
         found.passages,
       )
     }
@@ -94,14 +106,20 @@ spec fn is_arrival_of(
     and if arrival is :changed { order.is_changed_between(first, last, name) }
 }
 
-pub fn follow(names: [Sample], order: Order, input: [u8], runs: [StageRun]) -> Trace {
-  claim is_trace_of(result, names, order, input, runs)
+pub fn follow(
+  names: [Sample],
+  order: Order,
+  input: [u8],
+  runs: [StageRun],
+  forms: Forms = Forms {},
+) -> Trace {
+  claim is_trace_of(result, names, order, input, runs, forms)
 
   var entering = Pipe.of(input), passages = List<Passage>()
   for index, stage in runs {
-    invariant entering.bytes == pipe(index, input, runs) and passages.size == index
+    invariant entering.source() == pipe(index, input, runs, forms) and passages.size == index
 
-    var leaving = Pipe.new(stage.output)
+    var leaving = Pipe.new(stage.output, forms.of(index + 1))
     leaving.learn_gaps(names)
     passages.push(passage(names, order, entering, leaving))
     entering = leaving
@@ -132,8 +150,7 @@ fn arrival_of(name: Sample, order: Order, first: Pipe, last: Pipe, passages: [Pa
 }
 
 fn passage(names: [Sample], order: Order, input: Pipe, output: Pipe) -> Passage {
-  spec recording = Recording { bytes: output.bytes, is_complete: output.is_complete }
-  claim is_judged_from(result, names, order, input.bytes, recording)
+  claim is_judged_from(result, names, order, input.source(), output.source())
 
   moves = names.map(name => (order.condition(input, name), order.condition(output, name)))
   findings = names.filter_map(name => order.find_change(input, output, name))

@@ -2,7 +2,8 @@
 import ./additions
 import ./blame { Finding, pushes_marks }
 import ./chain { Ending, StageRun }
-import ./pipes { Pipe, copies_in, is_intact_in, tags_in }
+import ./forms { Form }
+import ./pipes { Pipe, copies_in, is_intact_in, source_of, tags_in, text_of }
 import ./reading { Source }
 import ./samples { Sample }
 import ./supply { Batch }
@@ -41,26 +42,33 @@ pub spec fn lacks_records(output: [u8], rehearsed: [u8], sample: Sample) -> Bool
     or tags_in(output) < tags_in(rehearsed)
 }
 
-// What a run has to show for a trial to be true. `rehearsed` is the stage's output for stand-ins.
-pub spec fn is_shown_by(trial: Trial, input: [u8], run: StageRun, rehearsed: [u8]) -> Bool {
+// What a run has to show for a trial to be true. `form` is that of the stage's output, and
+// `rehearsed` is what that read as for stand-ins.
+pub spec fn is_shown_by(
+  trial: Trial,
+  input: Source,
+  run: StageRun,
+  form: Form,
+  rehearsed: [u8],
+) -> Bool {
   opaque
 
   sample = trial.sample
-  output = run.output.bytes
-  is_intact_in(input, sample) and match trial.outcome {
+  output = text_of(run.output, form)
+  is_intact_in(input.text(), sample) and match trial.outcome {
     :unharmed => is_intact_in(output, sample)
-    :damaged(finding) => finding.sample == sample
-      and blame.is_shown_by(
-        finding,
-        Source { form: :utf_8, bytes: input },
-        pipes.source_of(run.output, :utf_8),
-      )
+    :damaged(finding) =>
+      finding.sample == sample and blame.is_shown_by(finding, input, source_of(run.output, form))
     :stops(ending, _) => ending == run.ending and lacks_records(output, rehearsed, sample)
     :loses_records => lacks_records(output, rehearsed, sample)
     :fails_afterward(ending, _) =>
       ending == run.ending and ending is not :exited(0) and is_intact_in(output, sample)
     :untested(_) => false
   }
+}
+
+pub spec fn Baseline.is_shown(self, trial: Trial, input: Pipe, run: StageRun) -> Bool {
+  is_shown_by(trial, input.source(), run, @output.form, @output.bytes)
 }
 
 pub spec fn has_trial(trials: [Trial], sample: Sample) -> Bool {
@@ -76,16 +84,17 @@ pub spec fn are_intact_in(bytes: [u8], group: [Sample]) -> Bool {
 }
 
 // The stage succeeded, and wrote each sample intact and as often as its stand-in.
-pub spec fn is_sound(run: StageRun, rehearsed: [u8], group: [Sample]) -> Bool {
+pub spec fn is_sound(run: StageRun, form: Form, rehearsed: [u8], group: [Sample]) -> Bool {
+  output = text_of(run.output, form)
   run.ending is :exited(0)
-    and are_intact_in(run.output.bytes, group)
-    and every sample in group { not lacks_records(run.output.bytes, rehearsed, sample) }
+    and are_intact_in(output, group)
+    and every sample in group { not lacks_records(output, rehearsed, sample) }
 }
 
 pub fn Baseline.judge(self, batch: Batch, run: StageRun) -> Judgment {
   // Whatever is said of a sample, it went in intact and this run shows it.
   claim every trial in result.trials {
-    trial.outcome is :untested(_) or is_shown_by(trial, batch.records.bytes, run, @output.bytes)
+    trial.outcome is :untested(_) or @is_shown(trial, batch.records, run)
   }
 
   // No sample is passed over.
@@ -97,11 +106,11 @@ pub fn Baseline.judge(self, batch: Batch, run: StageRun) -> Judgment {
   claim if result.has_lost_records {
     every trial in result.trials { trial.outcome is not :unharmed }
   } else {
-    are_intact_in(run.output.bytes, result.suspects)
+    are_intact_in(text_of(run.output, @output.form), result.suspects)
   }
 
   // A sound run is charged with nothing.
-  claim if is_sound(run, @output.bytes, batch.samples) {
+  claim if is_sound(run, @output.form, @output.bytes, batch.samples) {
     result.suspects.is_empty() and every trial in result.trials { not trial.outcome.is_harm() }
   }
 
@@ -127,7 +136,7 @@ pub fn Baseline.judge(self, batch: Batch, run: StageRun) -> Judgment {
     return Judgment { trials: untested, suspects: [], has_lost_records: false }
   }
 
-  output = Pipe.new(run.output)
+  output = Pipe.new(run.output, @output.form)
   is_alone = batch.samples.size == 1
   if run.ending is :timed_out or not @lost_records(testable, input, output) {
     (trials, suspects) = @judge_each(testable, input, output, run, is_alone)
@@ -155,9 +164,10 @@ fn Baseline.judge_each(
   run: StageRun,
   is_alone: Bool,
 ) -> (List<Trial>, List<Sample>) {
-  proved require output.bytes == run.output.bytes and are_intact_in(input.bytes, group)
+  proved require output.source() == source_of(run.output, @output.form)
+    and are_intact_in(input.bytes, group)
   claim every trial in result.0 {
-    trial.outcome is :untested(_) or is_shown_by(trial, input.bytes, run, @output.bytes)
+    trial.outcome is :untested(_) or @is_shown(trial, input, run)
   }
 
   claim every sample in group { has_trial(result.0, sample) or result.1.has(sample) }
@@ -244,10 +254,11 @@ fn Baseline.cause_of_loss(
   output: Pipe,
   run: StageRun,
 ) -> Outcome {
-  proved require output.bytes == run.output.bytes and is_intact_in(input.bytes, sample)
+  proved require output.source() == source_of(run.output, @output.form)
+    and is_intact_in(input.bytes, sample)
   proved require lacks_records(output.bytes, @output.bytes, sample)
   claim result.is_harm()
-  claim is_shown_by(Trial { sample, outcome: result }, input.bytes, run, @output.bytes)
+  claim @is_shown(Trial { sample, outcome: result }, input, run)
 
   if run.ending != @ending { return :stops(run.ending, run.errors) }
   if blame.find(input, output, sample) is some(finding) {

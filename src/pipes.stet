@@ -45,6 +45,8 @@ pub spec fn source_of(recording: Recording, form: Form) -> Source {
   Source { form, bytes: recording.bytes, is_complete: recording.is_complete }
 }
 
+pub spec fn text_of(recording: Recording, form: Form) -> [u8] { source_of(recording, form).text() }
+
 pub fn Pipe.new(take recording: Recording, form: Form = :utf_8) -> Pipe {
   claim result.source() == source_of(old recording, form)
 

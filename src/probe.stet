@@ -1,7 +1,9 @@
 // Tries each stage alone with clean text.
 import ./baseline { Baseline, Trial, are_intact_in, are_unharmed, has_trial, is_shown_by, is_sound }
 import ./chain { StageRun }
-import ./pipes { Pipe }
+import ./forms { Form, Forms }
+import ./pipes { Pipe, text_of }
+import ./reading { Source }
 import ./records { Layout }
 import ./samples { Sample }
 import ./supply { Batch, Runs, Supply, run_once, was_run }
@@ -17,32 +19,52 @@ pub data Probe { trials: List<Trial>, runs: Runs }
 pub fn Probe.found_harm(self) -> Bool { @trials.any(trial => trial.outcome.is_harm()) }
 
 // Unless the sample wasn't tested, a real run of this stage shows what the trial says.
-pub spec fn was_seen(trial: Trial, stage: Int, rehearsed: [u8]) -> Bool {
-  trial.outcome is :untested(_) or any run_once(index, input, _) returned got {
-    index == stage and is_shown_by(trial, input, got, rehearsed)
+pub spec fn was_seen(trial: Trial, stage: Int, forms: Forms, rehearsed: [u8]) -> Bool {
+  trial.outcome is :untested(_) or any run_once(index, bytes, _) returned got {
+    index == stage
+      and is_shown_by(
+        trial,
+        Source { form: forms.of(stage), bytes },
+        got,
+        forms.of(stage + 1),
+        rehearsed,
+      )
   }
 }
 
-pub spec fn is_from_real_runs(found: Probe, stage: Int) -> Bool {
+pub spec fn is_from_real_runs(found: Probe, stage: Int, forms: Forms) -> Bool {
   rehearsal = found.runs.rehearsal
+  rehearsed = text_of(rehearsal.output, forms.of(stage + 1))
   (any run_once(index, _, _) returned got { index == stage and got == rehearsal })
-    and every trial in found.trials { was_seen(trial, stage, rehearsal.output.bytes) }
+    and every trial in found.trials { was_seen(trial, stage, forms, rehearsed) }
 }
 
 // The trials clear the samples only if the run wrote them all intact, and charge it with no harm if
 // it was sound.
-pub spec fn agree_with(trials: [Trial], whole: StageRun, rehearsed: [u8], group: [Sample]) -> Bool {
-  (if are_unharmed(trials) { are_intact_in(whole.output.bytes, group) })
-    and if is_sound(whole, rehearsed, group) {
+pub spec fn agree_with(
+  trials: [Trial],
+  whole: StageRun,
+  form: Form,
+  rehearsed: [u8],
+  group: [Sample],
+) -> Bool {
+  (if are_unharmed(trials) { are_intact_in(text_of(whole.output, form), group) })
+    and if is_sound(whole, form, rehearsed, group) {
       every trial in trials { not trial.outcome.is_harm() }
     }
 }
 
 // The stage was run on just these records, and its probe agrees with that run.
-pub spec fn is_probed_with(input: [u8], found: Probe, stage: Int, all: [Sample]) -> Bool {
+pub spec fn is_probed_with(
+  input: [u8],
+  found: Probe,
+  stage: Int,
+  form: Form,
+  all: [Sample],
+) -> Bool {
   found.runs.of_batches is [whole]
     and was_run(stage, input, whole)
-    and agree_with(found.trials, whole, found.runs.rehearsal.output.bytes, all)
+    and agree_with(found.trials, whole, form, text_of(found.runs.rehearsal.output, form), all)
 }
 
 // What the stage before this one wrote when it was probed, or `first` if there's none.
@@ -61,6 +83,7 @@ pub fn probe_stages<E>(
   stage_count: Size,
   run: fn(Size, [u8]) -> StageRun fails E,
   tell: fn(Size, Probe) fails E,
+  forms: Forms = Forms {},
 ) -> List<Probe> {
   // Every stage gets a probe, and every sample a trial in it.
   claim if succeeds { result.size == stage_count }
@@ -71,7 +94,7 @@ pub fn probe_stages<E>(
   }
 
   claim if succeeds {
-    every stage, found in result { is_from_real_runs(found, stage) }
+    every stage, found in result { is_from_real_runs(found, stage, forms) }
   }
 
   // Until a stage fails to pass some sample, each is probed with just what the one before it wrote.
@@ -79,14 +102,14 @@ pub fn probe_stages<E>(
   claim if succeeds {
     every stage, found in result {
       if every earlier in 0..stage { are_unharmed(result[earlier].trials) } {
-        is_probed_with(written_before(stage, result, first), found, stage, all)
+        is_probed_with(written_before(stage, result, first), found, stage, forms.of(stage + 1), all)
       }
     }
   }
 
-  var source = Supply.new(layout, all), probes = List<Probe>()
+  var source = Supply.new(layout, all, forms), probes = List<Probe>()
   for stage in 0..stage_count {
-    invariant probes.size == stage and source.all == all
+    invariant probes.size == stage and source.all == all and source.forms == forms
     invariant stage == stage_count or source.stage() == stage
 
     invariant if stage < stage_count and every found in probes { are_unharmed(found.trials) } {
@@ -103,10 +126,11 @@ pub fn probe_stages<E>(
   probes
 }
 
-spec fn is_shown_by_one_of(trial: Trial, batches: [Batch], runs: Runs) -> Bool {
+spec fn is_shown_by_one_of(trial: Trial, batches: [Batch], runs: Runs, form: Form) -> Bool {
+  rehearsed = text_of(runs.rehearsal.output, form)
   any index, got in runs.of_batches {
     index < batches.size
-      and is_shown_by(trial, batches[index].records.bytes, got, runs.rehearsal.output.bytes)
+      and is_shown_by(trial, batches[index].records.source(), got, form, rehearsed)
   }
 }
 
@@ -116,6 +140,8 @@ fn judge_stage<E>(
   runs: Runs,
   run: fn(Size, [u8]) -> StageRun fails E,
 ) -> (Probe, Set<TagNumber>) {
+  spec form = source.output_form()
+  spec rehearsed = text_of(runs.rehearsal.output, form)
   proved require runs.of_batches.size == source.batches.size
   claim if succeeds { result.0.runs == runs }
   claim if succeeds {
@@ -124,19 +150,19 @@ fn judge_stage<E>(
 
   claim if succeeds {
     every trial in result.0.trials {
-      was_seen(trial, source.stage(), runs.rehearsal.output.bytes)
-        or is_shown_by_one_of(trial, source.batches, runs)
+      was_seen(trial, source.stage(), source.forms, rehearsed)
+        or is_shown_by_one_of(trial, source.batches, runs, form)
     }
   }
 
   claim if succeeds and are_unharmed(result.0.trials) { result.1.is_empty() }
   claim if succeeds and source.batches is [batch] {
-    agree_with(result.0.trials, runs.of_batches[0], runs.rehearsal.output.bytes, batch.samples)
+    agree_with(result.0.trials, runs.of_batches[0], form, rehearsed, batch.samples)
   }
 
   expected = Baseline {
     input: source.rehearsed,
-    output: Pipe.new(runs.rehearsal.output),
+    output: Pipe.new(runs.rehearsal.output, source.output_form()),
     ending: runs.rehearsal.ending,
   }
 
@@ -147,18 +173,18 @@ fn judge_stage<E>(
     }
 
     invariant every trial in trials {
-      was_seen(trial, source.stage(), runs.rehearsal.output.bytes)
-        or is_shown_by_one_of(trial, source.batches, runs)
+      was_seen(trial, source.stage(), source.forms, rehearsed)
+        or is_shown_by_one_of(trial, source.batches, runs, form)
     }
 
     invariant if are_unharmed(trials) { blocked.is_empty() }
     invariant index > 0 or trials.is_empty()
     invariant if index == 1 {
-      agree_with(trials, runs.of_batches[0], runs.rehearsal.output.bytes, source.batches[0].samples)
+      agree_with(trials, runs.of_batches[0], form, rehearsed, source.batches[0].samples)
     }
 
     found = judge_batch(batch, runs.of_batches[index], expected, source, run)
-    output = Pipe.new(runs.of_batches[index].output)
+    output = Pipe.new(runs.of_batches[index].output, source.output_form())
     for trial in found {
       invariant if are_unharmed(trials) and are_unharmed(found) { blocked.is_empty() }
 
@@ -183,19 +209,20 @@ fn judge_batch<E>(
   source: Supply,
   run: fn(Size, [u8]) -> StageRun fails E,
 ) -> List<Trial> {
+  proved require expected.output.form == source.output_form()
   claim if succeeds {
     every sample in batch.samples { has_trial(result, sample) }
   }
 
   claim if succeeds {
     every trial in result {
-      was_seen(trial, source.stage(), expected.output.bytes)
-        or is_shown_by(trial, batch.records.bytes, whole, expected.output.bytes)
+      was_seen(trial, source.stage(), source.forms, expected.output.bytes)
+        or expected.is_shown(trial, batch.records, whole)
     }
   }
 
   claim if succeeds {
-    agree_with(result, whole, expected.output.bytes, batch.samples)
+    agree_with(result, whole, expected.output.form, expected.output.bytes, batch.samples)
   }
 
   first = expected.judge(batch, whole)
@@ -217,25 +244,31 @@ fn retry<E>(
   source: Supply,
   run: fn(Size, [u8]) -> StageRun fails E,
 ) -> List<Trial> {
+  proved require expected.output.form == source.output_form()
   claim if succeeds {
     every sample in suspects { has_trial(result, sample) }
   }
 
   claim if succeeds {
-    every trial in result { was_seen(trial, source.stage(), expected.output.bytes) }
+    every trial in result {
+      was_seen(trial, source.stage(), source.forms, expected.output.bytes)
+    }
   }
 
   claim if succeeds and suspects.is_empty() { result.is_empty() }
 
   var trials = List<Trial>(), pending = split(suspects)
   while pending.pop() is some(part) {
-    invariant every trial in trials { was_seen(trial, source.stage(), expected.output.bytes) }
+    invariant every trial in trials {
+      was_seen(trial, source.stage(), source.forms, expected.output.bytes)
+    }
+
     invariant every sample in suspects {
       has_trial(trials, sample) or any group in pending { group.has(sample) }
     }
 
     batch = source.batch_of(part, run)
-    judgment = expected.judge(batch, run_once(source.stage(), batch.records.bytes, run))
+    judgment = expected.judge(batch, run_once(source.stage(), batch.records.own_bytes(), run))
     trials.append(judgment.trials)
     pending.append(split(judgment.suspects))
   }

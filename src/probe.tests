@@ -1,5 +1,8 @@
 import ./baseline { Outcome }
 import ./chain { Ending }
+import ./forms { Span }
+import ./reading
+import ./spellings { Spelling }
 import ./tap { Recording }
 
 const some_samples: List<Sample> = [
@@ -311,4 +314,72 @@ test "each stage is charged with its own faults alone, whatever the columns" (
       }
     }
   }
+}
+
+fn forms_of(all: [Spelling]) -> Forms {
+  Forms {
+    spans: List.filled_by(all.size, at => Span { first: at + 1, last: at + 1, form: all[at].form }),
+  }
+}
+
+test "each stage is charged with its own faults alone, whatever the forms" (
+  spellings: [Spelling; 5],
+  faults: [Fault],
+) {
+  forms = forms_of(spellings)
+  probes = probe_stages(
+    column_samples,
+    Layout { header: none, record: `{id},{name},R&D\7` },
+    Role.all.size,
+    (stage, input) => {
+      text = reading.read(forms.of(stage), input)
+      plan = plan_of(Role.all[stage], faults)
+      run = run_lines(text, column_samples, plan, line => line.utf8_lossy())
+      StageRun {
+        ..wrote(spellings[stage].write(run.output.bytes.utf8_lossy())),
+        ending: run.ending,
+      }
+    },
+    (_, _) => {},
+    forms,
+  )
+
+  for stage, role in Role.all {
+    expect probes[stage].trials.map(trial => word_for(trial.outcome))
+      == plan_of(role, faults).map(reaction => "{reaction.outcome}")
+  }
+}
+
+test "a harmed text is put back in the pipe's form, and the rest is just what the stage wrote" {
+  spelling = each(Spelling.all)
+  layout = Layout { header: none, record: `{name},é` }
+  var inputs = List<List<u8>>()
+  _ = probe_stages(
+    column_samples,
+    layout,
+    2,
+    (stage, input) => {
+      if stage == 0 {
+        return wrote(spelling.write(input.utf8_lossy().replace("ᒥ", "?")))
+      }
+
+      inputs.push(input)
+      wrote(input)
+    },
+    (_, _) => {},
+    forms_of([spelling, spelling]),
+  )
+
+  put_back = match spelling.form {
+    :html => copy "&#5285;-&#5333;".bytes
+    :json => copy `\u14a5-\u14d5`.bytes
+    :utf_8 | :utf_16le | :utf_16be => spelling.write("ᒥ-ᓕ")
+  }
+
+  expect inputs.any(input => input.contains(concat([
+    spelling.write("ZQ0003"),
+    put_back,
+    spelling.write("QZ,é\n"),
+  ])))
+  expect inputs.any(input => input.starts_with(spelling.write("ZQ0001ᐊQZ,é\nZQ0001ᐊ,é\n")))
 }

@@ -4,7 +4,8 @@
 // on the text, as when a column is padded to some number of characters. So the real text goes
 // through the earlier stages. Only where one of them would harm it does it go as an ASCII stand-in.
 import ./chain { StageRun }
-import ./pipes { Pipe, holds, is_intact_in }
+import ./forms { Form, Forms }
+import ./pipes { Pipe, holds, is_intact_in, text_of }
 import ./records { Layout }
 import ./samples { Sample }
 import ./tags { TagNumber }
@@ -20,6 +21,7 @@ pub data Runs { rehearsal: StageRun, of_batches: List<StageRun> }
 pub type Supply {
   layout: Layout,
   pub readonly all: List<Sample>,
+  pub readonly forms: Forms,
   // For each earlier stage, the samples that go through it as stand-ins.
   masks: List<Set<TagNumber>>,
   // Whether the earlier stages were seen to write just what they do for stand-ins, with the text in
@@ -52,20 +54,21 @@ pub spec fn Supply.is_just(self, bytes: [u8]) -> Bool {
   @has_masked_nothing()
     and @batches is [batch]
     and batch.samples == @all
-    and batch.records.bytes == bytes
+    and batch.records.source().bytes == bytes
 }
 
 spec fn Supply.has_masked_nothing(self) -> Bool {
   every mask in @masks { mask.is_empty() }
 }
 
-pub fn Supply.new(layout: Layout, all: [Sample]) -> Supply {
-  claim result.stage() == 0 and result.all == all
+pub fn Supply.new(layout: Layout, all: [Sample], forms: Forms) -> Supply {
+  claim result.stage() == 0 and result.all == all and result.forms == forms
   claim result.is_just(layout.render(all))
 
   Supply {
     layout,
     all,
+    forms,
     masks: [],
     can_fill_in: true,
     rehearsed: Pipe.of(layout.render(all.map(sample => stand_in(sample)))),
@@ -76,33 +79,35 @@ pub fn Supply.new(layout: Layout, all: [Sample]) -> Supply {
 // The index of the stage that this is the input of.
 pub fn Supply.stage(self) -> Size { @masks.size }
 
+pub fn Supply.output_form(self) -> Form { @forms.of(@stage() + 1) }
+
 pub fn Supply.run_stage<E>(edit self, run: fn(Size, [u8]) -> StageRun fails E) -> Runs {
-  claim @stage() == old @stage() and @all == old @all
+  claim @stage() == old @stage() and @all == old @all and @forms == old @forms
   claim if (old self).has_masked_nothing() { @has_masked_nothing() and @batches == old @batches }
   claim if succeeds {
     result.of_batches.size == @batches.size
-      and was_run(@stage(), @rehearsed.bytes, result.rehearsal)
+      and was_run(@stage(), @rehearsed.source().bytes, result.rehearsal)
       and every index, batch in @batches {
-        was_run(@stage(), batch.records.bytes, result.of_batches[index])
+        was_run(@stage(), batch.records.source().bytes, result.of_batches[index])
       }
   }
 
   runs = Runs {
-    rehearsal: run_once(@stage(), @rehearsed.bytes, run),
-    of_batches: @batches.map(batch => run_once(@stage(), batch.records.bytes, run)),
+    rehearsal: run_once(@stage(), @rehearsed.own_bytes(), run),
+    of_batches: @batches.map(batch => run_once(@stage(), batch.records.own_bytes(), run)),
   }
 
-  if not @can_fill_in or not is_misleading(runs.rehearsal, runs.of_batches[0], @all) { return runs }
+  if not @can_fill_in or not @is_misleading(runs.rehearsal, runs.of_batches[0]) { return runs }
   @stop_filling_in(run)
   @run_stage(run)
 }
 
 // A stage that counts characters may find a stand-in too long, where the text itself fits.
-fn is_misleading(rehearsal: StageRun, real: StageRun, all: [Sample]) -> Bool {
-  expected = Pipe.new(rehearsal.output).tag_count()
-  output = Pipe.new(real.output)
+fn Supply.is_misleading(self, rehearsal: StageRun, real: StageRun) -> Bool {
+  expected = Pipe.new(rehearsal.output, @output_form()).tag_count()
+  output = Pipe.new(real.output, @output_form())
   output.tag_count() > expected
-    or (output.tag_count() < expected and all.all(sample => output.condition(sample) is :intact))
+    or (output.tag_count() < expected and @all.all(sample => output.condition(sample) is :intact))
 }
 
 // Moves on to the next stage. `runs` are from the one that was just probed, and `blocked` has the
@@ -113,36 +118,42 @@ pub fn Supply.advance<E>(
   blocked: Set<TagNumber>,
   run: fn(Size, [u8]) -> StageRun fails E,
 ) {
-  claim if succeeds { @stage() == old @stage() + 1 and @all == old @all }
+  claim if succeeds {
+    @stage() == old @stage() + 1 and @all == old @all and @forms == old @forms
+  }
 
   // If the stage passed every sample, the next one gets just what it wrote.
   claim if succeeds
       and old @batches is [batch]
-      and (old self).is_just(batch.records.bytes)
+      and (old self).is_just(batch.records.source().bytes)
       and blocked.is_empty()
       and runs.of_batches is [whole]
-      and every sample in @all { is_intact_in(whole.output.bytes, sample) } {
+      and every sample in @all {
+        is_intact_in(text_of(whole.output, old @output_form()), sample)
+      } {
     @is_just(whole.output.bytes)
   }
 
+  form = @output_form()
+  rehearsed = Pipe.of(runs.rehearsal.output.bytes, form)
   var batches = List<Batch>()
   if blocked.is_empty() {
     for index, batch in @batches {
       invariant batches.size == index
       invariant every done in 0..index { batches[done].samples == @batches[done].samples }
       invariant every done in 0..index {
-        written = runs.of_batches[done].output.bytes
-        if every sample in @batches[done].samples { is_intact_in(written, sample) } {
-          batches[done].records.bytes == written
+        written = runs.of_batches[done].output
+        if every sample in @batches[done].samples { is_intact_in(text_of(written, form), sample) } {
+          batches[done].records.source().bytes == written.bytes
         }
       }
 
-      batches.push(filled_in(Pipe.of(runs.of_batches[index].output.bytes), batch.samples))
+      batches.push(filled_in(Pipe.new(runs.of_batches[index].output, form), batch.samples))
     }
   } else {
     // A stage that changes even ASCII records may read their columns, so those have to be laid out
     // for the stand-ins.
-    if runs.rehearsal.output.bytes != @rehearsed.bytes {
+    if rehearsed.bytes != @rehearsed.bytes {
       for edit mask in @masks { mask.add_all(blocked) }
     }
 
@@ -152,27 +163,28 @@ pub fn Supply.advance<E>(
       invariant every done in 0..index { batches[done].samples == groups[done] }
 
       input = masked(@batch_of(group, run), blocked)
-      output = if input == @rehearsed.bytes {
+      output = if input == @rehearsed.own_bytes() {
         copy runs.rehearsal.output.bytes
       } else {
         run_once(@stage(), input, run).output.bytes
       }
 
-      batches.push(filled_in(Pipe.of(output), group))
+      batches.push(filled_in(Pipe.of(output, form), group))
     }
   }
 
   @masks.push(blocked)
   @batches = batches
-  @rehearsed = Pipe.of(runs.rehearsal.output.bytes)
-  if @can_fill_in and @batches[0].records.bytes != filled_in(@rehearsed, @all).records.bytes {
+  @rehearsed = rehearsed
+  if @can_fill_in
+      and @batches[0].records.own_bytes() != filled_in(@rehearsed, @all).records.own_bytes() {
     @stop_filling_in(run)
   }
 }
 
 // From now on the stand-ins are short, since one of as many bytes could overflow a column.
 fn Supply.stop_filling_in<E>(edit self, run: fn(Size, [u8]) -> StageRun fails E) {
-  claim @stage() == old @stage() and @all == old @all
+  claim @stage() == old @stage() and @all == old @all and @forms == old @forms
   claim if (old self).has_masked_nothing() { @has_masked_nothing() and @batches == old @batches }
 
   @can_fill_in = false
@@ -216,13 +228,14 @@ pub fn Supply.batch_of<E>(self, group: [Sample], run: fn(Size, [u8]) -> StageRun
     @all.map(sample => if numbers.has(sample.number) { sample } else { short_stand_in(sample) })
   var batch = Batch { samples: group, records: Pipe.of(@layout.render(texts)) }
   for stage, mask in @masks {
-    batch = filled_in(Pipe.of(run_once(stage, masked(batch, mask), run).output.bytes), group)
+    output = Pipe.of(run_once(stage, masked(batch, mask), run).output.bytes, @forms.of(stage + 1))
+    batch = filled_in(output, group)
   }
 
   batch
 }
 
-// It has as many bytes as the text, so that either can be written over the other.
+// It has as many bytes as the text in UTF-8, so that either can be written over the other.
 fn stand_in(sample: Sample) -> Sample { Sample { ..sample, text: "X".repeat(sample.text.size) } }
 
 // It fits wherever the text does, whether a column counts bytes or characters.
@@ -249,11 +262,16 @@ fn masked(batch: Batch, mask: Set<TagNumber>) -> List<u8> {
 fn filled_in(records: Pipe, group: [Sample]) -> Batch {
   claim result.samples == group
   claim if every sample in group { is_intact_in(records.bytes, sample) } {
-    result.records.bytes == records.bytes
+    result.records.source().bytes == records.source().bytes
   }
 
   fitting = group.filter(sample => has_room_for(records, sample))
-  filled = if fitting.is_empty() { records } else { Pipe.of(overwrite(records, fitting)) }
+  filled = if fitting.is_empty() and records.is_complete {
+    records
+  } else {
+    Pipe.of(overwrite(records, fitting), records.form)
+  }
+
   Batch { samples: group, records: filled }
 }
 
@@ -265,17 +283,28 @@ fn has_room_for(records: Pipe, sample: Sample) -> Bool {
   })
 }
 
+// Returns the pipe's own bytes, with each text written in its form over as much as that reads as.
+// All else keeps its spelling.
 fn overwrite(records: Pipe, group: [Sample]) -> List<u8> {
   spec is_all_there = every sample in group { is_intact_in(records.bytes, sample) }
-  claim if is_all_there { result == records.bytes }
+  claim if is_all_there { result == records.source().bytes }
 
-  var bytes = copy records.bytes
-  for sample in group {
+  var places = List<(Size, Size)>()
+  for index, sample in group {
     for at in records.copies(sample.number) {
       prove if is_all_there { holds(records.bytes, at, sample.text) }
-      for offset, byte in sample.text.bytes { bytes[at + offset] = byte }
+      if not records.bytes[at..].starts_with(sample.text) { places.push((at, index)) }
     }
   }
 
+  own = records.own_bytes()
+  var bytes = List<u8>(), done = 0
+  for (at, index) in places.sorted() {
+    bytes.extend(own[done..records.own_offset(at)])
+    bytes.extend(records.form.write(group[index].text))
+    done = records.own_offset(at + group[index].text.size)
+  }
+
+  bytes.extend(own[done..])
   bytes
 }

@@ -2,6 +2,8 @@
 import codec
 import io
 import tasks
+import ./reading
+import ./spellings { Spelling }
 
 pub fn main() -> u8 {
   [_, _, line] = Env.args() else panic("expected -c -- LINE")
@@ -59,6 +61,10 @@ fn run(line: Str) -> u8 {
       input = copy_input()
       if texts.split(',').all(text => input.contains(text)) { return io.report(1, "bad name") }
     }
+    ["respell", from, to] => {
+      text = reading.read(spelling(from).form, io.read_stdin())
+      io.write_stdout(spelling(to).write(text.utf8_lossy()))
+    }
     // Hides the tags, until it's run again.
     ["reverse"] => io.write_stdout(io.read_stdin().reversed())
     else => return io.report(127, "not found")
@@ -74,3 +80,5 @@ fn copy_input() -> List<u8> {
 }
 
 fn number(digits: Str) -> Int { digits.to_int() else panic("expected a number") }
+
+fn spelling(name: Str) -> Spelling { Spelling.from_name(name) else panic("expected a spelling") }

@@ -12,6 +12,30 @@ pub fn Form.is_utf_16(self) -> Bool { self is :utf_16le | :utf_16be }
 // The form of the pipes from `first` to `last`.
 pub data Span { first: Int, last: Int, form: Form } where 1 <= first <= last
 
+// A span is written as N=FORM or N-M=FORM.
+pub Span is FromText {
+  misfit = "must be N=FORM or N-M=FORM, with 1 <= N <= M and a FORM of html, json, utf-8, utf-16le or utf-16be"
+
+  fn read(text: Str) -> Span? {
+    (pipes, title) = text.cut('=')
+    (start, end) = pipes.cut('-')
+    first = try start.parse_digits(10)
+    last = try (end else start).parse_digits(10)
+    form = try Form.all.first_where(form => title == form.title)
+    if 1 <= first <= last { Span { first, last, form } } else { none }
+  }
+}
+
+pub Span is Shown {
+  fn text(self) -> Text { "{@first}-{@last}={@form.title}" }
+}
+
+pub fn are_apart(spans: [Span]) -> Bool {
+  spans.all(
+    span => spans.count(other => other.first <= span.last and span.first <= other.last) == 1
+  )
+}
+
 // The form of every pipe. Pipe 0 is the first stage's input, and pipe n is the output of stage n.
 pub data Forms { spans: List<Span> = [] }
 

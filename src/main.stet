@@ -5,7 +5,8 @@ import ./bad_bytes
 import ./baseline { are_intact_in }
 import ./chain { StageRun }
 import ./course { Course, Traced }
-import ./forms
+import ./forms { Form, Forms, Span, are_apart }
+import ./pipes { text_of }
 import ./probe { Probe }
 import ./records { Header, Layout, Template }
 import ./report { Report }
@@ -19,15 +20,19 @@ data Options {
   stages: Stages,  // the pipeline's commands in order, each as one shell line
   record: Template = `{id},{name},7,B`,  // one record, as the first stage reads it
   header: Header?,  // a line that goes before the records
+  form: List<Span>,  // how pipe N or pipes N-M are written: html, json, utf-16le or utf-16be
   all: Bool,  // show the bytes of every finding, and not one of each kind
   save: cli.File?,  // keep the bytes of each pipe in this folder
   timeout: Timeout?,  // kill any run of the commands that takes longer than this
 }
+  where form.all(span => span.last <= stages.size), "--form names a pipe past the last stage",
+    are_apart(form), "--form names a pipe twice"
 
 Options is cli.Cli {
   stages as "STAGE"
   record as "--record TEMPLATE"
   header as "--header LINE"
+  form as "--form N=FORM"
   save as "--save FOLDER"
   timeout as "--timeout DURATION"
 }
@@ -57,6 +62,8 @@ fn pipe_number(file_name: Str) -> Int? {
 
 fn Options.layout(self) -> Layout { Layout { header: @header, record: @record } }
 
+fn Options.forms(self) -> Forms { Forms { spans: @form } }
+
 fn Options.report(self) -> Report { Report { commands: @stages, shows_all: @all } }
 
 // `first_runs` are the first trace's, once it's been made.
@@ -77,14 +84,14 @@ fn trace_pipeline(options: Options, course: Course, first_runs: [StageRun]) -> T
         course.order,
         result.input,
         result.runs,
-        forms.Forms {},
+        options.forms(),
       )
   }
 
   names = course.names()
   input = options.layout().render(names, course.order)
   runs = chain.run(options.stages, input, options.timeout else forever)
-  found = trace.follow(names, course.order, input, runs)
+  found = trace.follow(names, course.order, input, runs, options.forms())
   bad = if course is :start { bad_bytes.find(input, runs, found.passages, first_runs) } else { [] }
   Traced { course, input, runs, trace: found, bad_bytes: bad }
 }
@@ -105,6 +112,7 @@ fn probe_stages(options: Options) -> List<Probe> {
     options.stages.size,
     (index, input) => chain.run_alone(options.stages[index], input, options.timeout else forever),
     (index, found) => io.write_stdout(options.report().describe_probe(found, index)),
+    options.forms(),
   )
 }
 
@@ -113,20 +121,22 @@ fn conclude(options: Options, outcome: Verdict, traced: Traced, probes: [Probe])
   outcome
 }
 
-spec fn was_seen_to_deliver(course: Course, stage_count: Int) -> Bool {
+spec fn was_seen_to_deliver(course: Course, stage_count: Int, last_form: Form) -> Bool {
   any trace_pipeline(_, taken, _) returned traced {
     taken == course
       and traced.runs.size == stage_count
       and traced.runs.all(stage => stage.ending is :exited(0))
       and traced.bad_bytes.is_empty()
       and traced.runs.last() is some(last)
-      and every name in course.names() { course.order.is_intact_in(last.output.bytes, name) }
+      and every name in course.names() {
+        course.order.is_intact_in(text_of(last.output, last_form), name)
+      }
   }
 }
 
-spec fn was_seen_to_pass(stage: Int, all: [Sample]) -> Bool {
+spec fn was_seen_to_pass(stage: Int, form: Form, all: [Sample]) -> Bool {
   any supply.run_once(index, _, _) returned got {
-    index == stage and got.ending is :exited(0) and are_intact_in(got.output.bytes, all)
+    index == stage and got.ending is :exited(0) and are_intact_in(text_of(got.output, form), all)
   }
 }
 
@@ -134,11 +144,15 @@ fn run(options: Options) -> Verdict {
   // A pipeline is clean only if it succeeded and delivered every name intact on every course, and
   // each stage alone wrote every syllabic and name intact and succeeded.
   claim if succeeds and result is :clean {
-    every course: Course { was_seen_to_deliver(course, options.stages.size) }
+    every course: Course {
+      was_seen_to_deliver(course, options.stages.size, options.forms().of(options.stages.size))
+    }
   }
 
   claim if succeeds and result is :clean {
-    every stage in 0..options.stages.size { was_seen_to_pass(stage, samples.for_probes()) }
+    every stage in 0..options.stages.size {
+      was_seen_to_pass(stage, options.forms().of(stage + 1), samples.for_probes())
+    }
   }
 
   first = trace_pipeline(options, :first, [])

@@ -3,6 +3,7 @@ import codec
 import server/scenarios { CommandResult, run_command, start_command }
 import ./fake_shell
 import ./show
+import ./spellings { Spelling }
 import ./tags
 
 fn with_tool(scene: fn()) {
@@ -340,6 +341,74 @@ test "anything but UTF-8 that's put before a name is reported, by its first bad 
       No damage was found, but not everything could be checked.
 
       """)
+  })
+}
+
+test "a pipeline that only respells text is clean, though reads divide its escapes and units"
+    with scenarios {
+  spelling = each(Spelling.all)
+  with_tool(() => {
+    there = "'respell unescaped {spelling.name}'"
+    back = "'respell {spelling.name} unescaped'"
+    expect conclusion("--form 1-2={spelling.form.title} {there} 'dribble 1001' {back}")
+      == "0 No damage: every name arrived intact, and no stage harms any syllabic.\n"
+  })
+}
+
+test "a finding shows each pipe's own bytes, and what they read as" with scenarios {
+  with_tool(() => {
+    stages = "'respell unescaped little_endian' 'respell little_endian decimal' 'replace 5130 63'"
+    expect traced(run_command("--form 1=utf-16le --form 2=json {stages}"), 2).contains(
+      """
+            before  "\\x0a\\x14\\xa5\\x14" (pipe 1, offset 16)
+                    0a 14 a5 14
+                    as utf-16le: "ᐊᒥ"
+            after   "&#5130;&#5285;" (pipe 2, offset 8)
+                    26 23 35 31 33 30 3b 26 23 35 32 38 35 3b
+                    as json: "&#5130;&#5285;"
+        """.trim_end()
+    )
+    expect probed(run_command("--form 1=utf-16le --form 2-3=html {stages}"), 3) == """
+        1 character and 10 names: replaced by ? or \u{fffd}
+          ᐊ U+140A
+          before  "&#5130;"
+                  26 23 35 31 33 30 3b
+                  as html: "ᐊ"
+          after   "&#63;"
+                  26 23 36 33 3b
+                  as html: "?"
+        725 characters and 5 names: unharmed
+      """
+  })
+}
+
+test "a wrong --form is refused before any stage runs" with scenarios {
+  with_tool(() => {
+    for value in [
+      "1=rtf",
+      "1=HTML",
+      "1=",
+      "1",
+      "html",
+      "=html",
+      "1=html=",
+      "+1=html",
+      "1-=html",
+      "1-2-2=html",
+      "0=utf-8",
+      "0-1=html",
+      "3=html",
+      "1-3=html",
+      "1-99999999999999999999=html",
+      "2-1=html",
+      "1=html --form 1=html",
+      "2=utf-8 --form 1-2=json",
+    ] {
+      result = run_command("--form {value} cat cat")
+      expect result.exit_code == 2 and result.stdout == "" and result.stderr.contains("--form")
+    }
+
+    expect run_command("--form 2-2=json --form 1=utf-8 cat cat").exit_code == 0
   })
 }
 

@@ -1,11 +1,12 @@
 // Words the results for a person.
 import system
 import ./baseline { Outcome }
-import ./blame { Finding }
+import ./blame { Excerpt, Finding }
 import ./chain { Ending, StageRun }
 import ./course { Traced }
 import ./damage
 import ./probe { Probe }
+import ./reading
 import ./samples { Sample }
 import ./show
 import ./tags
@@ -175,14 +176,17 @@ fn describe_group(group: [Sample], description: Str) -> Text {
 fn describe_finding(finding: Finding, pipe: Size?) -> Text {
   Finding { before, after, context, .. } = finding
   is_cut = finding.damage.kinds.any(kind => kind is :cut_inside | :cut_short)
-  rest_of_line = context.first_items(context.find_or_end('\n') + 1)
-  shows_end = tags.has_end_mark_at(context, 0) or tags.tag_at(context, 0) is not none
+  follows = reading.read(after.form, context)
+  rest_of_line = context[..reading.own_size(after.form, context, follows.find_or_end('\n') + 1)]
+  shows_end = tags.has_end_mark_at(follows, 0) or tags.tag_at(follows, 0) is not none
   next = if is_cut or not shows_end { " then {quoted(rest_of_line)}" } else { "" }
 
   "    before  {quoted(before.bytes)}{place(pipe, before.at)}\n"
     + hex_rows(before.bytes)
+    + reading_row(before)
     + "    after   {quoted(after.bytes)}{next}{place(pipe.map(number => number + 1), after.at)}\n"
     + hex_rows(after.bytes)
+    + reading_row(after)
 }
 
 fn place(pipe: Int?, at: Size) -> Text {
@@ -193,6 +197,12 @@ fn quoted(bytes: [u8]) -> Text { "\"{show.escaped(bytes)}\"" }
 
 fn hex_rows(bytes: [u8]) -> Text {
   bytes.chunks(bytes_per_row).map(row => "            {show.hex(row)}\n").join("")
+}
+
+fn reading_row(excerpt: Excerpt) -> Text {
+  Excerpt { form, bytes, .. } = excerpt
+  if form is :utf_8 { return "" }
+  "            as {form.title}: {quoted(reading.read(form, bytes))}\n"
 }
 
 // Says nothing of a stage that succeeded.

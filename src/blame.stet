@@ -109,14 +109,14 @@ pub fn find(input: Pipe, output: Pipe, sample: Sample) -> Finding? {
   }
 
   entered = input.copies(sample.number)
-  field = until_next_tag(output.bytes, at)
-  (diagnosis, size) = damage.diagnose(sample.text, field, clues(input, output, sample))
-  rest = output.own_bytes()[output.own_offset(at + size)..output.own_offset(at + field.size)]
+  field = Excerpt.of(output, at, at + until_next_tag(output.bytes, at).size)
+  (diagnosis, size) =
+    damage.diagnose(sample.text, field.bytes, clues(input, output, sample), field.form)
   Finding {
     sample,
     before: Excerpt.of(input, entered[0], entered[0] + sample.text.size),
-    after: Excerpt.of(output, at, at + size),
-    context: rest.first_items(context_bytes),
+    after: Excerpt { ..field, bytes: field.bytes[..size] },
+    context: field.bytes[size..].first_items(context_bytes),
     damage: diagnosis,
   }
 }

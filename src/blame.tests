@@ -68,3 +68,9 @@ test "text that's respelled is shown in full, and not taken for lost, with or wi
   found = find(Pipe.of(input), Pipe.of(output), name) else panic("the name has changed")
   expect found.after.bytes == respelled.bytes and found.damage.kinds == [:unrecognized]
 }
+
+test "a tag that ends in half of a stray surrogate is shown with it" {
+  own = concat([Form.utf_16le.write("ZQ000"), ['1', 0xd8], Form.utf_16le.write("ᐊᒥ")])
+  found = find(Pipe.of("ZQ0001ᐊᒥ"), Pipe.of(own, :utf_16le), ami) else panic("the name has changed")
+  expect found.after == Excerpt { at: 10, bytes: own[10..], form: :utf_16le }
+}

@@ -1,6 +1,8 @@
 // Tells what kind of damage turned a text into the bytes that came out. It applies each known fault
 // to the text, and sees which one gives those bytes.
 import ./encodings { Encoding }
+import ./forms { Form }
+import ./reading
 import ./tags
 
 pub table Kind | description: Str {
@@ -118,24 +120,36 @@ pub data Clues {
 
 fn Clues.ends_field(self, byte: u8) -> Bool { byte is '\r' | '\n' or @separators.has(byte) }
 
-// `field` is what follows the tag, up to the next one. Returns the damage, and how much of `field`
-// the text became.
-pub fn diagnose(text: Str, field: [u8], clues: Clues) -> (Damage, Size) {
-  if field.starts_with(text) {
-    size = tags.find_end_mark(field) else panic("only its end mark shows that a whole text changed")
-    return (diagnose_whole(text, field[..size]), size)
-  }
-
-  if tags.find_end_mark(field) is some(size) and not is_wrapped(text, field[..size]) {
-    return (diagnose_whole(text, field[..size]), size)
-  }
-
-  diagnose_start(text, field, clues)
+// Whether a field ends where these own bytes of a pipe start.
+fn Clues.ends_field_before(self, own: [u8], form: Form) -> Bool {
+  if own.is_empty() { return true }
+  @ends_field(
+    if form.piece_at(own, 0) is :spelled(character, _) { "{character}"[0] } else { own[0] }
+  )
 }
 
-// A line break in the text cuts it, though the rest follows on the next line.
-fn is_wrapped(text: Str, field: [u8]) -> Bool {
-  field.filter(byte => byte is not '\r' | '\n') == text.bytes
+// `own` has the pipe's own bytes from the tag to the next one. Returns the damage, and how many of
+// them the text became.
+pub fn diagnose(text: Str, own: [u8], clues: Clues, form: Form = :utf_8) -> (Damage, Size) {
+  field = reading.read(form, own)
+  if field.starts_with(text) {
+    size = tags.find_end_mark(field) else panic("only its end mark shows that a whole text changed")
+    return (diagnose_whole(text, field[..size]), reading.own_size(form, own, size))
+  }
+
+  if tags.find_end_mark(field) is some(size) {
+    end = reading.own_size(form, own, size)
+    if not is_wrapped(text, own[..end], form) { return (diagnose_whole(text, field[..size]), end) }
+  }
+
+  diagnose_start(text, own, clues, form)
+}
+
+// A line break in the text cuts it, though the rest follows on the next line. The break may be
+// inside an escape, or be written as one.
+fn is_wrapped(text: Str, own: [u8], form: Form) -> Bool {
+  joined = own.replace(form.write("\r"), "").replace(form.write("\n"), "")
+  reading.read(form, joined).filter(byte => byte is not '\r' | '\n') == text.bytes
 }
 
 // All of `field` came from the text, and it's all that did.
@@ -156,13 +170,19 @@ fn is_subsequence(part: [u8], whole: [u8]) -> Bool {
   matched == part.size
 }
 
-// What's left of the text is at the start of `field`, and no mark shows where it ends.
-fn diagnose_start(text: Str, field: [u8], clues: Clues) -> (Damage, Size) {
+// What's left of the text is at the start of `own`, and no mark shows where it ends.
+fn diagnose_start(text: Str, own: [u8], clues: Clues, form: Form) -> (Damage, Size) {
+  // Half of a unit mustn't pass for a hyphen or a question mark.
+  field = reading.read(form, if form.is_utf_16() { own[..own.size / 2 * 2] } else { own })
   fits = all_fits(text, field)
   size = fits.map(found => found.size).max() else panic("some faults are known")
   best = fits.filter(found => found.size == size)
   unmatched = best[0].unmatched
-  stump = stump_size(unmatched, field[size..])
+  end = reading.own_size(form, own, size)
+  stump = max(
+    if form.is_utf_16() { 0 } else { stump_size(unmatched, own[end..]) },
+    spelled_stump_size(unmatched, own[end..], clues, form),
+  )
 
   var damage = damage_of(best)
   if stump > 0 {
@@ -172,14 +192,14 @@ fn diagnose_start(text: Str, field: [u8], clues: Clues) -> (Damage, Size) {
     rest = field[size..]
     unknown = rest.find_where(byte => clues.ends_field(byte)) else rest.size
     if unknown > 0 and not clues.has_lost_mark {
-      return (Damage { kinds: [:unrecognized] }, size + unknown)
+      return (Damage { kinds: [:unrecognized] }, reading.own_size(form, own, size + unknown))
     }
 
     // Only the loss of the end mark tells a cut from dropping the last characters.
     damage.kinds.push_unique(if clues.had_end_mark { :cut_short } else { :dropped })
   }
 
-  (damage, size + stump)
+  (damage, end + stump)
 }
 
 // Returns how many bytes of the first character of `text` start `rest`, if they aren't a whole one.
@@ -188,6 +208,25 @@ fn stump_size(text: Str, rest: [u8]) -> Size {
   var size = 0
   while size < min(text.size, rest.size) and text[size] == rest[size] { size += 1 }
   size
+}
+
+// The same for an escape, a pair or a unit. The start of one may just as well be other text, or
+// make another character with what follows. So something has to show that the field was cut there.
+fn spelled_stump_size(text: Str, rest: [u8], clues: Clues, form: Form) -> Size {
+  longest = form.partial_size(text.chars.first() else return 0, rest)
+  if longest == 0 { return 0 }
+
+  is_at_end = clues.ends_field_before(rest, form)
+  if is_at_end and form.piece_at(rest, 0) is :spelled(_, _) { return 0 }
+  for size in reverse 1..=longest {
+    if clues.ends_field_before(rest[size..], form) { return size }
+  }
+
+  if clues.has_lost_mark and not is_at_end and not form.starts_with_escape(rest) {
+    longest
+  } else {
+    0
+  }
 }
 
 // Describes damage of the same kinds to several texts, which together may narrow down an encoding.

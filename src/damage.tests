@@ -1,4 +1,5 @@
 import ./samples
+import ./spellings { Spelling }
 
 const cut_off = Clues { had_end_mark: true, has_lost_mark: true, separators: [','] }
 const unmarked = Clues { had_end_mark: false, has_lost_mark: false, separators: [','] }
@@ -62,6 +63,71 @@ test "a cut at any byte of any name is told apart from a cut between characters"
         == (Damage { kinds: [kind] }, size)
     }
   }
+}
+
+test "so is a cut at any byte of its escapes, pairs or units" {
+  spelling = each(Spelling.all)
+  clues = each(cut_off, Clues { ..cut_off, has_lost_mark: false })
+  next = spelling.write(each(",7,B\n", "\r\n2,", ""))
+  for name in samples.names() {
+    var done = List<u8>()
+    for character in name.text.chars {
+      spelled = spelling.write("{character}")
+      for size in 0..spelled.size {
+        kind: Kind = if size == 0 { :cut_short } else { :cut_inside }
+        expect diagnose(name.text, concat([done, spelled[..size], next]), clues, spelling.form)
+          == (Damage { kinds: [kind] }, done.size + size)
+      }
+
+      done.extend(spelled)
+    }
+  }
+}
+
+// ᐊᒥ is &#5130;&#5285; in HTML, and has the units 140a and 14a5.
+fn of_spelled_ami(form: Form, has_lost_mark: Bool, own: [u8]) -> Text {
+  clues = Clues { had_end_mark: true, has_lost_mark, separators: [';', '"'] }
+  (found, size) = diagnose("ᐊᒥ", own, clues, form)
+  "{found.kinds.map(kind => kind.name).join("+")} {size}"
+}
+
+test of_spelled_ami {
+  :html, true, "&#63;?&#81;Z"                        => "replaced 6"
+  :html, true, "&#63;&#52"                           => "replaced+cut_inside 9"
+  :html, true, "&#5130&#5285QZ"                      => "unrecognized 12"
+  // What follows a cut needn't be a known separator, and may finish the escape.
+  :html, true, "&#5130;&#52</td>"                    => "cut_inside 11"
+  :html, true, "&#5130;&#52;7"                       => "cut_inside 11"
+  :json, true, `\u140a\u14"}`                        => "cut_inside 10"
+  :utf_16be, true, [0x14, 0x0a, 0x14, '\n', 0, '2']  => "cut_inside 3"
+  :utf_16le, true, [0x0a, 0x14, 0xa5, '|', 0, '7']   => "cut_inside 3"
+  // These only start as the next character would.
+  :html, true, "&#5130;&#8230;"                      => "cut_short 7"
+  :html, true, "&#5130;&hellip;"                     => "cut_short 7"
+  :html, false, "&#5130;&#5286;;7"                   => "unrecognized 14"
+  :json, true, `\u140a\n`                            => "cut_short 6"
+  :json, true, `\u140a\"`                            => "cut_short 6"
+  :json, false, `\u140a\x14a5"`                      => "unrecognized 12"
+  :utf_16le, true, [0x0a, 0]                         => "cut_short 0"
+  :utf_16be, false, [0x14, 0x0a, 0x14, 0xa6, 0, ';'] => "unrecognized 4"
+  // The rest is on the next line.
+  :html, false, "&#5130;&#52\r\n85;QZ"               => "cut_inside 11"
+  :json, false, "\\u140a\\\nu14a5QZ"                 => "cut_inside 7"
+  :json, false, `\u140a\n\u14a5QZ`                   => "cut_short 6"
+}
+
+test "whatever comes out in any form, it's given a kind" (
+  kept: u8,
+  rest: List<u8>,
+  clues: Clues,
+  spelling: Spelling,
+) {
+  text = "ᐊ-\u{11ab2}ᒥ"
+  whole = spelling.write(text)
+  own = concat([whole[..Int(kept) % whole.size], rest])
+  if reading.read(spelling.form, own).starts_with(text) { return }
+  (found, size) = diagnose(text, own, clues, spelling.form)
+  expect not found.kinds.is_empty() and size <= own.size
 }
 
 test "whatever comes out, it's given a kind" (kept: u8, rest: List<u8>, clues: Clues) {

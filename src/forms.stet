@@ -147,21 +147,57 @@ pub fn Form.write(self, text: Str) -> List<u8> {
   for character in text.chars {
     if self is :utf_8 or (Int(character) < 0x80 and not @is_utf_16()) {
       bytes.extend("{character}")
-    } else if self is :html {
-      bytes.extend("&#{Int(character)};")
     } else {
-      var units = List<u16>()
-      units.extend_utf16("{character}")
-      for unit in units { bytes.extend(@write_unit(unit)) }
+      bytes.extend(@spell(character))
     }
   }
 
   bytes
 }
 
+// Writes a character as an escape or as units.
+fn Form.spell(self, character: Char) -> List<u8> {
+  require self is not :utf_8
+
+  if self is :html { return copy "&#{Int(character)};".bytes }
+  var units = List<u16>()
+  units.extend_utf16("{character}")
+  units.flat_map(unit => @write_unit(unit))
+}
+
 fn Form.write_unit(self, unit: u16) -> List<u8> {
   if self is :json { return copy "\\u{Int(unit).hex(4)}".bytes }
   if self is :utf_16le { unit.le_bytes() } else { unit.be_bytes() }
+}
+
+// Returns how many of `bytes` start some spelling of the character, or 0 if they finish it.
+pub fn Form.partial_size(self, character: Char, bytes: [u8]) -> Size {
+  spelling = match self {
+    :utf_8 => return 0
+    :html => reference_like(character, bytes)
+    :json | :utf_16le | :utf_16be => @spell(character)
+  }
+
+  start = bytes.first_items(spelling.size)
+  size = spelling.common_prefix(if @is_utf_16() { copy start } else { start.lower_ascii() }).size
+  if size < spelling.size { size } else { 0 }
+}
+
+// Spells the character in the radix that `bytes` use, and with as many leading zeros.
+fn reference_like(character: Char, bytes: [u8]) -> List<u8> {
+  (opening, radix) = if bytes.get(2) is some('x' | 'X') { ("&#x", 16) } else { ("&#", 10) }
+  zeros = if bytes.size > opening.size { bytes[opening.size..].skip(0, "0") } else { 0 }
+  concat([opening, "0".repeat(zeros), Int(character).to_radix(radix), ";"])
+}
+
+const letters = ascii_set_where(byte => byte.is_letter())
+
+// HTML's named references count, though they aren't read.
+pub fn Form.starts_with_escape(self, bytes: [u8]) -> Bool {
+  require not bytes.is_empty()
+
+  if self is :html and bytes[0] == '&' and bytes.get(bytes.skip(1, letters)) == ';' { return true }
+  not @is_utf_16() and @piece_at(bytes, 0) is :spelled(_, _)
 }
 
 test "text is written with each syllabic escaped, or in two-byte units" {

@@ -39,14 +39,16 @@ spec fn Source.text_from(self, at: Int) -> [u8] {
   }
 }
 
-// Where the next `count` bytes of text end. A piece is never divided.
+// Where the next `count` bytes of text end, or else where the piece starts that they end inside.
 spec fn Source.offset_from(self, at: Int, count: Int) -> Int {
   decreases @bytes.size - at
 
-  if count <= 0 or not (0 <= at < @bytes.size <= Size.max_items()) { return at }
+  if not (0 <= at < @bytes.size <= Size.max_items()) { return at }
   match @form.piece_at(@bytes, at) {
-    :spelled(character, size) => @offset_from(at + size, count - character.utf8_size())
-    :plain(size) => @offset_from(at + size, count - size)
+    :spelled(character, size) if count >= character.utf8_size() =>
+      @offset_from(at + size, count - character.utf8_size())
+    :plain(size) if count >= size => @offset_from(at + size, count - size)
+    :spelled(_, _) | :plain(_) => at
     :unfinished => min(at + count, @bytes.size)
   }
 }
@@ -64,7 +66,9 @@ pub fn read_pipe(form: Form, bytes: [u8], is_complete: Bool) -> Reading {
 }
 
 // Reads some bytes from the middle of a pipe, by themselves.
-pub fn read(form: Form, bytes: [u8]) -> List<u8> { read_from(form, bytes, true, 0).text }
+pub fn read(form: Form, bytes: [u8]) -> List<u8> {
+  if form is :utf_8 { bytes } else { read_from(form, bytes, true, 0).text }
+}
 
 fn read_from(form: Form, bytes: [u8], is_complete: Bool, start: Size) -> Reading {
   var text = List<u8>(), at = start
@@ -104,18 +108,16 @@ pub fn own_size(form: Form, bytes: [u8], count: Size) -> Size { skip(form, bytes
 
 fn skip(form: Form, bytes: [u8], start: Size, count: Size) -> Size {
   var at = start, left: Int = count
-  while left > 0 and at < bytes.size {
-    match form.piece_at(bytes, at) {
-      :spelled(character, size) => {
-        at += size
-        left -= character.utf8_size()
-      }
-      :plain(size) => {
-        at += size
-        left -= size
-      }
+  while at < bytes.size {
+    (size, text_size) = match form.piece_at(bytes, at) {
+      :spelled(character, size) => (size, character.utf8_size())
+      :plain(size) => (size, size)
       :unfinished => return min(at + left, bytes.size)
     }
+
+    if text_size > left { break }
+    at += size
+    left -= text_size
   }
 
   at

@@ -1,6 +1,7 @@
 // Decides whether one stage damaged a sample. Every finding in a report comes from here.
 import ./additions
 import ./damage { Clues, Damage }
+import ./escapes
 import ./forms { Form }
 import ./pipes { Pipe, follows_tag, holds, is_changed_at, is_changed_in, is_intact_in, is_whole_in }
 import ./reading { Source }
@@ -110,8 +111,12 @@ pub fn find(input: Pipe, output: Pipe, sample: Sample) -> Finding? {
 
   entered = input.copies(sample.number)
   field = Excerpt.of(output, at, at + until_next_tag(output.bytes, at).size)
-  (diagnosis, size) =
+  (diagnosis, size) = if escapes.after_tag(output, at, sample) is some((escaped, end)) {
+    (escaped, output.own_offset(end) - field.at)
+  } else {
     damage.diagnose(sample.text, field.bytes, clues(input, output, sample), field.form)
+  }
+
   Finding {
     sample,
     before: Excerpt.of(input, entered[0], entered[0] + sample.text.size),
@@ -190,15 +195,22 @@ pub fn find_at_start(input: Pipe, output: Pipe, name: Sample) -> Finding? {
 
   if starts.condition(input, name) is not :intact { return none }
   end = try starts.changed_copy(output, name)
-  at = starts.field_start(input, output.bytes, end, name)
-  field = output.bytes[at..end]
+  guess = starts.field_start(input, output.bytes, end, name)
+
+  // The guess is too late if the separator is a byte of the escapes, as ; is.
+  (diagnosis, at) = if escapes.before_tag(output, end, name) is some((escaped, start)) {
+    (escaped, min(guess, start))
+  } else {
+    (damage.diagnose_whole(name.text, output.bytes[guess..end]), guess)
+  }
+
   entered_end = input.copies(name.number)[0] - tag_size
   Finding {
     sample: name,
     before: Excerpt.of(input, entered_end - name.text.size, entered_end),
     after: Excerpt.of(output, at, end),
     context: Excerpt.of(output, end, end + tag_size).bytes,
-    damage: damage.diagnose_whole(name.text, field),
+    damage: diagnosis,
   }
 }
 

@@ -13,6 +13,8 @@ pub table Kind | description: Str {
   cut_inside   | "cut in the middle of a character"
   cut_short    | "cut short"
   lengthened   | "bytes added at the end"
+  html_escapes | "turned into escapes (html)"
+  json_escapes | "turned into escapes (json)"
   unrecognized | "changed in a way that isn't recognized"
 }
 

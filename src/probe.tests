@@ -383,3 +383,46 @@ test "a harmed text is put back in the pipe's form, and the rest is just what th
   ])))
   expect inputs.any(input => input.starts_with(spelling.write("ZQ0001ᐊQZ,é\nZQ0001ᐊ,é\n")))
 }
+
+type ColumnWidth = Int where 15 <= it <= 90
+
+test "columns that count a form's bytes are laid out for a text that's put back in it" (
+  width: ColumnWidth,
+  aligns_right: Bool,
+  harmed: [Bool; 4],
+) {
+  spelling = each(Spelling.decimal, :lower_json, :little_endian)
+  space = spelling.write(" ")
+  room = width * space.size
+  plan = harmed.map(is_harmed => if is_harmed { Reaction.drop } else { Reaction.keep })
+
+  // The first stage cuts or pads each name to its column, and the second needs the grade after it.
+  probes = probe_stages(
+    column_samples,
+    Layout { header: none, record: `{name}` },
+    2,
+    (stage, input) => {
+      end = spelling.write("7\n")
+      if stage == 1 {
+        is_aligned = input.chunks(room + end.size).all(line => line.ends_with(end))
+        return if is_aligned { wrote(input) } else { wrote("", code: 2) }
+      }
+
+      kept = run_lines(input, column_samples, plan, line => line.utf8_lossy()).output.bytes
+      wrote(kept.utf8_lossy().lines().flat_map(line => {
+        name = copy spelling.write(line).first_items(room)
+        spaces = space.repeat((room - name.size) / space.size)
+        if aligns_right { spaces + name + end } else { name + spaces + end }
+      }))
+    },
+    (_, _) => {},
+    forms_of([spelling, spelling]),
+  )
+
+  expect not probes[1].found_harm()
+  for index, sample in column_samples {
+    if spelling.write("ZQ0000{sample.text}").size <= room {
+      expect word_for(probes[1].trials[index].outcome) == "unharmed"
+    }
+  }
+}

@@ -8,13 +8,16 @@ import ./forms { Form, Forms }
 import ./pipes { Pipe, holds, is_intact_in, text_of }
 import ./records { Layout }
 import ./samples { Sample }
-import ./tags { TagNumber }
+import ./tags { TagNumber, until_next_tag }
 
 // Records that have the text of some samples, and stand-ins for all the others.
 pub data Batch { samples: List<Sample>, records: Pipe }
 
 // A stage's run with nothing but stand-ins, and its run with each batch.
 pub data Runs { rehearsal: StageRun, of_batches: List<StageRun> }
+
+// A masked sample's stand-in has as many bytes as its text has in this form, or else in UTF-8.
+type Widths = Map<TagNumber, Form>
 
 // The input of one stage, starting with the first. In each method, `run` runs the stage that has
 // the given index.
@@ -24,6 +27,7 @@ pub type Supply {
   pub readonly forms: Forms,
   // For each earlier stage, the samples that go through it as stand-ins.
   masks: List<Set<TagNumber>>,
+  widths: Widths = Map(),
   // Whether the earlier stages were seen to write just what they do for stand-ins, with the text in
   // their place. While they do, any batch can be made from `rehearsed` without running them again.
   can_fill_in: Bool,
@@ -148,13 +152,17 @@ pub fn Supply.advance<E>(
         }
       }
 
-      batches.push(filled_in(Pipe.new(runs.of_batches[index].output, form), batch.samples))
+      batches.push(filled_in(Pipe.new(runs.of_batches[index].output, form), batch.samples, @widths))
     }
   } else {
     // A stage that changes even ASCII records may read their columns, so those have to be laid out
     // for the stand-ins.
     if rehearsed.bytes != @rehearsed.bytes {
       for edit mask in @masks { mask.add_all(blocked) }
+
+      // Only columns need a stand-in as wide as the escapes, and it's more likely to be cut.
+      width: Form = if form is not :utf_8 and has_columns(rehearsed, @all) { form } else { :utf_8 }
+      for number in blocked { @widths[number] = width }
     }
 
     groups = @groups(blocked)
@@ -162,14 +170,14 @@ pub fn Supply.advance<E>(
       invariant batches.size == index
       invariant every done in 0..index { batches[done].samples == groups[done] }
 
-      input = masked(@batch_of(group, run), blocked)
+      input = masked(@batch_of(group, run), blocked, @widths)
       output = if input == @rehearsed.own_bytes() {
         copy runs.rehearsal.output.bytes
       } else {
         run_once(@stage(), input, run).output.bytes
       }
 
-      batches.push(filled_in(Pipe.of(output, form), group))
+      batches.push(filled_in(Pipe.of(output, form), group, @widths))
     }
   }
 
@@ -180,6 +188,21 @@ pub fn Supply.advance<E>(
       and @batches[0].records.own_bytes() != filled_in(@rehearsed, @all).records.own_bytes() {
     @stop_filling_in(run)
   }
+}
+
+// Without columns, a sample's records with an end mark are just that much longer than those
+// without.
+fn has_columns(records: Pipe, all: [Sample]) -> Bool {
+  padded = all.count(sample => {
+    surplus = records.copies(sample.number).sum(at => {
+      field = until_next_tag(records.bytes, at)
+      if tags.find_end_mark(field) is none { -field.size } else { field.size - tags.end_mark.size }
+    })
+
+    surplus != 0
+  })
+
+  2 * padded >= all.size
 }
 
 // From now on the stand-ins are short, since one of as many bytes could overflow a column.
@@ -228,15 +251,19 @@ pub fn Supply.batch_of<E>(self, group: [Sample], run: fn(Size, [u8]) -> StageRun
     @all.map(sample => if numbers.has(sample.number) { sample } else { short_stand_in(sample) })
   var batch = Batch { samples: group, records: Pipe.of(@layout.render(texts)) }
   for stage, mask in @masks {
-    output = Pipe.of(run_once(stage, masked(batch, mask), run).output.bytes, @forms.of(stage + 1))
-    batch = filled_in(output, group)
+    output =
+      Pipe.of(run_once(stage, masked(batch, mask, @widths), run).output.bytes, @forms.of(stage + 1))
+    batch = filled_in(output, group, @widths)
   }
 
   batch
 }
 
-// It has as many bytes as the text in UTF-8, so that either can be written over the other.
-fn stand_in(sample: Sample) -> Sample { Sample { ..sample, text: "X".repeat(sample.text.size) } }
+// It has as many bytes as the text, so that either can be written over the other.
+fn stand_in(sample: Sample, widths: Widths = Map()) -> Sample {
+  form = widths.get(sample.number) else :utf_8
+  Sample { ..sample, text: "X".repeat(form.write(sample.text).size / form.write("X").size) }
+}
 
 // It fits wherever the text does, whether a column counts bytes or characters.
 fn short_stand_in(sample: Sample) -> Sample {
@@ -250,22 +277,27 @@ pub fn has_marked_stand_in(records: Pipe, sample: Sample) -> Bool {
 }
 
 // Writes stand-ins over the text of the samples in `mask`.
-fn masked(batch: Batch, mask: Set<TagNumber>) -> List<u8> {
+fn masked(batch: Batch, mask: Set<TagNumber>, widths: Widths) -> List<u8> {
   hidden = batch.samples.filter(sample => {
     mask.has(sample.number) and batch.records.condition(sample) is :intact
   })
 
-  overwrite(batch.records, hidden.map(sample => stand_in(sample)))
+  overwrite(batch.records, hidden.map(sample => Patch {
+    sample: stand_in(sample, widths),
+    size: sample.text.size,
+  }))
 }
 
 // Writes each sample's text over its stand-ins, if it has any.
-fn filled_in(records: Pipe, group: [Sample]) -> Batch {
+fn filled_in(records: Pipe, group: [Sample], widths: Widths = Map()) -> Batch {
   claim result.samples == group
   claim if every sample in group { is_intact_in(records.bytes, sample) } {
     result.records.source().bytes == records.source().bytes
   }
 
-  fitting = group.filter(sample => has_room_for(records, sample))
+  fitting = group
+    .filter(sample => has_room_for(records, stand_in(sample, widths)))
+    .map(sample => Patch { sample, size: stand_in(sample, widths).text.size })
   filled = if fitting.is_empty() and records.is_complete {
     records
   } else {
@@ -275,22 +307,24 @@ fn filled_in(records: Pipe, group: [Sample]) -> Batch {
   Batch { samples: group, records: filled }
 }
 
-// Whether the sample's stand-in is there, and no earlier stage has cut it.
-fn has_room_for(records: Pipe, sample: Sample) -> Bool {
-  expected = stand_in(sample).text
-  records.copies(sample.number).all(at => {
-    records.bytes[at..].first_items(expected.size).equals_no_case_ascii(expected)
+// Whether this stand-in is there, and no earlier stage has cut it.
+fn has_room_for(records: Pipe, expected: Sample) -> Bool {
+  records.copies(expected.number).all(at => {
+    records.bytes[at..].first_items(expected.text.size).equals_no_case_ascii(expected.text)
   })
 }
 
-// Returns the pipe's own bytes, with each text written in its form over as much as that reads as.
-// All else keeps its spelling.
-fn overwrite(records: Pipe, group: [Sample]) -> List<u8> {
-  spec is_all_there = every sample in group { is_intact_in(records.bytes, sample) }
+// The sample's text replaces what reads as `size` bytes, after each copy of its tag.
+data Patch { sample: Sample, size: Size }
+
+// Returns the pipe's own bytes, with each text written in its form. All else keeps its spelling.
+fn overwrite(records: Pipe, patches: [Patch]) -> List<u8> {
+  spec is_all_there = every patch in patches { is_intact_in(records.bytes, patch.sample) }
   claim if is_all_there { result == records.source().bytes }
 
   var places = List<(Size, Size)>()
-  for index, sample in group {
+  for index, patch in patches {
+    sample = patch.sample
     for at in records.copies(sample.number) {
       prove if is_all_there { holds(records.bytes, at, sample.text) }
       if not records.bytes[at..].starts_with(sample.text) { places.push((at, index)) }
@@ -301,8 +335,8 @@ fn overwrite(records: Pipe, group: [Sample]) -> List<u8> {
   var bytes = List<u8>(), done = 0
   for (at, index) in places.sorted() {
     bytes.extend(own[done..records.own_offset(at)])
-    bytes.extend(records.form.write(group[index].text))
-    done = records.own_offset(at + group[index].text.size)
+    bytes.extend(records.form.write(patches[index].sample.text))
+    done = records.own_offset(at + patches[index].size)
   }
 
   bytes.extend(own[done..])

@@ -214,11 +214,24 @@ pub fn find_at_start(input: Pipe, output: Pipe, name: Sample) -> Finding? {
   }
 }
 
-// A stage that was writing the text intact isn't blamed, wherever the reading of `written` stopped.
-pub proof fn stopping_is_not_damage(input: Pipe, output: Pipe, written: [u8], sample: Sample) {
+// The recording has only a start of what was written, which may end inside an escape or a unit.
+pub spec fn is_stopped_in(output: Pipe, written: Source) -> Bool {
+  output.form == written.form
+    and (output.form is :utf_8 or not output.is_complete)
+    and written.bytes.starts_with(output.source().bytes)
+    and written.bytes.size <= Size.max_items()
+}
+
+// A stage that was writing the text intact isn't blamed, wherever the reading of `source` stopped.
+pub proof fn stopping_is_not_damage(input: Pipe, output: Pipe, source: Source, sample: Sample) {
+  spec written = source.text()
+
   require is_whole_in(written, sample) and not sample.text.has('\n')
-  require written.starts_with(output.bytes) and not output.is_complete
+  require is_stopped_in(output, source) and not output.is_complete
+
   claim find(input, output, sample) is none
+
+  reading.stopping_changes_no_text(output.source(), source)
 
   // What was read after the tag would be the start of the text, so it couldn't hold a line's end.
   if changed_copy(output, sample) is some(at) {
@@ -233,12 +246,16 @@ pub proof fn stopping_is_not_damage(input: Pipe, output: Pipe, written: [u8], sa
 pub proof fn stopping_is_not_damage_at_start(
   input: Pipe,
   output: Pipe,
-  written: [u8],
+  source: Source,
   name: Sample,
 ) {
-  require starts.is_intact_in(written, name) and written.starts_with(output.bytes)
+  spec written = source.text()
+
+  require starts.is_intact_in(written, name) and is_stopped_in(output, source)
+
   claim find_at_start(input, output, name) is none
 
+  reading.stopping_changes_no_text(output.source(), source)
   if starts.changed_copy(output, name) is some(at) {
     prove follows_tag(written, at + tag_size, name.number)
     prove starts.ends_at(written, at, name)

@@ -51,6 +51,8 @@ pub type Piece =
 
 pub fn Form.piece_at(self, bytes: [u8], at: Size) -> Piece {
   require at < bytes.size
+  claim never panics
+  claim if result is :spelled(_, size) | :plain(size) { 1 <= size <= bytes.size - at }
 
   match self {
     :utf_8 => :plain(1)
@@ -58,6 +60,12 @@ pub fn Form.piece_at(self, bytes: [u8], at: Size) -> Piece {
     :json => if bytes[at] == '\\' { escape_at(bytes, at) } else { :plain(1) }
     :utf_16le | :utf_16be => @character_at(bytes, at)
   }
+}
+
+pub proof fn more_bytes_change_no_piece(form: Form, bytes: [u8], longer: [u8], at: Size) {
+  require at < bytes.size and longer.starts_with(bytes)
+  claim form.piece_at(bytes, at) is :unfinished
+    or form.piece_at(longer, at) == form.piece_at(bytes, at)
 }
 
 fn reference_at(bytes: [u8], at: Size) -> Piece {

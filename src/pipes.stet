@@ -17,7 +17,7 @@ pub type Pipe {
   tags: List<Tag>,
   known_gaps: KnownGaps = Map(),
 }
-  claim @bytes == @source().text()
+  claim @bytes == @source().text() and @source().has_landmarks(@landmarks)
   claim every tag in @tags { tag_at(@bytes, tag.at) == tag.number }
   claim every at in 0..@bytes.size {
     if tag_at(@bytes, at) is some(number) { @tags.has(Tag { at, number }) }
@@ -74,6 +74,8 @@ fn find_tags(bytes: [u8]) -> List<Tag> {
 
 // A pipe that carried all of `bytes`.
 pub fn Pipe.of(take bytes: List<u8>, form: Form = :utf_8) -> Pipe {
+  claim result.source() == Source { form, bytes: old bytes }
+
   Pipe.new(Recording { bytes, is_complete: true }, form)
 }
 

@@ -37,6 +37,13 @@ pub type Supply {
   pub readonly batches: List<Batch>,
 }
   claim every sample in @all { is_in_a_batch(sample, @batches) }
+  claim is_input(@rehearsed, @forms.of(@masks.size))
+  claim every batch in @batches { is_input(batch.records, @forms.of(@masks.size)) }
+
+// A stage is given all of these records, and they're judged in the form of the pipe that it reads.
+pub spec fn is_input(records: Pipe, form: Form) -> Bool {
+  records.form == form and records.is_complete
+}
 
 spec fn is_in_a_batch(sample: Sample, batches: [Batch]) -> Bool {
   any batch in batches { batch.samples.has(sample) }
@@ -145,6 +152,7 @@ pub fn Supply.advance<E>(
     for index, batch in @batches {
       invariant batches.size == index
       invariant every done in 0..index { batches[done].samples == @batches[done].samples }
+      invariant every done in batches { is_input(done.records, form) }
       invariant every done in 0..index {
         written = runs.of_batches[done].output
         if every sample in @batches[done].samples { is_intact_in(text_of(written, form), sample) } {
@@ -169,6 +177,7 @@ pub fn Supply.advance<E>(
     for index, group in groups {
       invariant batches.size == index
       invariant every done in 0..index { batches[done].samples == groups[done] }
+      invariant every done in batches { is_input(done.records, form) }
 
       input = masked(@batch_of(group, run), blocked, @widths)
       output = if input == @rehearsed.own_bytes() {
@@ -211,14 +220,15 @@ fn Supply.stop_filling_in<E>(edit self, run: fn(Size, [u8]) -> StageRun fails E)
   claim if (old self).has_masked_nothing() { @has_masked_nothing() and @batches == old @batches }
 
   @can_fill_in = false
-  @rehearsed = @batch_of([], run).records
   groups = @groups(Set())
+  @rehearsed = @batch_of([], run).records
   if groups.size <= 1 { return }
 
   var batches = List<Batch>()
   for index, group in groups {
     invariant batches.size == index
     invariant every done in 0..index { batches[done].samples == groups[done] }
+    invariant every done in batches { is_input(done.records, @forms.of(@stage())) }
 
     batches.push(@batch_of(group, run))
   }
@@ -242,7 +252,9 @@ fn Supply.groups(self, blocked: Set<TagNumber>) -> List<List<Sample>> {
 
 // Unless the text can be filled in, this runs all the earlier stages.
 pub fn Supply.batch_of<E>(self, group: [Sample], run: fn(Size, [u8]) -> StageRun fails E) -> Batch {
-  claim if succeeds { result.samples == group }
+  claim if succeeds {
+    result.samples == group and is_input(result.records, @forms.of(@stage()))
+  }
 
   if @can_fill_in { return filled_in(@rehearsed, group) }
 
@@ -251,6 +263,8 @@ pub fn Supply.batch_of<E>(self, group: [Sample], run: fn(Size, [u8]) -> StageRun
     @all.map(sample => if numbers.has(sample.number) { sample } else { short_stand_in(sample) })
   var batch = Batch { samples: group, records: Pipe.of(@layout.render(texts)) }
   for stage, mask in @masks {
+    invariant batch.samples == group and is_input(batch.records, @forms.of(stage))
+
     output =
       Pipe.of(run_once(stage, masked(batch, mask, @widths), run).output.bytes, @forms.of(stage + 1))
     batch = filled_in(output, group, @widths)
@@ -290,7 +304,7 @@ fn masked(batch: Batch, mask: Set<TagNumber>, widths: Widths) -> List<u8> {
 
 // Writes each sample's text over its stand-ins, if it has any.
 fn filled_in(records: Pipe, group: [Sample], widths: Widths = Map()) -> Batch {
-  claim result.samples == group
+  claim result.samples == group and is_input(result.records, records.form)
   claim if every sample in group { is_intact_in(records.bytes, sample) } {
     result.records.source().bytes == records.source().bytes
   }

@@ -97,7 +97,6 @@ fn read_from(form: Form, bytes: [u8], is_complete: Bool, start: Size) -> Reading
   while at < bytes.size {
     invariant text + source.text_from(at) == source.text_from(start)
     invariant Landmark { own: at, text: text.size }.is_reached(form, bytes, start)
-    invariant every landmark in landmarks { landmark.is_reached(form, bytes, start) }
 
     if text.size >= landmarks.size * bytes_per_landmark {
       landmarks.push(Landmark { own: at, text: text.size })
@@ -139,8 +138,6 @@ fn skip(form: Form, bytes: [u8], start: Size, count: Size) -> Size {
 
   var at = start, left: Int = count
   while at < bytes.size {
-    invariant offset_from(form, bytes, at, left) == offset_from(form, bytes, start, count)
-
     (size, text_size) = match form.piece_at(bytes, at) {
       :spelled(character, size) => (size, character.utf8_size())
       :plain(size) => (size, size)

@@ -13,7 +13,7 @@
 3. Whatever the forms, the bytes and offsets that a report shows are exactly those in the pipes.
 4. The taps alter nothing: whatever the forms, each stage reads just what the one before it wrote.
 5. Each stage is probed with clean text, so one stage's damage neither hides another's nor is
-   charged to it. README.md gives the limits, under Columns and Text that's put back.
+   charged to it. README.md gives the limits, under Columns.
 6. A pipeline is never called clean unless all of it was checked. In every run of the whole
    pipeline, each stage has to succeed and each name has to arrive intact.
 7. If every stage before it passes a text unharmed, a stage is said to harm that text only if it
@@ -68,6 +68,9 @@
 - A text isn't tested in a stage that drops even ASCII in its place, or if neither it nor its ASCII
   stand-in gets there whole. That ASCII has a letter for each byte of the text in UTF-8, or for each
   character once a stage has been seen to write the two differently.
+- If the stage that harms a text changes ASCII records too, and its output has columns, the text's
+  stand-in has as many bytes as the text has in that output's form. A pipe is taken to have columns
+  if, for at least half of the texts, the end mark doesn't add just its own length to the record.
 - A stage that damages text by its position, as at the edge of its own buffer, is reported as
   harming whichever characters were there. So may one that keeps lines by their number, if an
   earlier stage wraps the text onto other lines than its ASCII.

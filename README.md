@@ -35,9 +35,10 @@ Here are parts of that report:
 
 **The commands really run,** so leave off any stage that prints, mails or stores the cards. Each
 runs three to six times, or up to about 900 if it fails on syllabics or loses records. If a stage
-doesn't write syllabics just as it writes ASCII, as when it pads by characters, compresses or adds
-the time, each runs up to ten times instead of six. A stage may then also run twice more for each
-later one that harms text, and about 900 more for each later one that fails or loses records.
+doesn't write syllabics just as it writes ASCII, as when it pads by characters, compresses, adds the
+time or spells its escapes otherwise than as below, each runs up to ten times instead of six. A
+stage may then also run twice more for each later one that harms text, and about 900 more for each
+later one that fails or loses records.
 
 Use the locale of the real job, since many commands depend on it.
 
@@ -45,6 +46,7 @@ Use the locale of the real job, since many commands depend on it.
 |-|-|
 | `--record TEMPLATE` | One record as the first stage reads it, on any number of lines. `{name}` is a tagged name, and `{id}` counts from 1. The default is `{id},{name},7,B` |
 | `--header LINE` | A line that goes before the records |
+| `--form N=FORM` | How text is written in pipe N, the output of stage N: `html`, `json`, `utf-16le`, `utf-16be` or the default, `utf-8`. `N-M=FORM` is for pipes N to M. It may be repeated, but not for the same pipe |
 | `--all` | Show the bytes of every finding, and not one of each kind |
 | `--save FOLDER` | Keep the bytes of each pipe. pipe-0 is the input, and pipe-N is the output of stage N. Any higher pipe-N files there are removed |
 | `--timeout DURATION` | Kill any run that takes longer, as in `30s`. Use it if a stage may hang. Keep it short if one may write without end, since a stage's output has no limit and is all held in memory, which can be gigabytes a second |
@@ -56,10 +58,42 @@ if it found no damage but couldn't check everything. A stage that passes the tex
 fails or hangs counts as not checked, and a character that makes it fail is named.
 
 It recognizes dropped characters or bytes, characters that became ? or � (one, two, or one for each
-byte), bytes added at the end, fields that were cut inside or between characters, and bytes that
-were read as Latin-1, Windows-1252, Mac Roman, DOS code page 437 or 850, or 7-bit ASCII. For any
-other change it just shows the bytes. The probes also report the characters that make a stage fail
-or lose records.
+byte), bytes added at the end, fields that were cut inside or between characters, text that was
+turned into HTML's or JSON's escapes, and bytes that were read as Latin-1, Windows-1252, Mac Roman,
+DOS code page 437 or 850, or 7-bit ASCII. For any other change it just shows the bytes. The probes
+also report the characters that make a stage fail or lose records.
+
+## HTML, JSON and UTF-16
+If a pipe isn't meant to hold plain UTF-8, give its form. Text is then intact or changed by what the
+pipe reads as, so a stage that escapes it soundly isn't blamed, and one that harms the escapes is:
+
+    tmp/main --form 1-2=html 'perl to-html.pl' "sed 's/&/\&amp;/g'"
+
+The bytes and offsets are still the pipe's own, and one more line says what they read as:
+
+    Stage 2: sed 's/&/\&amp;/g'
+      15 names entered intact, and 15 left changed.
+      15 names: turned into escapes (html)
+        before  "&#5130;&#5285;" (pipe 1, offset 8)
+                26 23 35 31 33 30 3b 26 23 35 32 38 35 3b
+                as html: "ᐊᒥ"
+        after   "&amp;#5130;&amp;#5285;" (pipe 2, offset 8)
+                26 61 6d 70 3b 23 35 31 33 30 3b 26 61 6d 70 3b 23 35 32 38 35 3b
+                as html: "&#5130;&#5285;"
+
+| Form | How it's read |
+|-|-|
+| `html` | UTF-8, with `&#5130;` or `&#x140A;` in either case, and `&amp;`. The semicolon is needed, and no other named reference is read |
+| `json` | UTF-8, with JSON's string escapes, such as `\u140a` and `\\`, and a pair for a character above U+FFFF. The pipe needn't be valid JSON |
+| `utf-16le`, `utf-16be` | Two bytes at a time from the pipe's start, with or without a byte order mark |
+
+A pipe is read once, from left to right, and whatever spells no character stands for its own bytes.
+**RTF isn't read,** so a stage that writes its escapes is blamed.
+
+A changed text is *turned into escapes* if it would be intact when read once more, as `html` or as
+`json`. Either it was escaped twice, or its pipe needs a `--form`. A cut inside an escape, a pair or
+a two-byte unit is a cut in the middle of a character. One inside a unit also puts the records after
+it out of step, and so out of sight.
 
 ## More runs
 If the first trace and the probes find nothing, the whole pipeline is run up to twice more, with the
@@ -75,7 +109,8 @@ separator, which is the byte that came right before the name in the stage's inpu
 
 A stage may change no name in that run, and yet write invalid UTF-8, as when it takes a name's first
 byte for an initial. If its input is valid, and its output in the first trace was too, its first bad
-byte is given. No name is blamed, and the exit code is 3 unless there's damage as well.
+byte is given. No name is blamed, and the exit code is 3 unless there's damage as well. This looks
+at the pipes' own bytes, whatever their forms.
 
 **The long run** follows if the start run finds nothing. It's like the first trace, but sends the
 three longest names in turn, with 3000 tags in 6000 records. It finds a stage that decodes each
@@ -93,6 +128,13 @@ harmed by the stage that pads the columns, or by a later one that also reads or 
 stages after it may then be blamed wrongly for that text, or have some harmed texts reported as not
 tested. Mend the first stage that's named, and run the program again.
 
+The text is put back in the form of that stage's output, and columns there are laid out for as many
+bytes as it has in that form. In `html` and `json`, each syllabic is escaped as `&#5130;` or
+`\u140a`. **That spelling is a guess,** since the stage never wrote that text soundly. If it would
+really write hex references, capitals or plain UTF-8, then the later stages are probed with a
+spelling that they'd never get, and that may not fit their columns. For that text they may be blamed
+wrongly, or cleared of a fault that only the real spelling shows.
+
 ## Added bytes
 Each text is sent twice, and one copy ends with the mark QZ. Bytes that a stage puts between the two
 are damage. If the stage also lost a copy or a mark, or the mark was already out of place, the text
@@ -104,7 +146,8 @@ then reported as a change that isn't recognized.
 ## What it can't see
 **A pipeline with one of these faults can be called clean.**
 - Harm to the start of a field, if it's only done to characters that start none of the 15 names.
-- Bytes that are added before a name, unless the start run finds that they aren't UTF-8.
+- Bytes that are added before a name, unless the start run finds that they aren't UTF-8. It finds
+  none in a stage that reads or writes UTF-16.
 - Decoding each block of the input by itself, if no block of the long run happens to end inside a
   character. With the default record that run is about 630 KB, and mostly syllabics. A miss is
   likelier if the blocks are larger, or if names are a small part of each record.
@@ -116,7 +159,8 @@ then reported as a change that isn't recognized.
 ## What's proved
 A text is *intact* in a recording if it follows every copy of its tag, and its marks show no added
 bytes. In the start run, it's intact if it comes right before every copy. What's said of a trace
-here holds for the first one, the start run and the long run.
+here holds for the first one, the start run and the long run. Text is always judged by what the
+recording reads as in its pipe's form.
 
 **The taps**
 - A tap's recording is the bytes that it read, in order, however the reads divided them. It hands
@@ -127,9 +171,10 @@ here holds for the first one, the start run and the long run.
 - A stage is blamed for a name only if it's intact in the first and changed in the second. For bytes
   added before a mark, the name also has to have entered with its marks in place, and to have lost
   no copy and no QZ. If all of the stage's output was read, it's blamed for every such name.
-- A stage that was writing a name intact isn't blamed for it, wherever the reading stopped.
-- A finding's bytes before and after are those in the recordings, at the offsets that it gives. In
-  the start run, both end at the name's tag.
+- A stage that was writing a name intact isn't blamed for it, wherever the reading stopped, even
+  inside an escape, a pair or a two-byte unit.
+- A finding's bytes before and after are the recordings' own, at the offsets that it gives. In the
+  start run, both end at the name's tag.
 - A name is said to arrive intact only if it's intact in the last pipe, and always if no stage was
   blamed for it either. It's said to arrive changed only if it changed since the first pipe.
 - A bad byte is found for a stage exactly if it was blamed for no name and its output isn't UTF-8,
@@ -162,6 +207,9 @@ The proofs are about runs of the program that reach their end. They don't rule o
 ## What's only tested
 - Reading a tag's number, and telling added bytes from a separator or a stray QZ. The proofs above
   share these with the code.
+- Which character each escape, pair or unit stands for, and which form `--form` gives each pipe. The
+  proofs share these too. So it's only tested that a sound rewriting from one form to another is
+  clean, and that a form hides no change that's found in UTF-8.
 - That the probes' texts are all 726 syllabics and the 15 names, that the long run has its 3000,
   and making records of them.
 - That the start run is checked for bad bytes against the first trace, and that the byte that's
@@ -171,11 +219,11 @@ The proofs are about runs of the program that reach their end. They don't rule o
 - Naming the kind of damage, and deciding where a damaged name starts or ends.
 - That a probe tests all that it can. The proofs would allow "not tested" for any text, though such
   a pipeline is never clean.
-- Getting harmed text past a stage as ASCII, and finding which characters make a stage fail or lose
-  records. The smaller runs for that have the text written over ASCII records, if that gave the real
-  bytes for the whole run. One test draws pipelines with columns and faults, and test/columns.sh
-  runs real ones and counts their runs.
+- Getting harmed text past a stage as ASCII, putting it back in a form, and finding which characters
+  make a stage fail or lose records. The smaller runs for that have the text written over ASCII
+  records, if that gave the real bytes for the whole run. Tests draw pipelines with columns, forms
+  and faults, and test/columns.sh runs real ones and counts their runs.
 - The counts of names that were restored or are in doubt, and the exit code for each verdict.
 - That sound pipelines are called clean, which the scripts in test/ try with real commands.
-- Printing the report and saving the pipes. test/damage.sh and test/more_runs.sh check its bytes and
-  offsets against the saved pipes.
+- Printing the report and saving the pipes. test/damage.sh, test/more_runs.sh and test/forms.sh
+  check its bytes and offsets against the saved pipes.

@@ -14,7 +14,7 @@ pub data Span { first: Int, last: Int, form: Form } where 1 <= first <= last
 
 // A span is written as N=FORM or N-M=FORM.
 pub Span is FromText {
-  misfit = "must be N=FORM or N-M=FORM, with 1 <= N <= M and a FORM of html, json, utf-8, utf-16le or utf-16be"
+  misfit = "must be N=FORM or N-M=FORM (0 < N <= M), with html, json, utf-8, utf-16le or utf-16be"
 
   fn read(text: Str) -> Span? {
     (pipes, title) = text.cut('=')

@@ -25,8 +25,6 @@ data Options {
   save: cli.File?,  // keep the bytes of each pipe in this folder
   timeout: Timeout?,  // kill any run of the commands that takes longer than this
 }
-  where form.all(span => span.last <= stages.size), "--form names a pipe past the last stage",
-    are_apart(form), "--form names a pipe twice"
 
 Options is cli.Cli {
   stages as "STAGE"
@@ -61,6 +59,15 @@ fn pipe_number(file_name: Str) -> Int? {
 }
 
 fn Options.layout(self) -> Layout { Layout { header: @header, record: @record } }
+
+// As a `where` on Options, this would keep the limits from tracing --save to its option.
+fn Options.form_problem(self) -> LogLine? {
+  if @form.any(span => span.last > @stages.size) {
+    return "--form names a pipe past the last stage"
+  }
+
+  if are_apart(@form) { none } else { "--form names a pipe twice" }
+}
 
 fn Options.forms(self) -> Forms { Forms { spans: @form } }
 
@@ -175,6 +182,7 @@ fn run(options: Options) -> Verdict {
 
 fn main() -> u8 {
   options = cli.read<Options>("syllatap") catch e { return cli.report(e) }
+  if options.form_problem() is some(problem) { return cli.report(cli.invalid("syllatap", problem)) }
   result = run(options) catch e {
     // The report's reader has gone, as after `| head`.
     if e is io.Error { reason: :closed, .. } { return 141 }

@@ -1,9 +1,9 @@
 # Notes
 
 ## Open questions
-- Should the start run look for broken UTF-16 too? It "looks for bad bytes as it does today", which
-  is taken to mean in a pipe's own bytes, whatever its form. So a stage that reads or writes UTF-16
-  is excused, and one that takes half of a pair for an initial can be called clean.
+- Should `html` read more named references, now that a given name may have Latin letters and
+  punctuation? It still reads only `&amp;`, so a stage that writes `&eacute;`, `&apos;` or `&quot;`
+  is blamed for changing such a name. One that writes `&#233;` or `&#39;` isn't.
 
 ## Rules that must always hold
 1. In every run, a stage is blamed only for text that entered it intact and left it changed.
@@ -23,6 +23,8 @@
 9. A stage that only rewrites text soundly, from its input's form to its output's, is never blamed,
    and a pipeline of such stages is clean.
 10. A form never hides a change that would be found in the same text in UTF-8.
+11. A name that's accepted is really sent, byte for byte, in the first trace and the start run, and
+    gets a result in every stage's probe.
 
 ## Other rules
 - A stage reads standard input and writes standard output. A `|` inside an argument isn't tapped.
@@ -64,7 +66,11 @@
   out of sight and not damaged. A stage whose input or output hides the tags can't be probed.
 - `--save` takes any plain file with a higher pipe's exact name for an earlier pipeline's, even after
   a gap in the numbers. It leaves links, folders and names such as pipe-03.
-- `--record` and `--header` are refused if they could form a tag.
+- `--record` and `--header` are refused if they could form a tag. For that and for `--name`, `{id}`
+  counts as four digits.
+- A given name's tag is ZQ0742 or higher in every run, so the other texts keep their tags.
+- A given name of one character is a name in every rule, and isn't listed by its code point.
+- A QZ that a stage makes by dropping part of a name, as from "Tagaq Zoe", isn't its end mark.
 - A text isn't tested in a stage that drops even ASCII in its place, or if neither it nor its ASCII
   stand-in gets there whole. That ASCII has a letter for each byte of the text in UTF-8, or for each
   character once a stage has been seen to write the two differently.

@@ -97,7 +97,7 @@ fn has_gap(bytes: [u8], at: Size, sample: Sample, known: KnownGaps) -> Bool {
 
   gap = gap_at(bytes, at + sample.text.size)
   not gap.is_empty()
-    and (sample.text.char_count() == 1 or not (known.get(gap) else is_separator(gap, bytes)))
+    and (sample.character() is not none or not (known.get(gap) else is_separator(gap, bytes)))
 }
 
 // Returns the bytes from `at` to a QZ, if there's one before the next tag.

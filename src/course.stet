@@ -1,6 +1,7 @@
 // The runs of the whole pipeline. Each after the first is only made if nothing has been found.
 import ./bad_bytes { BadByte }
 import ./chain { StageRun }
+import ./given { Name }
 import ./order { Order }
 import ./samples { Sample }
 import ./trace { Trace }
@@ -11,13 +12,14 @@ pub table Course | order: Order | description: Str {
   long           | :tag_first   | "through a long run"
 }
 
-pub fn Course.names(self) -> List<Sample> {
-  if self is :long { samples.for_long_run() } else { samples.names() }
+pub fn Course.names(self, given: [Name]) -> List<Sample> {
+  if self is :long { samples.for_long_run() } else { samples.names(given) }
 }
 
 // One such run: what went in, what each stage did, and what became of the names.
 pub data Traced {
   course: Course,
+  given: List<Name>,
   input: List<u8>,
   runs: List<StageRun>,
   trace: Trace,

@@ -6,6 +6,7 @@ import ./baseline { are_intact_in }
 import ./chain { StageRun }
 import ./course { Course, Traced }
 import ./forms { Form, Forms, Span, are_apart }
+import ./given { Name, Names }
 import ./pipes { text_of }
 import ./probe { Probe }
 import ./records { Header, Layout, Template }
@@ -20,6 +21,7 @@ data Options {
   stages: Stages,  // the pipeline's commands in order, each as one shell line
   record: Template = `{id},{name},7,B`,  // one record, as the first stage reads it
   header: Header?,  // a line that goes before the records
+  name: Names,  // a name to send along with the made-up ones
   form: List<Span>,  // how pipe N or pipes N-M are written: html, json, utf-16le or utf-16be
   all: Bool,  // show the bytes of every finding, and not one of each kind
   save: cli.File?,  // keep the bytes of each pipe in this folder
@@ -30,6 +32,7 @@ Options is cli.Cli {
   stages as "STAGE"
   record as "--record TEMPLATE"
   header as "--header LINE"
+  name as "--name TEXT"
   form as "--form N=FORM"
   save as "--save FOLDER"
   timeout as "--timeout DURATION"
@@ -69,6 +72,14 @@ fn Options.form_problem(self) -> LogLine? {
   if are_apart(@form) { none } else { "--form names a pipe twice" }
 }
 
+fn Options.name_problem(self) -> LogLine? {
+  if @name.any(name => @layout().may_form_tag_with(name.text)) {
+    return "--name can't contain ZQ and four digits, or form them with the record"
+  }
+
+  none
+}
+
 fn Options.forms(self) -> Forms { Forms { spans: @form } }
 
 fn Options.report(self) -> Report { Report { commands: @stages, shows_all: @all } }
@@ -84,10 +95,11 @@ fn trace_pipeline(options: Options, course: Course, first_runs: [StageRun]) -> T
 
   claim if succeeds {
     result.course == course
+      and result.given == options.name
       and result.runs.size == options.stages.size
       and trace.is_trace_of(
         result.trace,
-        course.names(),
+        course.names(options.name),
         course.order,
         result.input,
         result.runs,
@@ -95,12 +107,12 @@ fn trace_pipeline(options: Options, course: Course, first_runs: [StageRun]) -> T
       )
   }
 
-  names = course.names()
+  names = course.names(options.name)
   input = options.layout().render(names, course.order)
   runs = chain.run(options.stages, input, options.timeout else forever)
   found = trace.follow(names, course.order, input, runs, options.forms())
   bad = if course is :start { bad_bytes.find(input, runs, found.passages, first_runs) } else { [] }
-  Traced { course, input, runs, trace: found, bad_bytes: bad }
+  Traced { course, given: options.name, input, runs, trace: found, bad_bytes: bad }
 }
 
 // The pipes that are saved are those that the latest offsets refer to.
@@ -110,7 +122,7 @@ fn save_and_print(options: Options, traced: Traced) {
 }
 
 fn probe_stages(options: Options) -> List<Probe> {
-  all = samples.for_probes()
+  all = samples.for_probes(options.name)
   io.write_stdout(report.introduce_probes(all))
 
   probe.probe_stages(
@@ -128,14 +140,19 @@ fn conclude(options: Options, outcome: Verdict, traced: Traced, probes: [Probe])
   outcome
 }
 
-spec fn was_seen_to_deliver(course: Course, stage_count: Int, last_form: Form) -> Bool {
+spec fn was_seen_to_deliver(
+  course: Course,
+  added: [Name],
+  stage_count: Int,
+  last_form: Form,
+) -> Bool {
   any trace_pipeline(_, taken, _) returned traced {
     taken == course
       and traced.runs.size == stage_count
       and traced.runs.all(stage => stage.ending is :exited(0))
       and traced.bad_bytes.is_empty()
       and traced.runs.last() is some(last)
-      and every name in course.names() {
+      and every name in course.names(added) {
         course.order.is_intact_in(text_of(last.output, last_form), name)
       }
   }
@@ -152,13 +169,18 @@ fn run(options: Options) -> Verdict {
   // each stage alone wrote every syllabic and name intact and succeeded.
   claim if succeeds and result is :clean {
     every course: Course {
-      was_seen_to_deliver(course, options.stages.size, options.forms().of(options.stages.size))
+      was_seen_to_deliver(
+        course,
+        options.name,
+        options.stages.size,
+        options.forms().of(options.stages.size),
+      )
     }
   }
 
   claim if succeeds and result is :clean {
     every stage in 0..options.stages.size {
-      was_seen_to_pass(stage, options.forms().of(stage + 1), samples.for_probes())
+      was_seen_to_pass(stage, options.forms().of(stage + 1), samples.for_probes(options.name))
     }
   }
 
@@ -182,7 +204,10 @@ fn run(options: Options) -> Verdict {
 
 fn main() -> u8 {
   options = cli.read<Options>("syllatap") catch e { return cli.report(e) }
-  if options.form_problem() is some(problem) { return cli.report(cli.invalid("syllatap", problem)) }
+  if (options.form_problem() else options.name_problem()) is some(problem) {
+    return cli.report(cli.invalid("syllatap", problem))
+  }
+
   result = run(options) catch e {
     // The report's reader has gone, as after `| head`.
     if e is io.Error { reason: :closed, .. } { return 141 }

@@ -412,6 +412,56 @@ test "a wrong --form is refused before any stage runs" with scenarios {
   })
 }
 
+test "given names are sent and counted with the made-up ones" with scenarios {
+  with_tool(() => {
+    result = run_command("--name 'ᓯᓚ ᐊᕐᓇᖅ' --name ᐊᒥ --name ᐊ --name ᐊ cat")
+    expect result.exit_code == 0
+    expect traced(result, 1) == "  19 names entered intact, and 0 left changed."
+    expect probed(result, 1) == "  726 characters and 19 names: unharmed"
+  })
+}
+
+test "a given name shows harm that no made-up one does, in a field or at its start" with scenarios {
+  with_tool(() => {
+    (from, to) = each(("ᓪᓕᖅ", "ᓕᖅ"), (",ᖁ", ",?"))
+    expect conclusion("'replace {from} {to}'").starts_with("0 No damage")
+    expect conclusion("--name ᖁᓪᓕᖅ 'replace {from} {to}'")
+      == "1 Stage 1 changed 1 name: replace {from} {to}\n"
+  })
+}
+
+test "a given name of one character is judged as a name, which may just fill its column"
+    with scenarios {
+  with_tool(() => {
+    result = run_command("--name é 'replace é é,'")
+    expect traced(result, 1) == "  16 names entered intact, and 0 left changed."
+    expect probed(result, 1).ends_with(
+      "1 name: not tested, because it can't be told whether this stage added bytes at the end"
+    )
+  })
+}
+
+test "a name that can't be used is refused before any stage runs, and so is a 101st"
+    with scenarios {
+  with_tool(() => {
+    for options in [
+      "--name ''",
+      "--name 'ᓯᓚ\nᐊᕐᓇᖅ'",
+      "--name {"a".repeat(201)}",
+      "--name Aqzal",
+      "--name Mary --name zq0001",
+      `--name Vazq --record '{name}{id}'`,
+      `--name 2027 --record 'ZQ{name}'`,
+      "--name Mary ".repeat(101),
+    ] {
+      result = run_command("{options} cat")
+      expect result.exit_code == 2 and result.stdout == "" and result.stderr.contains("--name")
+    }
+
+    expect run_command("{"--name Vazq ".repeat(100)} cat").exit_code == 0
+  })
+}
+
 test "a wrong command line exits with 2" with scenarios {
   with_tool(() => {
     for arguments in ["", "--record x cat", "--header zq0001 cat", "--timeout 0s cat"] {

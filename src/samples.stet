@@ -1,8 +1,9 @@
 // The text that's sent through the stages.
 import unicode
+import ./given { Name }
 import ./tags { TagNumber }
 
-pub data Sample { number: TagNumber, text: Text }
+pub data Sample { number: TagNumber, text: Text, is_given: Bool = false }
 
 // These belong to no real student. The long ones have different numbers of one-byte hyphens, so
 // that a field of any likely width cuts one of them inside a character. They have no spaces, since
@@ -25,7 +26,16 @@ const made_up_names: List<Text> = [
   "ᓖ-ᐋ-ᕿᒧᒃᓯᖅᑎᐊᒪᕈᐊᓕᒃᖃᕝᕕᒐᕐᔪᒃᓯᒃᓯᒃᐅᑲᓕᖅ",
 ]
 
-pub fn names() -> List<Sample> { numbered(made_up_names, 1) }
+pub fn names(given: [Name] = []) -> List<Sample> {
+  numbered(made_up_names, 1) + List.filled_by(given.size, index => Sample {
+    number: first_given_number + index,
+    text: given[index].text,
+    is_given: true,
+  })
+}
+
+// This follows the characters' numbers, so that no other text's tag depends on the given names.
+const first_given_number = made_up_names.size + characters().size + 1
 
 const long_run_size = 3000
 
@@ -38,7 +48,7 @@ pub fn for_long_run() -> List<Sample> {
 // The first and last code point of each of Unicode's blocks of Canadian syllabics.
 const blocks = [(0x1400, 0x167f), (0x18b0, 0x18f5), (0x11ab0, 0x11abf)]
 
-// Every syllabic by itself. Their numbers follow those of the names.
+// Every syllabic by itself. Their numbers follow those of the made-up names.
 pub fn characters() -> List<Sample> {
   var texts = List<Text>()
   for (first, last) in blocks {
@@ -52,11 +62,11 @@ pub fn characters() -> List<Sample> {
 
 // What each stage is probed with. The names are tried again too, since a cut only shows in long
 // text, and an earlier stage may have kept them from arriving intact.
-pub fn for_probes() -> List<Sample> { characters() + names() }
+pub fn for_probes(given: [Name]) -> List<Sample> { characters() + names(given) }
 
-// Returns none for a name.
+// Returns none for a name, even a given one that has just one character.
 pub fn Sample.character(self) -> Char? {
-  if @text.char_list() is [only] { only } else { none }
+  if not @is_given and @text.char_list() is [only] { only } else { none }
 }
 
 fn numbered(texts: [Text], first: Int) -> List<Sample> {

@@ -15,9 +15,9 @@ pub fn judge(traced: Traced, probes: [Probe]) -> Verdict {
   proved require not traced.runs.is_empty()
     and traced.trace.passages.size == traced.runs.size
     and probes.size == traced.runs.size
-  proved require traced.trace.arrivals.size == traced.course.names().size
+  proved require traced.trace.arrivals.size == traced.course.names(traced.given).size
   proved require every stage in probes {
-    every sample in samples.for_probes() { has_trial(stage.trials, sample) }
+    every sample in samples.for_probes(traced.given) { has_trial(stage.trials, sample) }
   }
 
   // Damage is never passed over.

@@ -430,6 +430,18 @@ test "a given name shows harm that no made-up one does, in a field or at its sta
   })
 }
 
+test "each given name's finding is shown once, in order, after its kind's example" with scenarios {
+  with_tool(() => {
+    shown = run_command("--name ᓚᒥ --name Mary --name ᒥᓚ --name ᓚᒥ 'replace ᒥ ?'").stdout
+      .lines()
+      .filter_map(line => (try line.strip_prefix("    before  \"")).cut('"').0)
+    expect shown.join(" ") == "ᐊᒥ ᓚᒥ ᒥᓚ ᓚᒥ ᒥ ᓚᒥ ᒥᓚ ᓚᒥ"
+
+    expect traced(run_command("--name Mary --name Mark 'replace r ?'"), 1).count("before") == 2
+    expect traced(run_command("--all --name ᓚᒥ 'replace ᒥ ?'"), 1).count("before") == 3
+  })
+}
+
 test "a given name of one character is judged as a name, which may just fill its column"
     with scenarios {
   with_tool(() => {

@@ -18,7 +18,8 @@ const bytes_per_row = 30
 
 const ranges_per_row = 4
 
-// With `shows_all`, every finding's bytes are shown, and not just one of each kind.
+// With `shows_all`, every finding's bytes are shown, and not just one of each kind and those of the
+// given names.
 pub data Report { commands: List<Text>, shows_all: Bool }
 
 pub fn Report.describe_trace(self, traced: Traced) -> Text {
@@ -159,8 +160,10 @@ fn Report.describe_findings(self, findings: [Finding], pipe: Size?) -> Text {
   for _, group in findings.group_by(finding => finding.damage.kinds) {
     description = damage.describe(group.map(finding => finding.damage))
     text.add(describe_group(group.map(finding => finding.sample), description))
-    for finding in group.first_items(if @shows_all { group.size } else { 1 }) {
-      text.add(describe_finding(finding, pipe))
+    for index, finding in group {
+      if index == 0 or @shows_all or finding.sample.is_given {
+        text.add(describe_finding(finding, pipe))
+      }
     }
   }
 

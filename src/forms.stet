@@ -149,18 +149,24 @@ fn Form.unit_at(self, bytes: [u8], at: Size) -> Unit {
 
 fn character_of(number: Int) -> Char? { Char.of(try u32.of(number)) }
 
-// In HTML and JSON, escapes every character but ASCII. So `text` mustn't have an & or a \.
+// In HTML and JSON, escapes every character but the ASCII that can safely stand for itself.
 pub fn Form.write(self, text: Str) -> List<u8> {
   var bytes = List<u8>()
   for character in text.chars {
-    if self is :utf_8 or (Int(character) < 0x80 and not @is_utf_16()) {
-      bytes.extend("{character}")
-    } else {
-      bytes.extend(@spell(character))
-    }
+    if @is_plain(character) { bytes.extend("{character}") } else { bytes.extend(@spell(character)) }
   }
 
   bytes
+}
+
+// Line breaks are only ever written between lines, since no text has one.
+fn Form.is_plain(self, character: Char) -> Bool {
+  match self {
+    :utf_8 => true
+    :html => Int(character) < 0x80 and character is not '&' | '<' | '>' | '"'
+    :json => (character is ' '..='\u{7f}' | '\r' | '\n') and character is not '\\' | '"'
+    :utf_16le | :utf_16be => false
+  }
 }
 
 // Writes a character as an escape or as units.
@@ -215,4 +221,10 @@ test "text is written with each syllabic escaped, or in two-byte units" {
   expect Form.json.write(text) == `\u140a-\ud806\udeb2`.bytes
   expect Form.utf_16le.write(text) == [0x0a, 0x14, '-', 0, 0x06, 0xd8, 0xb2, 0xde]
   expect Form.utf_16be.write(text) == [0x14, 0x0a, 0, '-', 0xd8, 0x06, 0xde, 0xb2]
+}
+
+test "ASCII that has a meaning in a form is escaped as a syllabic is" {
+  text = "<\"&\\\t'>"
+  expect Form.html.write(text) == "&#60;&#34;&#38;\\\t'&#62;".bytes
+  expect Form.json.write(text) == `<\u0022&\u005c\u0009'>`.bytes
 }

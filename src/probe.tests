@@ -322,19 +322,28 @@ fn forms_of(all: [Spelling]) -> Forms {
   }
 }
 
+// Two of these would read as other text, if they were written in a form just as they are.
+const given_samples: List<Sample> = [
+  Sample { number: 1, text: "ᓯᓚ &amp; &#77;", is_given: true },
+  Sample { number: 2, text: `"ᐊᒥ"\n\u140a`, is_given: true },
+  Sample { number: 3, text: "Renée O'Neil Tagaq", is_given: true },
+  Sample { number: 4, text: "Mary", is_given: true },
+]
+
 test "each stage is charged with its own faults alone, whatever the forms" (
   spellings: [Spelling; 5],
   faults: [Fault],
 ) {
+  all = each(column_samples, given_samples)
   forms = forms_of(spellings)
   probes = probe_stages(
-    column_samples,
+    all,
     Layout { header: none, record: `{id},{name},R&D\7` },
     Role.all.size,
     (stage, input) => {
       text = reading.read(forms.of(stage), input)
       plan = plan_of(Role.all[stage], faults)
-      run = run_lines(text, column_samples, plan, line => line.utf8_lossy())
+      run = run_lines(text, all, plan, line => line.utf8_lossy())
       StageRun {
         ..wrote(spellings[stage].write(run.output.bytes.utf8_lossy())),
         ending: run.ending,

@@ -135,17 +135,21 @@ fn Clues.ends_field_before(self, own: [u8], form: Form) -> Bool {
 pub fn diagnose(text: Str, own: [u8], clues: Clues, form: Form = :utf_8) -> (Damage, Size) {
   field = reading.read(form, own)
   if field.starts_with(text) {
-    size = tags.find_end_mark(field) else panic("only its end mark shows that a whole text changed")
+    size = find_mark(field, text.size) else panic("only its mark shows that a whole text changed")
     return (diagnose_whole(text, field[..size]), reading.own_size(form, own, size))
   }
 
-  if tags.find_end_mark(field) is some(size) {
+  // What's left of a name may have a QZ, as when Tagaq Zoe loses its space. But if it loses a last
+  // Q, the mark's passes for that.
+  if find_mark(field, max(fit(:drop, text, field).size - 1, 0)) is some(size) {
     end = reading.own_size(form, own, size)
     if not is_wrapped(text, own[..end], form) { return (diagnose_whole(text, field[..size]), end) }
   }
 
   diagnose_start(text, own, clues, form)
 }
+
+fn find_mark(field: [u8], start: Size) -> Size? { start + try tags.find_end_mark(field[start..]) }
 
 // A line break in the text cuts it, though the rest follows on the next line. The break may be
 // inside an escape, or be written as one.

@@ -5,8 +5,10 @@ const cut_off = Clues { had_end_mark: true, has_lost_mark: true, separators: [',
 const unmarked = Clues { had_end_mark: false, has_lost_mark: false, separators: [','] }
 
 // ᐊ is e1 90 8a, and ᒥ is e1 92 a5.
-fn of_ami(field: [u8]) -> Text {
-  (found, size) = diagnose("ᐊᒥ", field, cut_off)
+fn of_ami(field: [u8]) -> Text { of_name("ᐊᒥ", field) }
+
+fn of_name(name: Str, field: [u8]) -> Text {
+  (found, size) = diagnose(name, field, cut_off)
   "{found.kinds.map(kind => kind.name).join("+")} {size}"
 }
 
@@ -31,6 +33,19 @@ test of_ami {
   "amiQZ"                            => "unrecognized 3"
   "ᒥᐊQZ"                             => "unrecognized 6"
   `\u140a\u14a5QZ`                   => "unrecognized 12"
+}
+
+test of_name {
+  "Renée", "Ren?eQZ,7"        => "replaced 5"
+  "Renée", "RenÃ©eQZ,7"       => "misread 8"
+  "Renée", "ReneeQZ,7"        => "unrecognized 5"
+  "Smith, Jo", "Smith\n"      => "cut_short 5"
+  "Tagaq Zoe", "TagaqZoeQZ,7" => "dropped 8"
+  "Tagaq Zoe", "TagaqZoe,7"   => "dropped 8"
+  "Tagaq Zoe", "Tagaq\nZoe"   => "cut_short 5"
+  "Tagaq", "TagaqzQZ,7"       => "lengthened 6"
+  "ÉTAQ", "TAQQZ,7"           => "dropped 3"
+  "ÉTAQ", "TAQZ,7"            => "dropped 2"
 }
 
 test "a character of four bytes may become two question marks" {

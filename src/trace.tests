@@ -1,4 +1,5 @@
 import ./forms { Span }
+import ./given { Name }
 import ./reading
 import ./records { Layout }
 import ./spellings { Spelling }
@@ -12,6 +13,12 @@ fn sent(names: [Sample], order: Order) -> Text {
   Layout { header: none, record: `{id},{name},R&D\7` }.render(names, order).utf8_lossy()
 }
 
+// The made-up names, and some with each kind of character that a given one may have.
+fn all_names() -> List<Sample> {
+  texts = ["ᓯᓚ ᐊᕐᓇᖅ", "Renée O'Neil", "ᖅ", `"ᖅ" <&amp;> \n`, "TagaqᖅZoe Vazquez"]
+  samples.names(texts.map(text => Name.read(text) else panic("it can be used")))
+}
+
 fn forms_of(all: [Spelling]) -> Forms {
   Forms {
     spans: List.filled_by(all.size, at => Span { first: at + 1, last: at + 1, form: all[at].form }),
@@ -22,11 +29,11 @@ test "stages that only respell the records aren't blamed, and every name arrives
   all: [Spelling],
   order: Order,
 ) {
-  names = samples.names()
+  names = all_names()
   text = sent(names, order)
   found =
     follow(names, order, text, all.map(spelling => wrote(spelling.write(text))), forms_of(all))
-  expect found.passages.all(passed => passed.entered_intact == 15 and passed.findings.is_empty())
+  expect found.passages.all(passed => passed.entered_intact == 20 and passed.findings.is_empty())
   expect found.arrivals.all(arrival => arrival is :intact)
 }
 
@@ -60,7 +67,7 @@ test "a change is found in any forms just as in UTF-8, and shown as the pipes' o
   order: Order,
   has_marks: Bool,
 ) {
-  names = samples.names()
+  names = all_names()
   original = sent(names, order)
   text = if has_marks { copy original } else { original.replace("QZ,", ",") }
   harmed = text.replace("ᖅ", harm.text)

@@ -13,6 +13,8 @@ pub Name is FromText {
 
   // A line break would pass for the end of a record, and a QZ for the end of the name.
   fn read(argument: Str) -> Name? {
+    claim if result is some(name) { name.text.bytes == system.raw_name_bytes(argument) }
+
     text = try system.raw_name_bytes(argument).into_text()
     if text.is_empty() or text.size > max_name_bytes { return none }
     if text.chars.any(is_line_break) or tags.find_end_mark(text) is not none { return none }

@@ -107,6 +107,13 @@ fn trace_pipeline(options: Options, course: Course, first_runs: [StageRun]) -> T
       )
   }
 
+  // Every name is in those records, and so is every given one unless this is the long run.
+  claim if succeeds {
+    all = course.names(options.name)
+    (course is :long or samples.ends_with_given(all, options.name))
+      and every name in all { records.is_sent_in(result.input, name, course.order) }
+  }
+
   names = course.names(options.name)
   input = options.layout().render(names, course.order)
   runs = chain.run(options.stages, input, options.timeout else forever)
@@ -122,6 +129,15 @@ fn save_and_print(options: Options, traced: Traced) {
 }
 
 fn probe_stages(options: Options) -> List<Probe> {
+  // Every given name gets a result in every stage's probe.
+  claim if succeeds {
+    result.size == options.stages.size and every found in result {
+      every name in options.name {
+        any trial in found.trials { trial.sample.is_given and trial.sample.text == name.text }
+      }
+    }
+  }
+
   all = samples.for_probes(options.name)
   io.write_stdout(report.introduce_probes(all))
 

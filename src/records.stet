@@ -20,28 +20,43 @@ pub fn Layout.may_form_tag_with(self, name: Str) -> Bool {
   may_form_tag(@record, "-{name}") or may_form_tag(@record, "{name}-")
 }
 
+// The sample's exact bytes are there, right next to its tag.
+pub spec fn is_sent_in(bytes: [u8], sample: Sample, order: Order) -> Bool {
+  tag = tags.tag(sample.number).bytes
+  bytes.contains(
+    if order is :tag_first { tag + sample.text.bytes } else { sample.text.bytes + tag }
+  )
+}
+
 // Each sample goes in two records. In the first an end mark follows it. In the second it ends its
 // field as a real name does, since some stages harm only a field's last character.
 // With the name first, the tag shows where it ends, and the two fields are the same.
 pub fn Layout.render(self, all: [Sample], order: Order = :tag_first) -> List<u8> {
+  claim every sample in all { is_sent_in(result, sample, order) }
+
   // These two are still in the command line's spelling, which a sample's text isn't.
   var bytes = system.raw_name_bytes(if @header is some(header) { "{header}\n" } else { "" })
   record = system.raw_name_bytes("{@record}\n")
 
-  var id = 0
-  for sample in all {
-    for ending in [tags.end_mark, ""] {
-      id += 1
-      field = match order {
-        :tag_first => "{tags.tag(sample.number)}{sample.text}{ending}"
-        :name_first => "{sample.text}{tags.tag(sample.number)}"
-      }
+  for index, sample in all {
+    invariant every done in all[..index] { is_sent_in(bytes, done, order) }
 
-      bytes.extend(record.replace(`{id}`, "{id}").replace(`{name}`, field))
-    }
+    tag = tags.tag(sample.number)
+    field = if order is :tag_first { tag + sample.text } else { sample.text + tag }
+    ending = if order is :tag_first { tags.end_mark } else { "" }
+    bytes.extend(filled(record, 2 * index + 1, field + ending))
+    bytes.extend(filled(record, 2 * index + 2, field))
   }
 
   bytes
+}
+
+fn filled(record: [u8], id: Int, field: [u8]) -> List<u8> {
+  claim result.contains(field)
+
+  numbered = record.replace(`{id}`, "{id}")
+  (start, some(rest)) = numbered.cut_bytes(`{name}`) else panic("a template has a name")
+  start + field + rest.replace(`{name}`, field)
 }
 
 test "each sample fills two records, below the header" {

@@ -26,7 +26,17 @@ const made_up_names: List<Text> = [
   "ᓖ-ᐋ-ᕿᒧᒃᓯᖅᑎᐊᒪᕈᐊᓕᒃᖃᕝᕕᒐᕐᔪᒃᓯᒃᓯᒃᐅᑲᓕᖅ",
 ]
 
+// Each given name has a sample of its own, and they come last, in order.
+pub spec fn ends_with_given(all: [Sample], given: [Name]) -> Bool {
+  given.size <= all.size and every index, name in given {
+    sample = all[all.size - given.size + index]
+    sample.is_given and sample.text == name.text and sample.number == first_given_number + index
+  }
+}
+
 pub fn names(given: [Name] = []) -> List<Sample> {
+  claim ends_with_given(result, given)
+
   numbered(made_up_names, 1) + List.filled_by(given.size, index => Sample {
     number: first_given_number + index,
     text: given[index].text,
@@ -62,7 +72,11 @@ pub fn characters() -> List<Sample> {
 
 // What each stage is probed with. The names are tried again too, since a cut only shows in long
 // text, and an earlier stage may have kept them from arriving intact.
-pub fn for_probes(given: [Name]) -> List<Sample> { characters() + names(given) }
+pub fn for_probes(given: [Name]) -> List<Sample> {
+  claim ends_with_given(result, given)
+
+  characters() + names(given)
+}
 
 // Returns none for a name, even a given one that has just one character.
 pub fn Sample.character(self) -> Char? {

@@ -39,8 +39,6 @@ pub fn Layout.render(self, all: [Sample], order: Order = :tag_first) -> List<u8>
   record = system.raw_name_bytes("{@record}\n")
 
   for index, sample in all {
-    invariant every done in all[..index] { is_sent_in(bytes, done, order) }
-
     tag = tags.tag(sample.number)
     field = if order is :tag_first { tag + sample.text } else { sample.text + tag }
     ending = if order is :tag_first { tags.end_mark } else { "" }

@@ -35,10 +35,10 @@ Here are parts of that report:
 
 **The commands really run,** so leave off any stage that prints, mails or stores the cards. Each
 runs three to six times, or up to about 900 if it fails on syllabics or loses records. If a stage
-doesn't write syllabics just as it writes ASCII, as when it pads by characters, compresses, adds the
-time or spells its escapes otherwise than as below, each runs up to ten times instead of six. A
-stage may then also run twice more for each later one that harms text, and about 900 more for each
-later one that fails or loses records.
+doesn't write syllabics and names just as it writes ASCII letters, as when it pads by characters,
+compresses, adds the time or spells its escapes otherwise than as below, each runs up to ten times
+instead of six. A stage may then also run twice more for each later one that harms text, and about
+900 more for each later one that fails or loses records. Each `--name` adds one or two to the 900.
 
 Use the locale of the real job, since many commands depend on it.
 
@@ -46,8 +46,9 @@ Use the locale of the real job, since many commands depend on it.
 |-|-|
 | `--record TEMPLATE` | One record as the first stage reads it, on any number of lines. `{name}` is a tagged name, and `{id}` counts from 1. The default is `{id},{name},7,B` |
 | `--header LINE` | A line that goes before the records |
+| `--name TEXT` | A name of your own to send along with the made-up ones. It may be given up to 100 times |
 | `--form N=FORM` | How text is written in pipe N, the output of stage N: `html`, `json`, `utf-16le`, `utf-16be` or the default, `utf-8`. `N-M=FORM` is for pipes N to M. It may be repeated, but not for the same pipe |
-| `--all` | Show the bytes of every finding, and not one of each kind |
+| `--all` | Show the bytes of every finding, and not just one of each kind and those of your own names |
 | `--save FOLDER` | Keep the bytes of each pipe. pipe-0 is the input, and pipe-N is the output of stage N. Any higher pipe-N files there are removed |
 | `--timeout DURATION` | Kill any run that takes longer, as in `30s`. Use it if a stage may hang. Keep it short if one may write without end, since a stage's output has no limit and is all held in memory, which can be gigabytes a second |
 
@@ -62,6 +63,37 @@ byte), bytes added at the end, fields that were cut inside or between characters
 turned into HTML's or JSON's escapes, and bytes that were read as Latin-1, Windows-1252, Mac Roman,
 DOS code page 437 or 850, or 7-bit ASCII. For any other change it just shows the bytes. The probes
 also report the characters that make a stage fail or lose records.
+
+## Names of your own
+The 15 made-up names have only syllabics and hyphens. If a real name came out wrong, send that one:
+
+    tmp/main --name 'ᓯᓚ ᐊᕐᓇᖅ' --name "Renée O'Neil" "tr -d ' '"
+
+Given names follow the made-up ones in the first trace, the probes and the start run, but aren't in
+the long run. They're judged and counted like the others, and their findings' bytes are always
+shown, after the example for that kind of damage:
+
+    Stage 1: tr -d ' '
+      17 names entered intact, and 2 left changed.
+      2 names: characters dropped
+        before  "ᓯᓚ ᐊᕐᓇᖅ" (pipe 0, offset 1402)
+                e1 93 af e1 93 9a 20 e1 90 8a e1 95 90 e1 93 87 e1 96 85
+        after   "ᓯᓚᐊᕐᓇᖅ" (pipe 1, offset 1402)
+                e1 93 af e1 93 9a e1 90 8a e1 95 90 e1 93 87 e1 96 85
+        before  "Renée O'Neil" (pipe 0, offset 1470)
+    …
+
+A name is sent just as it's given, with no quoting, so put any quotes that it needs in `--record`.
+Any change to it is damage, even one that's meant, as when a stage capitalizes it or splits it at a
+space. If it starts with a dash, write `--name=-TEXT`.
+
+**These are refused** before any stage runs, with exit code 2:
+- A name that's empty, isn't UTF-8 or is longer than 200 bytes.
+- One with a line break: LF, CR, VT, FF, U+0085, U+2028 or U+2029.
+- One with the end mark QZ, in either case.
+- One with a tag, which is ZQ in either case and four digits, or that could form one with what's
+  next to it in `--record`. Vazquez is fine.
+- A 101st name.
 
 ## HTML, JSON and UTF-16
 If a pipe isn't meant to hold plain UTF-8, give its form. Text is then intact or changed by what the
@@ -88,7 +120,8 @@ The bytes and offsets are still the pipe's own, and one more line says what they
 | `utf-16le`, `utf-16be` | Two bytes at a time from the pipe's start, with or without a byte order mark |
 
 A pipe is read once, from left to right, and whatever spells no character stands for its own bytes.
-**RTF isn't read,** so a stage that writes its escapes is blamed.
+**RTF isn't read,** so a stage that writes its escapes is blamed. So is one that writes `&eacute;`,
+`&apos;` or `&quot;` in a given name.
 
 A changed text is *turned into escapes* if it would be intact when read once more, as `html` or as
 `json`. Either it was escaped twice, or its pipe needs a `--form`. A cut inside an escape, a pair or
@@ -101,7 +134,7 @@ same header, record and timeout. A run that finds nothing prints nothing. One th
 is printed after the probes, and decides the exit code. `--save` then keeps its pipes, in place of
 the first trace's.
 
-**The start run** has the first trace's 30 records, but each name comes before its tag, with no end
+**The start run** has the first trace's records, but each name comes before its tag, with no end
 mark, so it starts its field as a real one does. It's intact if it comes right before every copy of
 its tag. A changed name is shown from the start of its field to the tag. That start is a guess. The
 program goes back over what's left of the name's end, and then on to the nearest line break, tag or
@@ -130,10 +163,11 @@ tested. Mend the first stage that's named, and run the program again.
 
 The text is put back in the form of that stage's output, and columns there are laid out for as many
 bytes as it has in that form. In `html` and `json`, each syllabic is escaped as `&#5130;` or
-`\u140a`. **That spelling is a guess,** since the stage never wrote that text soundly. If it would
-really write hex references, capitals or plain UTF-8, then the later stages are probed with a
-spelling that they'd never get, and that may not fit their columns. For that text they may be blamed
-wrongly, or cleared of a fault that only the real spelling shows.
+`\u140a`. So is any other character that isn't ASCII, each of `& < > "` in `html`, and `\`, `"` and
+control characters in `json`. **That spelling is a guess,** since the stage never wrote that text
+soundly. If it would really write hex references, capitals, `&amp;`, `\"` or plain UTF-8, then the
+later stages are probed with a spelling that they'd never get, and that may not fit their columns.
+For that text they may be blamed wrongly, or cleared of a fault that only the real spelling shows.
 
 ## Added bytes
 Each text is sent twice, and one copy ends with the mark QZ. Bytes that a stage puts between the two
@@ -145,7 +179,8 @@ then reported as a change that isn't recognized.
 
 ## What it can't see
 **A pipeline with one of these faults can be called clean.**
-- Harm to the start of a field, if it's only done to characters that start none of the 15 names.
+- Harm to the start of a field, if it's only done to characters that start none of the names.
+- Harm to a run of letters, a space or a Latin letter, unless one of the names has it.
 - Bytes that are added before a name, unless the start run finds that they aren't UTF-8. It finds
   none in a stage that reads or writes UTF-16.
 - Decoding each block of the input by itself, if no block of the long run happens to end inside a
@@ -165,6 +200,11 @@ recording reads as in its pipe's form.
 **The taps**
 - A tap's recording is the bytes that it read, in order, however the reads divided them. It hands
   just those bytes to the next stage, and to nothing else.
+
+**Given names**
+- An accepted name is just the bytes of its argument. They're in the records that the first trace
+  and the start run give to the first stage, next to the name's own tag, and the name gets a result
+  in every stage's probe. What's said of names below holds for given ones too, in those runs.
 
 **Blame**
 - Each stage's part of the trace is judged from the recordings of its own input and output.
@@ -197,8 +237,8 @@ recording reads as in its pipe's form.
   every name arrived intact, and each stage's probe succeeded with every text unharmed. It's only
   ever judged with results that cover every stage, name and syllabic.
 - If a pipeline is called clean, then in all three runs every stage succeeded and the last pipe held
-  every name intact. Each stage also had a run of its own that wrote every syllabic and name intact
-  and then succeeded.
+  each of that run's names intact. Each stage also had a run of its own that wrote every syllabic
+  and name intact and then succeeded.
 - It's "damaged" if a stage was blamed or a probe found harm, and otherwise only if a name arrived
   changed.
 
@@ -210,8 +250,9 @@ The proofs are about runs of the program that reach their end. They don't rule o
 - Which character each escape, pair or unit stands for, and which form `--form` gives each pipe. The
   proofs share these too. So it's only tested that a sound rewriting from one form to another is
   clean, and that a form hides no change that's found in UTF-8.
-- That the probes' texts are all 726 syllabics and the 15 names, that the long run has its 3000,
-  and making records of them.
+- That the probes' texts include all 726 syllabics and the 15 made-up names, that the long run has
+  its 3000, and the rest of each record, such as its id and its end mark.
+- Which names are refused, that the others form no stray tag, and that their findings are shown.
 - That the start run is checked for bad bytes against the first trace, and that the byte that's
   given is the first.
 - Starting, connecting and stopping the stages, and that a probe's run of a stage starts that

@@ -38,7 +38,7 @@ runs three to six times, or up to about 900 if it fails on syllabics or loses re
 doesn't write syllabics and names just as it writes ASCII letters, as when it pads by characters,
 compresses, adds the time or spells its escapes otherwise than as below, each runs up to ten times
 instead of six. A stage may then also run twice more for each later one that harms text, and about
-900 more for each later one that fails or loses records. Each `--name` adds one or two to the 900.
+900 more for each later one that fails or loses records. Each `--name` adds about one to the 900.
 
 Use the locale of the real job, since many commands depend on it.
 

@@ -192,55 +192,61 @@ then reported as a change that isn't recognized.
   end of a field, or added bytes, may not be seen either.
 
 ## What's proved
-A text is *intact* in a recording if it follows every copy of its tag, and its marks show no added
-bytes. In the start run, it's intact if it comes right before every copy. What's said of a trace
-here holds for the first one, the start run and the long run. Text is always judged by what the
-recording reads as in its pipe's form.
+Each text is sent with a *tag*, such as ZQ0007, by which it's found again. It's *intact* in a pipe
+if it follows every copy of its tag, and its end marks show no added bytes. In the start run, it has
+to come right before every copy. A pipe is always judged by what it reads as in its form. A *trace*
+is any run of the whole pipeline: the first one, the start run or the long run.
+
+"Intact" and "changed" mean no more than that. An intact text may have a fault that's listed under
+What it can't see. And any ZQ with four digits counts as a tag, in either case, so if a stage
+happens to form one, the text with that number can count as changed.
 
 **The taps**
 - A tap's recording is the bytes that it read, in order, however the reads divided them. It hands
   just those bytes to the next stage, and to nothing else.
 
 **Given names**
-- An accepted name is just the bytes of its argument. They're in the records that the first trace
-  and the start run give to the first stage, next to the name's own tag, and the name gets a result
-  in every stage's probe. What's said of names below holds for given ones too, in those runs.
+- An accepted name is sent byte for byte, next to its own tag, in the first trace and the start run.
+  It gets a result in every stage's probe. What's said of names below holds for given ones too,
+  except that they aren't in the long run.
 
 **Blame**
 - Each stage's part of the trace is judged from the recordings of its own input and output.
-- A stage is blamed for a name only if it's intact in the first and changed in the second. For bytes
+- A stage is blamed for a name only if it's intact in its input and changed in its output. For bytes
   added before a mark, the name also has to have entered with its marks in place, and to have lost
   no copy and no QZ. If all of the stage's output was read, it's blamed for every such name.
 - A stage that was writing a name intact isn't blamed for it, wherever the reading stopped, even
   inside an escape, a pair or a two-byte unit.
-- A finding's bytes before and after are the recordings' own, at the offsets that it gives. In the
-  start run, both end at the name's tag.
-- A name is said to arrive intact only if it's intact in the last pipe, and always if no stage was
-  blamed for it either. It's said to arrive changed only if it changed since the first pipe.
-- A bad byte is found for a stage exactly if it was blamed for no name and its output isn't UTF-8,
-  while its input and its earlier output are. That byte is in the recording, at the offset that's
-  given, and starts no character.
+- A finding's bytes before and after are really in the pipes, next to the name's tag, at the offsets
+  that it gives. That the bytes after are all that the name became, and no more, is only tested.
+- A name is said to arrive intact only if it's intact in the last pipe. If it is, and no stage was
+  blamed for it, that's always said. It's said to arrive changed only if it changed on the way.
+- Bad bytes are looked for only in the start run. One is reported exactly if a stage was blamed for
+  no name there, read valid UTF-8 and wrote invalid, and had written valid UTF-8 in the first trace.
+  So **a stage that writes invalid UTF-8 in the first trace too can be called clean.** A byte that's
+  reported is in the pipe, at the offset that's given, and starts no character.
 
 **The probes**
 - Every stage gets a probe, and every syllabic and name gets a result in it.
 - Unless that result is "not tested", the text went intact into a run of that stage. If it's
-  "unharmed", it came out of that run intact. If it's damage, it came out changed, as the bytes that
-  are given. If the stage is said to stop or to lose records, that run wrote fewer tags than the run
-  with ASCII did, for that text or in all.
+  "unharmed", it came out of that run intact. If it's damage, it came out changed, and the bytes
+  shown are from that run. If the stage is said to stop or to lose records, that run wrote fewer
+  tags than a run with ASCII in place of the texts, for that text or in all.
 - As long as the earlier stages pass every text unharmed, a stage is run on just the bytes that the
-  one before it wrote. It's then cleared only if every text came out of that run intact. It's
-  charged with no harm if they did, it succeeded, and it wrote as many tags as with ASCII, for each
-  text and in all.
+  one before it wrote. It's then cleared only if every text came out intact. It's charged with no
+  harm if, as well, it succeeded and wrote no fewer tags than with ASCII.
+  That isn't proved once an earlier stage has a result other than "unharmed". The program may then
+  rebuild the records, and they may differ from any that the stage would really get.
 
 **The verdict**
-- A trace is judged "clean" exactly if every stage succeeded, none was blamed or had a bad byte,
-  every name arrived intact, and each stage's probe succeeded with every text unharmed. It's only
-  ever judged with results that cover every stage, name and syllabic.
+- A trace is judged "clean" exactly if every stage succeeded, none was blamed, no bad byte was
+  reported, every name arrived intact, and each stage's probe succeeded with every text unharmed.
+  It's only ever judged with results that cover every stage, name and syllabic.
+- A trace is judged "damaged" if a stage was blamed or a probe found harm, and otherwise only if a
+  name arrived changed.
 - If a pipeline is called clean, then in all three runs every stage succeeded and the last pipe held
   each of that run's names intact. Each stage also had a run of its own that wrote every syllabic
   and name intact and then succeeded.
-- It's "damaged" if a stage was blamed or a probe found harm, and otherwise only if a name arrived
-  changed.
 
 The proofs are about runs of the program that reach their end. They don't rule out a panic.
 
@@ -252,7 +258,8 @@ The proofs are about runs of the program that reach their end. They don't rule o
   clean, and that a form hides no change that's found in UTF-8.
 - That the probes' texts include all 726 syllabics and the 15 made-up names, that the long run has
   its 3000, and the rest of each record, such as its id and its end mark.
-- Which names are refused, that the others form no stray tag, and that their findings are shown.
+- Which names are refused, that the others form no stray tag in the first stage's input, and that
+  their findings are shown.
 - That the start run is checked for bad bytes against the first trace, and that the byte that's
   given is the first.
 - Starting, connecting and stopping the stages, and that a probe's run of a stage starts that
@@ -264,7 +271,8 @@ The proofs are about runs of the program that reach their end. They don't rule o
   make a stage fail or lose records. The smaller runs for that have the text written over ASCII
   records, if that gave the real bytes for the whole run. Tests draw pipelines with columns, forms
   and faults, and test/columns.sh runs real ones and counts their runs.
-- The counts of names that were restored or are in doubt, and the exit code for each verdict.
+- The counts of names that were restored or are in doubt, that a damaged trace makes the whole
+  pipeline "damaged", and the exit code for each verdict.
 - That sound pipelines are called clean, which the scripts in test/ try with real commands.
 - Printing the report and saving the pipes. test/damage.sh, test/more_runs.sh and test/forms.sh
   check its bytes and offsets against the saved pipes.

@@ -260,3 +260,9 @@ check 0 "cat; printf '\351cole\n'" cat
 check 1 "sed 's/,ᐊ/,@/'" "sed 's/,@/,ᐊ/'"
 says 'It restored 3 names.'
 says 'Even so, the names that were followed all arrived intact.'
+
+# These are meant for a card's year and term, and there's nothing else for them to change.
+reports 0 --record '{id},{name},2026,Q1,B' 'sed s/2026/2027/g' 'grep -v 2025' \
+  "sed 's/Q1/Term 1/'" <<'END'
+No damage: every name arrived intact, and no stage harms any syllabic.
+END

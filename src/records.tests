@@ -1,3 +1,4 @@
+import ./course { Course }
 import ./given { Name }
 import ./pipes { Pipe }
 
@@ -33,4 +34,17 @@ test "a name that's accepted is intact in the records, and adds no tag but its o
   pipe = Pipe.of(layout.render(all, order))
   expect order.condition(pipe, Sample { number: 742, text: joined(scraps) }) is :intact
   expect pipe.tag_count() == 2 * all.size * record.count(`{name}`)
+}
+
+// A sound stage may look for these anywhere in a record, and rewrite them or leave the record out.
+fn years_and_terms() -> List<Text> {
+  List.filled_by(200, index => "{1900 + index}") + ["Q1", "Q2", "Q3", "Q4"]
+}
+
+test "no field that's sent in any run spells a year or a term" {
+  given = List.filled(100, Name.read("ᓯᓚ") else panic("it can be used"))
+  layout = Layout { header: none, record: `{name}` }
+  inputs = Course.all.map(course => layout.render(course.names(given), course.order))
+    + [layout.render(samples.for_probes(given))]
+  for text in years_and_terms() { expect not inputs.any(input => input.contains(text)) }
 }

@@ -149,6 +149,12 @@ at the pipes' own bytes, whatever their forms.
 three longest names in turn, with 3000 tags in 6000 records. It finds a stage that decodes each
 block of its input by itself, or gives up on a long input.
 
+Its tags are ZQ0001 to ZQ0999 and ZQ5000 to ZQ7000. So no tag in any run spells a year from 1900 to
+2099 or a term from Q1 to Q4, and a stage may rewrite those or filter by them. **One that rewrites
+other digits, as `sed s/12/11/g` does, may be blamed** for turning one name into another. `{id}`
+still counts through the years. If both of a name's records are left out for their ids, as by
+`grep -v '202[56]'`, that name isn't seen and the exit code is 3.
+
 ## Columns
 Each stage is probed with the records that the earlier stages really write, so columns may count
 characters or bytes.
@@ -257,7 +263,8 @@ The proofs are about runs of the program that reach their end. They don't rule o
   proofs share these too. So it's only tested that a sound rewriting from one form to another is
   clean, and that a form hides no change that's found in UTF-8.
 - That the probes' texts include all 726 syllabics and the 15 made-up names, that the long run has
-  its 3000, and the rest of each record, such as its id and its end mark.
+  its 3000, that no tag spells a year or a term, and the rest of each record, such as its id and its
+  end mark.
 - Which names are refused, that the others form no stray tag in the first stage's input, and that
   their findings are shown.
 - That the start run is checked for bad bytes against the first trace, and that the byte that's

@@ -49,10 +49,13 @@ const first_given_number = made_up_names.size + characters().size + 1
 
 const long_run_size = 3000
 
-// The three long names in turn, so that most of the input's bytes are inside a character.
+// The three long names in turn, so that most of the input's bytes are inside a character. Their
+// tags skip from ZQ0999 to ZQ5000, since a sound stage may look for a term from Q1 to Q4, or a
+// year.
 pub fn for_long_run() -> List<Sample> {
   longest = made_up_names.last_items(3)
-  numbered(List.filled_by(long_run_size, index => longest[index % longest.size]), 1)
+  texts = List.filled_by(long_run_size, index => longest[index % longest.size])
+  numbered(texts[..999], 1) + numbered(texts[999..], 5000)
 }
 
 // The first and last code point of each of Unicode's blocks of Canadian syllabics.

@@ -243,7 +243,7 @@ check 3 'echo >> runs; perl initial.pl' 'perl blocks.pl'
 check 3 --timeout 3s 'tee seen; if grep -q ᐊᒥZQ seen; then sleep 60; fi'
 says 'Following 15 names that start their fields'
 says 'It was still running when the time ran out.'
-check 3 --timeout 3s 'tee seen; if grep -q ZQ3000 seen; then sleep 60; fi'
+check 3 --timeout 3s 'tee seen; if grep -q ZQ7000 seen; then sleep 60; fi'
 says 'Following 3000 names through a long run'
 says 'It was still running when the time ran out.'
 

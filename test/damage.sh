@@ -124,3 +124,14 @@ perl -0777 -ne '
   }
   $checked == 30 or die "checked $checked excerpts";
 ' out
+
+# This passes each record on whole, and adds a login. For an ASCII name, that repeats the tag.
+cat > login.pl <<'END'
+while (<STDIN>) { chomp; @F = split /,/; print "$_,", $F[1] =~ /^\w+$/ ? lc $F[1] : "s$F[0]", "\n" }
+END
+check 0 'perl login.pl' "printf '\311l\350ve\n'; cat"
+
+# This writes as many records for each text as it reads, but for some they all have the mark.
+check 1 "sed p | grep -v 'ᖅ,'"
+says '725 characters and 6 names: unharmed'
+says '1 character and 9 names: records went missing'

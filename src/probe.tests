@@ -231,6 +231,40 @@ test "whatever a stage does to each character, the probe says just that" (plan: 
   for index, trial in found.trials { expect word_for(trial.outcome) == plan[index].outcome }
 }
 
+// What a stage may write besides a record.
+type Extra = nothing | login | repeat | previous | first | mark
+
+// A stage may do one thing for ASCII records, and another for the rest.
+data Extras { for_ascii: Extra, for_others: Extra, has_own_line: Bool }
+
+// Writes back every record that it reads.
+fn Extras.write(self, input: [u8]) -> StageRun {
+  lines = input.utf8_lossy().lines().map(line => "{line}")
+  var output = ""
+  for index, line in lines {
+    extra = match if line.is_ascii() { @for_ascii } else { @for_others } {
+      :nothing => ""
+      :login => line.lower_ascii()
+      :repeat => line
+      :previous => lines[max(index - 1, 0)]
+      :first => lines[0]
+      :mark => "QZ"
+    }
+
+    output.add("{line}{if @has_own_line { "\n" } else { "," }}{extra}\n")
+  }
+
+  wrote(output)
+}
+
+test "a stage that writes back every record isn't said to lose any, whatever else it writes" (
+  stages: [Extras; 2],
+) {
+  for count in 1..=stages.size {
+    expect last_outcomes(count, (stage, input) => stages[stage].write(input)) == all_unharmed
+  }
+}
+
 // None contains another. The last has far more bytes than characters.
 const column_samples: List<Sample> = [
   Sample { number: 1, text: "ᐊ" },

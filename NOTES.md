@@ -25,6 +25,7 @@
 10. A form never hides a change that would be found in the same text in UTF-8.
 11. A name that's accepted is really sent, byte for byte, in the first trace and the start run, and
     gets a result in every stage's probe.
+12. A stage that writes back every record that it reads is never said to lose records.
 
 ## Other rules
 - A stage reads standard input and writes standard output. A `|` inside an argument isn't tapped.
@@ -87,5 +88,6 @@
 - A probe that times out isn't repeated with fewer characters. Nor is one that writes every record
   and then fails just as it does with ASCII.
 - A probe's run with ASCII needn't succeed for a pipeline to be clean, but its run with the text must.
+- A text also counts as losing records if it makes a stage lose those of other texts.
 - If a stage loses records when all the texts are sent, and harms none in smaller groups, those
   texts are reported as not tested.

@@ -183,6 +183,13 @@ is *in doubt*: no stage is blamed for it, and the pipeline isn't called clean.
 Keep QZ out of `--record` if you can, since it may be taken for a mark that was cut off. A cut is
 then reported as a change that isn't recognized.
 
+## Lost records
+A probe compares a stage's run with one that has ASCII in place of the texts. The stage has lost a
+text's records only if it writes that text less often than the ASCII, and also less often than it
+read it, either with the end mark or without. So a stage that writes back every record may add what
+it likes for ASCII names alone, such as a login. If it does that and also cuts off a mark or leaves
+out a copy of the name, it's said to lose records.
+
 ## What it can't see
 **A pipeline with one of these faults can be called clean.**
 - Harm to the start of a field, if it's only done to characters that start none of the names.
@@ -195,7 +202,8 @@ then reported as a change that isn't recognized.
 - Bytes that are added only where a field ends, as by `sed 's/ᙿ,/ᙿ?,/'`, or after an earlier stage
   has cut off the mark.
 - Leaving out one of a text's two records, as `awk NR%2` does. After such a stage, harm to just the
-  end of a field, or added bytes, may not be seen either.
+  end of a field, or added bytes, may not be seen either. Losing one for just some texts is found,
+  but may be missed if the stage also takes out what an earlier one added for ASCII names alone.
 
 ## What's proved
 Each text is sent with a *tag*, such as ZQ0007, by which it's found again. It's *intact* in a pipe
@@ -278,6 +286,7 @@ The proofs are about runs of the program that reach their end. They don't rule o
   make a stage fail or lose records. The smaller runs for that have the text written over ASCII
   records, if that gave the real bytes for the whole run. Tests draw pipelines with columns, forms
   and faults, and test/columns.sh runs real ones and counts their runs.
+- That a stage that writes back every record is never said to lose any.
 - The counts of names that were restored or are in doubt, that a damaged trace makes the whole
   pipeline "damaged", and the exit code for each verdict.
 - That sound pipelines are called clean, which the scripts in test/ try with real commands.

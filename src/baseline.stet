@@ -238,13 +238,32 @@ fn Baseline.lost_records(self, group: [Sample], input: Pipe, output: Pipe) -> Bo
   }
 
   if group.any(sample => output.condition(sample) is :absent) { return true }
-  if input.tag_count() >= @input.tag_count() { return output.tag_count() < @output.tag_count() }
+  if @has_too_few_tags(input, output) {
+    return group.any(sample => @lost_records_of(sample, input, output))
+      or supply.other_stand_ins(input, group).any(other => @lost_records_of(other, input, output))
+  }
 
-  // An earlier stage lost some records, and those don't count against this one.
-  group.any(sample => {
+  // If an earlier stage lost some records, those don't count against this one.
+  input.tag_count() < @input.tag_count() and group.any(sample => {
     input.copies(sample.number).size >= @input.copies(sample.number).size
-      and output.copies(sample.number).size < @output.copies(sample.number).size
+      and @lost_records_of(sample, input, output)
   })
+}
+
+fn Baseline.has_too_few_tags(self, input: Pipe, output: Pipe) -> Bool {
+  if output.tag_count() >= @output.tag_count() { return false }
+  if input.tag_count() >= @input.tag_count() { return true }
+
+  // The stage also read fewer, as after one that repeats only ASCII names. Then the two runs are
+  // compared in proportion, unless it leaves out tags even with stand-ins.
+  @output.tag_count() >= @input.tag_count()
+    and output.tag_count() * @input.tag_count() < @output.tag_count() * input.tag_count()
+}
+
+// Writing a text less often than its stand-in isn't enough, since a stage may repeat only ASCII.
+fn Baseline.lost_records_of(self, sample: Sample, input: Pipe, output: Pipe) -> Bool {
+  output.copies(sample.number).size < @output.copies(sample.number).size
+    and not additions.is_written_back(input.marks(sample), output.marks(sample))
 }
 
 fn Baseline.cause_of_loss(

@@ -121,6 +121,9 @@ pub fn Pipe.tag_count(self) -> Size {
   @tags.size
 }
 
+// The number of each tag that's there, once.
+pub fn Pipe.tag_numbers(self) -> List<TagNumber> { Set.of(@tags.map(tag => tag.number)).keys() }
+
 // Whether the sample's text should start at `at`, because its tag ends there.
 pub spec fn follows_tag(bytes: [u8], at: Int, number: TagNumber) -> Bool {
   tag_size <= at <= bytes.size <= Size.max_items() and tag_at(bytes, at - tag_size) == number

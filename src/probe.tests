@@ -265,6 +265,53 @@ test "a stage that writes back every record isn't said to lose any, whatever els
   }
 }
 
+// Each of these loses records because of ᒥ. The last writes that text's own, and then gives up.
+type Loss = marked | unmarked | unmarked_of_doubled | all_later
+
+fn Loss.write(self, input: [u8]) -> StageRun {
+  var has_given_up = false
+  repeat_lines(input, line => {
+    (has_marked, has_unmarked) = (line.contains("3ᒥQZ"), line.contains("3ᒥ,"))
+    is_lost = if self is :marked {
+      has_marked
+    } else if self is :all_later {
+      has_given_up
+    } else {
+      has_unmarked
+    }
+
+    if has_unmarked { has_given_up = true }
+    if is_lost { 0 } else if self is :unmarked_of_doubled { 2 } else { 1 }
+  })
+}
+
+const login = Extras { for_ascii: :login, for_others: :nothing, has_own_line: false }
+
+test "a login hides no loss of records, by its own stage or the next" {
+  loss = each(Loss.all)
+  expected = "unharmed unharmed loses_records unharmed unharmed"
+  expect outcomes(input => loss.write(input)) == expected
+  expect outcomes(input => loss.write(login.write(input).output.bytes)) == expected
+  expect last_outcomes(2, (stage, input) => {
+    if stage == 0 { login.write(input) } else { loss.write(input) }
+  }) == expected
+}
+
+test "a stage after a login may leave it out, or cut off the marks, or keep every other record" {
+  (leaves_out, cuts_marks, halves) = (each(true, false), each(true, false), each(true, false))
+  expect last_outcomes(2, (stage, input) => {
+    if stage == 0 { return login.write(input) }
+    var output = ""
+    for index, line in input.utf8_lossy().lines() {
+      if halves and index % 2 == 1 { continue }
+      kept = if leaves_out { line.cut(',').0 } else { line }
+      output.add(if cuts_marks { kept.replace("QZ", "") + "\n" } else { "{kept}\n" })
+    }
+
+    wrote(output)
+  }) == all_unharmed
+}
+
 // None contains another. The last has far more bytes than characters.
 const column_samples: List<Sample> = [
   Sample { number: 1, text: "ᐊ" },

@@ -290,6 +290,17 @@ pub fn has_marked_stand_in(records: Pipe, sample: Sample) -> Bool {
     or records.marks(short_stand_in(sample)).are_in_place()
 }
 
+// The stand-ins of the samples that aren't in `group`, as long as the earlier stages left them.
+pub fn other_stand_ins(records: Pipe, group: [Sample]) -> List<Sample> {
+  others = records.tag_numbers().filter(number => not group.any(sample => sample.number == number))
+  others.map(number => {
+    at = records.copies(number)[0]
+    Sample { number, text: "X".repeat(records.bytes.skip(at, stand_in_letters) - at) }
+  })
+}
+
+const stand_in_letters = ascii_set("Xx")
+
 // Writes stand-ins over the text of the samples in `mask`.
 fn masked(batch: Batch, mask: Set<TagNumber>, widths: Widths) -> List<u8> {
   hidden = batch.samples.filter(sample => {

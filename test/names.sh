@@ -214,6 +214,77 @@ Stage 3: perl unjson.pl
 Stage 2 changed 1 name: tr -d ' '
 END
 
+# Sound escaping with named references, and then with numbers.
+cat > named.pl <<'END'
+while (<STDIN>) { s/&/&amp;/g; s/</&lt;/g; s/>/&gt;/g; s/"/&quot;/g; s/\x27/&apos;/g;
+  s/é/&eacute;/g; s/É/&Eacute;/g; s/’/&rsquo;/g; print }
+END
+cat > html.pl <<'END'
+use open qw(:std :utf8);
+while (<STDIN>) { s/([^\0-\x7f])/"&#" . ord($1) . ";"/ge; print }
+END
+reports 0 --form 1-2=html --record '{id},{name},ᐃᓄᒃᑎᑐᑦ' --name "Renée O'Neil" \
+  --name 'Élise "Sila" D’Arcy' --name 'ᓯᓚ <Mary> & Co' 'perl named.pl' 'perl html.pl' <<'END'
+Following 18 names through the pipeline
+
+Stage 1: perl named.pl
+  18 names entered intact, and 0 left changed.
+
+Stage 2: perl html.pl
+  18 names entered intact, and 0 left changed.
+
+At the end: 18 intact, 0 changed, 0 not seen.
+
+Probing each stage alone with 726 characters and 18 names
+
+Stage 1: perl named.pl
+  726 characters and 18 names: unharmed
+
+Stage 2: perl html.pl
+  726 characters and 18 names: unharmed
+
+No damage: every name arrived intact, and no stage harms any syllabic.
+END
+
+# The named references are escaped again.
+reports 1 --form 1-2=html --name "Renée O'Neil" 'perl named.pl' "sed 's/&/\&amp;/g'" <<'END'
+Following 16 names through the pipeline
+
+Stage 1: perl named.pl
+  16 names entered intact, and 0 left changed.
+
+Stage 2: sed 's/&/\&amp;/g'
+  16 names entered intact, and 1 left changed.
+  1 name: turned into escapes (html)
+    before  "Ren&eacute;e O&apos;Neil" (pipe 1, offset 1402)
+            52 65 6e 26 65 61 63 75 74 65 3b 65 20 4f 26 61 70 6f 73 3b 4e 65 69 6c
+            as html: "Renée O'Neil"
+    after   "Ren&amp;eacute;e O&amp;apos;Neil" (pipe 2, offset 1402)
+            52 65 6e 26 61 6d 70 3b 65 61 63 75 74 65 3b 65 20 4f 26 61 6d 70 3b 61 70 6f 73 3b 4e 65
+            69 6c
+            as html: "Ren&eacute;e O&apos;Neil"
+
+At the end: 15 intact, 1 changed, 0 not seen.
+
+Probing each stage alone with 726 characters and 16 names
+
+Stage 1: perl named.pl
+  726 characters and 16 names: unharmed
+
+Stage 2: sed 's/&/\&amp;/g'
+  1 name: turned into escapes (html)
+    before  "Ren&eacute;e O&apos;Neil"
+            52 65 6e 26 65 61 63 75 74 65 3b 65 20 4f 26 61 70 6f 73 3b 4e 65 69 6c
+            as html: "Renée O'Neil"
+    after   "Ren&amp;eacute;e O&amp;apos;Neil"
+            52 65 6e 26 61 6d 70 3b 65 61 63 75 74 65 3b 65 20 4f 26 61 6d 70 3b 61 70 6f 73 3b 4e 65
+            69 6c
+            as html: "Ren&eacute;e O&apos;Neil"
+  726 characters and 15 names: unharmed
+
+Stage 2 changed 1 name: sed 's/&/\&amp;/g'
+END
+
 # A single character counts as a name.
 reports 1 --name ᙿ "sed 's/ᙿ/?/'" <<'END'
 Following 16 names through the pipeline

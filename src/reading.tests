@@ -28,6 +28,17 @@ test "any text reads back, however it's spelled" (text: Text, spelling: Spelling
   expect read(spelling.form, spelling.write(text)) == text.bytes
 }
 
+test "each named reference is read, but only in its own case and with its semicolon" {
+  expect spellings.named_references.size == 253
+  for character, name in spellings.named_references {
+    expect read(:html, "&{name};") == "{character}".bytes
+    for other in ["&{name}", "&{name} ", "&{name}x;", "&{name.upper_ascii()};"] {
+      if spellings.named_references.any((_, known) => other == "&{known};") { continue }
+      expect read(:html, other) == other.bytes
+    }
+  }
+}
+
 test "each character of a long text is found again in the pipe's own bytes" (
   line: Text,
   spelling: Spelling,

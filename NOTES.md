@@ -1,9 +1,7 @@
 # Notes
 
 ## Open questions
-- Should `html` read more named references, now that a given name may have Latin letters and
-  punctuation? It still reads only `&amp;`, so a stage that writes `&eacute;`, `&apos;` or `&quot;`
-  is blamed for changing such a name. One that writes `&#233;` or `&#39;` isn't.
+None.
 
 ## Rules that must always hold
 1. In every run, a stage is blamed only for text that entered it intact and left it changed.
@@ -31,8 +29,9 @@
 - A stage reads standard input and writes standard output. A `|` inside an argument isn't tapped.
 - Records are in UTF-8. Each later pipe is judged by what it reads as in its form, so the rules below
   on texts, tags, marks and line breaks are about that reading.
-- A form's name, `&amp;` and the `u` of `\u140a` have to be in lower case. An HTML number may have
-  leading zeros. A surrogate's number spells no character in HTML, even in a pair.
+- A form's name and the `u` of `\u140a` have to be in lower case. An HTML number may have leading
+  zeros. A surrogate's number spells no character in HTML, even in a pair.
+- `&lang;` and `&rang;` are U+2329 and U+232A, as in HTML 4, and not HTML 5's characters.
 - Only the first two bytes of a UTF-16 pipe can be its byte order mark, which reads as nothing. It
   doesn't change the byte order that `--form` gave.
 - A text is "turned into escapes" only if all of its copies would be intact if read once more.

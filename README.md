@@ -115,13 +115,13 @@ The bytes and offsets are still the pipe's own, and one more line says what they
 
 | Form | How it's read |
 |-|-|
-| `html` | UTF-8, with `&#5130;` or `&#x140A;` in either case, and `&amp;`. The semicolon is needed, and no other named reference is read |
+| `html` | UTF-8, with `&#5130;` or `&#x140A;` in either case, `&apos;`, and the 252 named references of HTML 4, such as `&amp;`, `&eacute;` and `&rsquo;`. A name's case matters, and the semicolon is always needed |
 | `json` | UTF-8, with JSON's string escapes, such as `\u140a` and `\\`, and a pair for a character above U+FFFF. The pipe needn't be valid JSON |
 | `utf-16le`, `utf-16be` | Two bytes at a time from the pipe's start, with or without a byte order mark |
 
 A pipe is read once, from left to right, and whatever spells no character stands for its own bytes.
-**RTF isn't read,** so a stage that writes its escapes is blamed. So is one that writes `&eacute;`,
-`&apos;` or `&quot;` in a given name.
+**RTF isn't read,** so a stage that writes its escapes is blamed. So is one that writes any other
+named reference in a given name, such as HTML 5's `&Lstrok;` or `&QUOT;`.
 
 A changed text is *turned into escapes* if it would be intact when read once more, as `html` or as
 `json`. Either it was escaped twice, or its pipe needs a `--form`. A cut inside an escape, a pair or
@@ -171,7 +171,7 @@ The text is put back in the form of that stage's output, and columns there are l
 bytes as it has in that form. In `html` and `json`, each syllabic is escaped as `&#5130;` or
 `\u140a`. So is any other character that isn't ASCII, each of `& < > "` in `html`, and `\`, `"` and
 control characters in `json`. **That spelling is a guess,** since the stage never wrote that text
-soundly. If it would really write hex references, capitals, `&amp;`, `\"` or plain UTF-8, then the
+soundly. If it would really write hex or named references, capitals, `\"` or plain UTF-8, then the
 later stages are probed with a spelling that they'd never get, and that may not fit their columns.
 For that text they may be blamed wrongly, or cleared of a fault that only the real spelling shows.
 

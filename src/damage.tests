@@ -99,6 +99,19 @@ test "so is a cut at any byte of its escapes, pairs or units" {
   }
 }
 
+test "so is a cut inside a named reference" {
+  clues = each(cut_off, Clues { ..cut_off, has_lost_mark: false })
+  for character, name in spellings.named_references {
+    // What's left of an &amp; reads as the & itself.
+    if character == '&' { continue }
+    spelled = "&{name};"
+    for size in 1..spelled.size {
+      expect diagnose("R{character}e", "R{spelled[..size]},7\n", clues, :html)
+        == (Damage { kinds: [:cut_inside] }, 1 + size)
+    }
+  }
+}
+
 // ᐊᒥ is &#5130;&#5285; in HTML, and has the units 140a and 14a5.
 fn of_spelled_ami(form: Form, has_lost_mark: Bool, own: [u8]) -> Text {
   clues = Clues { had_end_mark: true, has_lost_mark, separators: [';', '"'] }

@@ -27,6 +27,15 @@ test blamed_for {
   "ZQ0001&#5130;&#63;QZ"                        => "unrecognized &#5130;&#63;"
 }
 
+test "a name is turned into escapes by named references too" (order: Order) {
+  names = [Sample { number: 1, text: "Élise O'Neil", is_given: true }]
+  sent = Layout { header: none, record: `{id};{name},7` }.render(names, order)
+  output = Spelling.named.write(sent.utf8_lossy())
+  found = trace.follow(names, order, sent, [wrote(output)]).passages[0].findings[0]
+  expect found.damage.kinds == [:html_escapes]
+  expect found.after.bytes == "&Eacute;lise O&apos;Neil".bytes
+}
+
 fn wrote(bytes: [u8]) -> StageRun {
   StageRun { output: Recording { bytes, is_complete: true }, errors: [], ending: :exited(0) }
 }

@@ -1,4 +1,6 @@
 // The ways that text may be written in a pipe, and what each escape or unit stands for.
+import ./references
+
 pub table Form | title: Str {
   utf_8        | "utf-8"
   html         | "html"
@@ -70,9 +72,7 @@ pub proof fn more_bytes_change_no_piece(form: Form, bytes: [u8], longer: [u8], a
 
 fn reference_at(bytes: [u8], at: Size) -> Piece {
   rest = bytes[at..]
-  if rest.starts_with("&amp;") { return :spelled('&', 5) }
-  if "&amp;".bytes.starts_with(rest) { return :unfinished }
-  if not rest.starts_with("&#") { return :plain(1) }
+  if not rest.starts_with("&#") { return named_reference(rest) }
 
   (start, radix) = if rest.get(2) is some('x' | 'X') { (3, 16) } else { (2, 10) }
   digits = rest[start..].find_where(byte => byte.to_digit(radix) is none) else return :unfinished
@@ -81,6 +81,15 @@ fn reference_at(bytes: [u8], at: Size) -> Piece {
       and rest[start..end].parse_digits(radix) is some(number)
       and character_of(number) is some(character) {
     return :spelled(character, end + 1)
+  }
+
+  :plain(1)
+}
+
+fn named_reference(rest: [u8]) -> Piece {
+  for known in references.all {
+    if rest.starts_with(known.spelling) { return :spelled(known.character, known.spelling.size) }
+    if known.spelling.bytes.starts_with(rest) { return :unfinished }
   }
 
   :plain(1)
@@ -193,12 +202,18 @@ pub fn Form.partial_size(self, character: Char, bytes: [u8]) -> Size {
   }
 
   start = bytes.first_items(spelling.size)
-  size = spelling.common_prefix(if @is_utf_16() { copy start } else { start.lower_ascii() }).size
+  ignores_case = self is :json or (self is :html and spelling.starts_with("&#"))
+  size = spelling.common_prefix(if ignores_case { start.lower_ascii() } else { copy start }).size
   if size < spelling.size { size } else { 0 }
 }
 
-// Spells the character in the radix that `bytes` use, and with as many leading zeros.
+// Spells the character as `bytes` would: by its name, or in their radix with as many leading zeros.
 fn reference_like(character: Char, bytes: [u8]) -> List<u8> {
+  if not bytes.starts_with("&#")
+      and references.all.first_where(known => known.character == character) is some(known) {
+    return copy known.spelling.bytes
+  }
+
   (opening, radix) = if bytes.get(2) is some('x' | 'X') { ("&#x", 16) } else { ("&#", 10) }
   zeros = if bytes.size > opening.size { bytes[opening.size..].skip(0, "0") } else { 0 }
   concat([opening, "0".repeat(zeros), Int(character).to_radix(radix), ";"])
@@ -206,7 +221,7 @@ fn reference_like(character: Char, bytes: [u8]) -> List<u8> {
 
 const letters = ascii_set_where(byte => byte.is_letter())
 
-// HTML's named references count, though they aren't read.
+// Any of HTML's named references counts, even one that isn't read.
 pub fn Form.starts_with_escape(self, bytes: [u8]) -> Bool {
   require not bytes.is_empty()
 

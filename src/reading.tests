@@ -8,7 +8,9 @@ test reads_as {
   :html, "&#5130;&#x140A;&#X140a;&#005130;ᐊ"       => "ᐊᐊᐊᐊᐊ"
   :html, "&#90;Q&#x11ab2;"                         => "ZQ\u{11ab2}"
   :html, "&amp;#5130; &#38;amp; &&#5130;"          => "&#5130; &amp; &ᐊ"
-  :html, "&#5130 &#;&#x;&#+65;&#14a;&lt;&AMP;&amp" => "&#5130 &#;&#x;&#+65;&#14a;&lt;&AMP;&amp"
+  :html, "&#5130 &#;&#x;&#+65;&#14a;&lt;&AMP;&amp" => "&#5130 &#;&#x;&#+65;&#14a;<&AMP;&amp"
+  :html, "&amp;lt; &&eacute;&Eacute;&notin;&not;"  => "&lt; &éÉ∉¬"
+  :html, "&colon;&Apos;&;&notit;&eacutee;"         => "&colon;&Apos;&;&notit;&eacutee;"
   :html, "&#xd806;&#xdeb2;&#x110000;"              => "&#xd806;&#xdeb2;&#x110000;"
   :html, "&#4294972426;&#18446744073709556746;"    => "&#4294972426;&#18446744073709556746;"
   :json, `\u140a\u140Aᐊ\ud806\uDEB2`               => "ᐊᐊᐊ\u{11ab2}"
@@ -66,6 +68,8 @@ const fragments: List<Text> = [
   "#",
   "x",
   "amp",
+  "not",
+  "in",
   ";",
   "5130",
   `\`,
@@ -90,9 +94,10 @@ test "wherever the reading of any bytes stops, it has a start of what they all r
 }
 
 test "a recording that stops reads as every character that it has in full" {
-  spelling = each(Spelling.decimal, :all_html, :upper_json, :all_json, :little_endian, :big_endian)
+  spelling =
+    each(Spelling.decimal, :all_html, :named, :upper_json, :all_json, :little_endian, :big_endian)
   var done = ""
-  for character in "ᐊ&\\\u{11ab2}\n".chars {
+  for character in "ᐊ&é\\\u{11ab2}\n".chars {
     spelled = spelling.write("{character}")
     for size in 0..spelled.size {
       bytes = concat([spelling.write(done), spelled[..size]])

@@ -49,7 +49,7 @@ fn Spelling.write_char(self, character: Char) -> List<u8> {
     :all_html => "&#x{code.hex(4)};"
     :all_json => units.map(unit => `\u` + unit.hex(4)).join("")
     :named if named_references.get(character) is some(name) => "&{name};"
-    :decimal if code >= 0x80 => "&#{code};"
+    :decimal | :named if code >= 0x80 => "&#{code};"
     :padded_decimal if code >= 0x80 => "&#{code.zero_pad(7)};"
     :lower_hex if code >= 0x80 => "&#x{code.hex(1)};"
     :upper_hex if code >= 0x80 => "&#X{code.hex(1).upper_ascii()};"

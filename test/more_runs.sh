@@ -266,3 +266,14 @@ reports 0 --record '{id},{name},2026,Q1,B' 'sed s/2026/2027/g' 'grep -v 2025' \
   "sed 's/Q1/Term 1/'" <<'END'
 No damage: every name arrived intact, and no stage harms any syllabic.
 END
+
+# This ends each card with part of a character, in the first trace as well as the start run.
+cat > tail.pl <<'END'
+while (<STDIN>) { chomp; print "$_,", substr((split /,/)[1], -4), "\n" }
+END
+reports 3 --save pipes cat 'perl tail.pl' cat <<'END'
+Stage 2 wrote a byte that isn't UTF-8: 92 (pipe 2, offset 21)
+No damage was found, but not everything could be checked.
+END
+[ "$(od -A n -t x1 -j 21 -N 1 pipes/pipe-2)" = ' 92' ]
+[ "$(wc -l < pipes/pipe-2)" = 30 ]

@@ -285,6 +285,27 @@ Stage 2: sed 's/&/\&amp;/g'
 Stage 2 changed 1 name: sed 's/&/\&amp;/g'
 END
 
+# This adds the first byte of a name's last word. In the first trace, only the given name shows that.
+cat > initial.pl <<'END'
+while (<STDIN>) { chomp; print "$_,", (split /,/)[1] =~ /([^ ])[^ ]*$/, "\n" }
+END
+reports 3 --name 'ᓯᓚ ᐊᕐᓇᖅ' 'perl initial.pl' <<'END'
+Following 16 names through the pipeline
+
+Stage 1: perl initial.pl
+  16 names entered intact, and 0 left changed.
+
+At the end: 16 intact, 0 changed, 0 not seen.
+
+Probing each stage alone with 726 characters and 16 names
+
+Stage 1: perl initial.pl
+  726 characters and 16 names: unharmed
+
+Stage 1 wrote a byte that isn't UTF-8: e1 (pipe 1, offset 1488)
+No damage was found, but not everything could be checked.
+END
+
 # A single character counts as a name.
 reports 1 --name ᙿ "sed 's/ᙿ/?/'" <<'END'
 Following 16 names through the pipeline

@@ -45,7 +45,7 @@ pub fn find(
   found
 }
 
-fn is_utf8(recording: Recording) -> Bool { readable(recording).utf8() is not none }
+pub fn is_utf8(recording: Recording) -> Bool { readable(recording).utf8() is not none }
 
 // Leaves out a last character whose end wasn't read.
 fn readable(recording: Recording) -> [u8] {

@@ -1,7 +1,7 @@
 // syllatap [OPTIONS] STAGE...
 import cli
 import io
-import ./bad_bytes
+import ./bad_bytes { is_utf8 }
 import ./baseline { are_intact_in }
 import ./chain { StageRun }
 import ./course { Course, Traced }
@@ -180,6 +180,22 @@ spec fn was_seen_to_pass(stage: Int, form: Form, all: [Sample]) -> Bool {
   }
 }
 
+// Each stage that read valid UTF-8 wrote it too, unless its output is UTF-16, or wasn't valid with
+// ASCII in place of the texts either.
+spec fn keeps_utf8(traced: Traced, probes: [Probe], forms: Forms) -> Bool {
+  probes.size == traced.runs.size and every stage, ran in traced.runs {
+    if (if stage == 0 {
+      traced.input.utf8() is not none
+    } else {
+      is_utf8(traced.runs[stage - 1].output)
+    }) {
+      is_utf8(ran.output)
+        or forms.of(stage + 1) is :utf_16le | :utf_16be
+        or not is_utf8(probes[stage].runs.rehearsal.output)
+    }
+  }
+}
+
 fn run(options: Options) -> Verdict {
   // A pipeline is clean only if it succeeded and delivered every name intact on every course, and
   // each stage alone wrote every syllabic and name intact and succeeded.
@@ -197,6 +213,14 @@ fn run(options: Options) -> Verdict {
   claim if succeeds and result is :clean {
     every stage in 0..options.stages.size {
       was_seen_to_pass(stage, options.forms().of(stage + 1), samples.for_probes(options.name))
+    }
+  }
+
+  // Nor is it clean if a stage broke the UTF-8 of the first trace's cards.
+  claim if succeeds and result is :clean {
+    any trace_pipeline(_, taken, _) returned traced {
+      taken is :first
+        and any probe_stages(_) returned probes { keeps_utf8(traced, probes, options.forms()) }
     }
   }
 

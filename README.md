@@ -155,6 +155,19 @@ other digits, as `sed s/12/11/g` does, may be blamed** for turning one name into
 still counts through the years. If both of a name's records are left out for their ids, as by
 `grep -v '202[56]'`, that name isn't seen and the exit code is 3.
 
+## The rest of the card
+If a pipeline would otherwise be clean after all its runs, the first trace's pipes get a last look.
+What that finds is listed at the report's end, and the exit code is 3. No stage is blamed, and
+`--save` keeps the first trace's pipes.
+
+    Stage 1 wrote a byte that isn't UTF-8: 92 (pipe 1, offset 21)
+    No damage was found, but not everything could be checked.
+
+**Bad bytes.** Each stage that reads valid UTF-8 and writes invalid has its first bad byte given.
+This looks at the pipes' own bytes. A stage is exempt if its output's form is UTF-16, or if it also
+writes invalid UTF-8 in its probe's run with ASCII in place of the texts, as one does that adds a
+footer in Latin-1.
+
 ## Columns
 Each stage is probed with the records that the earlier stages really write, so columns may count
 characters or bytes.
@@ -194,8 +207,9 @@ out a copy of the name, it's said to lose records.
 **A pipeline with one of these faults can be called clean.**
 - Harm to the start of a field, if it's only done to characters that start none of the names.
 - Harm to a run of letters, a space or a Latin letter, unless one of the names has it.
-- Bytes that are added before a name, unless the start run finds that they aren't UTF-8. It finds
-  none in a stage that reads or writes UTF-16.
+- Bytes that are added before a name or elsewhere on a card, unless they aren't UTF-8.
+- A broken character outside the names, if the stage reads or writes UTF-16, reads invalid UTF-8, or
+  writes it for ASCII names too. None is looked for in the long run or the probes.
 - Decoding each block of the input by itself, if no block of the long run happens to end inside a
   character. With the default record that run is about 630 KB, and mostly syllabics. A miss is
   likelier if the blocks are larger, or if names are a small part of each record.
@@ -235,10 +249,10 @@ happens to form one, the text with that number can count as changed.
   that it gives. That the bytes after are all that the name became, and no more, is only tested.
 - A name is said to arrive intact only if it's intact in the last pipe. If it is, and no stage was
   blamed for it, that's always said. It's said to arrive changed only if it changed on the way.
-- Bad bytes are looked for only in the start run. One is reported exactly if a stage was blamed for
-  no name there, read valid UTF-8 and wrote invalid, and had written valid UTF-8 in the first trace.
-  So **a stage that writes invalid UTF-8 in the first trace too can be called clean.** A byte that's
-  reported is in the pipe, at the offset that's given, and starts no character.
+- In the start run, a bad byte is found exactly if a stage was blamed for no name there, read valid
+  UTF-8 and wrote invalid, and had written valid UTF-8 in the first trace. In the first trace, one is
+  found exactly if a stage that isn't exempt read valid UTF-8 and wrote invalid. Either byte is in
+  the pipe, at the offset that's given, and starts no character.
 
 **The probes**
 - Every stage gets a probe, and every syllabic and name gets a result in it.
@@ -261,6 +275,8 @@ happens to form one, the text with that number can count as changed.
 - If a pipeline is called clean, then in all three runs every stage succeeded and the last pipe held
   each of that run's names intact. Each stage also had a run of its own that wrote every syllabic
   and name intact and then succeeded.
+- Nor is a pipeline called clean if a stage that isn't exempt turned valid UTF-8 into invalid in the
+  first trace.
 
 The proofs are about runs of the program that reach their end. They don't rule out a panic.
 
@@ -275,8 +291,8 @@ The proofs are about runs of the program that reach their end. They don't rule o
   end mark.
 - Which names are refused, that the others form no stray tag in the first stage's input, and that
   their findings are shown.
-- That the start run is checked for bad bytes against the first trace, and that the byte that's
-  given is the first.
+- That the start run is checked for bad bytes against the first trace, that the run which exempts a
+  stage has ASCII in place of the texts, and that the byte that's given is the first.
 - Starting, connecting and stopping the stages, and that a probe's run of a stage starts that
   stage's command. test/taps.sh compares real pipes with an untapped run.
 - Naming the kind of damage, and deciding where a damaged name starts or ends.

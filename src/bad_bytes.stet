@@ -1,12 +1,22 @@
-// Finds the stages that change no name in the start run, and yet write bytes that aren't UTF-8.
+// Finds the stages that read UTF-8, and write bytes that aren't.
 import ./chain { StageRun }
+import ./forms { Forms }
+import ./probe { Probe }
 import ./tap { Recording }
 import ./trace { Passage }
 
 // `stage` counts from 0, and `at` is an offset in its output.
 pub data BadByte { stage: Size, at: Size, byte: u8 }
 
-// `first_runs` are the first trace's. They show which stages never write UTF-8 anyway.
+// The byte is in the stage's output at that offset, and no character starts there.
+spec fn BadByte.is_in(self, runs: [StageRun]) -> Bool {
+  @stage < runs.size
+    and runs[@stage].output.bytes.get(@at) == @byte
+    and readable(runs[@stage].output).decode_char(@at) is none
+}
+
+// This is for the start run. It leaves out stages that changed a name, or whose run in the first
+// trace, in `first_runs`, wasn't UTF-8 either.
 pub fn find(
   input: [u8],
   runs: [StageRun],
@@ -15,13 +25,7 @@ pub fn find(
 ) -> List<BadByte> {
   require passages.size == runs.size and first_runs.size == runs.size
 
-  // The byte is in the stage's output at that offset, and no character starts there.
-  claim every bad in result {
-    bad.stage < runs.size
-      and runs[bad.stage].output.bytes.get(bad.at) == bad.byte
-      and readable(runs[bad.stage].output).decode_char(bad.at) is none
-  }
-
+  claim every bad in result { bad.is_in(runs) }
   claim every stage, run in runs {
     result.any(bad => bad.stage == stage)
       == (passages[stage].findings.is_empty()
@@ -32,17 +36,51 @@ pub fn find(
 
   var found = List<BadByte>()
   for stage, run in runs {
-    reads_utf8 = if stage == 0 { input.utf8() is not none } else { is_utf8(runs[stage - 1].output) }
-    if not passages[stage].findings.is_empty() or not reads_utf8 { continue }
-    if is_utf8(run.output) or not is_utf8(first_runs[stage].output) { continue }
-
-    bytes = readable(run.output)
-    var at = 0
-    while bytes.decode_char(at) is some((_, size)) { at += size }
-    found.push(BadByte { stage, at, byte: bytes[at] })
+    if not passages[stage].findings.is_empty() or not breaks_utf8(stage, input, runs) { continue }
+    if is_utf8(first_runs[stage].output) { found.push(first_bad_byte(stage, run.output)) }
   }
 
   found
+}
+
+// Each stage's probe shows whether it writes UTF-8 for ASCII names.
+pub fn find_in_first_trace(
+  input: [u8],
+  runs: [StageRun],
+  probes: [Probe],
+  forms: Forms,
+) -> List<BadByte> {
+  require probes.size == runs.size
+
+  claim every bad in result { bad.is_in(runs) }
+  claim every stage in 0..runs.size {
+    result.any(bad => bad.stage == stage)
+      == (breaks_utf8(stage, input, runs)
+        and not forms.of(stage + 1).is_utf_16()
+        and is_utf8(probes[stage].runs.rehearsal.output))
+  }
+
+  var found = List<BadByte>()
+  for stage, run in runs {
+    if forms.of(stage + 1).is_utf_16() or not breaks_utf8(stage, input, runs) { continue }
+    if is_utf8(probes[stage].runs.rehearsal.output) {
+      found.push(first_bad_byte(stage, run.output))
+    }
+  }
+
+  found
+}
+
+fn breaks_utf8(stage: Size, input: [u8], runs: [StageRun]) -> Bool {
+  reads_utf8 = if stage == 0 { input.utf8() is not none } else { is_utf8(runs[stage - 1].output) }
+  reads_utf8 and not is_utf8(runs[stage].output)
+}
+
+fn first_bad_byte(stage: Size, output: Recording) -> BadByte {
+  bytes = readable(output)
+  var at = 0
+  while bytes.decode_char(at) is some((_, size)) { at += size }
+  BadByte { stage, at, byte: bytes[at] }
 }
 
 pub fn is_utf8(recording: Recording) -> Bool { readable(recording).utf8() is not none }

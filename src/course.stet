@@ -23,5 +23,5 @@ pub data Traced {
   input: List<u8>,
   runs: List<StageRun>,
   trace: Trace,
-  bad_bytes: List<BadByte>,  // Only the start run looks for these.
+  bad_bytes: List<BadByte>,  // Only the start run has these. The first trace's are found last.
 }

@@ -239,7 +239,10 @@ fn run(options: Options) -> Verdict {
     }
   }
 
-  conclude(options, :clean, first, probes)
+  bad = bad_bytes.find_in_first_trace(first.input, first.runs, probes, options.forms())
+  if bad.is_empty() { return conclude(options, :clean, first, probes) }
+  io.write_stdout(report.conclude_with_doubts(bad))
+  :incomplete
 }
 
 fn main() -> u8 {

@@ -1,5 +1,6 @@
 // Words the results for a person.
 import system
+import ./bad_bytes { BadByte }
 import ./baseline { Outcome }
 import ./blame { Excerpt, Finding }
 import ./chain { Ending, StageRun }
@@ -31,8 +32,7 @@ pub fn Report.describe_trace(self, traced: Traced) -> Text {
     text.add(@describe_passage(passage, index))
     text.add(describe_trouble(runs[index], "It"))
     if traced.bad_bytes.first_where(bad => bad.stage == index) is some(bad) {
-      text.add("  It wrote a byte that isn't UTF-8: {show.hex([bad.byte])}")
-      text.add("{place(index + 1, bad.at)}\n")
+      text.add("  It {describe_bad_byte(bad)}\n")
     }
   }
 
@@ -42,6 +42,10 @@ pub fn Report.describe_trace(self, traced: Traced) -> Text {
   unseen = found.arrivals.count(arrival => arrival is :unseen)
   doubt = if unclear > 0 { ", {unclear} in doubt" } else { "" }
   text + "\nAt the end: {intact} intact, {changed} changed{doubt}, {unseen} not seen.\n"
+}
+
+fn describe_bad_byte(bad: BadByte) -> Text {
+  "wrote a byte that isn't UTF-8: {show.hex([bad.byte])}{place(bad.stage + 1, bad.at)}"
 }
 
 fn Report.heading(self, index: Size) -> Text { "\nStage {index + 1}: {@command(index)}\n" }
@@ -128,9 +132,17 @@ fn describe_outcome(outcome: Outcome) -> Text {
 pub fn Report.conclude(self, result: Verdict, found: Trace, probes: [Probe]) -> Text {
   match result {
     :clean => "\nNo damage: every name arrived intact, and no stage harms any syllabic.\n"
-    :incomplete => "\nNo damage was found, but not everything could be checked.\n"
+    :incomplete => conclude_with_doubts([])
     :damaged => "\n" + @name_culprits(found, probes)
   }
+}
+
+// The doubts are about the first trace's cards, if they're all that keeps a pipeline from being
+// clean.
+pub fn conclude_with_doubts(bad_bytes: [BadByte]) -> Text {
+  var text = "\n"
+  for bad in bad_bytes { text.add("Stage {bad.stage + 1} {describe_bad_byte(bad)}\n") }
+  text + "No damage was found, but not everything could be checked.\n"
 }
 
 fn Report.name_culprits(self, found: Trace, probes: [Probe]) -> Text {

@@ -277,3 +277,14 @@ No damage was found, but not everything could be checked.
 END
 [ "$(od -A n -t x1 -j 21 -N 1 pipes/pipe-2)" = ' 92' ]
 [ "$(wc -l < pipes/pipe-2)" = 30 ]
+
+# Each stage that does so is given, in any form but UTF-16, even if a later one takes the byte out.
+reports 3 --form 3=html 'perl tail.pl' 'cut -d , -f 1-4' 'perl tail.pl' 'cut -d , -f 2' <<'END'
+Stage 1 wrote a byte that isn't UTF-8: 92 (pipe 1, offset 21)
+Stage 3 wrote a byte that isn't UTF-8: 92 (pipe 3, offset 21)
+No damage was found, but not everything could be checked.
+END
+
+# That's left unsaid if any run finds something else.
+check 3 'perl tail.pl' 'sed -n 1,4000p'
+[ "$(grep -c "isn't UTF-8" out)" = 0 ]

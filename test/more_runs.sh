@@ -288,3 +288,12 @@ END
 # That's left unsaid if any run finds something else.
 check 3 'perl tail.pl' 'sed -n 1,4000p'
 [ "$(grep -c "isn't UTF-8" out)" = 0 ]
+
+# The last field of each card becomes question marks, and then the header is left out.
+reports 3 --header 'id,ᐊᑎᖅ,ᐅᑭᐅᖅ,ᐃᓕᓐᓂᐊᒐᖅ' --record '{id},{name},ᐃᓕᓐᓂᐊᒐᖅ,ᐃᓄᒃᑎᑐᑦ' \
+  "perl -pe 's/[^,\\n]*\$/???/ if \$. > 1'" 'sed 1d' <<'END'
+The word "ᐊᑎᖅ" went out of sight in stage 2.
+The word "ᐅᑭᐅᖅ" went out of sight in stage 2.
+The word "ᐃᓄᒃᑎᑐᑦ" went out of sight in stage 1.
+No damage was found, but not everything could be checked.
+END

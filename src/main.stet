@@ -15,6 +15,7 @@ import ./samples { Sample }
 import ./supply
 import ./trace
 import ./verdict { Verdict }
+import ./words
 
 // Finds which command of a pipeline garbles Inuktitut syllabics.
 data Options {
@@ -221,6 +222,15 @@ fn run(options: Options) -> Verdict {
     any trace_pipeline(_, taken, _) returned traced {
       taken is :first
         and any probe_stages(_) returned probes { keeps_utf8(traced, probes, options.forms()) }
+    }
+  }
+
+  // Or if a word of the header or the record is gone from them.
+  claim if succeeds and result is :clean {
+    any trace_pipeline(_, taken, _) returned traced {
+      taken is :first and traced.runs.last() is some(last) and every word in words.of(options.layout()) {
+        words.is_in_sight(text_of(last.output, options.forms().of(options.stages.size)), word, samples.names(options.name))
+      }
     }
   }
 

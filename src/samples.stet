@@ -61,6 +61,10 @@ pub fn for_long_run() -> List<Sample> {
 // The first and last code point of each of Unicode's blocks of Canadian syllabics.
 const blocks = [(0x1400, 0x167f), (0x18b0, 0x18f5), (0x11ab0, 0x11abf)]
 
+pub fn is_syllabic(character: Char) -> Bool {
+  blocks.any(((first, last)) => first <= Int(character) <= last)
+}
+
 // Every syllabic by itself. Their numbers follow those of the made-up names.
 pub fn characters() -> List<Sample> {
   var texts = List<Text>()

@@ -24,8 +24,8 @@ None.
 11. A name that's accepted is really sent, byte for byte, in the first trace and the start run, and
     gets a result in every stage's probe.
 12. A stage that writes back every record that it reads is never said to lose records.
-13. A pipeline is never called clean if a stage that isn't exempt turns valid UTF-8 into invalid in
-    the first trace.
+13. A pipeline is never called clean if a word of `--header` or `--record` is gone from the first
+    trace's output, or if a stage that isn't exempt turns valid UTF-8 into invalid there.
 
 ## Other rules
 - A stage reads standard input and writes standard output. A `|` inside an argument isn't tapped.

@@ -6,7 +6,7 @@ Linux.
 It sends made-up names through the pipeline, with a tap in every pipe, and blames a stage for each
 name that entered it intact and left changed. Then it probes each stage alone with all 726
 syllabics, which also finds faults that an earlier stage was hiding. If all that finds nothing, it
-tries names that start their fields, and a long input.
+tries names that start their fields and a long input, and then looks at the rest of each card.
 
 ## Running it
 Build it with `stet build`, which writes tmp/main. Give each stage as one quoted shell line:
@@ -161,12 +161,18 @@ What that finds is listed at the report's end, and the exit code is 3. No stage 
 `--save` keeps the first trace's pipes.
 
     Stage 1 wrote a byte that isn't UTF-8: 92 (pipe 1, offset 21)
+    The word "ᐃᓄᒃᑎᑐᑦ" went out of sight in stage 1.
     No damage was found, but not everything could be checked.
 
 **Bad bytes.** Each stage that reads valid UTF-8 and writes invalid has its first bad byte given.
 This looks at the pipes' own bytes. A stage is exempt if its output's form is UTF-16, or if it also
 writes invalid UTF-8 in its probe's run with ASCII in place of the texts, as one does that adds a
 footer in Latin-1.
+
+**Words.** A word is a whole run of syllabics in `--header` or `--record`. Each has to be somewhere
+in the last pipe, as read in its form, outside the names. If it isn't, the stage after the last pipe
+that has it is given. Each is listed once, in order, the header's first. The stage may mean to leave
+the word out, as `sed 1d` does with a header, but even then the pipeline isn't clean.
 
 ## Columns
 Each stage is probed with the records that the earlier stages really write, so columns may count
@@ -210,6 +216,9 @@ out a copy of the name, it's said to lose records.
 - Bytes that are added before a name or elsewhere on a card, unless they aren't UTF-8.
 - A broken character outside the names, if the stage reads or writes UTF-16, reads invalid UTF-8, or
   writes it for ASCII names too. None is looked for in the long run or the probes.
+- Harm to a word on only some cards, or that only adds to it. One copy is enough, even inside a
+  longer word, or in part of a name that a stage repeats without its tag. Words are only looked for
+  in the first trace, and other text in `--header` or `--record` isn't followed at all.
 - Decoding each block of the input by itself, if no block of the long run happens to end inside a
   character. With the default record that run is about 630 KB, and mostly syllabics. A miss is
   likelier if the blocks are larger, or if names are a small part of each record.
@@ -254,6 +263,11 @@ happens to form one, the text with that number can count as changed.
   found exactly if a stage that isn't exempt read valid UTF-8 and wrote invalid. Either byte is in
   the pipe, at the offset that's given, and starts no character.
 
+**Words**
+- A word is listed as out of sight exactly if every copy of it in the last pipe overlaps a name that
+  follows its tag, or there's none. No pipe has it from the stage that's given on, and that stage's
+  input does, unless it's the first.
+
 **The probes**
 - Every stage gets a probe, and every syllabic and name gets a result in it.
 - Unless that result is "not tested", the text went intact into a run of that stage. If it's
@@ -276,7 +290,7 @@ happens to form one, the text with that number can count as changed.
   each of that run's names intact. Each stage also had a run of its own that wrote every syllabic
   and name intact and then succeeded.
 - Nor is a pipeline called clean if a stage that isn't exempt turned valid UTF-8 into invalid in the
-  first trace.
+  first trace, or if a word is out of sight in that trace's last pipe.
 
 The proofs are about runs of the program that reach their end. They don't rule out a panic.
 
@@ -302,6 +316,7 @@ The proofs are about runs of the program that reach their end. They don't rule o
   make a stage fail or lose records. The smaller runs for that have the text written over ASCII
   records, if that gave the real bytes for the whole run. Tests draw pipelines with columns, forms
   and faults, and test/columns.sh runs real ones and counts their runs.
+- Finding the words in `--header` and `--record`, and their order. The proofs share that list.
 - That a stage that writes back every record is never said to lose any.
 - The counts of names that were restored or are in doubt, that a damaged trace makes the whole
   pipeline "damaged", and the exit code for each verdict.

@@ -228,9 +228,15 @@ fn run(options: Options) -> Verdict {
   // Or if a word of the header or the record is gone from them.
   claim if succeeds and result is :clean {
     any trace_pipeline(_, taken, _) returned traced {
-      taken is :first and traced.runs.last() is some(last) and every word in words.of(options.layout()) {
-        words.is_in_sight(text_of(last.output, options.forms().of(options.stages.size)), word, samples.names(options.name))
-      }
+      taken is :first
+        and traced.runs.last() is some(last)
+        and every word in words.of(options.layout()) {
+          words.is_in_sight(
+            text_of(last.output, options.forms().of(options.stages.size)),
+            word,
+            samples.names(options.name),
+          )
+        }
     }
   }
 
@@ -250,8 +256,14 @@ fn run(options: Options) -> Verdict {
   }
 
   bad = bad_bytes.find_in_first_trace(first.input, first.runs, probes, options.forms())
-  if bad.is_empty() { return conclude(options, :clean, first, probes) }
-  io.write_stdout(report.conclude_with_doubts(bad))
+  lost = words.find_lost(
+    words.of(options.layout()),
+    samples.names(options.name),
+    first.runs,
+    options.forms(),
+  )
+  if bad.is_empty() and lost.is_empty() { return conclude(options, :clean, first, probes) }
+  io.write_stdout(report.conclude_with_doubts(bad, lost))
   :incomplete
 }
 

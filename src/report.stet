@@ -13,6 +13,7 @@ import ./show
 import ./tags
 import ./trace { Passage, Trace }
 import ./verdict { Verdict }
+import ./words { LostWord }
 
 // Ten syllabics.
 const bytes_per_row = 30
@@ -132,16 +133,20 @@ fn describe_outcome(outcome: Outcome) -> Text {
 pub fn Report.conclude(self, result: Verdict, found: Trace, probes: [Probe]) -> Text {
   match result {
     :clean => "\nNo damage: every name arrived intact, and no stage harms any syllabic.\n"
-    :incomplete => conclude_with_doubts([])
+    :incomplete => conclude_with_doubts([], [])
     :damaged => "\n" + @name_culprits(found, probes)
   }
 }
 
 // The doubts are about the first trace's cards, if they're all that keeps a pipeline from being
 // clean.
-pub fn conclude_with_doubts(bad_bytes: [BadByte]) -> Text {
+pub fn conclude_with_doubts(bad_bytes: [BadByte], lost_words: [LostWord]) -> Text {
   var text = "\n"
   for bad in bad_bytes { text.add("Stage {bad.stage + 1} {describe_bad_byte(bad)}\n") }
+  for word in lost_words {
+    text.add("The word \"{word.text}\" went out of sight in stage {word.stage + 1}.\n")
+  }
+
   text + "No damage was found, but not everything could be checked.\n"
 }
 

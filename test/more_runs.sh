@@ -297,3 +297,19 @@ The word "ᐅᑭᐅᖅ" went out of sight in stage 2.
 The word "ᐃᓄᒃᑎᑐᑦ" went out of sight in stage 1.
 No damage was found, but not everything could be checked.
 END
+
+# Words that are only left in the names are gone, and bad bytes come first.
+reports 3 --save pipes --record '{id},{name},ᐊᒥ,ᐅᑭᐅᖅ' 'cut -d , -f 1-2' 'perl tail.pl' <<'END'
+Stage 2 wrote a byte that isn't UTF-8: 92 (pipe 2, offset 17)
+The word "ᐊᒥ" went out of sight in stage 1.
+The word "ᐅᑭᐅᖅ" went out of sight in stage 1.
+No damage was found, but not everything could be checked.
+END
+[ "$(head -n 1 pipes/pipe-1)" = 1,ZQ0001ᐊᒥQZ ]
+
+# They're found right next to a name, and after a stage that brings them back.
+check 0 --header ᐊᑎᖅ --record 'ᐊᒥ{name}ᖅ' 'sed 1s/.*/name/' 'sed 1s/name/ᐊᑎᖅ/'
+
+# They aren't listed if any run finds something else.
+check 3 --header ᐊᑎᖅ 'sed 1d' 'sed -n 1,4000p'
+[ "$(grep -c 'The word' out)" = 0 ]

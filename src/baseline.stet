@@ -239,6 +239,7 @@ fn Baseline.lost_records(self, group: [Sample], input: Pipe, output: Pipe) -> Bo
 
   if group.any(sample => output.condition(sample) is :absent) { return true }
   if @has_too_few_tags(input, output) {
+    prove lacks_records(output.bytes, @output.bytes, group[0])
     return group.any(sample => @lost_records_of(sample, input, output))
       or supply.other_stand_ins(input, group).any(other => @lost_records_of(other, input, output))
   }
@@ -262,6 +263,8 @@ fn Baseline.has_too_few_tags(self, input: Pipe, output: Pipe) -> Bool {
 
 // Writing a text less often than its stand-in isn't enough, since a stage may repeat only ASCII.
 fn Baseline.lost_records_of(self, sample: Sample, input: Pipe, output: Pipe) -> Bool {
+  claim if result { lacks_records(output.bytes, @output.bytes, sample) }
+
   output.copies(sample.number).size < @output.copies(sample.number).size
     and not additions.is_written_back(input.marks(sample), output.marks(sample))
 }

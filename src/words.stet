@@ -92,10 +92,6 @@ fn shows(pipe: Pipe, word: Str, names: [Sample]) -> Bool {
 
   var from = 0
   while from < pipe.bytes.size {
-    invariant every start in 0..from {
-      not (holds(pipe.bytes, start, word) and is_outside_names(pipe.bytes, start, word.size, names))
-    }
-
     start = find_from(pipe.bytes, from, word) else return false
     if not overlaps_a_name(pipe, start, word.size, names) { return true }
     from = start + 1

@@ -1,7 +1,9 @@
 # Notes
 
 ## Open questions
-None.
+- Should `{id}` skip the years in the long run, as the tags do? It still counts from 1 to 6000. A
+  filter for one year is clean, but `grep -v '202[56]'` leaves out both records of one name for
+  their ids, and exits with 3. It would leave out real students with those ids too.
 
 ## Rules that must always hold
 1. In every run, a stage is blamed only for text that entered it intact and left it changed.

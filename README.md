@@ -120,8 +120,8 @@ The bytes and offsets are still the pipe's own, and one more line says what they
 | `utf-16le`, `utf-16be` | Two bytes at a time from the pipe's start, with or without a byte order mark |
 
 A pipe is read once, from left to right, and whatever spells no character stands for its own bytes.
-**RTF isn't read,** so a stage that writes its escapes is blamed. So is one that writes any other
-named reference in a given name, such as HTML 5's `&Lstrok;` or `&QUOT;`.
+**RTF isn't read,** so a stage that writes its escapes is blamed. So is one that writes a given name
+with a reference that only HTML 5 has, such as `&Lstrok;` or `&QUOT;`.
 
 A changed text is *turned into escapes* if it would be intact when read once more, as `html` or as
 `json`. Either it was escaped twice, or its pipe needs a `--form`. A cut inside an escape, a pair or
@@ -226,7 +226,7 @@ out a copy of the name, it's said to lose records.
   has cut off the mark.
 - Leaving out one of a text's two records, as `awk NR%2` does. After such a stage, harm to just the
   end of a field, or added bytes, may not be seen either. Losing one for just some texts is found,
-  but may be missed if the stage also takes out what an earlier one added for ASCII names alone.
+  but may be missed after a stage that repeats only ASCII names.
 
 ## What's proved
 Each text is sent with a *tag*, such as ZQ0007, by which it's found again. It's *intact* in a pipe
@@ -259,14 +259,14 @@ happens to form one, the text with that number can count as changed.
 - A name is said to arrive intact only if it's intact in the last pipe. If it is, and no stage was
   blamed for it, that's always said. It's said to arrive changed only if it changed on the way.
 - In the start run, a bad byte is found exactly if a stage was blamed for no name there, read valid
-  UTF-8 and wrote invalid, and had written valid UTF-8 in the first trace. In the first trace, one is
-  found exactly if a stage that isn't exempt read valid UTF-8 and wrote invalid. Either byte is in
-  the pipe, at the offset that's given, and starts no character.
+  UTF-8 and wrote invalid, and had written valid UTF-8 in the first trace. In the first trace, one
+  is found exactly if a stage that isn't exempt read valid UTF-8 and wrote invalid. Either byte is
+  in the pipe, at the offset that's given, and starts no character.
 
 **Words**
-- A word is listed as out of sight exactly if every copy of it in the last pipe overlaps a name that
-  follows its tag, or there's none. No pipe has it from the stage that's given on, and that stage's
-  input does, unless it's the first.
+- A word is found to be out of sight exactly if the last pipe has no copy of it outside the names
+  that follow their tags. Neither the stage that's given nor a later one wrote such a copy, and the
+  stage before it did, if there is one.
 
 **The probes**
 - Every stage gets a probe, and every syllabic and name gets a result in it.

@@ -1,11 +1,8 @@
 # Notes
 
-## Open questions
-- Should `{id}` skip the years in the long run, as the tags do? It still counts from 1 to 6000. A
-  filter for one year is clean, but `grep -v '202[56]'` leaves out both records of one name for
-  their ids, and exits with 3. It would leave out real students with those ids too.
-
 ## Rules that must always hold
+README.md lists the known exceptions among its limits.
+
 1. In every run, a stage is blamed only for text that entered it intact and left it changed.
 2. A character, an escape, a pair or a two-byte unit that's divided between two reads is never taken
    for damage. Nor is one whose end wasn't read because the run was stopped. Neither is reported as
@@ -13,21 +10,19 @@
 3. Whatever the forms, the bytes and offsets that a report shows are exactly those in the pipes.
 4. The taps alter nothing: whatever the forms, each stage reads just what the one before it wrote.
 5. Each stage is probed with clean text, so one stage's damage neither hides another's nor is
-   charged to it. README.md gives the limits, under Columns.
+   charged to it. If every stage before it passes a text unharmed, a stage is said to harm that text
+   only if it does so on the records that those stages really write.
 6. A pipeline is never called clean unless all of it was checked. In every run of the whole
-   pipeline, each stage has to succeed and each name has to arrive intact.
-7. If every stage before it passes a text unharmed, a stage is said to harm that text only if it
-   does so on the records that those stages really write.
-8. A pipeline that passes every syllabic and name unchanged is never said to harm one, whether its
-   columns count characters or bytes. A sound one that handles text by characters is called clean.
-9. A stage that only rewrites text soundly, from its input's form to its output's, is never blamed,
-   and a pipeline of such stages is clean.
-10. A form never hides a change that would be found in the same text in UTF-8.
-11. A name that's accepted is really sent, byte for byte, in the first trace and the start run, and
-    gets a result in every stage's probe.
-12. A stage that writes back every record that it reads is never said to lose records.
-13. A pipeline is never called clean if a word of `--header` or `--record` is gone from the first
-    trace's output, or if a stage that isn't exempt turns valid UTF-8 into invalid there.
+   pipeline, each stage has to succeed and each name has to arrive intact. In the first trace, every
+   word of `--header` and `--record` has to be in the output, and no stage that isn't exempt may
+   turn valid UTF-8 into invalid.
+7. A stage that passes every syllabic and name unchanged, or only rewrites them soundly from its
+   input's form to its output's, is never said to harm one, whether its columns count characters or
+   bytes. A sound pipeline of such stages that handles text by characters is called clean.
+8. A form never hides a change that would be found in the same text in UTF-8.
+9. A name that's accepted is really sent, byte for byte, in the first trace and the start run, and
+   gets a result in every stage's probe.
+10. A stage that writes back every record that it reads is never said to lose records.
 
 ## Other rules
 - A stage reads standard input and writes standard output. A `|` inside an argument isn't tapped.

@@ -1,18 +1,6 @@
 #!/bin/sh
 # Runs real commands that lay records out in columns, and read them from there.
-set -eu
-export LC_ALL=C
-
-# Compares the whole report with standard input.
-reports() {
-  expected_code=$1
-  shift
-  cat > expected
-  code=0
-  "$PROGRAM" "$@" > out || code=$?
-  diff expected out || { echo "$*: wrong report"; exit 1; }
-  [ "$code" = "$expected_code" ] || { echo "$*: exit code $code"; exit 1; }
-}
+. "$(dirname "$0")/helpers.sh"
 
 # Writes a Perl program that counts characters or bytes, and runs some code for each line.
 program() {
@@ -144,13 +132,9 @@ END
 
 # Compares the lines of the probes' results with standard input.
 probes() {
-  expected_code=$1
-  shift
   cat > expected
-  code=0
-  "$PROGRAM" "$@" > out || code=$?
+  check "$@"
   sed -n '/^Probing/,$ s/^  \([^ ]\)/\1/p' out | diff expected - || { cat out; exit 1; }
-  [ "$code" = "$expected_code" ] || { echo "$*: exit code $code"; exit 1; }
 }
 
 # Culprits on either side of the padding hide a stage that stops at one character.

@@ -1,19 +1,6 @@
 #!/bin/sh
 # Runs pipelines of real commands, each with a known fault.
-set -eu
-export LC_ALL=C
-
-check() {
-  expected_code=$1
-  shift
-  code=0
-  "$PROGRAM" "$@" > out || code=$?
-  [ "$code" = "$expected_code" ] || { echo "$*: exit code $code"; cat out; exit 1; }
-}
-
-says() {
-  grep -qF -- "$1" out || { echo "expected '$1' in:"; cat out; exit 1; }
-}
+. "$(dirname "$0")/helpers.sh"
 
 # Sound stages, which reshape the records and divide every character between writes.
 check 0 --header 'id,name,grade,mark' 'tail -n +2' 'dd bs=1 2> /dev/null' 'sort -t , -k 2 -r' \
@@ -114,16 +101,7 @@ says 'At the end: 15 intact'
 
 # Each run of bytes in a report is in the saved pipe, at the offset that's given.
 check 1 --all --save pipes 'cut -b 1-60' 'fold -b -w 31' 'iconv -c -f LATIN1 -t UTF-8'
-perl -0777 -ne '
-  while (/\(pipe (\d+), offset (\d+)\)\n((?: {12}[0-9a-f ]+\n)*)/g) {
-    my ($pipe, $offset, $hex) = ($1, $2, $3);
-    my $shown = pack "H*", $hex =~ s/\s//gr;
-    open my $file, "<", "pipes/pipe-$pipe" or die $!;
-    substr(<$file>, $offset, length $shown) eq $shown or die "pipe $pipe differs at $offset";
-    $checked++;
-  }
-  $checked == 30 or die "checked $checked excerpts";
-' out
+excerpts_are_saved 30
 
 # This passes each record on whole, and adds a login. For an ASCII name, that repeats the tag.
 cat > login.pl <<'END'

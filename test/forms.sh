@@ -1,44 +1,11 @@
 #!/bin/sh
 # Runs real commands that write text as HTML, JSON or UTF-16.
-set -eu
-export LC_ALL=C
-
-check() {
-  expected_code=$1
-  shift
-  code=0
-  "$PROGRAM" "$@" > out || code=$?
-  [ "$code" = "$expected_code" ] || { echo "$*: exit code $code"; cat out; exit 1; }
-}
-
-# Compares the whole report with standard input.
-reports() {
-  cat > expected
-  check "$@"
-  diff expected out || { echo "$*: wrong report"; exit 1; }
-}
-
-says() {
-  grep -qF -- "$1" out || { echo "expected '$1' in:"; cat out; exit 1; }
-}
+. "$(dirname "$0")/helpers.sh"
 
 # Sound stages, through every form.
 cat > hex.pl <<'END'
 use open qw(:std :utf8);
 while (<STDIN>) { s/([^\0-\x7f]|-)/sprintf "&#x%X;", ord $1/ge; print }
-END
-cat > json.pl <<'END'
-use open qw(:std :utf8);
-sub units { my $n = ord shift; $n < 0x10000 ? $n : (0xd7c0 + ($n >> 10), 0xdc00 + $n % 1024) }
-while (<STDIN>) { s/([^\0-\x7f])/join "", map { sprintf "\\u%04x", $_ } units $1/ge; print }
-END
-cat > unjson.pl <<'END'
-use open qw(:std :utf8);
-while (<STDIN>) {
-  s/\\u(d8..)\\u(d...)/chr((hex($1) - 0xd7c0) * 1024 + hex($2) % 1024)/ge;
-  s/\\u(....)/chr hex $1/ge;
-  print;
-}
 END
 reports 0 --form 1=json --form 3=utf-16le --form 4=utf-16be --form 6-7=html \
   'perl json.pl' 'perl unjson.pl' 'iconv -f UTF-8 -t UTF-16LE' \
@@ -95,10 +62,6 @@ No damage: every name arrived intact, and no stage harms any syllabic.
 END
 
 # A cut by bytes, after the names were escaped.
-cat > html.pl <<'END'
-use open qw(:std :utf8);
-while (<STDIN>) { s/([^\0-\x7f])/"&#" . ord($1) . ";"/ge; print }
-END
 reports 1 --form 1-2=html 'perl html.pl' 'cut -b 1-150' <<'END'
 Following 15 names through the pipeline
 
@@ -380,20 +343,6 @@ END
 check 1 --all --form 1-2=utf-16le 'iconv -f UTF-8 -t UTF-16LE' 'perl units.pl'
 says '1 name: cut in the middle of a character'
 says 'after   "\x06\xd8" then "\x0a\x00"'
-
-# Checks that the report has this many runs of bytes, each in the saved pipe at its offset.
-excerpts_are_saved() {
-  COUNT=$1 perl -0777 -ne '
-    while (/\(pipe (\d+), offset (\d+)\)\n((?: {12}[0-9a-f ]+\n)*)/g) {
-      my ($pipe, $offset, $hex) = ($1, $2, $3);
-      my $shown = pack "H*", $hex =~ s/\s//gr;
-      open my $file, "<", "pipes/pipe-$pipe" or die $!;
-      substr(<$file>, $offset, length $shown) eq $shown or die "pipe $pipe differs at $offset";
-      $checked++;
-    }
-    $checked == $ENV{COUNT} or die "checked $checked excerpts";
-  ' out
-}
 
 # The saved pipes are what the same commands write with no taps.
 check 1 --all --save pipes --form 1=utf-16le --form 2-3=json \

@@ -1,38 +1,6 @@
 #!/bin/sh
 # Runs real pipelines in which neither the first trace nor the probes find anything.
-set -eu
-export LC_ALL=C
-
-# Prints the first trace and the probes of such a pipeline, given the program's arguments.
-nothing_found() {
-  while [ "${1#--}" != "$1" ]; do shift 2; done
-  printf 'Following 15 names through the pipeline\n\n'
-  each_stage '15 names entered intact, and 0 left changed.' "$@"
-  printf 'At the end: 15 intact, 0 changed, 0 not seen.\n\n'
-  printf 'Probing each stage alone with 726 characters and 15 names\n\n'
-  each_stage '726 characters and 15 names: unharmed' "$@"
-}
-
-each_stage() {
-  finding=$1
-  shift
-  number=0
-  for stage; do
-    number=$((number + 1))
-    printf 'Stage %d: %s\n  %s\n\n' "$number" "$stage" "$finding"
-  done
-}
-
-# Compares the whole report. Standard input has the part that follows the probes.
-reports() {
-  expected_code=$1
-  shift
-  { nothing_found "$@"; cat; } > expected
-  code=0
-  "$PROGRAM" "$@" > out || code=$?
-  diff expected out || { echo "$*: wrong report"; exit 1; }
-  [ "$code" = "$expected_code" ] || { echo "$*: exit code $code"; exit 1; }
-}
+. "$(dirname "$0")/helpers.sh"
 
 # This decodes each 64 KiB by itself.
 cat > blocks.pl <<'END'
@@ -42,7 +10,7 @@ while (read STDIN, $_, 65536) {
   print;
 }
 END
-reports 1 cat 'perl blocks.pl' sort <<'END'
+reports_after_probes 1 cat 'perl blocks.pl' sort <<'END'
 Following 3000 names through a long run
 
 Stage 1: cat
@@ -76,7 +44,7 @@ while (read STDIN, $_, 65536) {
   print;
 }
 END
-reports 1 --record '{id},{name},Grade 7,Mathematics,B' 'perl drop.pl' <<'END'
+reports_after_probes 1 --record '{id},{name},Grade 7,Mathematics,B' 'perl drop.pl' <<'END'
 Following 3000 names through a long run
 
 Stage 1: perl drop.pl
@@ -103,7 +71,7 @@ while (read STDIN, $_, 65536) {
   print;
 }
 END
-reports 3 'perl strict.pl' <<'END'
+reports_after_probes 3 'perl strict.pl' <<'END'
 Following 3000 names through a long run
 
 Stage 1: perl strict.pl
@@ -117,7 +85,7 @@ At the end: 0 intact, 0 changed, 3000 not seen.
 No damage was found, but not everything could be checked.
 END
 
-reports 3 'sed -n 1,4000p' <<'END'
+reports_after_probes 3 'sed -n 1,4000p' <<'END'
 Following 3000 names through a long run
 
 Stage 1: sed -n 1,4000p
@@ -140,7 +108,7 @@ cat > capital.pl <<'END'
 use feature "unicode_strings";
 while (<STDIN>) { @f = split /,/; $f[1] = ucfirst $f[1]; print join ",", @f }
 END
-reports 1 'perl capital.pl' cat <<'END'
+reports_after_probes 1 'perl capital.pl' cat <<'END'
 Following 15 names that start their fields
 
 Stage 1: perl capital.pl
@@ -160,7 +128,7 @@ Stage 1 changed 15 names: perl capital.pl
 END
 
 # This leaves out any name that doesn't start with a Latin letter.
-reports 3 "awk '/^[0-9]+,[A-Za-z]/'" <<'END'
+reports_after_probes 3 "awk '/^[0-9]+,[A-Za-z]/'" <<'END'
 Following 15 names that start their fields
 
 Stage 1: awk '/^[0-9]+,[A-Za-z]/'
@@ -176,7 +144,7 @@ END
 cat > initial.pl <<'END'
 while (<STDIN>) { @f = split /,/; $f[1] = substr($f[1], 0, 1) . ". $f[1]"; print join ",", @f }
 END
-reports 3 cat 'perl initial.pl' <<'END'
+reports_after_probes 3 cat 'perl initial.pl' <<'END'
 Following 15 names that start their fields
 
 Stage 1: cat
@@ -192,36 +160,10 @@ No damage was found, but not everything could be checked.
 END
 
 # The same two are sound if they work by characters.
-reports 0 --header 'id,name,grade,mark' 'sed 1d' 'perl -CS capital.pl' \
+reports_after_probes 0 --header 'id,name,grade,mark' 'sed 1d' 'perl -CS capital.pl' \
   'perl -CS initial.pl' 'awk NR%2' <<'END'
 No damage: every name arrived intact, and no stage harms any syllabic.
 END
-
-check() {
-  expected_code=$1
-  shift
-  code=0
-  "$PROGRAM" "$@" > out || code=$?
-  [ "$code" = "$expected_code" ] || { echo "$*: exit code $code"; cat out; exit 1; }
-}
-
-says() {
-  grep -qF -- "$1" out || { echo "expected '$1' in:"; cat out; exit 1; }
-}
-
-# Checks that the report has this many runs of bytes, each in the saved pipe at its offset.
-excerpts_are_saved() {
-  COUNT=$1 perl -0777 -ne '
-    while (/\(pipe (\d+), offset (\d+)\)\n((?: {12}[0-9a-f ]+\n)*)/g) {
-      my ($pipe, $offset, $hex) = ($1, $2, $3);
-      my $shown = pack "H*", $hex =~ s/\s//gr;
-      open my $file, "<", "pipes/pipe-$pipe" or die $!;
-      substr(<$file>, $offset, length $shown) eq $shown or die "pipe $pipe differs at $offset";
-      $checked++;
-    }
-    $checked == $ENV{COUNT} or die "checked $checked excerpts";
-  ' out
-}
 
 # The pipes that are saved are those of the last run that's printed.
 check 1 --all --save pipes 'sort -r' 'perl capital.pl'
@@ -262,7 +204,7 @@ says 'It restored 3 names.'
 says 'Even so, the names that were followed all arrived intact.'
 
 # These are meant for a card's year and term, and there's nothing else for them to change.
-reports 0 --record '{id},{name},2026,Q1,B' 'sed s/2026/2027/g' 'grep -v 2025' \
+reports_after_probes 0 --record '{id},{name},2026,Q1,B' 'sed s/2026/2027/g' 'grep -v 2025' \
   "sed 's/Q1/Term 1/'" <<'END'
 No damage: every name arrived intact, and no stage harms any syllabic.
 END
@@ -271,7 +213,7 @@ END
 cat > tail.pl <<'END'
 while (<STDIN>) { chomp; print "$_,", substr((split /,/)[1], -4), "\n" }
 END
-reports 3 --save pipes cat 'perl tail.pl' cat <<'END'
+reports_after_probes 3 --save pipes cat 'perl tail.pl' cat <<'END'
 Stage 2 wrote a byte that isn't UTF-8: 92 (pipe 2, offset 21)
 No damage was found, but not everything could be checked.
 END
@@ -279,7 +221,7 @@ END
 [ "$(wc -l < pipes/pipe-2)" = 30 ]
 
 # Each stage that does so is given, in any form but UTF-16, even if a later one takes the byte out.
-reports 3 --form 3=html 'perl tail.pl' 'cut -d , -f 1-4' 'perl tail.pl' 'cut -d , -f 2' <<'END'
+reports_after_probes 3 --form 3=html 'perl tail.pl' 'cut -d , -f 1-4' 'perl tail.pl' 'cut -d , -f 2' <<'END'
 Stage 1 wrote a byte that isn't UTF-8: 92 (pipe 1, offset 21)
 Stage 3 wrote a byte that isn't UTF-8: 92 (pipe 3, offset 21)
 No damage was found, but not everything could be checked.
@@ -290,7 +232,7 @@ check 3 'perl tail.pl' 'sed -n 1,4000p'
 [ "$(grep -c "isn't UTF-8" out)" = 0 ]
 
 # The last field of each card becomes question marks, and then the header is left out.
-reports 3 --header 'id,ᐊᑎᖅ,ᐅᑭᐅᖅ,ᐃᓕᓐᓂᐊᒐᖅ' --record '{id},{name},ᐃᓕᓐᓂᐊᒐᖅ,ᐃᓄᒃᑎᑐᑦ' \
+reports_after_probes 3 --header 'id,ᐊᑎᖅ,ᐅᑭᐅᖅ,ᐃᓕᓐᓂᐊᒐᖅ' --record '{id},{name},ᐃᓕᓐᓂᐊᒐᖅ,ᐃᓄᒃᑎᑐᑦ' \
   "perl -pe 's/[^,\\n]*\$/???/ if \$. > 1'" 'sed 1d' <<'END'
 The word "ᐊᑎᖅ" went out of sight in stage 2.
 The word "ᐅᑭᐅᖅ" went out of sight in stage 2.
@@ -299,7 +241,7 @@ No damage was found, but not everything could be checked.
 END
 
 # Words that are only left in the names are gone, and bad bytes come first.
-reports 3 --save pipes --record '{id},{name},ᐊᒥ,ᐅᑭᐅᖅ' 'cut -d , -f 1-2' 'perl tail.pl' <<'END'
+reports_after_probes 3 --save pipes --record '{id},{name},ᐊᒥ,ᐅᑭᐅᖅ' 'cut -d , -f 1-2' 'perl tail.pl' <<'END'
 Stage 2 wrote a byte that isn't UTF-8: 92 (pipe 2, offset 17)
 The word "ᐊᒥ" went out of sight in stage 1.
 The word "ᐅᑭᐅᖅ" went out of sight in stage 1.

@@ -1,22 +1,6 @@
 #!/bin/sh
 # Sends names of our own through real commands.
-set -eu
-export LC_ALL=C
-
-check() {
-  expected_code=$1
-  shift
-  code=0
-  "$PROGRAM" "$@" > out || code=$?
-  [ "$code" = "$expected_code" ] || { echo "$*: exit code $code"; cat out; exit 1; }
-}
-
-# Compares the whole report with standard input.
-reports() {
-  cat > expected
-  check "$@"
-  diff expected out || { echo "$*: wrong report"; exit 1; }
-}
+. "$(dirname "$0")/helpers.sh"
 
 # Sound stages, and a name that repeats a made-up one.
 reports 0 --name 'ᓯᓚ ᐊᕐᓇᖅ' --name "Renée O'Neil" --name ᐊᒥ sort 'cut -d, -f2,4' <<'END'
@@ -155,19 +139,6 @@ Stage 1 changed 1 name: sed 's/,ᖁ/,?/'
 END
 
 # A space is dropped between escapes.
-cat > json.pl <<'END'
-use open qw(:std :utf8);
-sub units { my $n = ord shift; $n < 0x10000 ? $n : (0xd7c0 + ($n >> 10), 0xdc00 + $n % 1024) }
-while (<STDIN>) { s/([^\0-\x7f])/join "", map { sprintf "\\u%04x", $_ } units $1/ge; print }
-END
-cat > unjson.pl <<'END'
-use open qw(:std :utf8);
-while (<STDIN>) {
-  s/\\u(d8..)\\u(d...)/chr((hex($1) - 0xd7c0) * 1024 + hex($2) % 1024)/ge;
-  s/\\u(....)/chr hex $1/ge;
-  print;
-}
-END
 reports 1 --form 1-2=json --name 'ᓯᓚ ᐊᕐᓇᖅ' 'perl json.pl' "tr -d ' '" 'perl unjson.pl' <<'END'
 Following 16 names through the pipeline
 
@@ -218,10 +189,6 @@ END
 cat > named.pl <<'END'
 while (<STDIN>) { s/&/&amp;/g; s/</&lt;/g; s/>/&gt;/g; s/"/&quot;/g; s/\x27/&apos;/g;
   s/é/&eacute;/g; s/É/&Eacute;/g; s/’/&rsquo;/g; print }
-END
-cat > html.pl <<'END'
-use open qw(:std :utf8);
-while (<STDIN>) { s/([^\0-\x7f])/"&#" . ord($1) . ";"/ge; print }
 END
 reports 0 --form 1-2=html --record '{id},{name},ᐃᓄᒃᑎᑐᑦ' --name "Renée O'Neil" \
   --name 'Élise "Sila" D’Arcy' --name 'ᓯᓚ <Mary> & Co' 'perl named.pl' 'perl html.pl' <<'END'

@@ -5,6 +5,7 @@ import ./given { Name }
 import ./order { Order }
 import ./samples { Sample }
 import ./trace { Trace }
+import ./words { LostWord }
 
 pub table Course | order: Order | description: Str {
   first          | :tag_first   | "through the pipeline"
@@ -23,5 +24,7 @@ pub data Traced {
   input: List<u8>,
   runs: List<StageRun>,
   trace: Trace,
-  bad_bytes: List<BadByte>,  // Only the start run has these. The first trace's are found last.
+  // These two are empty until cards.stet has looked for them.
+  bad_bytes: List<BadByte> = [],
+  lost_words: List<LostWord> = [],
 }

@@ -3,6 +3,7 @@ import cli
 import io
 import ./bad_bytes { is_utf8 }
 import ./baseline { are_intact_in }
+import ./cards
 import ./chain { StageRun }
 import ./course { Course, Traced }
 import ./forms { Form, Forms, Span, are_apart }
@@ -85,8 +86,7 @@ fn Options.forms(self) -> Forms { Forms { spans: @form } }
 
 fn Options.report(self) -> Report { Report { commands: @stages, shows_all: @all } }
 
-// `first_runs` are the first trace's, once it's been made.
-fn trace_pipeline(options: Options, course: Course, first_runs: [StageRun]) -> Traced {
+fn trace_pipeline(options: Options, course: Course) -> Traced {
   // The trace is that of a real run of these stages, on the records that it's compared with.
   claim if succeeds {
     any chain.run(commands, input, _) returned runs {
@@ -119,8 +119,7 @@ fn trace_pipeline(options: Options, course: Course, first_runs: [StageRun]) -> T
   input = options.layout().render(names, course.order)
   runs = chain.run(options.stages, input, options.timeout else forever)
   found = trace.follow(names, course.order, input, runs, options.forms())
-  bad = if course is :start { bad_bytes.find(input, runs, found.passages, first_runs) } else { [] }
-  Traced { course, given: options.name, input, runs, trace: found, bad_bytes: bad }
+  Traced { course, given: options.name, input, runs, trace: found }
 }
 
 // The pipes that are saved are those that the latest offsets refer to.
@@ -152,9 +151,22 @@ fn probe_stages(options: Options) -> List<Probe> {
   )
 }
 
-fn conclude(options: Options, outcome: Verdict, traced: Traced, probes: [Probe]) -> Verdict {
-  io.write_stdout(options.report().conclude(outcome, traced.trace, probes))
-  outcome
+// Returns the trace that decides the verdict. That's the first to show anything wrong, and nothing
+// is run after it. If none does, it's the first trace, with a last look at its cards.
+fn deciding_trace(options: Options, take first: Traced, probes: [Probe]) -> Traced {
+  proved require verdict.covers_everything(first, probes)
+    and first.given == options.name
+    and first.runs.size == options.stages.size
+
+  if verdict.judge(first, probes) is not :clean { return first }
+  for course in [Course.start, Course.long] {
+    var later = trace_pipeline(options, course)
+    if course is :start { cards.check_start_run(edit later, first) }
+    if verdict.judge(later, probes) is not :clean { return later }
+  }
+
+  cards.check_first_trace(edit first, probes, options.layout(), options.forms())
+  first
 }
 
 spec fn was_seen_to_deliver(
@@ -163,11 +175,10 @@ spec fn was_seen_to_deliver(
   stage_count: Int,
   last_form: Form,
 ) -> Bool {
-  any trace_pipeline(_, taken, _) returned traced {
+  any trace_pipeline(_, taken) returned traced {
     taken == course
       and traced.runs.size == stage_count
       and traced.runs.all(stage => stage.ending is :exited(0))
-      and traced.bad_bytes.is_empty()
       and traced.runs.last() is some(last)
       and every name in course.names(added) {
         course.order.is_intact_in(text_of(last.output, last_form), name)
@@ -181,19 +192,30 @@ spec fn was_seen_to_pass(stage: Int, form: Form, all: [Sample]) -> Bool {
   }
 }
 
+spec fn reads_utf8(traced: Traced, stage: Int) -> Bool {
+  if 1 <= stage <= traced.runs.size {
+    is_utf8(traced.runs[stage - 1].output)
+  } else {
+    traced.input.utf8() is not none
+  }
+}
+
 // Each stage that read valid UTF-8 wrote it too, unless its output is UTF-16, or wasn't valid with
 // ASCII in place of the texts either.
 spec fn keeps_utf8(traced: Traced, probes: [Probe], forms: Forms) -> Bool {
   probes.size == traced.runs.size and every stage, ran in traced.runs {
-    if (if stage == 0 {
-      traced.input.utf8() is not none
-    } else {
-      is_utf8(traced.runs[stage - 1].output)
-    }) {
+    if reads_utf8(traced, stage) {
       is_utf8(ran.output)
         or forms.of(stage + 1) is :utf_16le | :utf_16be
         or not is_utf8(probes[stage].runs.rehearsal.output)
     }
+  }
+}
+
+// The same for the start run, unless the stage's output in the first trace wasn't valid either.
+spec fn keeps_utf8_at_start(start: Traced, first: Traced) -> Bool {
+  first.runs.size == start.runs.size and every stage, ran in start.runs {
+    if reads_utf8(start, stage) { is_utf8(ran.output) or not is_utf8(first.runs[stage].output) }
   }
 }
 
@@ -219,15 +241,24 @@ fn run(options: Options) -> Verdict {
 
   // Nor is it clean if a stage broke the UTF-8 of the first trace's cards.
   claim if succeeds and result is :clean {
-    any trace_pipeline(_, taken, _) returned traced {
+    any trace_pipeline(_, taken) returned traced {
       taken is :first
         and any probe_stages(_) returned probes { keeps_utf8(traced, probes, options.forms()) }
     }
   }
 
-  // Or if a word of the header or the record is gone from them.
+  // Or of the start run's.
   claim if succeeds and result is :clean {
-    any trace_pipeline(_, taken, _) returned traced {
+    any trace_pipeline(_, earlier) returned first {
+      earlier is :first and any trace_pipeline(_, taken) returned start {
+        taken is :start and keeps_utf8_at_start(start, first)
+      }
+    }
+  }
+
+  // Or if a word of the header or the record is gone from the first trace's.
+  claim if succeeds and result is :clean {
+    any trace_pipeline(_, taken) returned traced {
       taken is :first
         and traced.runs.last() is some(last)
         and every word in words.of(options.layout()) {
@@ -240,31 +271,15 @@ fn run(options: Options) -> Verdict {
     }
   }
 
-  first = trace_pipeline(options, :first, [])
+  first = trace_pipeline(options, :first)
   save_and_print(options, first)
   probes = probe_stages(options)
-  so_far = verdict.judge(first, probes)
-  if so_far is not :clean { return conclude(options, so_far, first, probes) }
+  deciding = deciding_trace(options, first, probes)
+  if deciding.course is not :first { save_and_print(options, deciding) }
 
-  for course in [Course.start, Course.long] {
-    later = trace_pipeline(options, course, first.runs)
-    outcome = verdict.judge(later, probes)
-    if outcome is not :clean {
-      save_and_print(options, later)
-      return conclude(options, outcome, later, probes)
-    }
-  }
-
-  bad = bad_bytes.find_in_first_trace(first.input, first.runs, probes, options.forms())
-  lost = words.find_lost(
-    words.of(options.layout()),
-    samples.names(options.name),
-    first.runs,
-    options.forms(),
-  )
-  if bad.is_empty() and lost.is_empty() { return conclude(options, :clean, first, probes) }
-  io.write_stdout(report.conclude_with_doubts(bad, lost))
-  :incomplete
+  outcome = verdict.judge(deciding, probes)
+  io.write_stdout(options.report().conclude(outcome, deciding, probes))
+  outcome
 }
 
 fn main() -> u8 {

@@ -13,7 +13,6 @@ import ./show
 import ./tags
 import ./trace { Passage, Trace }
 import ./verdict { Verdict }
-import ./words { LostWord }
 
 // Ten syllabics.
 const bytes_per_row = 30
@@ -130,24 +129,27 @@ fn describe_outcome(outcome: Outcome) -> Text {
   }
 }
 
-pub fn Report.conclude(self, result: Verdict, found: Trace, probes: [Probe]) -> Text {
+// `traced` is the trace that the verdict was reached on.
+pub fn Report.conclude(self, result: Verdict, traced: Traced, probes: [Probe]) -> Text {
   match result {
     :clean => "\nNo damage: every name arrived intact, and no stage harms any syllabic.\n"
-    :incomplete => conclude_with_doubts([], [])
-    :damaged => "\n" + @name_culprits(found, probes)
+    :incomplete =>
+      "\n{describe_cards(traced)}No damage was found, but not everything could be checked.\n"
+    :damaged => "\n" + @name_culprits(traced.trace, probes)
   }
 }
 
-// The doubts are about the first trace's cards, if they're all that keeps a pipeline from being
-// clean.
-pub fn conclude_with_doubts(bad_bytes: [BadByte], lost_words: [LostWord]) -> Text {
-  var text = "\n"
-  for bad in bad_bytes { text.add("Stage {bad.stage + 1} {describe_bad_byte(bad)}\n") }
-  for word in lost_words {
+// The first trace is printed before its cards are checked, so what they show is left for the end. A
+// later trace has its bad bytes under their stages.
+fn describe_cards(traced: Traced) -> Text {
+  if traced.course is not :first { return "" }
+  var text = ""
+  for bad in traced.bad_bytes { text.add("Stage {bad.stage + 1} {describe_bad_byte(bad)}\n") }
+  for word in traced.lost_words {
     text.add("The word \"{word.text}\" went out of sight in stage {word.stage + 1}.\n")
   }
 
-  text + "No damage was found, but not everything could be checked.\n"
+  text
 }
 
 fn Report.name_culprits(self, found: Trace, probes: [Probe]) -> Text {

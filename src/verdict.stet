@@ -10,15 +10,19 @@ pub table Verdict | exit_code: u8 {
   incomplete      | 3
 }
 
-pub fn judge(traced: Traced, probes: [Probe]) -> Verdict {
-  // The results cover every stage, name and syllabic. Empty ones would seem to be clean.
-  proved require not traced.runs.is_empty()
+// The results cover every stage, name and syllabic. Empty ones would seem to be clean.
+pub spec fn covers_everything(traced: Traced, probes: [Probe]) -> Bool {
+  not traced.runs.is_empty()
     and traced.trace.passages.size == traced.runs.size
     and probes.size == traced.runs.size
-  proved require traced.trace.arrivals.size == traced.course.names(traced.given).size
-  proved require every stage in probes {
-    every sample in samples.for_probes(traced.given) { has_trial(stage.trials, sample) }
-  }
+    and traced.trace.arrivals.size == traced.course.names(traced.given).size
+    and every stage in probes {
+      every sample in samples.for_probes(traced.given) { has_trial(stage.trials, sample) }
+    }
+}
+
+pub fn judge(traced: Traced, probes: [Probe]) -> Verdict {
+  proved require covers_everything(traced, probes)
 
   // Damage is never passed over.
   claim if traced.trace.passages.any(passage => not passage.findings.is_empty()) {
@@ -40,12 +44,13 @@ pub fn judge(traced: Traced, probes: [Probe]) -> Verdict {
       }
   }
 
-  // A pipeline is clean exactly if every stage succeeded with no bad byte, every name arrived
-  // intact without being changed on the way, and every stage alone passed every sample unharmed and
-  // then succeeded.
+  // A pipeline is clean exactly if every stage succeeded with no bad byte, no word was lost, every
+  // name arrived intact without being changed on the way, and every stage alone passed every sample
+  // unharmed and then succeeded.
   claim (result is :clean)
     == (traced.runs.all(stage => stage.ending is :exited(0))
       and traced.bad_bytes.is_empty()
+      and traced.lost_words.is_empty()
       and traced.trace.arrivals.all(arrival => arrival is :intact)
       and traced.trace.passages.all(passage => passage.findings.is_empty())
       and every stage in probes {
@@ -61,6 +66,7 @@ pub fn judge(traced: Traced, probes: [Probe]) -> Verdict {
 
   has_gaps = traced.runs.any(stage => stage.ending is not :exited(0))
     or not traced.bad_bytes.is_empty()
+    or not traced.lost_words.is_empty()
     or traced.trace.arrivals.any(arrival => arrival is :unclear | :unseen)
     or probes.any(stage => stage.trials.any(trial => trial.outcome is not :unharmed))
     or probes.any(stage => stage.runs.of_batches.any(run => run.ending is not :exited(0)))

@@ -1,11 +1,22 @@
+import ./chain { StageRun }
+import ./course { Course }
+import ./tap { Recording }
+import ./trace
+
 fn wrote(bytes: [u8], is_complete: Bool = true) -> StageRun {
   StageRun { output: Recording { bytes, is_complete }, errors: [], ending: :exited(0) }
 }
 
-// Checks one stage that changed no name.
+fn traced(course: Course, input: [u8], run: StageRun) -> Traced {
+  found = trace.follow([], course.order, input, [run])
+  Traced { course, given: [], input, runs: [run], trace: found }
+}
+
+// Checks one stage that changed no name in the start run.
 fn offsets(input: [u8], run: StageRun, first_output: [u8]) -> List<Size> {
-  passages = trace.follow([], :name_first, input, [run]).passages
-  find(input, [run], passages, [wrote(first_output)]).map(bad => bad.at)
+  var start = traced(:start, input, run)
+  check_start_run(edit start, traced(:first, input, wrote(first_output)))
+  start.bad_bytes.map(bad => bad.at)
 }
 
 test "a stage is excused if its input, or its output in the first trace, isn't UTF-8 either" {

@@ -1,9 +1,8 @@
 import ./blame
-import ./chain { StageRun }
+import ./helpers { wrote }
 import ./pipes { Pipe }
 import ./probe
 import ./records { Layout }
-import ./tap { Recording }
 import ./trace
 
 fn found_in(bytes: [u8], text: Str) -> Size? {
@@ -108,10 +107,6 @@ test "a stage that touches no text isn't blamed, whatever earlier ones did to th
   input = sent.replace("ᓕQZ", "ᓕ{ending}").replace("ᓕ", "ᓕ{joined(added)}")
   output = each(Rewrite.all).apply(input, picks)
   expect both.all(sample => blame.find(Pipe.of(input), Pipe.of(output), sample) is none)
-}
-
-fn wrote(bytes: [u8]) -> StageRun {
-  StageRun { output: Recording { bytes, is_complete: true }, errors: [], ending: :exited(0) }
 }
 
 test "a probe never clears a text that gains bytes, and the next stage gets it without them" (

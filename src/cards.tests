@@ -1,11 +1,7 @@
 import ./chain { StageRun }
 import ./course { Course }
-import ./tap { Recording }
+import ./helpers { wrote }
 import ./trace
-
-fn wrote(bytes: [u8], is_complete: Bool = true) -> StageRun {
-  StageRun { output: Recording { bytes, is_complete }, errors: [], ending: :exited(0) }
-}
 
 fn traced(course: Course, input: [u8], run: StageRun) -> Traced {
   found = trace.follow([], course.order, input, [run])

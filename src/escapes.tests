@@ -1,6 +1,5 @@
-import ./forms { Forms, Span }
 import ./blame
-import ./chain { StageRun }
+import ./helpers { forms_of, wrote }
 import ./order { Order }
 import ./records { Layout }
 import ./spellings { Spelling }
@@ -36,10 +35,6 @@ test "a name is turned into escapes by named references too" (order: Order) {
   expect found.after.bytes == "&Eacute;lise O&apos;Neil".bytes
 }
 
-fn wrote(bytes: [u8]) -> StageRun {
-  StageRun { output: Recording { bytes, is_complete: true }, errors: [], ending: :exited(0) }
-}
-
 test "names that are escaped once more than their pipe's form are turned into escapes" (
   outer: Spelling,
   order: Order,
@@ -48,7 +43,7 @@ test "names that are escaped once more than their pipe's form are turned into es
   names = samples.names()
   sent = Layout { header: none, record: each(`{id},{name},7`, `{id};{name}`) }.render(names, order)
   output = outer.write(inner.write(sent.utf8_lossy()).utf8_lossy())
-  forms = Forms { spans: [Span { first: 1, last: 1, form: outer.form }] }
+  forms = forms_of([outer])
   findings = trace.follow(names, order, sent, [wrote(output)], forms).passages[0].findings
 
   expect findings.size == names.size

@@ -1,9 +1,8 @@
 import ./baseline { Outcome }
 import ./chain { Ending }
-import ./forms { Span }
+import ./helpers { forms_of, stalled_after, wrote }
 import ./reading
 import ./spellings { Spelling }
-import ./tap { Recording }
 
 const some_samples: List<Sample> = [
   Sample { number: 1, text: "ᐊ" },
@@ -12,10 +11,6 @@ const some_samples: List<Sample> = [
   Sample { number: 4, text: "\u{11ab2}" },
   Sample { number: 5, text: "ᐊᒥᐊᒥ" },
 ]
-
-fn wrote(bytes: [u8], code: Int = 0) -> StageRun {
-  StageRun { output: Recording { bytes, is_complete: true }, errors: [], ending: :exited(code) }
-}
 
 // Probes a pipeline, and returns a word for each sample in its last stage.
 fn last_outcomes(stage_count: Size, run: fn(Size, [u8]) -> StageRun) -> Text {
@@ -135,8 +130,7 @@ test "a run that times out isn't repeated, and what wasn't read isn't judged" {
   stalled = outcomes(input => {
     runs += 1
     at = input.find_bytes("ᐅ") else return wrote(input)
-    output = Recording { bytes: input[..at + 1], is_complete: false }
-    StageRun { output, errors: [], ending: :timed_out }
+    stalled_after(input[..at + 1])
   })
 
   expect stalled == "unharmed timed_out timed_out timed_out timed_out" and runs == 2
@@ -176,8 +170,7 @@ test "a stage that hangs on some text doesn't keep it from a later one" {
   expect last_outcomes(2, (stage, input) => {
     at = input.find_bytes("ᐅ") else return wrote(input)
     if stage == 1 { return wrote(input) }
-    output = Recording { bytes: input[..at], is_complete: false }
-    StageRun { output, errors: [], ending: :timed_out }
+    stalled_after(input[..at])
   }) == all_unharmed
 }
 
@@ -215,7 +208,7 @@ fn run_lines(input: [u8], all: [Sample], plan: [Reaction], rewrite: fn([u8]) -> 
     output.push('\n')
   }
 
-  wrote(output, code)
+  wrote(output, code: code)
 }
 
 test "whatever a stage does to each character, the probe says just that" (plan: [Reaction; 20]) {
@@ -394,12 +387,6 @@ test "each stage is charged with its own faults alone, whatever the columns" (
         break
       }
     }
-  }
-}
-
-fn forms_of(all: [Spelling]) -> Forms {
-  Forms {
-    spans: List.filled_by(all.size, at => Span { first: at + 1, last: at + 1, form: all[at].form }),
   }
 }
 

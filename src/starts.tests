@@ -1,7 +1,6 @@
 import ./blame
-import ./chain { StageRun }
+import ./helpers { wrote }
 import ./records { Layout }
-import ./tap { Recording }
 import ./trace
 
 // Says what a stage is blamed for, if the name is ᐊ-ᒥ.
@@ -24,10 +23,6 @@ test blamed_for {
   // With no separator, the field goes back to a line break or a tag.
   "1,ᐊ-ᒥZQ0001", "7,B\nName: ?-ᒥZQ0001"      => "unrecognized Name: ?-ᒥ at 4"
   "ᐊ-ᒥZQ0001ᐊ-ᒥZQ0001", "ᐊ-ᒥZQ0001?-ᒥZQ0001" => "replaced ?-ᒥ at 13"
-}
-
-fn wrote(bytes: [u8], is_complete: Bool = true) -> StageRun {
-  StageRun { output: Recording { bytes, is_complete }, errors: [], ending: :exited(0) }
 }
 
 fn sent() -> List<u8> {

@@ -1,13 +1,8 @@
-import ./forms { Span }
 import ./given { Name }
+import ./helpers { forms_of, wrote }
 import ./reading
 import ./records { Layout }
 import ./spellings { Spelling }
-import ./tap { Recording }
-
-fn wrote(bytes: [u8], is_complete: Bool = true) -> StageRun {
-  StageRun { output: Recording { bytes, is_complete }, errors: [], ending: :exited(0) }
-}
 
 fn sent(names: [Sample], order: Order) -> Text {
   Layout { header: none, record: `{id},{name},R&D\7` }.render(names, order).utf8_lossy()
@@ -17,12 +12,6 @@ fn sent(names: [Sample], order: Order) -> Text {
 fn all_names() -> List<Sample> {
   texts = ["ᓯᓚ ᐊᕐᓇᖅ", "Renée O'Neil", "ᖅ", `"ᖅ" <&amp;> \n`, "TagaqᖅZoe Vazquez"]
   samples.names(texts.map(text => Name.read(text) else panic("it can be used")))
-}
-
-fn forms_of(all: [Spelling]) -> Forms {
-  Forms {
-    spans: List.filled_by(all.size, at => Span { first: at + 1, last: at + 1, form: all[at].form }),
-  }
 }
 
 test "stages that only respell the records aren't blamed, and every name arrives" (

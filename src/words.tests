@@ -1,7 +1,6 @@
-import ./forms { Span }
+import ./helpers { forms_of, wrote }
 import ./records { Header, Template }
 import ./spellings { Spelling }
-import ./tap { Recording }
 
 fn listed(header: Header?, record: Template) -> Text { of(Layout { header, record }).join(" ") }
 
@@ -24,17 +23,11 @@ test "a word is lost after the last pipe that has it, in any forms, though a nam
   all = [first] + rest
   runs = all.map(cards => {
     layout = Layout { header: none, record: `{name}` + if cards.has_word { word } else { "???" } }
-    bytes = cards.spelling.write(layout.render(samples.names()).utf8_lossy())
-    StageRun { output: Recording { bytes, is_complete: true }, errors: [], ending: :exited(0) }
+    wrote(cards.spelling.write(layout.render(samples.names()).utf8_lossy()))
   })
 
-  spans = List.filled_by(all.size, at => Span {
-    first: at + 1,
-    last: at + 1,
-    form: all[at].spelling.form,
-  })
-
+  forms = forms_of(all.map(cards => cards.spelling))
   stage = (all.find_last_where(cards => cards.has_word) else -1) + 1
-  expect find_lost([word], samples.names(), runs, Forms { spans })
+  expect find_lost([word], samples.names(), runs, forms)
     == if stage == all.size { [] } else { [LostWord { text: word, stage }] }
 }

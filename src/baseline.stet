@@ -6,6 +6,7 @@ import ./forms { Form }
 import ./pipes { Pipe, copies_in, is_intact_in, source_of, tags_in, text_of }
 import ./reading { Source }
 import ./samples { Sample }
+import ./stand_ins
 import ./supply { Batch }
 
 pub type Outcome =
@@ -214,8 +215,13 @@ spec fn are_cleared(trials: [Trial], input: [u8], output: [u8]) -> Bool {
 fn Baseline.may_have_grown(self, sample: Sample, input: Pipe, output: Pipe) -> Bool {
   claim if result { pushes_marks(input.bytes, output.bytes, sample) }
 
-  additions.were_pushed(input.marks(sample), output.marks(sample))
-    and supply.has_marked_stand_in(@output, sample)
+  additions.were_pushed(input.marks(sample), output.marks(sample)) and @has_marked_stand_in(sample)
+}
+
+// Whether the sample's stand-in, of either length, came out with its end marks right after it.
+fn Baseline.has_marked_stand_in(self, sample: Sample) -> Bool {
+  @output.marks(stand_ins.of(sample)).are_in_place()
+    or @output.marks(stand_ins.short(sample)).are_in_place()
 }
 
 spec fn Baseline.can_test(self, sample: Sample, input: [u8]) -> Bool {
@@ -241,13 +247,22 @@ fn Baseline.lost_records(self, group: [Sample], input: Pipe, output: Pipe) -> Bo
   if @has_too_few_tags(input, output) {
     prove lacks_records(output.bytes, @output.bytes, group[0])
     return group.any(sample => @lost_records_of(sample, input, output))
-      or supply.other_stand_ins(input, group).any(other => @lost_records_of(other, input, output))
+      or other_stand_ins(input, group).any(other => @lost_records_of(other, input, output))
   }
 
   // If an earlier stage lost some records, those don't count against this one.
   input.tag_count() < @input.tag_count() and group.any(sample => {
     input.copies(sample.number).size >= @input.copies(sample.number).size
       and @lost_records_of(sample, input, output)
+  })
+}
+
+// The stand-ins of the samples that aren't in `group`, as long as the earlier stages left them.
+fn other_stand_ins(records: Pipe, group: [Sample]) -> List<Sample> {
+  others = records.tag_numbers().filter(number => not group.any(sample => sample.number == number))
+  others.map(number => {
+    at = records.copies(number)[0]
+    Sample { number, text: stand_ins.letter.repeat(records.bytes.skip(at, stand_ins.letters) - at) }
   })
 }
 

@@ -4,20 +4,28 @@
 // on the text, as when a column is padded to some number of characters. So the real text goes
 // through the earlier stages. Only where one of them would harm it does it go as an ASCII stand-in.
 import ./chain { StageRun }
+import ./columns { has_columns }
 import ./forms { Form, Forms }
-import ./pipes { Pipe, holds, is_intact_in, text_of }
+import ./pipes { Pipe, is_intact_in, text_of }
 import ./records { Layout }
 import ./samples { Sample }
-import ./tags { TagNumber, until_next_tag }
+import ./stand_ins { Widths }
+import ./tags { TagNumber }
 
 // Records that have the text of some samples, and stand-ins for all the others.
 pub data Batch { samples: List<Sample>, records: Pipe }
 
+fn Batch.filled_in(records: Pipe, group: [Sample], widths: Widths = Map()) -> Batch {
+  Batch { samples: group, records: stand_ins.filled_in(records, group, widths) }
+}
+
+// Returns the records, with stand-ins for the samples in `mask` too.
+fn Batch.masked(self, mask: Set<TagNumber>, widths: Widths) -> List<u8> {
+  stand_ins.masked(@records, @samples.filter(sample => mask.has(sample.number)), widths)
+}
+
 // A stage's run with nothing but stand-ins, and its run with each batch.
 pub data Runs { rehearsal: StageRun, of_batches: List<StageRun> }
-
-// A masked sample's stand-in has as many bytes as its text has in this form, or else in UTF-8.
-type Widths = Map<TagNumber, Form>
 
 // The input of one stage, starting with the first. In each method, `run` runs the stage that has
 // the given index.
@@ -82,7 +90,7 @@ pub fn Supply.new(layout: Layout, all: [Sample], forms: Forms) -> Supply {
     forms,
     masks: [],
     can_fill_in: true,
-    rehearsed: Pipe.of(layout.render(all.map(sample => stand_in(sample)))),
+    rehearsed: Pipe.of(layout.render(all.map(sample => stand_ins.of(sample)))),
     batches: [Batch { samples: all, records: Pipe.of(layout.render(all)) }],
   }
 }
@@ -160,7 +168,9 @@ pub fn Supply.advance<E>(
         }
       }
 
-      batches.push(filled_in(Pipe.new(runs.of_batches[index].output, form), batch.samples, @widths))
+      batches.push(
+        Batch.filled_in(Pipe.new(runs.of_batches[index].output, form), batch.samples, @widths)
+      )
     }
   } else {
     // A stage that changes even ASCII records may read their columns, so those have to be laid out
@@ -179,14 +189,14 @@ pub fn Supply.advance<E>(
       invariant every done in 0..index { batches[done].samples == groups[done] }
       invariant every done in batches { is_input(done.records, form) }
 
-      input = masked(@batch_of(group, run), blocked, @widths)
+      input = @batch_of(group, run).masked(blocked, @widths)
       output = if input == @rehearsed.own_bytes() {
         copy runs.rehearsal.output.bytes
       } else {
         run_once(@stage(), input, run).output.bytes
       }
 
-      batches.push(filled_in(Pipe.of(output, form), group, @widths))
+      batches.push(Batch.filled_in(Pipe.of(output, form), group, @widths))
     }
   }
 
@@ -194,24 +204,9 @@ pub fn Supply.advance<E>(
   @batches = batches
   @rehearsed = rehearsed
   if @can_fill_in
-      and @batches[0].records.own_bytes() != filled_in(@rehearsed, @all).records.own_bytes() {
+      and @batches[0].records.own_bytes() != stand_ins.filled_in(@rehearsed, @all).own_bytes() {
     @stop_filling_in(run)
   }
-}
-
-// Without columns, a sample's records with an end mark are just that much longer than those
-// without.
-fn has_columns(records: Pipe, all: [Sample]) -> Bool {
-  padded = all.count(sample => {
-    surplus = records.copies(sample.number).sum(at => {
-      field = until_next_tag(records.bytes, at)
-      if tags.find_end_mark(field) is none { -field.size } else { field.size - tags.end_mark.size }
-    })
-
-    surplus != 0
-  })
-
-  2 * padded >= all.size
 }
 
 // From now on the stand-ins are short, since one of as many bytes could overflow a column.
@@ -256,114 +251,19 @@ pub fn Supply.batch_of<E>(self, group: [Sample], run: fn(Size, [u8]) -> StageRun
     result.samples == group and is_input(result.records, @forms.of(@stage()))
   }
 
-  if @can_fill_in { return filled_in(@rehearsed, group) }
+  if @can_fill_in { return Batch.filled_in(@rehearsed, group) }
 
   numbers = Set.of(group.map(sample => sample.number))
   texts =
-    @all.map(sample => if numbers.has(sample.number) { sample } else { short_stand_in(sample) })
+    @all.map(sample => if numbers.has(sample.number) { sample } else { stand_ins.short(sample) })
   var batch = Batch { samples: group, records: Pipe.of(@layout.render(texts)) }
   for stage, mask in @masks {
     invariant batch.samples == group and is_input(batch.records, @forms.of(stage))
 
     output =
-      Pipe.of(run_once(stage, masked(batch, mask, @widths), run).output.bytes, @forms.of(stage + 1))
-    batch = filled_in(output, group, @widths)
+      Pipe.of(run_once(stage, batch.masked(mask, @widths), run).output.bytes, @forms.of(stage + 1))
+    batch = Batch.filled_in(output, group, @widths)
   }
 
   batch
-}
-
-// It has as many bytes as the text, so that either can be written over the other.
-fn stand_in(sample: Sample, widths: Widths = Map()) -> Sample {
-  form = widths.get(sample.number) else :utf_8
-  Sample { ..sample, text: "X".repeat(form.write(sample.text).size / form.write("X").size) }
-}
-
-// It fits wherever the text does, whether a column counts bytes or characters.
-fn short_stand_in(sample: Sample) -> Sample {
-  Sample { ..sample, text: "X".repeat(sample.text.char_count()) }
-}
-
-// Whether the sample's stand-in, of either length, has its end marks right after it.
-pub fn has_marked_stand_in(records: Pipe, sample: Sample) -> Bool {
-  records.marks(stand_in(sample)).are_in_place()
-    or records.marks(short_stand_in(sample)).are_in_place()
-}
-
-// The stand-ins of the samples that aren't in `group`, as long as the earlier stages left them.
-pub fn other_stand_ins(records: Pipe, group: [Sample]) -> List<Sample> {
-  others = records.tag_numbers().filter(number => not group.any(sample => sample.number == number))
-  others.map(number => {
-    at = records.copies(number)[0]
-    Sample { number, text: "X".repeat(records.bytes.skip(at, stand_in_letters) - at) }
-  })
-}
-
-const stand_in_letters = ascii_set("Xx")
-
-// Writes stand-ins over the text of the samples in `mask`.
-fn masked(batch: Batch, mask: Set<TagNumber>, widths: Widths) -> List<u8> {
-  hidden = batch.samples.filter(sample => {
-    mask.has(sample.number) and batch.records.condition(sample) is :intact
-  })
-
-  overwrite(batch.records, hidden.map(sample => Patch {
-    sample: stand_in(sample, widths),
-    size: sample.text.size,
-  }))
-}
-
-// Writes each sample's text over its stand-ins, if it has any.
-fn filled_in(records: Pipe, group: [Sample], widths: Widths = Map()) -> Batch {
-  claim result.samples == group and is_input(result.records, records.form)
-  claim if every sample in group { is_intact_in(records.bytes, sample) } {
-    result.records.source().bytes == records.source().bytes
-  }
-
-  fitting = group
-    .filter(sample => has_room_for(records, stand_in(sample, widths)))
-    .map(sample => Patch { sample, size: stand_in(sample, widths).text.size })
-  filled = if fitting.is_empty() and records.is_complete {
-    records
-  } else {
-    Pipe.of(overwrite(records, fitting), records.form)
-  }
-
-  Batch { samples: group, records: filled }
-}
-
-// Whether this stand-in is there, and no earlier stage has cut it.
-fn has_room_for(records: Pipe, expected: Sample) -> Bool {
-  records.copies(expected.number).all(at => {
-    records.bytes[at..].first_items(expected.text.size).equals_no_case_ascii(expected.text)
-  })
-}
-
-// The sample's text replaces what reads as `size` bytes, after each copy of its tag.
-data Patch { sample: Sample, size: Size }
-
-// Returns the pipe's own bytes, with each text written in its form. All else keeps its spelling.
-fn overwrite(records: Pipe, patches: [Patch]) -> List<u8> {
-  spec is_all_there = every patch in patches { is_intact_in(records.bytes, patch.sample) }
-  claim if is_all_there { result == records.source().bytes }
-
-  var places = List<(Size, Size)>()
-  for index, patch in patches {
-    sample = patch.sample
-    for at in records.copies(sample.number) {
-      prove if is_all_there { holds(records.bytes, at, sample.text) }
-      if not records.bytes[at..].starts_with(sample.text) { places.push((at, index)) }
-    }
-  }
-
-  own = records.own_bytes()
-  var bytes = List<u8>(), done = 0
-  for (at, index) in places.sorted() {
-    bytes.extend(own[done..records.own_offset(at)])
-    bytes.extend(records.form.write(patches[index].sample.text))
-    done = records.own_offset(at + patches[index].size)
-  }
-
-  bytes.extend(own[done..])
-  bytes
 }

@@ -153,51 +153,13 @@ pub fn Supply.advance<E>(
     @is_just(whole.output.bytes)
   }
 
-  form = @output_form()
-  rehearsed = Pipe.of(runs.rehearsal.output.bytes, form)
-  var batches = List<Batch>()
-  if blocked.is_empty() {
-    for index, batch in @batches {
-      invariant batches.size == index
-      invariant every done in 0..index { batches[done].samples == @batches[done].samples }
-      invariant every done in batches { is_input(done.records, form) }
-      invariant every done in 0..index {
-        written = runs.of_batches[done].output
-        if every sample in @batches[done].samples { is_intact_in(text_of(written, form), sample) } {
-          batches[done].records.source().bytes == written.bytes
-        }
-      }
-
-      batches.push(
-        Batch.filled_in(Pipe.new(runs.of_batches[index].output, form), batch.samples, @widths)
-      )
-    }
+  rehearsed = Pipe.of(runs.rehearsal.output.bytes, @output_form())
+  batches = if blocked.is_empty() {
+    @written_batches(runs.of_batches)
   } else {
-    // A stage that changes even ASCII records may read their columns, so those have to be laid out
-    // for the stand-ins.
-    if rehearsed.bytes != @rehearsed.bytes {
-      for edit mask in @masks { mask.add_all(blocked) }
-
-      // Only columns need a stand-in as wide as the escapes, and it's more likely to be cut.
-      width: Form = if form is not :utf_8 and has_columns(rehearsed, @all) { form } else { :utf_8 }
-      for number in blocked { @widths[number] = width }
-    }
-
-    groups = @groups(blocked)
-    for index, group in groups {
-      invariant batches.size == index
-      invariant every done in 0..index { batches[done].samples == groups[done] }
-      invariant every done in batches { is_input(done.records, form) }
-
-      input = @batch_of(group, run).masked(blocked, @widths)
-      output = if input == @rehearsed.own_bytes() {
-        copy runs.rehearsal.output.bytes
-      } else {
-        run_once(@stage(), input, run).output.bytes
-      }
-
-      batches.push(Batch.filled_in(Pipe.of(output, form), group, @widths))
-    }
+    // A stage that changes even ASCII records may read their columns.
+    if rehearsed.bytes != @rehearsed.bytes { @mask_from_the_start(blocked, rehearsed) }
+    @batches_past(blocked, runs.rehearsal, run)
   }
 
   @masks.push(blocked)
@@ -207,6 +169,67 @@ pub fn Supply.advance<E>(
       and @batches[0].records.own_bytes() != stand_ins.filled_in(@rehearsed, @all).own_bytes() {
     @stop_filling_in(run)
   }
+}
+
+// The next stage's batches, if this one blocks nothing. They're what it wrote in these runs.
+fn Supply.written_batches(self, runs: [StageRun]) -> List<Batch> {
+  form = @output_form()
+  var batches = List<Batch>()
+  for index, batch in @batches {
+    invariant batches.size == index
+    invariant every done in 0..index { batches[done].samples == @batches[done].samples }
+    invariant every done in batches { is_input(done.records, form) }
+    invariant every done in 0..index {
+      written = runs[done].output
+      if every sample in @batches[done].samples { is_intact_in(text_of(written, form), sample) } {
+        batches[done].records.source().bytes == written.bytes
+      }
+    }
+
+    batches.push(Batch.filled_in(Pipe.new(runs[index].output, form), batch.samples, @widths))
+  }
+
+  batches
+}
+
+// The next stage's batches, if this one blocks some samples. It's run again with stand-ins for
+// those, and their text is put back in what it writes.
+fn Supply.batches_past<E>(
+  self,
+  blocked: Set<TagNumber>,
+  rehearsal: StageRun,
+  run: fn(Size, [u8]) -> StageRun fails E,
+) -> List<Batch> {
+  form = @output_form()
+  groups = @groups(blocked)
+  var batches = List<Batch>()
+  for index, group in groups {
+    invariant batches.size == index
+    invariant every done in 0..index { batches[done].samples == groups[done] }
+    invariant every done in batches { is_input(done.records, form) }
+
+    input = @batch_of(group, run).masked(blocked, @widths)
+    output = if input == @rehearsed.own_bytes() {
+      copy rehearsal.output.bytes
+    } else {
+      run_once(@stage(), input, run).output.bytes
+    }
+
+    batches.push(Batch.filled_in(Pipe.of(output, form), group, @widths))
+  }
+
+  batches
+}
+
+// Sends the samples through all the earlier stages as stand-ins too, so that those stages lay out
+// their columns for them. `output` is what this stage wrote for stand-ins.
+fn Supply.mask_from_the_start(edit self, blocked: Set<TagNumber>, output: Pipe) {
+  for edit mask in @masks { mask.add_all(blocked) }
+
+  // Only columns need a stand-in as wide as the escapes, and it's more likely to be cut.
+  form = output.form
+  width: Form = if form is not :utf_8 and has_columns(output, @all) { form } else { :utf_8 }
+  for number in blocked { @widths[number] = width }
 }
 
 // From now on the stand-ins are short, since one of as many bytes could overflow a column.

@@ -64,12 +64,6 @@ pub fn Marks.of(bytes: [u8], copies: [Int], text_size: Size) -> Marks {
 // Half of the copies are sent with a mark.
 pub fn Marks.are_in_place(self) -> Bool { 2 * @in_place >= @copies }
 
-// Whether a stage wrote a text at least as often as it read it, both with its mark and without.
-pub fn is_written_back(before: Marks, after: Marks) -> Bool {
-  after.in_place >= before.in_place
-    and after.copies - after.in_place >= before.copies - before.in_place
-}
-
 // Whether a stage pushed the marks away from the text. If it lost a copy or a QZ, the QZs that are
 // left may be no marks at all.
 pub fn were_pushed(before: Marks, after: Marks) -> Bool {

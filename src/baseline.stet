@@ -3,7 +3,8 @@ import ./additions
 import ./blame { Finding, pushes_marks }
 import ./chain { Ending, StageRun }
 import ./forms { Form }
-import ./pipes { Pipe, copies_in, is_intact_in, source_of, tags_in, text_of }
+import ./losses { lacks_records }
+import ./pipes { Pipe, copies_in, is_intact_in, source_of, text_of }
 import ./reading { Source }
 import ./samples { Sample }
 import ./stand_ins
@@ -34,14 +35,6 @@ pub data Judgment { trials: List<Trial>, suspects: List<Sample>, has_lost_record
 
 // The stage's run with stand-ins.
 pub data Baseline { input: read Pipe, output: Pipe, ending: Ending }
-
-// The output has fewer tags than it had with stand-ins: the sample's own, or in all.
-pub spec fn lacks_records(output: [u8], rehearsed: [u8], sample: Sample) -> Bool {
-  opaque
-
-  copies_in(output, sample.number).size < copies_in(rehearsed, sample.number).size
-    or tags_in(output) < tags_in(rehearsed)
-}
 
 // What a run has to show for a trial to be true. `form` is that of the stage's output, and
 // `rehearsed` is what that read as for stand-ins.
@@ -139,7 +132,7 @@ pub fn Baseline.judge(self, batch: Batch, run: StageRun) -> Judgment {
 
   output = Pipe.new(run.output, @output.form)
   is_alone = batch.samples.size == 1
-  if run.ending is :timed_out or not @lost_records(testable, input, output) {
+  if run.ending is :timed_out or not losses.has_lost_records(self, testable, input, output) {
     (trials, suspects) = @judge_each(testable, input, output, run, is_alone)
     return Judgment { trials: untested + trials, suspects, has_lost_records: false }
   }
@@ -234,54 +227,6 @@ fn Baseline.obstacle(self, sample: Sample, input: Pipe) -> Obstacle? {
   if input.condition(sample) is not :intact or not has_tag(@input, sample) { return :not_delivered }
   if @ending is :timed_out { return :timed_out }
   if has_tag(@output, sample) { none } else { :not_passed_on }
-}
-
-fn Baseline.lost_records(self, group: [Sample], input: Pipe, output: Pipe) -> Bool {
-  proved require not group.is_empty()
-  proved require every sample in group { copies_in(@output.bytes, sample.number).size > 0 }
-  claim if result {
-    any sample in group { lacks_records(output.bytes, @output.bytes, sample) }
-  }
-
-  if group.any(sample => output.condition(sample) is :absent) { return true }
-  if @has_too_few_tags(input, output) {
-    prove lacks_records(output.bytes, @output.bytes, group[0])
-    return group.any(sample => @lost_records_of(sample, input, output))
-      or other_stand_ins(input, group).any(other => @lost_records_of(other, input, output))
-  }
-
-  // If an earlier stage lost some records, those don't count against this one.
-  input.tag_count() < @input.tag_count() and group.any(sample => {
-    input.copies(sample.number).size >= @input.copies(sample.number).size
-      and @lost_records_of(sample, input, output)
-  })
-}
-
-// The stand-ins of the samples that aren't in `group`, as long as the earlier stages left them.
-fn other_stand_ins(records: Pipe, group: [Sample]) -> List<Sample> {
-  others = records.tag_numbers().filter(number => not group.any(sample => sample.number == number))
-  others.map(number => {
-    at = records.copies(number)[0]
-    Sample { number, text: stand_ins.letter.repeat(records.bytes.skip(at, stand_ins.letters) - at) }
-  })
-}
-
-fn Baseline.has_too_few_tags(self, input: Pipe, output: Pipe) -> Bool {
-  if output.tag_count() >= @output.tag_count() { return false }
-  if input.tag_count() >= @input.tag_count() { return true }
-
-  // The stage also read fewer, as after one that repeats only ASCII names. Then the two runs are
-  // compared in proportion, unless it leaves out tags even with stand-ins.
-  @output.tag_count() >= @input.tag_count()
-    and output.tag_count() * @input.tag_count() < @output.tag_count() * input.tag_count()
-}
-
-// Writing a text less often than its stand-in isn't enough, since a stage may repeat only ASCII.
-fn Baseline.lost_records_of(self, sample: Sample, input: Pipe, output: Pipe) -> Bool {
-  claim if result { lacks_records(output.bytes, @output.bytes, sample) }
-
-  output.copies(sample.number).size < @output.copies(sample.number).size
-    and not additions.is_written_back(input.marks(sample), output.marks(sample))
 }
 
 fn Baseline.cause_of_loss(

@@ -62,7 +62,7 @@ pub spec fn is_shown_by(
 }
 
 pub spec fn Baseline.is_shown(self, trial: Trial, input: Pipe, run: StageRun) -> Bool {
-  is_shown_by(trial, input.source(), run, @output.form, @output.bytes)
+  is_shown_by(trial, input.source(), run, @output.form, @output.text)
 }
 
 pub spec fn has_trial(trials: [Trial], sample: Sample) -> Bool {
@@ -104,7 +104,7 @@ pub fn Baseline.judge(self, batch: Batch, run: StageRun) -> Judgment {
   }
 
   // A sound run is charged with nothing.
-  claim if is_sound(run, @output.form, @output.bytes, batch.samples) {
+  claim if is_sound(run, @output.form, @output.text, batch.samples) {
     result.suspects.is_empty() and every trial in result.trials { not trial.outcome.is_harm() }
   }
 
@@ -116,7 +116,7 @@ pub fn Baseline.judge(self, batch: Batch, run: StageRun) -> Judgment {
     }
 
     invariant every member in testable {
-      batch.samples.has(member) and @can_test(member, input.bytes)
+      batch.samples.has(member) and @can_test(member, input.text)
     }
 
     if @obstacle(sample, input) is some(obstacle) {
@@ -159,22 +159,22 @@ fn Baseline.judge_each(
   is_alone: Bool,
 ) -> (List<Trial>, List<Sample>) {
   proved require output.source() == source_of(run.output, @output.form)
-    and are_intact_in(input.bytes, group)
+    and are_intact_in(input.text, group)
   claim every trial in result.0 {
     trial.outcome is :untested(_) or @is_shown(trial, input, run)
   }
 
   claim every sample in group { has_trial(result.0, sample) or result.1.has(sample) }
-  claim are_intact_in(output.bytes, result.1)
-  claim if run.ending is :exited(0) and are_intact_in(output.bytes, group) {
-    are_cleared(result.0, input.bytes, output.bytes) and result.1.is_empty()
+  claim are_intact_in(output.text, result.1)
+  claim if run.ending is :exited(0) and are_intact_in(output.text, group) {
+    are_cleared(result.0, input.text, output.text) and result.1.is_empty()
   }
 
   has_failed = run.ending is not :exited(0) | :timed_out and run.ending != @ending
   var trials = List<Trial>(), suspects = List<Sample>()
   for sample in group {
-    invariant if run.ending is :exited(0) and are_intact_in(output.bytes, group) {
-      are_cleared(trials, input.bytes, output.bytes) and suspects.is_empty()
+    invariant if run.ending is :exited(0) and are_intact_in(output.text, group) {
+      are_cleared(trials, input.text, output.text) and suspects.is_empty()
     }
 
     if blame.find(input, output, sample) is some(finding) {
@@ -206,7 +206,7 @@ spec fn are_cleared(trials: [Trial], input: [u8], output: [u8]) -> Bool {
 // A name whose marks were pushed past a separator counts as intact, since it may just fill its
 // column. But then its stand-in is likely to fill the column too.
 fn Baseline.may_have_grown(self, sample: Sample, input: Pipe, output: Pipe) -> Bool {
-  claim if result { pushes_marks(input.bytes, output.bytes, sample) }
+  claim if result { pushes_marks(input.text, output.text, sample) }
 
   additions.were_pushed(input.marks(sample), output.marks(sample)) and @has_marked_stand_in(sample)
 }
@@ -218,11 +218,11 @@ fn Baseline.has_marked_stand_in(self, sample: Sample) -> Bool {
 }
 
 spec fn Baseline.can_test(self, sample: Sample, input: [u8]) -> Bool {
-  is_intact_in(input, sample) and copies_in(@output.bytes, sample.number).size > 0
+  is_intact_in(input, sample) and copies_in(@output.text, sample.number).size > 0
 }
 
 fn Baseline.obstacle(self, sample: Sample, input: Pipe) -> Obstacle? {
-  claim if result is none { @can_test(sample, input.bytes) }
+  claim if result is none { @can_test(sample, input.text) }
 
   if input.condition(sample) is not :intact or not has_tag(@input, sample) { return :not_delivered }
   if @ending is :timed_out { return :timed_out }
@@ -237,8 +237,8 @@ fn Baseline.cause_of_loss(
   run: StageRun,
 ) -> Outcome {
   proved require output.source() == source_of(run.output, @output.form)
-    and is_intact_in(input.bytes, sample)
-  proved require lacks_records(output.bytes, @output.bytes, sample)
+    and is_intact_in(input.text, sample)
+  proved require lacks_records(output.text, @output.text, sample)
   claim result.is_harm()
   claim @is_shown(Trial { sample, outcome: result }, input, run)
 

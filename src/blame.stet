@@ -87,18 +87,18 @@ pub fn find(input: Pipe, output: Pipe, sample: Sample) -> Finding? {
   }
 
   // It's always blamed for such text, if all of its output was read.
-  claim if output.is_complete and is_changed_between(input.bytes, output.bytes, sample) {
+  claim if output.is_complete and is_changed_between(input.text, output.text, sample) {
     result is not none
   }
 
   // If the reading stopped early, even inside a character, only a line that was read to its end
   // can be blamed, and never for an addition.
   claim if result is some(found) {
-    output.is_complete or any at in 0..=output.bytes.size {
+    output.is_complete or any at in 0..=output.text.size {
       found.after.at == output.source().offset(at)
-        and follows_tag(output.bytes, at, sample.number)
-        and output.bytes[at..].has('\n')
-        and not holds(output.bytes, at, sample.text)
+        and follows_tag(output.text, at, sample.number)
+        and output.text[at..].has('\n')
+        and not holds(output.text, at, sample.text)
     }
   }
 
@@ -110,7 +110,7 @@ pub fn find(input: Pipe, output: Pipe, sample: Sample) -> Finding? {
   }
 
   entered = input.copies(sample.number)
-  field = Excerpt.of(output, at, at + until_next_tag(output.bytes, at).size)
+  field = Excerpt.of(output, at, at + until_next_tag(output.text, at).size)
   (diagnosis, size) = if escapes.after_tag(output, at, sample) is some((escaped, end)) {
     (escaped, output.own_offset(end) - field.at)
   } else {
@@ -138,31 +138,31 @@ fn clues(input: Pipe, output: Pipe, sample: Sample) -> Clues {
 // Returns the byte after each whole copy of the text, or after its mark if it has one.
 fn separators(pipe: Pipe, sample: Sample) -> List<u8> {
   pipe.copies(sample.number).filter_map(at => {
-    rest = try pipe.bytes[at..].strip_prefix(sample.text)
+    rest = try pipe.text[at..].strip_prefix(sample.text)
     rest.get(if tags.has_end_mark_at(rest, 0) { tags.end_mark.size } else { 0 })
   })
 }
 
 // Prefers a copy that kept its end mark, since that shows exactly what became of the text.
 fn changed_copy(pipe: Pipe, sample: Sample) -> Size? {
-  claim if result is some(at) { is_changed_at(pipe.bytes, at, sample) }
+  claim if result is some(at) { is_changed_at(pipe.text, at, sample) }
   claim if result is some(at) {
-    holds(pipe.bytes, at, sample.text) == is_whole_in(pipe.bytes, sample)
+    holds(pipe.text, at, sample.text) == is_whole_in(pipe.text, sample)
   }
 
-  claim if pipe.is_complete and is_changed_in(pipe.bytes, sample) { result is not none }
+  claim if pipe.is_complete and is_changed_in(pipe.text, sample) { result is not none }
   claim if result is some(at) {
-    pipe.is_complete or (pipe.bytes[at..].has('\n') and not holds(pipe.bytes, at, sample.text))
+    pipe.is_complete or (pipe.text[at..].has('\n') and not holds(pipe.text, at, sample.text))
   }
 
   if pipe.condition(sample) is not :changed { return none }
   copies = pipe.copies(sample.number)
   changed = copies.filter(at => pipe.condition_at(at, sample.text) is :changed)
   for at in changed {
-    if find_end_mark(until_next_tag(pipe.bytes, at)) is not none { return at }
+    if find_end_mark(until_next_tag(pipe.text, at)) is not none { return at }
   }
 
-  changed.first() else additions.find(pipe.bytes, copies, sample)
+  changed.first() else additions.find(pipe.text, copies, sample)
 }
 
 // The same as `is_shown_by`, for the start run. Both excerpts end at a copy of the name's tag.
@@ -188,20 +188,20 @@ pub spec fn is_start_shown_by(found: Finding, input: Source, output: Source) -> 
 
 pub fn find_at_start(input: Pipe, output: Pipe, name: Sample) -> Finding? {
   claim (result is not none)
-    == (starts.is_intact_in(input.bytes, name) and starts.is_changed_in(output.bytes, name))
+    == (starts.is_intact_in(input.text, name) and starts.is_changed_in(output.text, name))
   claim if result is some(found) {
     found.sample == name and is_start_shown_by(found, input.source(), output.source())
   }
 
   if starts.condition(input, name) is not :intact { return none }
   end = try starts.changed_copy(output, name)
-  guess = starts.field_start(input, output.bytes, end, name)
+  guess = starts.field_start(input, output.text, end, name)
 
   // The guess is too late if the separator is a byte of the escapes, as ; is.
   (diagnosis, at) = if escapes.before_tag(output, end, name) is some((escaped, start)) {
     (escaped, min(guess, start))
   } else {
-    (damage.diagnose_whole(name.text, output.bytes[guess..end]), guess)
+    (damage.diagnose_whole(name.text, output.text[guess..end]), guess)
   }
 
   entered_end = input.copies(name.number)[0] - tag_size
@@ -235,10 +235,10 @@ pub proof fn stopping_is_not_damage(input: Pipe, output: Pipe, source: Source, s
 
   // What was read after the tag would be the start of the text, so it couldn't hold a line's end.
   if changed_copy(output, sample) is some(at) {
-    prove output.bytes[at - tag_size..at] == written[at - tag_size..at]
+    prove output.text[at - tag_size..at] == written[at - tag_size..at]
     prove follows_tag(written, at, sample.number)
     prove holds(written, at, sample.text)
-    prove sample.text.bytes.starts_with(output.bytes[at..])
+    prove sample.text.bytes.starts_with(output.text[at..])
   }
 }
 

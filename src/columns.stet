@@ -8,7 +8,7 @@ import ./tags
 pub fn has_columns(records: Pipe, all: [Sample]) -> Bool {
   padded = all.count(sample => {
     surplus = records.copies(sample.number).sum(at => {
-      field = tags.until_next_tag(records.bytes, at)
+      field = tags.until_next_tag(records.text, at)
       if tags.find_end_mark(field) is none { -field.size } else { field.size - tags.end_mark.size }
     })
 

@@ -22,7 +22,7 @@ pub table Kind | description: Str {
 pub data Damage { kinds: List<Kind>, read_as: Set<Encoding> = Set() }
 
 // What a fault turns a character into, if it touches it.
-type Fault = nothing | drop | replace(mark: Char, per: Unit) | misread(Encoding, Undefined)
+type Fault = nothing | drop | replace(substitute: Char, per: Unit) | misread(Encoding, Undefined)
 
 // What a stage counts as one character. Java and JavaScript count UTF-16 units. A stage that
 // decodes each block by itself sees two parts of a character that lies across blocks.
@@ -34,8 +34,8 @@ type Undefined = control_code | question_mark | replacement_mark | skip
 // If two faults explain the bytes equally well, the earlier is taken.
 fn known_faults() -> List<Fault> {
   var faults: List<Fault> = [:nothing, :drop]
-  for mark in "?\u{fffd}".chars {
-    for per in Unit.all { faults.push(:replace(mark, per)) }
+  for substitute in "?\u{fffd}".chars {
+    for per in Unit.all { faults.push(:replace(substitute, per)) }
   }
 
   for encoding in Encoding.all {
@@ -49,7 +49,7 @@ fn Fault.apply(self, character: Char) -> Text {
   match self {
     :nothing => "{character}"
     :drop => ""
-    :replace(mark, per) => "{mark}".repeat(per.count_in(character))
+    :replace(substitute, per) => "{substitute}".repeat(per.count_in(character))
     :misread(encoding, undefined) =>
       "{character}".bytes.map(byte => misread(byte, encoding, undefined)).join("")
   }
@@ -80,14 +80,14 @@ data Fit { fault: Fault, size: Size, unmatched: Text }
 fn fit(fault: Fault, text: Str, field: [u8]) -> Fit {
   var size = 0, matched = 0
   for character in text.chars {
-    form = if field[size..].starts_with("{character}") {
+    became = if field[size..].starts_with("{character}") {
       "{character}"
     } else {
       fault.apply(character)
     }
 
-    if not field[size..].starts_with(form) { break }
-    size += form.size
+    if not field[size..].starts_with(became) { break }
+    size += became.size
     matched += character.utf8_size()
   }
 

@@ -12,7 +12,7 @@ const readings: List<(Form, Kind)> = [(:html, :html_escapes), (:json, :json_esca
 
 // The text's changed copy starts at `at`. Returns the damage, and where the escapes end.
 pub fn after_tag(pipe: Pipe, at: Size, sample: Sample) -> (Damage, Size)? {
-  field = until_next_tag(pipe.bytes, at)
+  field = until_next_tag(pipe.text, at)
   if field.starts_with(sample.text) { return none }
   for (form, kind) in readings {
     if reading.read(form, field).starts_with(sample.text) and is_mended(pipe, sample, form) {
@@ -27,7 +27,7 @@ pub fn after_tag(pipe: Pipe, at: Size, sample: Sample) -> (Damage, Size)? {
 // so just this one's fields are read, unless it takes the others to tell what pushed its marks.
 fn is_mended(pipe: Pipe, sample: Sample, form: Form) -> Bool {
   fields = pipe.copies(sample.number).flat_map(at => {
-    concat([tags.tag(sample.number), until_next_tag(pipe.bytes, at)])
+    concat([tags.tag(sample.number), until_next_tag(pipe.text, at)])
   })
 
   alone = Pipe.new(Recording { bytes: fields, is_complete: pipe.is_complete }, form)
@@ -35,7 +35,7 @@ fn is_mended(pipe: Pipe, sample: Sample, form: Form) -> Bool {
   marks = alone.marks(sample)
   if marks.are_in_place() or marks.total == 0 or sample.character() is not none { return true }
 
-  whole = Pipe.new(Recording { bytes: pipe.bytes, is_complete: pipe.is_complete }, form)
+  whole = Pipe.new(Recording { bytes: pipe.text, is_complete: pipe.is_complete }, form)
   whole.condition(sample) is not :changed
 }
 
@@ -43,7 +43,7 @@ fn is_mended(pipe: Pipe, sample: Sample, form: Form) -> Bool {
 // start.
 pub fn before_tag(pipe: Pipe, end: Size, name: Sample) -> (Damage, Size)? {
   for (form, kind) in readings {
-    again = Pipe.of(copy pipe.bytes, form)
+    again = Pipe.of(copy pipe.text, form)
     if starts.condition(again, name) is not :intact { continue }
     for at in again.copies(name.number) {
       if again.own_offset(at - tag_size) == end {

@@ -18,9 +18,9 @@ pub spec fn lacks_records(output: [u8], rehearsed: [u8], sample: Sample) -> Bool
 // `input` and `output` are the pipes of the stage's run with the text of the samples in `group`.
 pub fn has_lost_records(baseline: Baseline, group: [Sample], input: Pipe, output: Pipe) -> Bool {
   proved require not group.is_empty()
-  proved require every sample in group { copies_in(baseline.output.bytes, sample.number).size > 0 }
+  proved require every sample in group { copies_in(baseline.output.text, sample.number).size > 0 }
   claim if result {
-    any sample in group { lacks_records(output.bytes, baseline.output.bytes, sample) }
+    any sample in group { lacks_records(output.text, baseline.output.text, sample) }
   }
 
   if group.any(sample => output.condition(sample) is :absent) { return true }
@@ -28,7 +28,7 @@ pub fn has_lost_records(baseline: Baseline, group: [Sample], input: Pipe, output
     :no_shortage => false
     // A text may also make the stage lose the records of others, which are there as stand-ins.
     :from_this_stage => {
-      prove lacks_records(output.bytes, baseline.output.bytes, group[0])
+      prove lacks_records(output.text, baseline.output.text, group[0])
       group.any(sample => drops_copies(baseline, sample, input, output))
         or other_stand_ins(input, group).any(other => drops_copies(baseline, other, input, output))
     }
@@ -44,7 +44,7 @@ pub fn has_lost_records(baseline: Baseline, group: [Sample], input: Pipe, output
 // repeat only ASCII. So it also wrote the text less often than it read it, with its mark or
 // without.
 fn drops_copies(baseline: Baseline, sample: Sample, input: Pipe, output: Pipe) -> Bool {
-  claim if result { lacks_records(output.bytes, baseline.output.bytes, sample) }
+  claim if result { lacks_records(output.text, baseline.output.text, sample) }
 
   if output.copies(sample.number).size >= baseline.output.copies(sample.number).size {
     return false
@@ -78,6 +78,6 @@ fn other_stand_ins(records: Pipe, group: [Sample]) -> List<Sample> {
   others = records.tag_numbers().filter(number => not group.any(sample => sample.number == number))
   others.map(number => {
     at = records.copies(number)[0]
-    Sample { number, text: stand_ins.letter.repeat(records.bytes.skip(at, stand_ins.letters) - at) }
+    Sample { number, text: stand_ins.letter.repeat(records.text.skip(at, stand_ins.letters) - at) }
   })
 }

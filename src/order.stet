@@ -29,7 +29,7 @@ pub spec fn Order.is_shown_by(self, found: Finding, input: Source, output: Sourc
 }
 
 pub fn Order.condition(self, pipe: Pipe, name: Sample) -> Condition {
-  claim (result is :intact) == @is_intact_in(pipe.bytes, name)
+  claim (result is :intact) == @is_intact_in(pipe.text, name)
 
   match self {
     :tag_first => pipe.condition(name)
@@ -40,11 +40,11 @@ pub fn Order.condition(self, pipe: Pipe, name: Sample) -> Condition {
 pub fn Order.find_change(self, input: Pipe, output: Pipe, name: Sample) -> Finding? {
   claim if result is some(found) {
     found.sample == name
-      and @is_changed_between(input.bytes, output.bytes, name)
+      and @is_changed_between(input.text, output.text, name)
       and @is_shown_by(found, input.source(), output.source())
   }
 
-  claim if output.is_complete and @is_changed_between(input.bytes, output.bytes, name) {
+  claim if output.is_complete and @is_changed_between(input.text, output.text, name) {
     result is not none
   }
 

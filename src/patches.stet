@@ -7,15 +7,15 @@ pub data Patch { sample: Sample, size: Size }
 
 // Returns the pipe's own bytes, with each text written in its form. All else keeps its spelling.
 pub fn overwrite(records: Pipe, patches: [Patch]) -> List<u8> {
-  spec is_all_there = every patch in patches { is_intact_in(records.bytes, patch.sample) }
+  spec is_all_there = every patch in patches { is_intact_in(records.text, patch.sample) }
   claim if is_all_there { result == records.source().bytes }
 
   var places = List<(Size, Size)>()
   for index, patch in patches {
     sample = patch.sample
     for at in records.copies(sample.number) {
-      prove if is_all_there { holds(records.bytes, at, sample.text) }
-      if not records.bytes[at..].starts_with(sample.text) { places.push((at, index)) }
+      prove if is_all_there { holds(records.text, at, sample.text) }
+      if not records.text[at..].starts_with(sample.text) { places.push((at, index)) }
     }
   }
 

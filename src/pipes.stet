@@ -9,7 +9,7 @@ import ./tap { Recording }
 pub type Pipe {
   pub readonly form: Form,
   // What the recording reads as. Offsets are into this, unless they're called the pipe's own.
-  pub readonly bytes: List<u8>,
+  pub readonly text: List<u8>,
   pub readonly is_complete: Bool,
   // These two are empty in UTF-8, which reads as itself.
   spelled: List<u8>,
@@ -17,16 +17,16 @@ pub type Pipe {
   tags: List<Tag>,
   known_gaps: KnownGaps = Map(),
 }
-  claim @bytes == @source().text() and @source().has_landmarks(@landmarks)
-  claim every tag in @tags { tag_at(@bytes, tag.at) == tag.number }
-  claim every at in 0..@bytes.size {
-    if tag_at(@bytes, at) is some(number) { @tags.has(Tag { at, number }) }
+  claim @text == @source().text() and @source().has_landmarks(@landmarks)
+  claim every tag in @tags { tag_at(@text, tag.at) == tag.number }
+  claim every at in 0..@text.size {
+    if tag_at(@text, at) is some(number) { @tags.has(Tag { at, number }) }
   }
   claim every later in 0..@tags.size {
     every earlier in 0..later { @tags[earlier].at < @tags[later].at }
   }
-  claim @tags.size == tags_in(@bytes)
-  claim additions.are_true_of(@known_gaps, @bytes)
+  claim @tags.size == tags_in(@text)
+  claim additions.are_true_of(@known_gaps, @text)
 
 data Tag { at: Size, number: TagNumber }
 
@@ -36,7 +36,7 @@ pub type Condition = intact | changed | unread | absent
 pub spec fn Pipe.source(self) -> Source {
   Source {
     form: @form,
-    bytes: if @form is :utf_8 { @bytes } else { @spelled },
+    bytes: if @form is :utf_8 { @text } else { @spelled },
     is_complete: @is_complete,
   }
 }
@@ -53,12 +53,12 @@ pub fn Pipe.new(take recording: Recording, form: Form = :utf_8) -> Pipe {
   Recording { bytes, is_complete } = take recording
   if form is :utf_8 {
     found = find_tags(bytes)
-    return Pipe { form, bytes, is_complete, spelled: [], landmarks: [], tags: found }
+    return Pipe { form, text: bytes, is_complete, spelled: [], landmarks: [], tags: found }
   }
 
   Reading { text, landmarks } = take reading.read_pipe(form, bytes, is_complete)
   found = find_tags(text)
-  Pipe { form, bytes: text, is_complete, spelled: bytes, landmarks, tags: found }
+  Pipe { form, text, is_complete, spelled: bytes, landmarks, tags: found }
 }
 
 fn find_tags(bytes: [u8]) -> List<Tag> {
@@ -83,7 +83,7 @@ pub fn Pipe.of(take bytes: List<u8>, form: Form = :utf_8) -> Pipe {
 pub fn Pipe.own_bytes(self) -> [u8] {
   claim result == @source().bytes
 
-  if @form is :utf_8 { @bytes } else { @spelled }
+  if @form is :utf_8 { @text } else { @spelled }
 }
 
 // Turns an offset in what the pipe reads as into one in its own bytes.
@@ -100,9 +100,9 @@ pub fn Pipe.learn_gaps(edit self, all: [Sample]) {
 
   for sample in all {
     for at in @copies(sample.number) {
-      if not @bytes[at..].starts_with(sample.text) { continue }
-      gap = additions.gap_at(@bytes, at + sample.text.size)
-      if not @known_gaps.has(gap) { @known_gaps[gap] = additions.is_separator(gap, @bytes) }
+      if not @text[at..].starts_with(sample.text) { continue }
+      gap = additions.gap_at(@text, at + sample.text.size)
+      if not @known_gaps.has(gap) { @known_gaps[gap] = additions.is_separator(gap, @text) }
     }
   }
 }
@@ -116,7 +116,7 @@ spec fn is_tag_at(bytes: [u8], at: Int) -> Bool {
 }
 
 pub fn Pipe.tag_count(self) -> Size {
-  claim result == tags_in(@bytes)
+  claim result == tags_in(@text)
 
   @tags.size
 }
@@ -174,20 +174,20 @@ pub spec fn is_intact_in(bytes: [u8], sample: Sample) -> Bool {
 
 // Returns the offset just after each tag with this number.
 pub fn Pipe.copies(self, number: TagNumber) -> List<Size> {
-  claim result == copies_in(@bytes, number)
-  claim every at in result { follows_tag(@bytes, at, number) }
-  claim every at in 0..=@bytes.size {
-    if follows_tag(@bytes, at, number) { result.has(at) }
+  claim result == copies_in(@text, number)
+  claim every at in result { follows_tag(@text, at, number) }
+  claim every at in 0..=@text.size {
+    if follows_tag(@text, at, number) { result.has(at) }
   }
 
   found: List<Size> = @tags.filter(tag => tag.number == number).map(tag => tag.at + tag_size)
-  prove every at in found { follows_tag(@bytes, at, number) }
-  prove every at in 0..=@bytes.size {
-    if follows_tag(@bytes, at, number) { found.has(at) }
+  prove every at in found { follows_tag(@text, at, number) }
+  prove every at in 0..=@text.size {
+    if follows_tag(@text, at, number) { found.has(at) }
   }
 
-  prove every at in copies_in(@bytes, number) { found.has(at) }
-  proof same_members_sorted<Int>(found, copies_in(@bytes, number), (a, b) => a < b)
+  prove every at in copies_in(@text, number) { found.has(at) }
+  proof same_members_sorted<Int>(found, copies_in(@text, number), (a, b) => a < b)
   found
 }
 
@@ -202,27 +202,27 @@ pub spec fn marks_in(bytes: [u8], sample: Sample) -> Int {
 }
 
 pub fn Pipe.marks(self, sample: Sample) -> Marks {
-  claim result.copies == copies_in(@bytes, sample.number).size
-  claim result.are_in_place() == has_marks_in_place(@bytes, sample)
-  claim result.total == marks_in(@bytes, sample)
+  claim result.copies == copies_in(@text, sample.number).size
+  claim result.are_in_place() == has_marks_in_place(@text, sample)
+  claim result.total == marks_in(@text, sample)
 
-  Marks.of(@bytes, @copies(sample.number), sample.text.size)
+  Marks.of(@text, @copies(sample.number), sample.text.size)
 }
 
-// Judges the copy of `text` that should start at `at`.
-pub fn Pipe.condition_at(self, at: Size, text: Str) -> Condition {
-  require at <= @bytes.size
+// Judges the copy of a sample's text that should start at `at`.
+pub fn Pipe.condition_at(self, at: Size, sample_text: Str) -> Condition {
+  require at <= @text.size
 
-  rest = @bytes[at..]
-  if rest.starts_with(text) { return :intact }
+  rest = @text[at..]
+  if rest.starts_with(sample_text) { return :intact }
   if @is_complete or rest.has('\n') { :changed } else { :unread }
 }
 
 // A sample is only intact if all of its copies are.
 pub fn Pipe.condition(self, sample: Sample) -> Condition {
-  claim (result is :intact) == is_intact_in(@bytes, sample)
-  claim if result is :absent { copies_in(@bytes, sample.number).size == 0 }
-  claim if @is_complete { (result is :changed) == is_changed_in(@bytes, sample) }
+  claim (result is :intact) == is_intact_in(@text, sample)
+  claim if result is :absent { copies_in(@text, sample.number).size == 0 }
+  claim if @is_complete { (result is :changed) == is_changed_in(@text, sample) }
 
   copies = @copies(sample.number)
   if copies.is_empty() {
@@ -230,7 +230,7 @@ pub fn Pipe.condition(self, sample: Sample) -> Condition {
   }
 
   if copies.all(at => @condition_at(at, sample.text) is :intact) {
-    if additions.find(@bytes, copies, sample, @known_gaps) is none { return :intact }
+    if additions.find(@text, copies, sample, @known_gaps) is none { return :intact }
 
     // The copies that weren't read might have shown that nothing was added.
     return if @is_complete { :changed } else { :unread }

@@ -216,13 +216,13 @@ fn judge_batch<E>(
 
   claim if succeeds {
     every trial in result {
-      was_seen(trial, source.stage(), source.forms, expected.output.bytes)
+      was_seen(trial, source.stage(), source.forms, expected.output.text)
         or expected.is_shown(trial, batch.records, whole)
     }
   }
 
   claim if succeeds {
-    agree_with(result, whole, expected.output.form, expected.output.bytes, batch.samples)
+    agree_with(result, whole, expected.output.form, expected.output.text, batch.samples)
   }
 
   first = expected.judge(batch, whole)
@@ -251,7 +251,7 @@ fn retry<E>(
 
   claim if succeeds {
     every trial in result {
-      was_seen(trial, source.stage(), source.forms, expected.output.bytes)
+      was_seen(trial, source.stage(), source.forms, expected.output.text)
     }
   }
 
@@ -260,7 +260,7 @@ fn retry<E>(
   var trials = List<Trial>(), pending = split(suspects)
   while pending.pop() is some(part) {
     invariant every trial in trials {
-      was_seen(trial, source.stage(), source.forms, expected.output.bytes)
+      was_seen(trial, source.stage(), source.forms, expected.output.text)
     }
 
     invariant every sample in suspects {

@@ -77,9 +77,9 @@ pub fn read_pipe(form: Form, bytes: [u8], is_complete: Bool) -> Reading {
   claim if form is not :utf_8 { result.text == source.text() }
   claim source.has_landmarks(result.landmarks)
 
-  has_mark = (form is :utf_16le and bytes.le16(0) == 0xfeff)
+  has_byte_order_mark = (form is :utf_16le and bytes.le16(0) == 0xfeff)
     or (form is :utf_16be and bytes.be16(0) == 0xfeff)
-  read_from(form, bytes, is_complete, if has_mark { 2 } else { 0 })
+  read_from(form, bytes, is_complete, if has_byte_order_mark { 2 } else { 0 })
 }
 
 // Reads some bytes from the middle of a pipe, by themselves.

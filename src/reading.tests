@@ -47,12 +47,13 @@ test "each character of a long text is found again in the pipe's own bytes" (
 ) {
   form = spelling.form
   text = "ᐊ-\u{11ab2}{line}".repeat(40)
-  mark = if form.is_utf_16() and each(true, false) { spelling.write("\u{feff}") } else { [] }
-  bytes = mark + spelling.write(text)
+  has_byte_order_mark = form.is_utf_16() and each(true, false)
+  start = if has_byte_order_mark { spelling.write("\u{feff}") } else { [] }
+  bytes = start + spelling.write(text)
   reading = read_pipe(form, bytes, true)
   expect reading.text == text.bytes
 
-  var at = 0, own = mark.size
+  var at = 0, own = start.size
   for character in text.chars {
     expect own_offset(form, bytes, reading.landmarks, at) == own
     at += character.utf8_size()

@@ -35,7 +35,7 @@ pub fn masked(records: Pipe, group: [Sample], widths: Widths) -> List<u8> {
 // Writes each sample's text over its stand-ins, if it has any.
 pub fn filled_in(records: Pipe, group: [Sample], widths: Widths = Map()) -> Pipe {
   claim result.form == records.form and result.is_complete
-  claim if every sample in group { is_intact_in(records.bytes, sample) } {
+  claim if every sample in group { is_intact_in(records.text, sample) } {
     result.source().bytes == records.source().bytes
   }
 
@@ -49,6 +49,6 @@ pub fn filled_in(records: Pipe, group: [Sample], widths: Widths = Map()) -> Pipe
 // Whether this stand-in is there, and no earlier stage has cut it.
 fn has_room_for(records: Pipe, stand_in: Sample) -> Bool {
   records.copies(stand_in.number).all(at => {
-    records.bytes[at..].first_items(stand_in.text.size).equals_no_case_ascii(stand_in.text)
+    records.text[at..].first_items(stand_in.text.size).equals_no_case_ascii(stand_in.text)
   })
 }

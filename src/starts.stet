@@ -24,14 +24,14 @@ pub spec fn is_intact_in(bytes: [u8], name: Sample) -> Bool {
 
 // Returns the offset of the first copy of the name's tag that something else comes before.
 pub fn changed_copy(pipe: Pipe, name: Sample) -> Size? {
-  claim (result is not none) == is_changed_in(pipe.bytes, name)
+  claim (result is not none) == is_changed_in(pipe.text, name)
   claim if result is some(at) {
-    is_tagged_at(pipe.bytes, at, name) and not ends_at(pipe.bytes, at, name)
+    is_tagged_at(pipe.text, at, name) and not ends_at(pipe.text, at, name)
   }
 
   for after_tag in pipe.copies(name.number) {
     at = after_tag - tag_size
-    if at < name.text.size or not pipe.bytes[at - name.text.size..].starts_with(name.text) {
+    if at < name.text.size or not pipe.text[at - name.text.size..].starts_with(name.text) {
       return at
     }
   }
@@ -41,7 +41,7 @@ pub fn changed_copy(pipe: Pipe, name: Sample) -> Size? {
 
 // All that comes before a tag was read, so it doesn't matter to a copy where the reading stopped.
 pub fn condition(pipe: Pipe, name: Sample) -> Condition {
-  claim (result is :intact) == is_intact_in(pipe.bytes, name)
+  claim (result is :intact) == is_intact_in(pipe.text, name)
 
   if pipe.copies(name.number).is_empty() {
     return if pipe.is_complete { :absent } else { :unread }
@@ -58,7 +58,7 @@ pub fn field_start(input: Pipe, output: [u8], end: Size, name: Sample) -> Size {
   claim result <= end
 
   separators =
-    input.copies(name.number).filter_map(at => input.bytes.get(at - tag_size - name.text.size - 1))
+    input.copies(name.number).filter_map(at => input.text.get(at - tag_size - name.text.size - 1))
 
   var start = end
   for byte in reverse name.text.bytes {

@@ -158,7 +158,7 @@ pub fn Supply.advance<E>(
     @written_batches(runs.of_batches)
   } else {
     // A stage that changes even ASCII records may read their columns.
-    if rehearsed.bytes != @rehearsed.bytes { @mask_from_the_start(blocked, rehearsed) }
+    if rehearsed.text != @rehearsed.text { @mask_from_the_start(blocked, rehearsed) }
     @batches_past(blocked, runs.rehearsal, run)
   }
 

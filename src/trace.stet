@@ -132,7 +132,7 @@ pub fn follow(
 
 // Judges the whole pipeline as if it were one stage.
 fn arrival_of(name: Sample, order: Order, first: Pipe, last: Pipe, passages: [Passage]) -> Arrival {
-  claim is_arrival_of(result, name, order, first.bytes, last.bytes, passages)
+  claim is_arrival_of(result, name, order, first.text, last.text, passages)
 
   was_lengthened = passages.any(passed => {
     passed.findings.any(found => found.sample == name and found.damage.kinds.has(:lengthened))

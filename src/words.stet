@@ -88,11 +88,11 @@ spec fn is_written_by(
 }
 
 fn shows(pipe: Pipe, word: Str, names: [Sample]) -> Bool {
-  claim result == is_in_sight(pipe.bytes, word, names)
+  claim result == is_in_sight(pipe.text, word, names)
 
   var from = 0
-  while from < pipe.bytes.size {
-    start = find_from(pipe.bytes, from, word) else return false
+  while from < pipe.text.size {
+    start = find_from(pipe.text, from, word) else return false
     if not overlaps_a_name(pipe, start, word.size, names) { return true }
     from = start + 1
   }
@@ -114,7 +114,7 @@ fn find_from(bytes: [u8], from: Size, word: Str) -> Size? {
 }
 
 fn overlaps_a_name(pipe: Pipe, start: Size, size: Size, names: [Sample]) -> Bool {
-  claim result != is_outside_names(pipe.bytes, start, size, names)
+  claim result != is_outside_names(pipe.text, start, size, names)
 
   names.any(name => {
     pipe.copies(name.number).any(at => at < start + size and start < at + name.text.size)

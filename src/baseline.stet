@@ -1,4 +1,5 @@
-// Judges one run of a stage, by comparing it with the stage's run with nothing but stand-ins.
+// Judges one run of a stage, by comparing it with the stage's baseline: its run with nothing but
+// stand-ins.
 import ./additions
 import ./blame { Finding, pushes_marks }
 import ./chain { Ending, StageRun }
@@ -33,17 +34,17 @@ pub data Trial { sample: Sample, outcome: Outcome }
 // What one run shows. `suspects` are the samples that have to be tried again in smaller groups.
 pub data Judgment { trials: List<Trial>, suspects: List<Sample>, has_lost_records: Bool }
 
-// The stage's run with stand-ins.
+// The baseline's two pipes, and how it ended.
 pub data Baseline { input: read Pipe, output: Pipe, ending: Ending }
 
 // What a run has to show for a trial to be true. `form` is that of the stage's output, and
-// `rehearsed` is what that read as for stand-ins.
+// `baseline_output` is what that read as for stand-ins.
 pub spec fn is_shown_by(
   trial: Trial,
   input: Source,
   run: StageRun,
   form: Form,
-  rehearsed: [u8],
+  baseline_output: [u8],
 ) -> Bool {
   opaque
 
@@ -53,8 +54,8 @@ pub spec fn is_shown_by(
     :unharmed => is_intact_in(output, sample)
     :damaged(finding) =>
       finding.sample == sample and blame.is_shown_by(finding, input, source_of(run.output, form))
-    :stops(ending, _) => ending == run.ending and lacks_records(output, rehearsed, sample)
-    :loses_records => lacks_records(output, rehearsed, sample)
+    :stops(ending, _) => ending == run.ending and lacks_records(output, baseline_output, sample)
+    :loses_records => lacks_records(output, baseline_output, sample)
     :fails_afterward(ending, _) =>
       ending == run.ending and ending is not :exited(0) and is_intact_in(output, sample)
     :untested(_) => false
@@ -78,11 +79,11 @@ pub spec fn are_intact_in(bytes: [u8], group: [Sample]) -> Bool {
 }
 
 // The stage succeeded, and wrote each sample intact and as often as its stand-in.
-pub spec fn is_sound(run: StageRun, form: Form, rehearsed: [u8], group: [Sample]) -> Bool {
+pub spec fn is_sound(run: StageRun, form: Form, baseline_output: [u8], group: [Sample]) -> Bool {
   output = text_of(run.output, form)
   run.ending is :exited(0)
     and are_intact_in(output, group)
-    and every sample in group { not lacks_records(output, rehearsed, sample) }
+    and every sample in group { not lacks_records(output, baseline_output, sample) }
 }
 
 pub fn Baseline.judge(self, batch: Batch, run: StageRun) -> Judgment {

@@ -42,11 +42,11 @@ pub fn check_first_trace(edit first: Traced, probes: [Probe], layout: Layout, fo
     first.bad_bytes.any(bad => bad.stage == stage)
       == (breaks_utf8(stage, first.input, first.runs)
         and not forms.of(stage + 1).is_utf_16()
-        and is_utf8(probes[stage].runs.rehearsal.output))
+        and is_utf8(probes[stage].runs.baseline.output))
   }
 
   first.bad_bytes = bad_bytes.find(first.input, first.runs, stage => {
-    forms.of(stage + 1).is_utf_16() or not is_utf8(probes[stage].runs.rehearsal.output)
+    forms.of(stage + 1).is_utf_16() or not is_utf8(probes[stage].runs.baseline.output)
   })
 
   first.lost_words =

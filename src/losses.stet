@@ -8,11 +8,11 @@ import ./samples { Sample }
 import ./stand_ins
 
 // The output has fewer tags than it had with stand-ins: the sample's own, or in all.
-pub spec fn lacks_records(output: [u8], rehearsed: [u8], sample: Sample) -> Bool {
+pub spec fn lacks_records(output: [u8], baseline_output: [u8], sample: Sample) -> Bool {
   opaque
 
-  copies_in(output, sample.number).size < copies_in(rehearsed, sample.number).size
-    or tags_in(output) < tags_in(rehearsed)
+  copies_in(output, sample.number).size < copies_in(baseline_output, sample.number).size
+    or tags_in(output) < tags_in(baseline_output)
 }
 
 // `input` and `output` are the pipes of the stage's run with the text of the samples in `group`.
@@ -55,21 +55,21 @@ fn drops_copies(baseline: Baseline, sample: Sample, input: Pipe, output: Pipe) -
     or after.copies - after.in_place < before.copies - before.in_place
 }
 
-// Whether a run has fewer tags in all than the run with stand-ins, and where they went.
+// Whether a run has fewer tags in all than the baseline, and where they went.
 type Shortage = no_shortage | from_this_stage | from_earlier
 
 fn shortage(baseline: Baseline, input: Pipe, output: Pipe) -> Shortage {
-  (tags_read, usually_read) = (input.tag_count(), baseline.input.tag_count())
-  (tags_written, usually_written) = (output.tag_count(), baseline.output.tag_count())
-  if tags_read >= usually_read {
-    return if tags_written < usually_written { :from_this_stage } else { :no_shortage }
+  (tags_read, baseline_read) = (input.tag_count(), baseline.input.tag_count())
+  (tags_written, baseline_written) = (output.tag_count(), baseline.output.tag_count())
+  if tags_read >= baseline_read {
+    return if tags_written < baseline_written { :from_this_stage } else { :no_shortage }
   }
 
   // The stage read fewer, as after one that repeats only ASCII names. Then the two runs are
   // compared in proportion, unless it leaves out tags even with stand-ins.
-  is_further_short = tags_written < usually_written
-    and usually_written >= usually_read
-    and tags_written * usually_read < usually_written * tags_read
+  is_further_short = tags_written < baseline_written
+    and baseline_written >= baseline_read
+    and tags_written * baseline_read < baseline_written * tags_read
   if is_further_short { :from_this_stage } else { :from_earlier }
 }
 

@@ -207,7 +207,7 @@ spec fn keeps_utf8(traced: Traced, probes: [Probe], forms: Forms) -> Bool {
     if reads_utf8(traced, stage) {
       is_utf8(ran.output)
         or forms.of(stage + 1) is :utf_16le | :utf_16be
-        or not is_utf8(probes[stage].runs.rehearsal.output)
+        or not is_utf8(probes[stage].runs.baseline.output)
     }
   }
 }

@@ -19,7 +19,7 @@ pub data Probe { trials: List<Trial>, runs: Runs }
 pub fn Probe.found_harm(self) -> Bool { @trials.any(trial => trial.outcome.is_harm()) }
 
 // Unless the sample wasn't tested, a real run of this stage shows what the trial says.
-pub spec fn was_seen(trial: Trial, stage: Int, forms: Forms, rehearsed: [u8]) -> Bool {
+pub spec fn was_seen(trial: Trial, stage: Int, forms: Forms, baseline_output: [u8]) -> Bool {
   trial.outcome is :untested(_) or any run_once(index, bytes, _) returned got {
     index == stage
       and is_shown_by(
@@ -27,16 +27,16 @@ pub spec fn was_seen(trial: Trial, stage: Int, forms: Forms, rehearsed: [u8]) ->
         Source { form: forms.of(stage), bytes },
         got,
         forms.of(stage + 1),
-        rehearsed,
+        baseline_output,
       )
   }
 }
 
 pub spec fn is_from_real_runs(found: Probe, stage: Int, forms: Forms) -> Bool {
-  rehearsal = found.runs.rehearsal
-  rehearsed = text_of(rehearsal.output, forms.of(stage + 1))
-  (any run_once(index, _, _) returned got { index == stage and got == rehearsal })
-    and every trial in found.trials { was_seen(trial, stage, forms, rehearsed) }
+  baseline = found.runs.baseline
+  baseline_output = text_of(baseline.output, forms.of(stage + 1))
+  (any run_once(index, _, _) returned got { index == stage and got == baseline })
+    and every trial in found.trials { was_seen(trial, stage, forms, baseline_output) }
 }
 
 // The trials clear the samples only if the run wrote them all intact, and charge it with no harm if
@@ -45,11 +45,11 @@ pub spec fn agree_with(
   trials: [Trial],
   whole: StageRun,
   form: Form,
-  rehearsed: [u8],
+  baseline_output: [u8],
   group: [Sample],
 ) -> Bool {
   (if are_unharmed(trials) { are_intact_in(text_of(whole.output, form), group) })
-    and if is_sound(whole, form, rehearsed, group) {
+    and if is_sound(whole, form, baseline_output, group) {
       every trial in trials { not trial.outcome.is_harm() }
     }
 }
@@ -64,7 +64,7 @@ pub spec fn is_probed_with(
 ) -> Bool {
   found.runs.of_batches is [whole]
     and was_run(stage, input, whole)
-    and agree_with(found.trials, whole, form, text_of(found.runs.rehearsal.output, form), all)
+    and agree_with(found.trials, whole, form, text_of(found.runs.baseline.output, form), all)
 }
 
 // What the stage before this one wrote when it was probed, or `first` if there's none.
@@ -127,10 +127,10 @@ pub fn probe_stages<E>(
 }
 
 spec fn is_shown_by_one_of(trial: Trial, batches: [Batch], runs: Runs, form: Form) -> Bool {
-  rehearsed = text_of(runs.rehearsal.output, form)
+  baseline_output = text_of(runs.baseline.output, form)
   any index, got in runs.of_batches {
     index < batches.size
-      and is_shown_by(trial, batches[index].records.source(), got, form, rehearsed)
+      and is_shown_by(trial, batches[index].records.source(), got, form, baseline_output)
   }
 }
 
@@ -141,7 +141,7 @@ fn judge_stage<E>(
   run: fn(Size, [u8]) -> StageRun fails E,
 ) -> (Probe, Set<TagNumber>) {
   spec form = source.output_form()
-  spec rehearsed = text_of(runs.rehearsal.output, form)
+  spec baseline_output = text_of(runs.baseline.output, form)
   proved require runs.of_batches.size == source.batches.size
   claim if succeeds { result.0.runs == runs }
   claim if succeeds {
@@ -150,20 +150,20 @@ fn judge_stage<E>(
 
   claim if succeeds {
     every trial in result.0.trials {
-      was_seen(trial, source.stage(), source.forms, rehearsed)
+      was_seen(trial, source.stage(), source.forms, baseline_output)
         or is_shown_by_one_of(trial, source.batches, runs, form)
     }
   }
 
   claim if succeeds and are_unharmed(result.0.trials) { result.1.is_empty() }
   claim if succeeds and source.batches is [batch] {
-    agree_with(result.0.trials, runs.of_batches[0], form, rehearsed, batch.samples)
+    agree_with(result.0.trials, runs.of_batches[0], form, baseline_output, batch.samples)
   }
 
-  expected = Baseline {
-    input: source.rehearsed,
-    output: Pipe.new(runs.rehearsal.output, source.output_form()),
-    ending: runs.rehearsal.ending,
+  baseline = Baseline {
+    input: source.baseline_input,
+    output: Pipe.new(runs.baseline.output, source.output_form()),
+    ending: runs.baseline.ending,
   }
 
   var trials = List<Trial>(), blocked = Set<TagNumber>()
@@ -173,22 +173,22 @@ fn judge_stage<E>(
     }
 
     invariant every trial in trials {
-      was_seen(trial, source.stage(), source.forms, rehearsed)
+      was_seen(trial, source.stage(), source.forms, baseline_output)
         or is_shown_by_one_of(trial, source.batches, runs, form)
     }
 
     invariant if are_unharmed(trials) { blocked.is_empty() }
     invariant index > 0 or trials.is_empty()
     invariant if index == 1 {
-      agree_with(trials, runs.of_batches[0], form, rehearsed, source.batches[0].samples)
+      agree_with(trials, runs.of_batches[0], form, baseline_output, source.batches[0].samples)
     }
 
-    found = judge_batch(batch, runs.of_batches[index], expected, source, run)
+    found = judge_batch(batch, runs.of_batches[index], baseline, source, run)
     output = Pipe.new(runs.of_batches[index].output, source.output_form())
     for trial in found {
       invariant if are_unharmed(trials) and are_unharmed(found) { blocked.is_empty() }
 
-      if expected.blocks(trial, output) { blocked.add(trial.sample.number) }
+      if baseline.blocks(trial, output) { blocked.add(trial.sample.number) }
     }
 
     trials.append(found)
@@ -205,28 +205,28 @@ fn judge_stage<E>(
 fn judge_batch<E>(
   batch: Batch,
   whole: StageRun,
-  expected: Baseline,
+  baseline: Baseline,
   source: Supply,
   run: fn(Size, [u8]) -> StageRun fails E,
 ) -> List<Trial> {
-  proved require expected.output.form == source.output_form()
+  proved require baseline.output.form == source.output_form()
   claim if succeeds {
     every sample in batch.samples { has_trial(result, sample) }
   }
 
   claim if succeeds {
     every trial in result {
-      was_seen(trial, source.stage(), source.forms, expected.output.text)
-        or expected.is_shown(trial, batch.records, whole)
+      was_seen(trial, source.stage(), source.forms, baseline.output.text)
+        or baseline.is_shown(trial, batch.records, whole)
     }
   }
 
   claim if succeeds {
-    agree_with(result, whole, expected.output.form, expected.output.text, batch.samples)
+    agree_with(result, whole, baseline.output.form, baseline.output.text, batch.samples)
   }
 
-  first = expected.judge(batch, whole)
-  retried = retry(first.suspects, expected, source, run)
+  first = baseline.judge(batch, whole)
+  retried = retry(first.suspects, baseline, source, run)
 
   // The smaller runs can't clear a stage of a loss that none of them explains.
   if first.has_lost_records and retried.all(trial => trial.outcome is :unharmed) {
@@ -240,18 +240,18 @@ fn judge_batch<E>(
 // Runs the stage with smaller and smaller groups of the suspects, until each has an outcome.
 fn retry<E>(
   suspects: [Sample],
-  expected: Baseline,
+  baseline: Baseline,
   source: Supply,
   run: fn(Size, [u8]) -> StageRun fails E,
 ) -> List<Trial> {
-  proved require expected.output.form == source.output_form()
+  proved require baseline.output.form == source.output_form()
   claim if succeeds {
     every sample in suspects { has_trial(result, sample) }
   }
 
   claim if succeeds {
     every trial in result {
-      was_seen(trial, source.stage(), source.forms, expected.output.text)
+      was_seen(trial, source.stage(), source.forms, baseline.output.text)
     }
   }
 
@@ -260,7 +260,7 @@ fn retry<E>(
   var trials = List<Trial>(), pending = split(suspects)
   while pending.pop() is some(part) {
     invariant every trial in trials {
-      was_seen(trial, source.stage(), source.forms, expected.output.text)
+      was_seen(trial, source.stage(), source.forms, baseline.output.text)
     }
 
     invariant every sample in suspects {
@@ -268,7 +268,7 @@ fn retry<E>(
     }
 
     batch = source.batch_of(part, run)
-    judgment = expected.judge(batch, run_once(source.stage(), batch.records.own_bytes(), run))
+    judgment = baseline.judge(batch, run_once(source.stage(), batch.records.own_bytes(), run))
     trials.append(judgment.trials)
     pending.append(split(judgment.suspects))
   }

@@ -100,7 +100,7 @@ pub fn Report.describe_probe(self, found: Probe, index: Size) -> Text {
     })
   }
 
-  text.add(describe_trouble(found.runs.rehearsal, "It"))
+  text.add(describe_trouble(found.runs.baseline, "It"))
   if found.runs.of_batches.first_where(run => not is_explained(run.ending, found)) is some(run) {
     text.add(describe_trouble(run, "With syllabics, it"))
   }
@@ -110,7 +110,7 @@ pub fn Report.describe_probe(self, found: Probe, index: Size) -> Text {
 
 // Whether the rest of a probe's report accounts for one of its runs ending in this way.
 fn is_explained(ending: Ending, found: Probe) -> Bool {
-  if ending is :exited(0) or ending == found.runs.rehearsal.ending { return true }
+  if ending is :exited(0) or ending == found.runs.baseline.ending { return true }
   if ending is :timed_out {
     found.trials.any(trial => trial.outcome is :untested(:timed_out))
   } else {

@@ -24,8 +24,8 @@ fn Batch.masked(self, mask: Set<TagNumber>, widths: Widths) -> List<u8> {
   stand_ins.masked(@records, @samples.filter(sample => mask.has(sample.number)), widths)
 }
 
-// A stage's run with nothing but stand-ins, and its run with each batch.
-pub data Runs { rehearsal: StageRun, of_batches: List<StageRun> }
+// A stage's baseline, which is its run with nothing but stand-ins, and its run with each batch.
+pub data Runs { baseline: StageRun, of_batches: List<StageRun> }
 
 // The input of one stage, starting with the first. In each method, `run` runs the stage that has
 // the given index.
@@ -37,15 +37,16 @@ pub type Supply {
   masks: List<Set<TagNumber>>,
   widths: Widths = Map(),
   // Whether the earlier stages were seen to write just what they do for stand-ins, with the text in
-  // their place. While they do, any batch can be made from `rehearsed` without running them again.
+  // their place. While they do, any batch can be made from `baseline_input` without running them
+  // again.
   can_fill_in: Bool,
-  // The records with nothing but stand-ins.
-  pub readonly rehearsed: Pipe,
+  // The input of the stage's baseline: the records with nothing but stand-ins.
+  pub readonly baseline_input: Pipe,
   // Each sample is in one of these. There's just one while the text can be filled in.
   pub readonly batches: List<Batch>,
 }
   claim every sample in @all { is_in_a_batch(sample, @batches) }
-  claim is_input(@rehearsed, @forms.of(@masks.size))
+  claim is_input(@baseline_input, @forms.of(@masks.size))
   claim every batch in @batches { is_input(batch.records, @forms.of(@masks.size)) }
 
 // A stage is given all of these records, and they're judged in the form of the pipe that it reads.
@@ -90,7 +91,7 @@ pub fn Supply.new(layout: Layout, all: [Sample], forms: Forms) -> Supply {
     forms,
     masks: [],
     can_fill_in: true,
-    rehearsed: Pipe.of(layout.render(all.map(sample => stand_ins.of(sample)))),
+    baseline_input: Pipe.of(layout.render(all.map(sample => stand_ins.of(sample)))),
     batches: [Batch { samples: all, records: Pipe.of(layout.render(all)) }],
   }
 }
@@ -105,28 +106,29 @@ pub fn Supply.run_stage<E>(edit self, run: fn(Size, [u8]) -> StageRun fails E) -
   claim if (old self).has_masked_nothing() { @has_masked_nothing() and @batches == old @batches }
   claim if succeeds {
     result.of_batches.size == @batches.size
-      and was_run(@stage(), @rehearsed.source().bytes, result.rehearsal)
+      and was_run(@stage(), @baseline_input.source().bytes, result.baseline)
       and every index, batch in @batches {
         was_run(@stage(), batch.records.source().bytes, result.of_batches[index])
       }
   }
 
   runs = Runs {
-    rehearsal: run_once(@stage(), @rehearsed.own_bytes(), run),
+    baseline: run_once(@stage(), @baseline_input.own_bytes(), run),
     of_batches: @batches.map(batch => run_once(@stage(), batch.records.own_bytes(), run)),
   }
 
-  if not @can_fill_in or not @is_misleading(runs.rehearsal, runs.of_batches[0]) { return runs }
+  if not @can_fill_in or not @is_misleading(runs.baseline, runs.of_batches[0]) { return runs }
   @stop_filling_in(run)
   @run_stage(run)
 }
 
 // A stage that counts characters may find a stand-in too long, where the text itself fits.
-fn Supply.is_misleading(self, rehearsal: StageRun, real: StageRun) -> Bool {
-  expected = Pipe.new(rehearsal.output, @output_form()).tag_count()
+fn Supply.is_misleading(self, baseline: StageRun, real: StageRun) -> Bool {
+  baseline_tags = Pipe.new(baseline.output, @output_form()).tag_count()
   output = Pipe.new(real.output, @output_form())
-  output.tag_count() > expected
-    or (output.tag_count() < expected and @all.all(sample => output.condition(sample) is :intact))
+  output.tag_count() > baseline_tags
+    or (output.tag_count() < baseline_tags
+      and @all.all(sample => output.condition(sample) is :intact))
 }
 
 // Moves on to the next stage. `runs` are from the one that was just probed, and `blocked` has the
@@ -153,20 +155,24 @@ pub fn Supply.advance<E>(
     @is_just(whole.output.bytes)
   }
 
-  rehearsed = Pipe.of(runs.rehearsal.output.bytes, @output_form())
+  baseline_output = Pipe.of(runs.baseline.output.bytes, @output_form())
   batches = if blocked.is_empty() {
     @written_batches(runs.of_batches)
   } else {
     // A stage that changes even ASCII records may read their columns.
-    if rehearsed.text != @rehearsed.text { @mask_from_the_start(blocked, rehearsed) }
-    @batches_past(blocked, runs.rehearsal, run)
+    if baseline_output.text != @baseline_input.text {
+      @mask_from_the_start(blocked, baseline_output)
+    }
+
+    @batches_past(blocked, runs.baseline, run)
   }
 
   @masks.push(blocked)
   @batches = batches
-  @rehearsed = rehearsed
+  @baseline_input = baseline_output
   if @can_fill_in
-      and @batches[0].records.own_bytes() != stand_ins.filled_in(@rehearsed, @all).own_bytes() {
+      and @batches[0].records.own_bytes()
+        != stand_ins.filled_in(@baseline_input, @all).own_bytes() {
     @stop_filling_in(run)
   }
 }
@@ -197,7 +203,7 @@ fn Supply.written_batches(self, runs: [StageRun]) -> List<Batch> {
 fn Supply.batches_past<E>(
   self,
   blocked: Set<TagNumber>,
-  rehearsal: StageRun,
+  baseline: StageRun,
   run: fn(Size, [u8]) -> StageRun fails E,
 ) -> List<Batch> {
   form = @output_form()
@@ -209,8 +215,8 @@ fn Supply.batches_past<E>(
     invariant every done in batches { is_input(done.records, form) }
 
     input = @batch_of(group, run).masked(blocked, @widths)
-    output = if input == @rehearsed.own_bytes() {
-      copy rehearsal.output.bytes
+    output = if input == @baseline_input.own_bytes() {
+      copy baseline.output.bytes
     } else {
       run_once(@stage(), input, run).output.bytes
     }
@@ -239,7 +245,7 @@ fn Supply.stop_filling_in<E>(edit self, run: fn(Size, [u8]) -> StageRun fails E)
 
   @can_fill_in = false
   groups = @groups(Set())
-  @rehearsed = @batch_of([], run).records
+  @baseline_input = @batch_of([], run).records
   if groups.size <= 1 { return }
 
   var batches = List<Batch>()
@@ -274,7 +280,7 @@ pub fn Supply.batch_of<E>(self, group: [Sample], run: fn(Size, [u8]) -> StageRun
     result.samples == group and is_input(result.records, @forms.of(@stage()))
   }
 
-  if @can_fill_in { return Batch.filled_in(@rehearsed, group) }
+  if @can_fill_in { return Batch.filled_in(@baseline_input, group) }
 
   numbers = Set.of(group.map(sample => sample.number))
   texts =

@@ -6,3 +6,4 @@ limits src/main.stet
   may edit $--save
   only src/chain may use programs
   only src/chain may use exec.any_program
+  only src/blame, src/starts may use src/findings.Finding.new

@@ -1,8 +1,9 @@
 // Judges one run of a stage, by comparing it with the stage's baseline: its run with nothing but
 // stand-ins.
 import ./additions
-import ./blame { Finding, pushes_marks }
+import ./blame { pushes_marks }
 import ./chain { Ending, StageRun }
+import ./findings { Finding }
 import ./forms { Form }
 import ./losses { lacks_records }
 import ./pipes { Pipe, copies_in, is_intact_in, source_of, text_of }

@@ -1,44 +1,15 @@
-// Decides whether one stage damaged a sample. Every finding in a report comes from here.
+// Decides whether one stage damaged a sample that follows its tag. starts.stet does that for one
+// that comes before it.
 import ./additions
 import ./damage { Clues, Damage }
 import ./escapes
-import ./forms { Form }
+import ./findings { Excerpt, Finding }
 import ./pipes { Pipe, follows_tag, holds, is_changed_at, is_changed_in, is_intact_in, is_whole_in }
 import ./reading { Source }
 import ./samples { Sample }
-import ./starts
 import ./tags { find_end_mark, tag_size, until_next_tag }
 
 const context_bytes = 12
-
-// Some of a pipe's own bytes, and the offset where they start.
-pub data Excerpt { at: Size, bytes: List<u8>, form: Form = :utf_8 }
-
-// The excerpt is in the pipe's own bytes, at the offset that it gives.
-spec fn Excerpt.is_in(self, pipe: Source) -> Bool {
-  @form == pipe.form and holds(pipe.bytes, @at, @bytes)
-}
-
-// It's the bytes that read as the part of the pipe's text from `start` to `end`.
-spec fn Excerpt.spells(self, pipe: Source, start: Int, end: Int) -> Bool {
-  @is_in(pipe) and @at == pipe.offset(start) and @at + @bytes.size == pipe.offset(end)
-}
-
-fn Excerpt.of(pipe: Pipe, start: Size, end: Size) -> Excerpt {
-  claim result.spells(pipe.source(), start, end)
-
-  at = pipe.own_offset(start)
-  Excerpt { at, bytes: pipe.own_bytes()[at..pipe.own_offset(end)], form: pipe.form }
-}
-
-pub type Finding {
-  pub readonly sample: Sample,
-  pub readonly before: Excerpt,
-  pub readonly after: Excerpt,
-  // The bytes that follow `after`, which show where a cut was made.
-  pub readonly context: List<u8>,
-  pub readonly damage: Damage,
-}
 
 // The text entered intact and left changed. If it's still whole, then only its marks show a change,
 // and they have to have moved between these two pipes.
@@ -117,13 +88,13 @@ pub fn find(input: Pipe, output: Pipe, sample: Sample) -> Finding? {
     damage.diagnose(sample.text, field.bytes, clues(input, output, sample), field.form)
   }
 
-  Finding {
+  Finding.new(
     sample,
     before: Excerpt.of(input, entered[0], entered[0] + sample.text.size),
     after: Excerpt { ..field, bytes: field.bytes[..size] },
     context: field.bytes[size..].first_items(context_bytes),
     damage: diagnosis,
-  }
+  )
 }
 
 fn clues(input: Pipe, output: Pipe, sample: Sample) -> Clues {
@@ -165,69 +136,12 @@ fn changed_copy(pipe: Pipe, sample: Sample) -> Size? {
   changed.first() else additions.find(pipe.text, copies, sample)
 }
 
-// The same as `is_shown_by`, for the start run. Both excerpts end at a copy of the name's tag.
-pub spec fn is_start_shown_by(found: Finding, input: Source, output: Source) -> Bool {
-  opaque
-
-  name = found.sample
-  own_end = found.after.at + found.after.bytes.size
-  starts.is_intact_in(input.text(), name)
-    and (any end in 0..=input.text().size {
-      starts.is_tagged_at(input.text(), end, name)
-        and starts.ends_at(input.text(), end, name)
-        and found.before.spells(input, end - name.text.size, end)
-    })
-    and (any end in 0..=output.text().size {
-      starts.is_tagged_at(output.text(), end, name)
-        and not starts.ends_at(output.text(), end, name)
-        and own_end == output.offset(end)
-    })
-    and found.after.is_in(output)
-    and holds(output.bytes, own_end, found.context)
-}
-
-pub fn find_at_start(input: Pipe, output: Pipe, name: Sample) -> Finding? {
-  claim (result is not none)
-    == (starts.is_intact_in(input.text, name) and starts.is_changed_in(output.text, name))
-  claim if result is some(found) {
-    found.sample == name and is_start_shown_by(found, input.source(), output.source())
-  }
-
-  if starts.condition(input, name) is not :intact { return none }
-  end = try starts.changed_copy(output, name)
-  guess = starts.field_start(input, output.text, end, name)
-
-  // The guess is too late if the separator is a byte of the escapes, as ; is.
-  (diagnosis, at) = if escapes.before_tag(output, end, name) is some((escaped, start)) {
-    (escaped, min(guess, start))
-  } else {
-    (damage.diagnose_whole(name.text, output.text[guess..end]), guess)
-  }
-
-  entered_end = input.copies(name.number)[0] - tag_size
-  Finding {
-    sample: name,
-    before: Excerpt.of(input, entered_end - name.text.size, entered_end),
-    after: Excerpt.of(output, at, end),
-    context: Excerpt.of(output, end, end + tag_size).bytes,
-    damage: diagnosis,
-  }
-}
-
-// The recording has only a start of what was written, which may end inside an escape or a unit.
-pub spec fn is_stopped_in(output: Pipe, written: Source) -> Bool {
-  output.form == written.form
-    and (output.form is :utf_8 or not output.is_complete)
-    and written.bytes.starts_with(output.source().bytes)
-    and written.bytes.size <= Size.max_items()
-}
-
 // A stage that was writing the text intact isn't blamed, wherever the reading of `source` stopped.
 pub proof fn stopping_is_not_damage(input: Pipe, output: Pipe, source: Source, sample: Sample) {
   spec written = source.text()
 
   require is_whole_in(written, sample) and not sample.text.has('\n')
-  require is_stopped_in(output, source) and not output.is_complete
+  require pipes.is_stopped_in(output, source) and not output.is_complete
 
   claim find(input, output, sample) is none
 
@@ -239,25 +153,5 @@ pub proof fn stopping_is_not_damage(input: Pipe, output: Pipe, source: Source, s
     prove follows_tag(written, at, sample.number)
     prove holds(written, at, sample.text)
     prove sample.text.bytes.starts_with(output.text[at..])
-  }
-}
-
-// Nor is it in the start run.
-pub proof fn stopping_is_not_damage_at_start(
-  input: Pipe,
-  output: Pipe,
-  source: Source,
-  name: Sample,
-) {
-  spec written = source.text()
-
-  require starts.is_intact_in(written, name) and is_stopped_in(output, source)
-
-  claim find_at_start(input, output, name) is none
-
-  reading.stopping_changes_no_text(output.source(), source)
-  if starts.changed_copy(output, name) is some(at) {
-    prove follows_tag(written, at + tag_size, name.number)
-    prove starts.ends_at(written, at, name)
   }
 }

@@ -1,3 +1,4 @@
+import ./forms { Form }
 import ./records { Layout }
 import ./tap { Recording }
 

@@ -1,5 +1,6 @@
 // Whether a name comes after its tag or before it, and how a trace judges it in each case.
-import ./blame { Finding }
+import ./blame
+import ./findings { Finding }
 import ./pipes { Condition, Pipe }
 import ./reading { Source }
 import ./samples { Sample }
@@ -24,7 +25,7 @@ pub spec fn Order.is_changed_between(self, input: [u8], output: [u8], name: Samp
 pub spec fn Order.is_shown_by(self, found: Finding, input: Source, output: Source) -> Bool {
   match self {
     :tag_first => blame.is_shown_by(found, input, output)
-    :name_first => blame.is_start_shown_by(found, input, output)
+    :name_first => starts.is_shown_by(found, input, output)
   }
 }
 
@@ -50,6 +51,6 @@ pub fn Order.find_change(self, input: Pipe, output: Pipe, name: Sample) -> Findi
 
   match self {
     :tag_first => blame.find(input, output, name)
-    :name_first => blame.find_at_start(input, output, name)
+    :name_first => starts.find(input, output, name)
   }
 }

@@ -47,6 +47,14 @@ pub spec fn source_of(recording: Recording, form: Form) -> Source {
 
 pub spec fn text_of(recording: Recording, form: Form) -> [u8] { source_of(recording, form).text() }
 
+// The recording has only a start of what was written, which may end inside an escape or a unit.
+pub spec fn is_stopped_in(output: Pipe, written: Source) -> Bool {
+  output.form == written.form
+    and (output.form is :utf_8 or not output.is_complete)
+    and written.bytes.starts_with(output.source().bytes)
+    and written.bytes.size <= Size.max_items()
+}
+
 pub fn Pipe.new(take recording: Recording, form: Form = :utf_8) -> Pipe {
   claim result.source() == source_of(old recording, form)
 

@@ -2,10 +2,10 @@
 import system
 import ./bad_bytes { BadByte }
 import ./baseline { Outcome }
-import ./blame { Excerpt, Finding }
 import ./chain { Ending, StageRun }
 import ./course { Traced }
 import ./damage
+import ./findings { Excerpt, Finding }
 import ./probe { Probe }
 import ./reading
 import ./samples { Sample }

@@ -1,4 +1,3 @@
-import ./blame
 import ./helpers { wrote }
 import ./records { Layout }
 import ./trace
@@ -6,7 +5,7 @@ import ./trace
 // Says what a stage is blamed for, if the name is ᐊ-ᒥ.
 fn blamed_for(input: [u8], output: [u8]) -> Text? {
   name = Sample { number: 1, text: "ᐊ-ᒥ" }
-  found = try blame.find_at_start(Pipe.of(input), Pipe.of(output), name)
+  found = try find(Pipe.of(input), Pipe.of(output), name)
   "{found.damage.kinds[0].name} {found.after.bytes.utf8_lossy()} at {found.after.at}"
 }
 

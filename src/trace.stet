@@ -1,6 +1,6 @@
 // Follows the names across every pipe of one run.
-import ./blame { Finding }
 import ./chain { StageRun }
+import ./findings { Finding }
 import ./forms { Forms }
 import ./order { Order }
 import ./pipes { Pipe }

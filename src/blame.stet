@@ -136,6 +136,14 @@ fn changed_copy(pipe: Pipe, sample: Sample) -> Size? {
   changed.first() else additions.find(pipe.text, copies, sample)
 }
 
+// Added bytes also go out of sight when a mark is lost, so the marks have to be back in place.
+pub fn is_restored(input: Pipe, output: Pipe, sample: Sample) -> Bool {
+  was_whole = input.copies(sample.number).all(at => input.condition_at(at, sample.text) is :intact)
+  input.condition(sample) is :changed
+    and output.condition(sample) is :intact
+    and (not was_whole or output.marks(sample).are_in_place())
+}
+
 // A stage that was writing the text intact isn't blamed, wherever the reading of `source` stopped.
 pub proof fn stopping_is_not_damage(input: Pipe, output: Pipe, source: Source, sample: Sample) {
   spec written = source.text()

@@ -54,3 +54,19 @@ pub fn Order.find_change(self, input: Pipe, output: Pipe, name: Sample) -> Findi
     :name_first => starts.find(input, output, name)
   }
 }
+
+// Whether the name entered a stage changed, and left it intact.
+pub fn Order.is_restored(self, input: Pipe, output: Pipe, name: Sample) -> Bool {
+  match self {
+    :tag_first => blame.is_restored(input, output, name)
+    :name_first => starts.is_restored(input, output, name)
+  }
+}
+
+// Whether a name that seems intact in this pipe may still have bytes that were added after it.
+pub fn Order.may_hide_additions(self, pipe: Pipe, name: Sample) -> Bool {
+  match self {
+    :tag_first => not pipe.marks(name).are_in_place()
+    :name_first => false  // They would come between it and its tag.
+  }
+}

@@ -128,6 +128,10 @@ pub fn find(input: Pipe, output: Pipe, name: Sample) -> Finding? {
   )
 }
 
+pub fn is_restored(input: Pipe, output: Pipe, name: Sample) -> Bool {
+  condition(input, name) is :changed and condition(output, name) is :intact
+}
+
 // A stage that was writing the name intact isn't blamed, wherever the reading of `source` stopped.
 pub proof fn stopping_is_not_damage(input: Pipe, output: Pipe, source: Source, name: Sample) {
   spec written = source.text()

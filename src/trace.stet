@@ -139,11 +139,8 @@ fn arrival_of(name: Sample, order: Order, first: Pipe, last: Pipe, passages: [Pa
   })
 
   match order.condition(last, name) {
-    :intact => if order is :tag_first and was_lengthened and not last.marks(name).are_in_place() {
-      :unclear
-    } else {
-      :intact
-    }
+    :intact if was_lengthened and order.may_hide_additions(last, name) => :unclear
+    :intact => :intact
     :changed => if order.find_change(first, last, name) is none { :unclear } else { :changed }
     :absent | :unread => :unseen
   }
@@ -160,15 +157,7 @@ fn passage(names: [Sample], order: Order, input: Pipe, output: Pipe) -> Passage 
     findings,
     vanished: moves.count(move => move is (:intact | :changed, :absent)),
     reappeared_changed: moves.count(move => move is (:absent, :changed)),
-    restored: names.count(name => is_restored(name, order, input, output)),
+    restored: names.count(name => order.is_restored(input, output, name)),
     unclear,
   }
-}
-
-// Added bytes also go out of sight when a mark is lost, so the marks have to be back in place.
-fn is_restored(name: Sample, order: Order, input: Pipe, output: Pipe) -> Bool {
-  was_whole = input.copies(name.number).all(at => input.condition_at(at, name.text) is :intact)
-  order.condition(input, name) is :changed
-    and order.condition(output, name) is :intact
-    and (order is :name_first or not was_whole or output.marks(name).are_in_place())
 }

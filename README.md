@@ -1,20 +1,24 @@
 # syllatap
 
-Finds which command of a report card pipeline garbles Inuktitut syllabics, and says how. It runs on
+A school board's report cards pass through several old commands, and names in Inuktitut syllabics
+sometimes come out garbled. syllatap finds which command does it, and says how. It runs your
+commands on made-up records, and compares what goes into each one with what comes out. It runs on
 Linux.
 
-It sends made-up names through the pipeline, with a tap in every pipe, and blames a stage for each
-name that entered it intact and left changed. Then it probes each stage alone with all 726
-syllabics, which also finds faults that an earlier stage was hiding. If all that finds nothing, it
-tries names that start their fields and a long input, and then looks at the rest of each card.
+## An example
+**The commands really run, several times and sometimes hundreds of times.** So leave off any that
+prints, mails or stores the cards.
 
-## Running it
-Build it with `stet build`, which writes tmp/main. Give each stage as one quoted shell line:
+Build the program with `stet build`, which writes tmp/main. Then give it the pipeline's commands in
+order, each as one quoted shell line. Run the examples on this page from the project's top folder.
 
     tmp/main "tr , '\t'" 'iconv -f UTF-8 -t ASCII//TRANSLIT' 'cut -b 1-30'
 
-Here are parts of that report:
+The report calls each command a *stage*. Read its last lines first, since they name the stages at
+fault. Here are parts of it:
 
+    Following 15 names through the pipeline
+    …
     Stage 2: iconv -f UTF-8 -t ASCII//TRANSLIT
       15 names entered intact, and 15 left changed.
       15 names: replaced by ? or �
@@ -22,6 +26,11 @@ Here are parts of that report:
                 e1 90 8a e1 92 a5
         after   "??" (pipe 2, offset 8)
                 3f 3f
+
+    Stage 3: cut -b 1-30
+      No name entered intact.
+    …
+    Probing each stage alone with 726 characters and 15 names
     …
     Stage 3: cut -b 1-30
       4 names: cut in the middle of a character
@@ -33,36 +42,85 @@ Here are parts of that report:
     Stage 2 changed 15 names: iconv -f UTF-8 -t ASCII//TRANSLIT
     Stage 3 harms clean text when run alone: cut -b 1-30
 
-**The commands really run,** so leave off any stage that prints, mails or stores the cards. Each
-runs three to six times, or up to about 900 if it fails on syllabics or loses records. If a stage
-doesn't write syllabics and names just as it writes ASCII letters, as when it pads by characters,
-compresses, adds the time or spells its escapes otherwise than as below, each runs up to ten times
-instead of six. A stage may then also run twice more for each later one that harms text, and about
-900 more for each later one that fails or loses records. Each `--name` adds about one to the 900.
+The first part follows 15 names through the whole pipeline. Stage 2 is blamed, because the names
+entered it intact and left as question marks. "before" and "after" show one of those names, as text
+and then as its exact bytes in hex. Pipe 1 is the output of stage 1, and an offset counts the bytes
+from a pipe's start.
 
-Use the locale of the real job, since many commands depend on it.
+No name reached stage 3 intact, so that run couldn't judge it. The second part therefore tries each
+stage alone, with clean text. It shows that stage 3 has a fault of its own, which would appear as
+soon as stage 2 was mended: it cuts long names, sometimes inside a character. `\xe1` is the byte
+that's left of that character, and "then" shows what came next, which here is the line's end.
 
-| Option | |
+| Exit code | Meaning |
 |-|-|
-| `--record TEMPLATE` | One record as the first stage reads it, on any number of lines. `{name}` is a tagged name, and `{id}` counts from 1. The default is `{id},{name},7,B` |
-| `--header LINE` | A line that goes before the records |
-| `--name TEXT` | A name of your own to send along with the made-up ones. It may be given up to 100 times |
-| `--form N=FORM` | How text is written in pipe N, the output of stage N: `html`, `json`, `utf-16le`, `utf-16be` or the default, `utf-8`. `N-M=FORM` is for pipes N to M. It may be repeated, but not for the same pipe |
-| `--all` | Show the bytes of every finding, and not just one of each kind and those of your own names |
-| `--save FOLDER` | Keep the bytes of each pipe. pipe-0 is the input, and pipe-N is the output of stage N. Any higher pipe-N files there are removed |
-| `--timeout DURATION` | Kill any run that takes longer, as in `30s`. Use it if a stage may hang. Keep it short if one may write without end, since a stage's output has no limit and is all held in memory, which can be gigabytes a second |
+| 0 | The pipeline is *clean*: everything was checked, and no damage was found. |
+| 1 | Damage was found. |
+| 2 | The program couldn't do its work, as when an option is wrong. |
+| 3 | No damage was found, but not everything could be checked. A stage may have failed or hung, for example. |
+
+Before you rely on an answer, see [Limits](#limits), [What's proved](#whats-proved) and
+[What's only tested](#whats-only-tested).
+
+## How it works
+The program sends two kinds of *text*: whole names, and single syllabics. It puts a *tag*, such as
+ZQ0001, before each text, so that it can find the text again wherever a stage moves it. Each text
+goes in two records. In the first, the *end mark* QZ follows it, to show where it ends. In the
+second, it ends its field as a real name does. So the first stage's input, which is in UTF-8, starts
+with `1,ZQ0001ᐊᒥQZ,7,B` and `2,ZQ0001ᐊᒥ,7,B`. A field's width includes the tag's six bytes.
+
+A text is *intact* in a pipe if its exact bytes follow every copy of its tag, and nothing was added
+before its end mark. If its tag is gone, as when a stage filters or compresses the records, it's
+*out of sight*, which isn't damage.
+
+A *trace* is a run of the whole pipeline with a *tap* in every pipe, which records the bytes and
+alters nothing. A stage is blamed for each name that entered it intact and left changed. The
+program takes these steps in order:
+
+1. The *first trace* follows 15 made-up names.
+2. Each stage gets a *probe*, which runs it alone on clean records with those names and all 726
+   syllabics. That finds faults that an earlier stage was hiding. To tell which faults are due to
+   the text, the probe also runs the stage with an ASCII *stand-in* in place of each text.
+3. The *start run* is a trace in which each name starts its field.
+4. The *long run* is a trace with 6000 records.
+5. A last look at the first trace checks the rest of each card, outside the names.
+
+The first two steps are always taken. **Each of the others is skipped if an earlier step found
+damage, or couldn't check something,** and the report doesn't mention that. So mend what it shows,
+and run the program again.
+
+The program recognizes these kinds of damage, and for any other change it just shows the bytes:
+- Characters or bytes were dropped, or bytes were added at the end.
+- A character became ? or �, whether one, two, or one for each byte.
+- A field was cut inside a character, or between two.
+- Text was turned into HTML's or JSON's escapes.
+- Bytes were read as Latin-1, Windows-1252, Mac Roman, DOS code page 437 or 850, or 7-bit ASCII.
+
+The probes also name the characters that make a stage fail or lose records. A stage that passes the
+text on intact, and then fails or hangs, counts as not checked.
+
+## Running it on your pipeline
+Each stage has to read standard input and write standard output. A `|` inside a stage isn't tapped.
+Use the locale of the real job, since many commands depend on it. Then describe the records that
+your first stage reads:
 
     tmp/main --header 'name;grade' --record '{name};7' 'tail -n +2' 'iconv -f LATIN1 -t UTF-8'
 
-It exits with 0 if the pipeline is clean, 1 if it found damage, 2 if it couldn't do its work, and 3
-if it found no damage but couldn't check everything. A stage that passes the text on intact and then
-fails or hangs counts as not checked, and a character that makes it fail is named.
+That finds a stage that reads the wrong encoding:
 
-It recognizes dropped characters or bytes, characters that became ? or � (one, two, or one for each
-byte), bytes added at the end, fields that were cut inside or between characters, text that was
-turned into HTML's or JSON's escapes, and bytes that were read as Latin-1, Windows-1252, Mac Roman,
-DOS code page 437 or 850, or 7-bit ASCII. For any other change it just shows the bytes. The probes
-also report the characters that make a stage fail or lose records.
+    Stage 2: iconv -f LATIN1 -t UTF-8
+      15 names entered intact, and 15 left changed.
+      15 names: bytes read in the wrong encoding (Latin-1)
+
+| Option | What it does |
+|-|-|
+| `--record TEMPLATE` | Gives one record as the first stage reads it, on any number of lines. `{name}` is a tagged name, and `{id}` counts from 1. The default is `{id},{name},7,B`. |
+| `--header LINE` | Puts a line before the records. |
+| `--name TEXT` | Sends a name of your own along with the made-up ones. It may be given up to 100 times. |
+| `--form N=FORM` | Says how text is written in pipe N, the output of stage N: `html`, `json`, `utf-16le`, `utf-16be` or the default, `utf-8`. `N-M=FORM` is for pipes N to M. It may be repeated, but not for the same pipe. |
+| `--all` | Shows the bytes of every finding, and not just one of each kind and those of your own names. |
+| `--save FOLDER` | Keeps the bytes of each pipe. pipe-0 is the input, and pipe-N is the output of stage N. Any higher pipe-N files there are removed. |
+| `--timeout DURATION` | Kills any run that takes longer, as in `30s`. Use it if a stage may hang, and keep it short if one may write without end, since a stage's output has no limit and is all held in memory, which can be gigabytes a second. |
 
 ## Names of your own
 The 15 made-up names have only syllabics and hyphens. If a real name came out wrong, send that one:
@@ -96,10 +154,11 @@ space. If it starts with a dash, write `--name=-TEXT`.
 - A 101st name.
 
 ## HTML, JSON and UTF-16
-If a pipe isn't meant to hold plain UTF-8, give its form. Text is then intact or changed by what the
-pipe reads as, so a stage that escapes it soundly isn't blamed, and one that harms the escapes is:
+If a pipe isn't meant to hold plain UTF-8, give its *form* with `--form`. Text is then intact or
+changed by what the pipe reads as, so a stage that escapes it soundly isn't blamed, and one that
+harms the escapes is. Here the first stage writes HTML's escapes, and the second escapes them again:
 
-    tmp/main --form 1-2=html 'perl to-html.pl' "sed 's/&/\&amp;/g'"
+    tmp/main --form 1-2=html 'perl test/stages/html.pl' "sed 's/&/\&amp;/g'"
 
 The bytes and offsets are still the pipe's own, and one more line says what they read as:
 
@@ -128,11 +187,11 @@ A changed text is *turned into escapes* if it would be intact when read once mor
 a two-byte unit is a cut in the middle of a character. One inside a unit also puts the records after
 it out of step, and so out of sight.
 
-## More runs
-If the first trace and the probes find nothing, the whole pipeline is run up to twice more, with the
-same header, record and timeout. A run that finds nothing prints nothing. One that finds something
-is printed after the probes, and decides the exit code. `--save` then keeps its pipes, in place of
-the first trace's.
+## The start run and the long run
+These follow only if the first trace and the probes found nothing and checked everything. They have
+the same header, record and timeout. If one of them finds nothing and checks everything, it prints
+nothing. Otherwise it's printed after the probes, and decides the exit code. `--save` then keeps its
+pipes, in place of the first trace's.
 
 **The start run** has the first trace's records, but each name comes before its tag, with no end
 mark, so it starts its field as a real one does. It's intact if it comes right before every copy of
@@ -145,9 +204,9 @@ byte for an initial. If its input is valid, and its output in the first trace wa
 byte is given. No name is blamed, and the exit code is 3 unless there's damage as well. This looks
 at the pipes' own bytes, whatever their forms.
 
-**The long run** follows if the start run finds nothing. It's like the first trace, but sends the
-three longest names in turn, with 3000 tags in 6000 records. It finds a stage that decodes each
-block of its input by itself, or gives up on a long input.
+**The long run** follows if the start run also finds nothing and checks everything. It's like the
+first trace, but sends the three longest names in turn, with 3000 tags in 6000 records. It finds a
+stage that decodes each block of its input by itself, or gives up on a long input.
 
 Its tags are ZQ0001 to ZQ0999 and ZQ5000 to ZQ7000. So no tag in any run spells a year from 1900 to
 2099 or a term from Q1 to Q4, and a stage may rewrite those or filter by them. **One that rewrites
@@ -158,9 +217,15 @@ still counts through the years. If both of a name's records are left out for the
 ## The rest of the card
 If a pipeline would otherwise be clean after all its runs, the first trace's pipes get a last look.
 What that finds is listed at the report's end, and the exit code is 3. No stage is blamed, and
-`--save` keeps the first trace's pipes.
+`--save` keeps the first trace's pipes. Here the first stage leaves out the subject, and the second
+adds the last four bytes of the name:
 
-    Stage 1 wrote a byte that isn't UTF-8: 92 (pipe 1, offset 21)
+    tmp/main --record '{id},{name},ᐃᓄᒃᑎᑐᑦ' 'cut -d , -f 1-2' \
+      'perl -F, -lane "print qq(\$_,), substr \$F[1], -4"'
+
+The report ends with these lines:
+
+    Stage 2 wrote a byte that isn't UTF-8: 92 (pipe 2, offset 17)
     The word "ᐃᓄᒃᑎᑐᑦ" went out of sight in stage 1.
     No damage was found, but not everything could be checked.
 
@@ -208,6 +273,15 @@ text's records only if it writes that text less often than the ASCII, and also l
 read it, either with the end mark or without. So a stage that writes back every record may add what
 it likes for ASCII names alone, such as a login. If it does that and also cuts off a mark or leaves
 out a copy of the name, it's said to lose records.
+
+## How often the commands run
+Each stage runs three to six times, or up to about 900 if it fails on syllabics or loses records.
+Each `--name` adds about one to the 900.
+
+A stage may not write syllabics and names just as it writes ASCII letters, as when it pads by
+characters, compresses, adds the time or spells its escapes otherwise than as under Columns. Then
+each stage runs up to ten times instead of six. A stage may then also run twice more for each later
+one that harms text, and about 900 more for each later one that fails or loses records.
 
 ## What it can't see
 **A pipeline with one of these faults can be called clean.**

@@ -120,7 +120,7 @@ That finds a stage that reads the wrong encoding:
 | `--form N=FORM` | Says how text is written in pipe N, the output of stage N: `html`, `json`, `utf-16le`, `utf-16be` or the default, `utf-8`. `N-M=FORM` is for pipes N to M. It may be repeated, but not for the same pipe. |
 | `--all` | Shows the bytes of every finding, and not just one of each kind and those of your own names. |
 | `--save FOLDER` | Keeps the bytes of each pipe. pipe-0 is the input, and pipe-N is the output of stage N. Any higher pipe-N files there are removed. |
-| `--timeout DURATION` | Kills any run that takes longer, as in `30s`. Use it if a stage may hang, and keep it short if one may write without end, since a stage's output has no limit and is all held in memory, which can be gigabytes a second. |
+| `--timeout DURATION` | Kills any run that takes longer, as in `30s`. Use it if a stage may hang, and keep it short if one may write without end. |
 
 ## Names of your own
 The 15 made-up names have only syllabics and hyphens. If a real name came out wrong, send that one:
@@ -179,13 +179,10 @@ The bytes and offsets are still the pipe's own, and one more line says what they
 | `utf-16le`, `utf-16be` | Two bytes at a time from the pipe's start, with or without a byte order mark |
 
 A pipe is read once, from left to right, and whatever spells no character stands for its own bytes.
-**RTF isn't read,** so a stage that writes its escapes is blamed. So is one that writes a given name
-with a reference that only HTML 5 has, such as `&Lstrok;` or `&QUOT;`.
 
 A changed text is *turned into escapes* if it would be intact when read once more, as `html` or as
 `json`. Either it was escaped twice, or its pipe needs a `--form`. A cut inside an escape, a pair or
-a two-byte unit is a cut in the middle of a character. One inside a unit also puts the records after
-it out of step, and so out of sight.
+a two-byte unit is a cut in the middle of a character.
 
 ## The start run and the long run
 These follow only if the first trace and the probes found nothing and checked everything. They have
@@ -200,19 +197,17 @@ program goes back over what's left of the name's end, and then on to the nearest
 separator, which is the byte that came right before the name in the stage's input.
 
 A stage may change no name in that run, and yet write invalid UTF-8, as when it takes a name's first
-byte for an initial. If its input is valid, and its output in the first trace was too, its first bad
-byte is given. No name is blamed, and the exit code is 3 unless there's damage as well. This looks
-at the pipes' own bytes, whatever their forms.
+byte for an initial. If its input is valid, its first bad byte is given, unless it's exempt because
+its output in the first trace wasn't valid either. No name is blamed, and the exit code is 3 unless
+there's damage as well. This looks at the pipes' own bytes, whatever their forms.
 
 **The long run** follows if the start run also finds nothing and checks everything. It's like the
 first trace, but sends the three longest names in turn, with 3000 tags in 6000 records. It finds a
 stage that decodes each block of its input by itself, or gives up on a long input.
 
 Its tags are ZQ0001 to ZQ0999 and ZQ5000 to ZQ7000. So no tag in any run spells a year from 1900 to
-2099 or a term from Q1 to Q4, and a stage may rewrite those or filter by them. **One that rewrites
-other digits, as `sed s/12/11/g` does, may be blamed** for turning one name into another. `{id}`
-still counts through the years. If both of a name's records are left out for their ids, as by
-`grep -v '202[56]'`, that name isn't seen and the exit code is 3.
+2099 or a term from Q1 to Q4, and a stage may rewrite those or filter by them. `{id}` still counts
+through the years.
 
 ## The rest of the card
 If a pipeline would otherwise be clean after all its runs, the first trace's pipes get a last look.
@@ -239,52 +234,37 @@ in the last pipe, as read in its form, outside the names. If it isn't, the stage
 that has it is given. Each is listed once, in order, the header's first. The stage may mean to leave
 the word out, as `sed 1d` does with a header, but even then the pipeline isn't clean.
 
-## Columns
-Each stage is probed with the records that the earlier stages really write, so columns may count
-characters or bytes.
-
-A text that a stage harms gets past it as ASCII of as many bytes, and is put back afterward. So does
-one that's lost to a timeout, or while it's out of sight. That's exact if the columns count bytes,
-or if the stage passes any ASCII on unchanged, as `iconv` does. **Otherwise, columns that count
-characters are laid out for that text as if they counted bytes.** This happens when the text is
-harmed by the stage that pads the columns, or by a later one that also reads or rewrites them. The
-stages after it may then be blamed wrongly for that text, or have some harmed texts reported as not
-tested. Mend the first stage that's named, and run the program again.
+## How a probe judges a stage
+**Columns.** Each stage is probed with the records that the earlier stages really write, so columns
+may count characters or bytes. A text that a stage harms gets past it as a stand-in of as many
+bytes, and is put back afterward. So does one that's lost to a timeout, or while it's out of sight.
 
 The text is put back in the form of that stage's output, and columns there are laid out for as many
 bytes as it has in that form. In `html` and `json`, each syllabic is escaped as `&#5130;` or
 `\u140a`. So is any other character that isn't ASCII, each of `& < > "` in `html`, and `\`, `"` and
-control characters in `json`. **That spelling is a guess,** since the stage never wrote that text
-soundly. If it would really write hex or named references, capitals, `\"` or plain UTF-8, then the
-later stages are probed with a spelling that they'd never get, and that may not fit their columns.
-For that text they may be blamed wrongly, or cleared of a fault that only the real spelling shows.
+control characters in `json`.
 
-## Added bytes
-Each text is sent twice, and one copy ends with the mark QZ. Bytes that a stage puts between the two
-are damage. If the stage also lost a copy or a mark, or the mark was already out of place, the text
-is *in doubt*: no stage is blamed for it, and the pipeline isn't called clean.
+**Added bytes.** Here, as in a trace, bytes that a stage puts between a text and its end mark are
+damage. If the stage also lost a copy or a mark, or the mark was already out of place, the text is
+*in doubt*. No stage is blamed for it, a probe reports it as not tested, and the pipeline isn't
+called clean.
 
-Keep QZ out of `--record` if you can, since it may be taken for a mark that was cut off. A cut is
-then reported as a change that isn't recognized.
-
-## Lost records
-A probe compares a stage's run with one that has ASCII in place of the texts. The stage has lost a
-text's records only if it writes that text less often than the ASCII, and also less often than it
-read it, either with the end mark or without. So a stage that writes back every record may add what
-it likes for ASCII names alone, such as a login. If it does that and also cuts off a mark or leaves
-out a copy of the name, it's said to lose records.
+**Lost records.** The stage has lost a text's records only if it writes that text less often than
+its stand-in, and also less often than it read it, either with the end mark or without. So a stage
+that writes back every record may add what it likes for ASCII names alone, such as a login.
 
 ## How often the commands run
 Each stage runs three to six times, or up to about 900 if it fails on syllabics or loses records.
 Each `--name` adds about one to the 900.
 
 A stage may not write syllabics and names just as it writes ASCII letters, as when it pads by
-characters, compresses, adds the time or spells its escapes otherwise than as under Columns. Then
-each stage runs up to ten times instead of six. A stage may then also run twice more for each later
-one that harms text, and about 900 more for each later one that fails or loses records.
+characters, compresses, adds the time or spells its escapes otherwise than as above. Then each stage
+runs up to ten times instead of six. A stage may then also run twice more for each later one that
+harms text, and about 900 more for each later one that fails or loses records.
 
-## What it can't see
-**A pipeline with one of these faults can be called clean.**
+## Limits
+### Faults that it can miss
+A pipeline with one of these faults can be called clean.
 - Harm to the start of a field, if it's only done to characters that start none of the names.
 - Harm to a run of letters, a space or a Latin letter, unless one of the names has it.
 - Bytes that are added before a name or elsewhere on a card, unless they aren't UTF-8.
@@ -302,15 +282,63 @@ one that harms text, and about 900 more for each later one that fails or loses r
   end of a field, or added bytes, may not be seen either. Losing one for just some texts is found,
   but may be missed after a stage that repeats only ASCII names.
 
-## What's proved
-Each text is sent with a *tag*, such as ZQ0007, by which it's found again. It's *intact* in a pipe
-if it follows every copy of its tag, and its end marks show no added bytes. In the start run, it has
-to come right before every copy. A pipe is always judged by what it reads as in its form. A *trace*
-is any run of the whole pipeline: the first one, the start run or the long run.
+### Sound stages that it can blame
+- A stage that capitalizes names is blamed even for "Mary", since the tag starts the field.
+- A link or other copy that's made from a name is blamed, and so is markup around its syllabics.
+- A stage that writes RTF's escapes is blamed, since RTF isn't read. So is one that writes a given
+  name with a reference that only HTML 5 has, such as `&Lstrok;` or `&QUOT;`.
+- A stage that rewrites the digits of tags, as `sed s/12/11/g` does, may be blamed for turning one
+  name into another.
+- Any ZQ with four digits counts as a tag, in either case, so if a stage happens to form one, the
+  text with that number can count as changed. A name that ends in z can form one, with the Q of its
+  end mark and a column of digits.
+- A stage that repeats only ASCII names, as for a login, is said to lose records if it also cuts off
+  a mark or leaves out a copy of the name.
 
-"Intact" and "changed" mean no more than that. An intact text may have a fault that's listed under
-What it can't see. And any ZQ with four digits counts as a tag, in either case, so if a stage
-happens to form one, the text with that number can count as changed.
+### Stages that follow a faulty one
+A probe has to guess what an earlier stage would have written for a text that it harms. So mend the
+first stage that's named, and run the program again.
+- Columns that count characters are laid out for that text as if they counted bytes, if it's harmed
+  by the stage that pads them, or by a later one that also reads or rewrites them. The stages after
+  it may then be blamed wrongly for that text, or have some harmed texts reported as not tested.
+  That doesn't happen if the faulty stage passes any ASCII on unchanged, as `iconv` does.
+- In `html` and `json`, the faulty stage might really write hex or named references, capitals, `\"`
+  or plain UTF-8. The later stages are then probed with a spelling that they'd never get, and that
+  may not fit their columns. For that text they may be blamed wrongly, or cleared of a fault that
+  only the real spelling shows.
+- A sound CSV reader can be charged with harm after an earlier stage damages a name with a comma,
+  since that name may be put back without its quotes.
+
+### Where a report can mislead
+- The bytes after can take in the next column, stop at a "q Z" that lost its space, or run on to a
+  later `qz`. So keep QZ out of `--record` if you can. It may be taken for a mark that was cut off,
+  and the cut is then reported as a change that isn't recognized.
+- The report doesn't say which given name made a stage fail or lose records.
+- A byte that's dropped from a UTF-16 unit, or added to one, is called "cut short". A cut inside a
+  unit also puts the records after it out of step, and so out of sight.
+- `iconv -f MACINTOSH` isn't recognized as Mac Roman for the four-byte syllabics.
+- A stage that leaves out a name's one damaged record is said to have "restored" the name.
+
+### What it can't check
+Each of these gives exit code 3, unless damage is found as well.
+- A stage can't be probed if its input or its output hides the tags, as compressed data does, or
+  UTF-16 that no `--form` names.
+- A filter that keeps only Inuktitut records drops the stand-ins, which turns off its own probe and
+  the later ones.
+- If both of a name's records in the long run are left out for their ids, as by `grep -v '202[56]'`,
+  that name isn't seen.
+
+### Time and memory
+- A stage is over only when all that it started has ended, so a helper that it leaves running holds
+  up each run.
+- A stage's output has no limit and is all held in memory. One that writes without end can take
+  gigabytes a second.
+
+## What's proved
+The compiler proves the statements below for every pipeline. In them, "intact" means just what How
+it works says, except that in the start run a name has to come right before every copy of its tag.
+A pipe is always judged by what it reads as in its form. So an intact text may still have a fault,
+and a changed one may be sound, as Limits describes.
 
 **The taps**
 - A tap's recording is the bytes that it read, in order, however the reads divided them. It hands
@@ -355,20 +383,21 @@ happens to form one, the text with that number can count as changed.
   rebuild the records, and they may differ from any that the stage would really get.
 
 **The verdict**
-- A trace is judged "clean" exactly if every stage succeeded, none was blamed, no bad byte was
-  reported, every name arrived intact, and each stage's probe succeeded with every text unharmed.
-  It's only ever judged with results that cover every stage, name and syllabic.
+- A trace is judged "clean" exactly if every stage succeeded, none was blamed, no bad byte or lost
+  word was found, every name arrived intact, and each stage's probe succeeded with every text
+  unharmed. It's only ever judged with results that cover every stage, name and syllabic.
 - A trace is judged "damaged" if a stage was blamed or a probe found harm, and otherwise only if a
   name arrived changed.
 - If a pipeline is called clean, then in all three runs every stage succeeded and the last pipe held
   each of that run's names intact. Each stage also had a run of its own that wrote every syllabic
   and name intact and then succeeded.
 - Nor is a pipeline called clean if a stage that isn't exempt turned valid UTF-8 into invalid in the
-  first trace, or if a word is out of sight in that trace's last pipe.
+  first trace or the start run, or if a word is out of sight in the first trace's last pipe.
 
 The proofs are about runs of the program that reach their end. They don't rule out a panic.
 
 ## What's only tested
+These are checked by tests on chosen and random inputs, and aren't proved.
 - Reading a tag's number, and telling added bytes from a separator or a stray QZ. The proofs above
   share these with the code.
 - Which character each escape, pair or unit stands for, and which form `--form` gives each pipe. The
@@ -379,8 +408,8 @@ The proofs are about runs of the program that reach their end. They don't rule o
   end mark.
 - Which names are refused, that the others form no stray tag in the first stage's input, and that
   their findings are shown.
-- That the start run is checked for bad bytes against the first trace, that the run which exempts a
-  stage has ASCII in place of the texts, and that the byte that's given is the first.
+- That the probe's run which exempts a stage from bad bytes has ASCII in place of the texts, and
+  that the byte that's given is the first.
 - Starting, connecting and stopping the stages, and that a probe's run of a stage starts that
   stage's command. test/taps.sh compares real pipes with an untapped run.
 - Naming the kind of damage, and deciding where a damaged name starts or ends.
